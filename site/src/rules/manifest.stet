@@ -1,0 +1,183 @@
+// Who is riding where, and how much energy each remora has. Other modules can only change a
+// Manifest through these methods, so the rules here hold whatever the animals decide to do.
+import ./sprint { Energy, Sighting, full_energy }
+
+// What riding costs in each tick.
+const upkeep = 1
+
+// A remora with no host picks up plankton, which is enough to get it aboard something but no more.
+const foraged_per_tick = 6
+const most_by_foraging = 5000
+
+// `place` numbers the attachment spots on one host.
+pub data Spot { host: Int, place: Int }
+
+pub type Hold = adrift | chasing(Spot) | riding(Spot)
+
+// The spot that a remora is on, or is sprinting for.
+pub fn Hold.spot(self) -> Spot? {
+  match self {
+    :adrift => none
+    :chasing(spot) | :riding(spot) => spot
+  }
+}
+
+pub data Passenger { hold: Hold, energy: Energy }
+
+pub fn Passenger.rides(self, host: Int) -> Bool { @hold is :riding(spot) and spot.host == host }
+
+// A remora's id is its position in `passengers`.
+pub type Manifest { pub readonly passengers: List<Passenger> }
+  // Each spot holds one passenger, and nobody sprints for a spot that another has or is after.
+  claim every a, first in @passengers {
+    every b, second in @passengers {
+      a == b or first.hold is :adrift or first.hold.spot() != second.hold.spot()
+    }
+  }
+
+// Every remora starts in open water, so the only way onto a host is by a leap.
+pub fn Manifest.new(count: Size, energy: Energy) -> Manifest {
+  claim result.passengers.size == count
+  claim every passenger in result.passengers { passenger == Passenger { hold: :adrift, energy } }
+
+  Manifest { passengers: List.filled(count, Passenger { hold: :adrift, energy }) }
+}
+
+pub fn Manifest.is_free(self, spot: Spot) -> Bool {
+  claim result == every passenger in @passengers {
+    passenger.hold != :riding(spot) and passenger.hold != :chasing(spot)
+  }
+
+  not @passengers.any(passenger => passenger.hold.spot() == spot)
+}
+
+pub fn Manifest.rider_count(self, host: Int) -> Size {
+  @passengers.count(passenger => passenger.rides(host))
+}
+
+spec fn only_one_differs(before: Manifest, after: Manifest, id: Int) -> Bool {
+  after.passengers.size == before.passengers.size and every other, passenger in before.passengers {
+    other == id or after.passengers[other] == passenger
+  }
+}
+
+// Lets go and sprints for a spot, but only if it's free and the remora predicts that it can get
+// there on the energy that it has. Returns whether it went.
+pub fn Manifest.leap(edit self, id: Size, spot: Spot, sighting: Sighting) -> Bool {
+  require id < @passengers.size
+  spec before = old @passengers[id]
+
+  claim result == (old @is_free(spot) and sprint.can_catch(sighting, before.energy))
+  claim @passengers[id].hold == if result { :chasing(spot) } else { before.hold }
+  claim @passengers[id].energy == before.energy
+  claim only_one_differs(old self, self, id)
+
+  if not @is_free(spot) or sprint.forecast(sighting, @passengers[id].energy) is none {
+    return false
+  }
+
+  @passengers[id].hold = :chasing(spot)
+  true
+}
+
+// Attaches a sprinting remora to the spot that it leapt for.
+pub fn Manifest.land(edit self, id: Size) {
+  require id < @passengers.size
+  spec before = old @passengers[id]
+
+  claim @passengers[id].hold
+    == if before.hold is :chasing(spot) { :riding(spot) } else { before.hold }
+  claim @passengers[id].energy == before.energy
+  claim only_one_differs(old self, self, id)
+
+  if @passengers[id].hold is :chasing(spot) { @passengers[id].hold = :riding(spot) }
+}
+
+// Knocks one of a host's riders into open water and returns its id, or none if it has no riders.
+pub fn Manifest.scrape(edit self, host: Int) -> Size? {
+  claim (result is none) == (old @rider_count(host) == 0)
+  claim if result is none { identical(self, old self) }
+  claim if result is some(id) {
+    id < @passengers.size
+      and (old @passengers)[id].rides(host)
+      and @passengers[id] == Passenger { hold: :adrift, energy: (old @passengers)[id].energy }
+      and only_one_differs(old self, self, id)
+  }
+
+  id = try @passengers.find_where(passenger => passenger.rides(host))
+  @passengers[id].hold = :adrift
+  id
+}
+
+// Charges each remora for one tick of what it's doing.
+pub fn Manifest.pass_tick(edit self) {
+  claim @passengers.size == old @passengers.size
+  claim every id, before in old @passengers { is_fair_tick(before, @passengers[id]) }
+
+  @passengers = @passengers.map(passenger => passenger.after_tick())
+}
+
+// Time never takes a rider off its host or feeds it, and a sprint lasts only while it's paid for.
+spec fn is_fair_tick(before: Passenger, after: Passenger) -> Bool {
+  match before.hold {
+    :riding(_) => after.hold == before.hold and after.energy <= before.energy
+    :chasing(_) if before.energy >= sprint.cost_per_tick =>
+      after.hold == before.hold and after.energy == before.energy - sprint.cost_per_tick
+    :chasing(_) => after.hold is :adrift and after.energy == before.energy
+    :adrift => after.hold is :adrift and after.energy >= before.energy
+  }
+}
+
+fn Passenger.after_tick(self) -> Passenger {
+  match @hold {
+    :riding(_) => Passenger { ..self, energy: max(@energy - upkeep, 0) }
+    :chasing(_) if @energy < sprint.cost_per_tick => Passenger { ..self, hold: :adrift }
+    :chasing(_) => Passenger { ..self, energy: @energy - sprint.cost_per_tick }
+    :adrift if @energy < most_by_foraging => Passenger {
+      ..self,
+      energy: @energy + foraged_per_tick,
+    }
+    :adrift => self
+  }
+}
+
+spec fn total_energy(passengers: [Passenger]) -> Int {
+  passengers.sum(passenger => passenger.energy)
+}
+
+// Splits the scraps that a host has dropped evenly among its riders, and returns each one's share.
+// Scraps are measured in the energy that they give. What's left over, or isn't wanted, sinks.
+pub fn Manifest.share_scraps(edit self, host: Int, dropped: Size) -> Size {
+  spec riders = old @rider_count(host)
+
+  claim result == if riders == 0 { 0 } else { dropped / riders }
+  claim @passengers.size == old @passengers.size
+  claim every id, before in old @passengers {
+    @passengers[id].hold == before.hold
+      and @passengers[id].energy
+        == if before.rides(host) { min(before.energy + result, full_energy) } else { before.energy }
+  }
+
+  // However the shares are worked out, all the remoras together gain no more than was dropped.
+  claim total_energy(@passengers) - total_energy(old @passengers) <= dropped
+
+  mouths = @rider_count(host)
+  if mouths == 0 { return 0 }
+  share = dropped / mouths
+  proof gain_is_at_most_the_shares(@passengers, host, share)
+  @passengers = @passengers.map(passenger => passenger.after_meal(host, share))
+  share
+}
+
+fn Passenger.after_meal(self, host: Int, share: Size) -> Passenger {
+  if not @rides(host) { return self }
+  Passenger { ..self, energy: min(@energy + share, full_energy) }
+}
+
+proof fn gain_is_at_most_the_shares(passengers: [Passenger], host: Int, share: Size) {
+  spec fed = passengers.map(passenger => passenger.after_meal(host, share))
+  spec riders = passengers.count(passenger => passenger.rides(host))
+  claim total_energy(fed) <= total_energy(passengers) + riders * share
+
+  if passengers.size > 0 { gain_is_at_most_the_shares(passengers[1..], host, share) }
+}

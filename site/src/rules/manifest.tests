@@ -1,0 +1,56 @@
+const touching = Sighting { x: 0, y: 0, drift_x: 0, drift_y: 0 }
+const far_off = Sighting { x: 4000, y: 0, drift_x: 0, drift_y: 0 }
+
+fn seat(edit manifest: Manifest, id: Size, host: Int, place: Int) {
+  expect manifest.leap(id, Spot { host, place }, touching)
+  manifest.land(id)
+}
+
+fn energies(manifest: Manifest) -> List<Int> { manifest.passengers.map(p => Int(p.energy)) }
+
+test "a spot is taken from the moment that someone leaps for it, until they leave" {
+  var manifest = Manifest(2, 5000)
+  spot = Spot { host: 0, place: 0 }
+  expect manifest.leap(0, spot, touching)
+  expect not manifest.leap(1, spot, touching)
+  manifest.land(0)
+  expect not manifest.leap(1, spot, touching)
+  expect manifest.scrape(0) == 0
+  expect manifest.leap(1, spot, touching)
+}
+
+test "a rider that's too tired for a leap stays where it is" {
+  var manifest = Manifest(1, 3999)
+  seat(edit manifest, 0, 0, 0)
+  expect not manifest.leap(0, Spot { host: 1, place: 0 }, far_off)
+  expect manifest.passengers[0].rides(0)
+}
+
+test "a sprint that goes on for too long ends in open water" {
+  var manifest = Manifest(1, 4000)
+  expect manifest.leap(0, Spot { host: 1, place: 0 }, far_off)
+  for _ in 0..50 { manifest.pass_tick() }
+  expect manifest.passengers[0].hold is :chasing(_)
+  manifest.pass_tick()
+  expect manifest.passengers[0] == Passenger { hold: :adrift, energy: 0 }
+}
+
+test "a spent remora in open water gets back enough strength to leap" {
+  var manifest = Manifest(1, 0)
+  for _ in 0..900 { manifest.pass_tick() }
+  expect manifest.leap(0, Spot { host: 0, place: 0 }, far_off)
+}
+
+test "scraps go to the host's own riders, and the odd ones sink" {
+  var manifest = Manifest(5, 1000)
+  seat(edit manifest, 0, 7, 0)
+  seat(edit manifest, 1, 7, 1)
+  seat(edit manifest, 2, 8, 0)
+  expect manifest.leap(3, Spot { host: 7, place: 2 }, touching)
+
+  expect manifest.share_scraps(7, 101) == 50
+  expect energies(manifest) == [1050, 1050, 1000, 1000, 1000]
+  expect manifest.share_scraps(9, 101) == 0
+  _ = manifest.share_scraps(8, 50_000)
+  expect energies(manifest) == [1050, 1050, full_energy, 1000, 1000]
+}
