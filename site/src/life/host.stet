@@ -158,9 +158,10 @@ fn Host.course(self, time: F32, nudge: Vec2) -> Vec2 {
   }
 }
 
+// It looks ahead for the reef, since a big animal needs a long time to turn.
 fn Host.toward(self, goal: Vec2, nudge: Vec2) -> Vec2 {
-  off_the_reef =
-    -@body.at.normalize_or_zero() * smoothstep(0.72, 0.95, places.outwardness(@body.at))
+  ahead = @body.at + @velocity() / @body.species.agility
+  off_the_reef = -ahead.normalize_or_zero() * smoothstep(0.72, 0.98, places.outwardness(ahead))
   ((goal - @body.at).normalize_or_zero() + nudge + off_the_reef * 3).normalize_or_zero()
 }
 
@@ -178,7 +179,7 @@ fn Host.swim(edit self, course: Vec2, riders: Size) {
 
   effort = course.length()
   @speed = ease(@speed, species.speed * effort / (1 + full_drag * @load(riders)), 1)
-  @body.at += @velocity() * tick_seconds
+  @body.at = places.pull_inside(@body.at + @velocity() * tick_seconds, 0.95)
 
   // It banks into a turn, and wriggles hard against a ledge.
   is_scraping = @errand is :scraping(_, _)

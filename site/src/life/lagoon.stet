@@ -1,0 +1,168 @@
+// All the animals together, and what passes between them in each tick.
+import random { Rng }
+import shading { Vec2, direction, smoothstep }
+import ../rules/manifest { Manifest, Spot }
+import ./cast
+import ./clock
+import ./host { Deed, Host }
+import ./judgment
+import ./remora { Remora }
+
+// A remora looks around once in this many ticks, and they take turns.
+const ticks_between_looks = 20
+
+// An animal's id is its position in `hosts` or `remoras`.
+pub type Lagoon {
+  pub readonly hosts: List<Host>,
+  pub readonly remoras: List<Remora>,
+  pub readonly manifest: Manifest,
+  pub readonly tick: Int = 0,
+  rng: Rng,
+}
+
+// Each remora starts in the water beside a host, and finds its own way aboard.
+pub fn Lagoon.new(seed: Int) -> Lagoon {
+  var rng = random.new(seed), hosts = List<Host>(), remoras = List<Remora>()
+  for (name, species) in cast.hosts { hosts.push(Host(name, species, edit rng)) }
+  for id, name in cast.remoras {
+    (heading, fussiness) = rng.float32_pair()
+    at = hosts[id % hosts.size].body.at + direction(F32(id)) * 2
+    remoras.push(Remora { name, at, heading, fussiness })
+  }
+
+  Lagoon { hosts, remoras, manifest: Manifest(remoras.size, 7000), rng }
+}
+
+pub fn Lagoon.time(self) -> F32 { clock.to_seconds(@tick) }
+
+pub fn Lagoon.run(edit self, ticks: Int) {
+  for _ in 0..ticks { @step() }
+}
+
+pub fn Lagoon.step(edit self) {
+  @tick += 1
+  for id in 0..@hosts.size { @move_host(id) }
+
+  // A sprint is paid for before it's swum.
+  holds = @manifest.passengers.map(passenger => passenger.hold)
+  @manifest.pass_tick()
+  for id, hold in holds {
+    if hold is :chasing(_) and @manifest.passengers[id].hold is :adrift { @miss(id) }
+    @move_remora(id)
+    if (@tick + id) % ticks_between_looks == 0 { @look_around(id) }
+  }
+}
+
+// ## Hosts
+
+fn Lagoon.move_host(edit self, id: Size) {
+  (riders, nudge, time) = (@manifest.rider_count(id), @nudge_for(id), @time())
+  match @hosts[id].step(riders, nudge, time, edit @rng) {
+    some(:dropped(scraps)) => @feed_riders(id, scraps)
+    some(:rubbed) => @scrape_rider(id)
+    none => {}
+  }
+}
+
+// Hosts can pass over one another, but would rather not.
+fn Lagoon.nudge_for(self, id: Size) -> Vec2 {
+  body = @hosts[id].body
+  var nudge = Vec2.zero()
+  for other in @hosts {
+    away = body.at - other.body.at
+    room = body.species.radius + other.body.species.radius
+    nudge += away.normalize_or_zero() * (smoothstep(room * 1.5, room * 0.5, away.length()) * 1.6)
+  }
+
+  nudge
+}
+
+fn Lagoon.feed_riders(edit self, host: Size, scraps: Size) {
+  share = @manifest.share_scraps(host, scraps)
+  for id, passenger in @manifest.passengers {
+    if passenger.rides(host) { @remoras[id].eat(share) }
+  }
+}
+
+fn Lagoon.scrape_rider(edit self, host: Size) {
+  id = @manifest.scrape(host) else return
+  outward = (@remoras[id].at - @hosts[host].body.at).normalize_or_zero()
+  @remoras[id].tumble((outward + direction(F32(@rng.float()) * 6) * 0.5) * 4)
+}
+
+// ## Remoras
+
+fn Lagoon.move_remora(edit self, id: Size) {
+  @remoras[id].pass_tick()
+  match @manifest.passengers[id].hold {
+    :riding(spot) => @remoras[id].cling(@hosts[spot.host], spot)
+    :chasing(spot) => if @remoras[id].chase(@hosts[spot.host], spot) { @manifest.land(id) }
+    :adrift => @remoras[id].wander(@where_to_wait(id), @time())
+  }
+}
+
+fn Lagoon.miss(edit self, id: Size) { @remoras[id].tumble(@remoras[id].velocity * 0.5) }
+
+// A remora with no ride makes for the water ahead of the nearest host that has room.
+fn Lagoon.where_to_wait(self, id: Size) -> Vec2 {
+  var goal = Vec2.zero(), least = F32.infinity()
+  for host_id, host in @hosts {
+    distance = (host.body.at - @remoras[id].at).length()
+    if distance < least
+        and not host.is_fed_up()
+        and @manifest.rider_count(host_id) < host.capacity() {
+      (goal, least) = (host.body.at + host.velocity() * 2, distance)
+    }
+  }
+
+  goal
+}
+
+// The remora tries the better rides that it can see, best first. The manifest has the last word.
+fn Lagoon.look_around(edit self, id: Size) {
+  hold = @manifest.passengers[id].hold
+  if @remoras[id].pause > 0 or hold is :chasing(_) { return }
+
+  spots = @better_spots(id)
+  for spot in spots {
+    if @manifest.leap(id, spot, @remoras[id].sight_of(@hosts[spot.host], spot)) { return }
+  }
+
+  @remoras[id].thought = match spots.first() {
+    some(best) => :cannot_catch(best.host)
+    none => if hold is :adrift { :searching } else { :staying }
+  }
+}
+
+// What a remora thinks of its ride, or none if it hasn't got one.
+pub fn Lagoon.rating(self, id: Size) -> F32? {
+  :riding(spot) = @manifest.passengers[id].hold else return none
+  rider = @remoras[id]
+  judgment.rate(@hosts[spot.host], rider.meals, @manifest.rider_count(spot.host), rider.fussiness)
+}
+
+// The nearest free spot on each host in sight that's worth a leap, from the best to the worst.
+fn Lagoon.better_spots(self, id: Size) -> List<Spot> {
+  seeker = @remoras[id]
+  to_beat = (@rating(id) else -2) + judgment.worth_leaping
+  var found = List<(F32, Spot)>()
+  for host_id, host in @hosts {
+    if host.is_fed_up() or @manifest.passengers[id].rides(host_id) { continue }
+    spot = @nearest_free_spot(host_id, seeker.at) else continue
+    rating = judgment.rate_prospect(host, @manifest.rider_count(host_id), seeker.fussiness)
+    if rating > to_beat { found.push((rating, spot)) }
+  }
+
+  found.sorted_by(((rating, _)) => -rating).map(((_, spot)) => spot)
+}
+
+fn Lagoon.nearest_free_spot(self, host: Size, from: Vec2) -> Spot? {
+  var nearest: Spot? = none, least = remora.sight
+  for place in 0..@hosts[host].capacity() {
+    spot = Spot { host, place }
+    distance = (remora.place_of(@hosts[host], spot) - from).length()
+    if distance < least and @manifest.is_free(spot) { (nearest, least) = (spot, distance) }
+  }
+
+  nearest
+}
