@@ -33,7 +33,20 @@ pub fn Lagoon.new(seed: Int) -> Lagoon {
   Lagoon { hosts, remoras, manifest: Manifest(remoras.size, 7000), rng }
 }
 
+// The lagoon that the page opens on, which has run long enough for the remoras to get aboard.
+pub fn Lagoon.opening() -> Lagoon {
+  var lagoon = Lagoon(1)
+  lagoon.run(20 * clock.ticks_per_second)
+  lagoon
+}
+
 pub fn Lagoon.time(self) -> F32 { clock.to_seconds(@tick) }
+
+// The host that a remora is attached to, if any.
+pub fn Lagoon.host_of(self, id: Size) -> Int? {
+  :riding(spot) = @manifest.passengers[id].hold else return none
+  spot.host
+}
 
 pub fn Lagoon.run(edit self, ticks: Int) {
   for _ in 0..ticks { @step() }
@@ -136,9 +149,8 @@ fn Lagoon.look_around(edit self, id: Size) {
 
 // What a remora thinks of its ride, or none if it hasn't got one.
 pub fn Lagoon.rating(self, id: Size) -> F32? {
-  :riding(spot) = @manifest.passengers[id].hold else return none
-  rider = @remoras[id]
-  judgment.rate(@hosts[spot.host], rider.meals, @manifest.rider_count(spot.host), rider.fussiness)
+  (host, rider) = (try @host_of(id), @remoras[id])
+  judgment.rate(@hosts[host], rider.meals, @manifest.rider_count(host), rider.fussiness)
 }
 
 // The nearest free spot on each host in sight that's worth a leap, from the best to the worst.

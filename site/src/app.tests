@@ -1,0 +1,118 @@
+import shading { Vec2, direction, vec2 }
+import test_tabs { BrowserTab, TestColor, css, open_blank_tab, open_tab, role, wait }
+import ./life/host { Host }
+import ./life/lagoon { Lagoon }
+import ./life/places
+import ./life/species { Species }
+import ./look/reef
+import ./page/camera { Camera }
+
+with test_tabs
+
+// The GPU is drawn in software, so the window is small, and is only drawn just before a look.
+const opening_view = Camera { window: vec2(800, 500) }
+
+fn open_lagoon() -> BrowserTab {
+  tab = open_blank_tab()
+  tab.add_gpu()
+  tab.resize(800, 500)
+  tab.set_frame_rate(10)
+  tab.set_gpu_drawing(false)
+  tab.visit("/")
+  tab
+}
+
+fn draw(tab: BrowserTab) {
+  tab.set_gpu_drawing(true)
+  wait(200ms)
+  tab.set_gpu_drawing(false)
+}
+
+// The page's lagoon, worked out again, once this much time has passed. The page spends its first
+// frame on starting its clock.
+fn lagoon_after(time: Duration) -> Lagoon {
+  var twin = Lagoon.opening()
+  twin.run((time.ms() / 100 - 1) * 6)
+  twin
+}
+
+fn color_at(tab: BrowserTab, place: Vec2) -> TestColor {
+  pixel = opening_view.pixel_of(place)
+  tab.color_at(css("canvas"), F64(pixel.x), F64(pixel.y))
+}
+
+// How many of nine pixels, `gap` meters apart around a place, have a certain look.
+fn count_near(tab: BrowserTab, place: Vec2, gap: F32, has_look: fn(TestColor) -> Bool) -> Int {
+  var count = 0
+  for k in 0..9 {
+    if has_look(color_at(tab, place + vec2(F32(k % 3 - 1), F32(k / 3 - 1)) * gap)) { count += 1 }
+  }
+
+  count
+}
+
+fn is_water(color: TestColor) -> Bool { color.b > 140 and color.b >= color.g > color.r + 40 }
+
+test "without WebGPU, the page says that it needs it" {
+  tab = open_tab("/")
+  wait(1s)
+  expect tab.texts(role(:alert)) == ["This page needs a browser that has WebGPU."]
+}
+
+test "the floor has blue water, green meadows, brown ledges and a reef" {
+  set_time_limit(3m)
+  tab = open_lagoon()
+  draw(tab)
+  expect count_near(tab, Vec2.zero(), 2, is_water) >= 6
+  for meadow in places.meadows { expect count_near(tab, meadow, 1, c => c.g > c.b + 8) >= 4 }
+  for ledge in places.ledges { expect count_near(tab, ledge.at, 0.5, c => c.r > c.b) >= 4 }
+
+  red_corals =
+    reef.corals().filter(coral => coral.color.r > 1.2 and coral.at.x > 20 and -12 < coral.at.y < -6)
+  expect red_corals.count(coral => color_at(tab, coral.at).r > 120) * 2 > red_corals.size > 10
+}
+
+fn looks_like(species: Species, color: TestColor) -> Bool {
+  match species {
+    :turtle => color.g > color.b and color.r > color.b
+    :shark => 60 < color.r < color.b < color.r + 65
+    :ray | :whale_shark => color.g < 105 and color.b < 140 and color.b > color.g
+  }
+}
+
+fn is_under(hosts: [Host], place: Vec2) -> Bool {
+  hosts.any(host => (host.body.at - place).length() < host.body.species.radius + 0.5)
+}
+
+fn is_remora(color: TestColor) -> Bool { color.r > 170 and color.g > 130 }
+
+test "every host and every remora is drawn where it is" {
+  set_time_limit(3m)
+  tab = open_lagoon()
+  wait(1800ms)
+  draw(tab)
+  twin = lagoon_after(2s)
+  var seen = Set<Species>()
+  for id, host in twin.hosts {
+    species = host.body.species
+    bare_skin = match species {
+      :whale_shark => vec2(-1.8, 0)
+      :shark => vec2(1.85, 0)
+      :ray => vec2(-0.25, 1.5)
+      :turtle => vec2(-0.1, 0)
+    }
+
+    place = host.body.place_of(bare_skin)
+    if is_under(twin.hosts[id + 1..], place) { continue }
+    expect count_near(tab, place, 0.08, c => looks_like(species, c)) >= 4
+    seen.add(species)
+  }
+
+  expect seen.size == Species.all.size
+
+  for id, remora in twin.remoras {
+    if twin.host_of(id) is some(host) and is_under(twin.hosts[host + 1..], remora.at) { continue }
+    shoulders = remora.at + direction(remora.heading) * 0.08
+    expect count_near(tab, shoulders, 0.05, is_remora) >= 3
+  }
+}

@@ -1,0 +1,26 @@
+// What the page knows, and all the ways in which that changes.
+import shading { vec2 }
+import ../life/clock
+import ../life/lagoon { Lagoon }
+import ./camera { Camera }
+
+// A slow or hidden tab doesn't try to catch up by more than this many seconds at once.
+const longest_frame = 0.1
+
+pub var lagoon = Lagoon.opening()
+pub var camera = Camera { window: vec2(1280, 800) }
+
+// The part of a tick that has passed but hasn't been run. It starts at a half, so that frames
+// which come a little early or late still get one tick each.
+var owed_ticks = 0.5
+
+pub fn advance(seconds: F64) {
+  (width, height) = Window.size()
+  @camera.window = vec2(F32(max(width, 1)), F32(max(height, 1)))
+
+  @owed_ticks += min(seconds, longest_frame) * F64(clock.ticks_per_second)
+  while @owed_ticks >= 1 {
+    @lagoon.step()
+    @owed_ticks -= 1
+  }
+}
