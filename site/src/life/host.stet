@@ -26,6 +26,7 @@ const ticks_between_rubs = 28
 pub type Errand =
   | roaming(goal: Vec2, ticks_left: Int)
   | feeding(patch: Int, bites_left: Int)
+  | lured(bait: Vec2)
   | seeking_ledge(Ledge)
   | scraping(Ledge, rubs_left: Int)
 
@@ -68,6 +69,16 @@ pub fn Host.is_fed_up(self) -> Bool { @errand is :seeking_ledge(_) | :scraping(_
 // The share of its spots that this many riders take.
 pub fn Host.load(self, riders: Int) -> F32 { F32(riders) / F32(@capacity()) }
 
+// Tells it where the nearest bait that it can smell is. An itch matters more to it than any bait.
+pub fn Host.smell(edit self, bait: Vec2?, edit rng: Rng) {
+  if @is_fed_up() { return }
+  if bait is some(at) {
+    @errand = :lured(at)
+  } else if @errand is :lured(_) {
+    @errand = roam(edit rng)
+  }
+}
+
 // `nudge` pushes it away from its neighbors.
 pub fn Host.step(edit self, riders: Size, nudge: Vec2, time: F32, edit rng: Rng) -> Deed? {
   @rest = max(@rest - 1, 0)
@@ -78,8 +89,9 @@ pub fn Host.step(edit self, riders: Size, nudge: Vec2, time: F32, edit rng: Rng)
   match @errand {
     :roaming(goal, ticks_left) => @keep_roaming(goal, ticks_left, edit rng)
     :feeding(patch, bites_left) => return @keep_feeding(patch, bites_left, time, edit rng)
+    :lured(bait) => return @keep_circling(bait, edit rng)
     :seeking_ledge(ledge) => if (ledge.at - @body.at).length() < 2.2 {
-      @errand = :scraping(ledge, @capacity() + 2)
+      (@errand, @rest) = (:scraping(ledge, @capacity() + 2), 0)
     }
     :scraping(ledge, rubs_left) => return @keep_scraping(ledge, rubs_left, edit rng)
   }
@@ -114,6 +126,29 @@ pub fn Host.is_at_food(self, time: F32) -> Bool {
   (places.patch_at(@body.species.food, patch, time) - @body.at).length() < feeding_radius
 }
 
+// It eats in fits and starts, so the best ride at a lure keeps changing.
+fn Host.keep_circling(edit self, bait: Vec2, edit rng: Rng) -> Deed? {
+  if @rest > 0 or (bait - @body.at).length() > lane(@body.species).radius + 2 { return none }
+  deed = @bite(edit rng)
+  @rest = if rng.chance(0.16) {
+    rng.between(5, 14) * ticks_per_second
+  } else {
+    ticks_between_bites / 2
+  }
+
+  deed
+}
+
+// Each species has a lane of its own round a lure, and neighboring lanes run opposite ways.
+data Lane { radius: F32, sense: F32 }
+
+table lane(species: Species) -> Lane {
+  :turtle      => Lane { radius: 2.6, sense: 1 }
+  :shark       => Lane { radius: 4.4, sense: -1 }
+  :ray         => Lane { radius: 6, sense: 1 }
+  :whale_shark => Lane { radius: 7.6, sense: -1 }
+}
+
 fn Host.bite(edit self, edit rng: Rng) -> Deed {
   scraps = @body.species.mouthful * rng.between(50, 150) / 100
   @bounty += F32(scraps) / memory
@@ -143,6 +178,10 @@ fn Host.course(self, time: F32, nudge: Vec2) -> Vec2 {
       food = places.patch_at(@body.species.food, patch, time)
       is_grazing = @body.species.food is :seagrass and @is_at_food(time)
       @toward(@orbit(food, @body.species.radius), nudge) * (if is_grazing { 0.5 } else { 1 })
+    }
+    :lured(bait) => {
+      Lane { radius, sense } = lane(@body.species)
+      @toward(point_on_orbit(@body.at, bait, radius, sense), nudge * 0.3) * 1.2
     }
 
     // Nothing turns it aside from a ledge, and it slows to turn, so it can't circle one for ever.

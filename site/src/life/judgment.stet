@@ -8,6 +8,9 @@ const plenty: F32 = 190
 // A leap is a risk, so the new ride has to promise this much more than the old.
 pub const worth_leaping: F32 = 0.16
 
+// The smell of bait excites a remora, and it will then leap for much less.
+pub const worth_leaping_at_a_lure: F32 = 0.02
+
 // How well fed this many scraps a second leave a remora, from 0 to 1.
 pub fn fullness(meals: F32) -> F32 { 1 - exp(-meals / plenty) }
 

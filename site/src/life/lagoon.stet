@@ -6,17 +6,23 @@ import ./cast
 import ./clock
 import ./host { Deed, Host }
 import ./judgment
+import ./lure { Lure }
+import ./places
 import ./remora { Remora }
 
 // A remora looks around once in this many ticks, and they take turns.
 const ticks_between_looks = 20
+
+pub const most_lures = 3
 
 // An animal's id is its position in `hosts` or `remoras`.
 pub type Lagoon {
   pub readonly hosts: List<Host>,
   pub readonly remoras: List<Remora>,
   pub readonly manifest: Manifest,
+  pub readonly lures: List<Lure> = [],
   pub readonly tick: Int = 0,
+  lures_dropped: Int = 0,
   rng: Rng,
 }
 
@@ -54,6 +60,7 @@ pub fn Lagoon.run(edit self, ticks: Int) {
 
 pub fn Lagoon.step(edit self) {
   @tick += 1
+  @age_lures()
   for id in 0..@hosts.size { @move_host(id) }
 
   // A sprint is paid for before it's swum.
@@ -66,9 +73,40 @@ pub fn Lagoon.step(edit self) {
   }
 }
 
+// ## Lures
+
+// A lure can't go so near the reef that there's no room to circle it. If there are too many, the
+// oldest goes.
+pub fn Lagoon.drop_lure(edit self, at: Vec2) {
+  if @lures.size == most_lures { _ = @lures.remove(0) }
+  @lures.push(Lure { id: @lures_dropped, at: places.pull_inside(at, 0.8) })
+  @lures_dropped += 1
+}
+
+pub fn Lagoon.tow_lure(edit self, id: Int, to: Vec2) {
+  for edit bait in @lures {
+    if bait.id == id { bait.at = places.pull_inside(to, 0.8) }
+  }
+}
+
+pub fn Lagoon.lift_lure(edit self, id: Int) { @lures.retain(bait => bait.id != id) }
+
+fn Lagoon.age_lures(edit self) {
+  for edit bait in @lures { bait.age += 1 }
+  @lures.retain(bait => bait.age < lure.lifetime_ticks)
+}
+
+fn Lagoon.bait_smelled_from(self, at: Vec2) -> Vec2? {
+  in_range = @lures.filter(bait => (bait.at - at).length() < bait.reach())
+  (try in_range.min_by(bait => (bait.at - at).length())).at
+}
+
+fn Lagoon.is_at_a_lure(self, id: Size) -> Bool { @lures.any(bait => bait.is_near(@remoras[id].at)) }
+
 // ## Hosts
 
 fn Lagoon.move_host(edit self, id: Size) {
+  @hosts[id].smell(@bait_smelled_from(@hosts[id].body.at), edit @rng)
   (riders, nudge, time) = (@manifest.rider_count(id), @nudge_for(id), @time())
   match @hosts[id].step(riders, nudge, time, edit @rng) {
     some(:dropped(scraps)) => @feed_riders(id, scraps)
@@ -106,11 +144,19 @@ fn Lagoon.scrape_rider(edit self, host: Size) {
 // ## Remoras
 
 fn Lagoon.move_remora(edit self, id: Size) {
-  @remoras[id].pass_tick()
+  @remoras[id].pass_tick(@is_at_a_lure(id))
   match @manifest.passengers[id].hold {
     :riding(spot) => @remoras[id].cling(@hosts[spot.host], spot)
-    :chasing(spot) => if @remoras[id].chase(@hosts[spot.host], spot) { @manifest.land(id) }
+    :chasing(spot) => if @remoras[id].chase(@hosts[spot.host], spot) { @land(id) }
     :adrift => @remoras[id].wander(@where_to_wait(id), @time())
+  }
+}
+
+fn Lagoon.land(edit self, id: Size) {
+  @manifest.land(id)
+  if not @remoras[id].is_changing { return }
+  for edit bait in @lures {
+    if bait.is_near(@remoras[id].at) { bait.changes += 1 }
   }
 }
 
@@ -138,7 +184,10 @@ fn Lagoon.look_around(edit self, id: Size) {
 
   spots = @better_spots(id)
   for spot in spots {
-    if @manifest.leap(id, spot, @remoras[id].sight_of(@hosts[spot.host], spot)) { return }
+    if @manifest.leap(id, spot, @remoras[id].sight_of(@hosts[spot.host], spot)) {
+      @remoras[id].is_changing = hold is :riding(_)
+      return
+    }
   }
 
   @remoras[id].thought = match spots.first() {
@@ -156,7 +205,8 @@ pub fn Lagoon.rating(self, id: Size) -> F32? {
 // The nearest free spot on each host in sight that's worth a leap, from the best to the worst.
 fn Lagoon.better_spots(self, id: Size) -> List<Spot> {
   seeker = @remoras[id]
-  to_beat = (@rating(id) else -2) + judgment.worth_leaping
+  margin = if @is_at_a_lure(id) { judgment.worth_leaping_at_a_lure } else { judgment.worth_leaping }
+  to_beat = (@rating(id) else -2) + margin
   var found = List<(F32, Spot)>()
   for host_id, host in @hosts {
     if host.is_fed_up() or @manifest.passengers[id].rides(host_id) { continue }

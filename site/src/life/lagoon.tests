@@ -1,5 +1,3 @@
-import ./places
-
 fn minutes(count: Int) -> Int { count * 60 * clock.ticks_per_second }
 
 // What happened to all the remoras over a run, as seen from outside.
@@ -70,4 +68,47 @@ test "riders remember no more of a meal than was dropped" {
   for edit remora in lagoon.remoras { remora.meals = 0 }
   lagoon.feed_riders(0, 1000)
   expect 990 <= lagoon.remoras.sum(remora => remora.meals) * host.memory <= 1000.01
+}
+
+test "a lure gathers hosts, and at least doubles the changes" {
+  var quiet = Lagoon(each(1, 2, 3))
+  quiet.run(minutes(1))
+  var busy = copy quiet
+  busy.drop_lure(Vec2.zero())
+  ticks = lure.lifetime_ticks - 1
+  (usual, lured) = (watch(edit quiet, ticks), watch(edit busy, ticks))
+  expect busy.hosts.count(host => host.body.at.length() < lure.interchange_radius) >= 7
+  expect lured.transfers >= usual.transfers * 2
+  expect usual.transfers < busy.lures[0].changes <= lured.transfers + 2
+}
+
+test "hosts go their own ways when the bait runs out" {
+  var lagoon = Lagoon(1)
+  lagoon.drop_lure(Vec2.zero())
+  lagoon.run(lure.lifetime_ticks - 1)
+  expect lagoon.hosts.any(host => host.errand is :lured(_))
+  lagoon.step()
+  expect lagoon.lures.is_empty() and not lagoon.hosts.any(host => host.errand is :lured(_))
+}
+
+test "a fourth lure replaces the first" {
+  var lagoon = Lagoon(1)
+  for k in 0..4 { lagoon.drop_lure(shading.vec2(F32(k), 0)) }
+  expect lagoon.lures.map(bait => bait.at.x) == [1, 2, 3]
+}
+
+type Meddling = drop(x: i8, y: i8) | tow(id: u8, x: i8, y: i8) | lift(id: u8)
+
+test "the rules hold however the viewer meddles" (seed: u8, meddlings: [Meddling; 5]) {
+  set_time_limit(2m)
+  var lagoon = Lagoon(seed)
+  for meddling in meddlings {
+    match meddling {
+      :drop(x, y) => lagoon.drop_lure(shading.vec2(F32(x), F32(y)) / 4)
+      :tow(id, x, y) => lagoon.tow_lure(id % 3, shading.vec2(F32(x), F32(y)) / 4)
+      :lift(id) => lagoon.lift_lure(id % 3)
+    }
+
+    _ = watch(edit lagoon, 240)
+  }
 }

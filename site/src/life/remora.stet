@@ -23,7 +23,8 @@ const dazed_ticks = 3 * ticks_per_second
 pub type Thought = settling | dazed | searching | staying | cannot_catch(host: Int)
 
 // `meals` is the scraps a second that it has had lately. It doesn't look around until `pause` has
-// counted down, in ticks. `wriggle` is the angle that its tail has reached in its cycle.
+// counted down, in ticks. `is_changing` is whether its latest leap was from a host, and `wriggle`
+// is the angle that its tail has reached in its cycle.
 pub data Remora {
   name: Text,
   at: Vec2,
@@ -33,6 +34,7 @@ pub data Remora {
   meals: F32 = 0,
   thought: Thought = :searching,
   pause: Int = 0,
+  is_changing: Bool = false,
   wriggle: F32 = 0,
 }
 
@@ -55,9 +57,10 @@ pub fn Remora.sight_of(self, host: Host, spot: Spot) -> Sighting {
   }
 }
 
-pub fn Remora.pass_tick(edit self) {
+// An excited remora is quicker to look around again.
+pub fn Remora.pass_tick(edit self, is_excited: Bool) {
   @meals = ease(@meals, 0, memory)
-  @pause = max(@pause - 1, 0)
+  @pause = max(@pause - (if is_excited { 2 } else { 1 }), 0)
 }
 
 pub fn Remora.eat(edit self, scraps: Size) { @meals += F32(scraps) / memory }
