@@ -1,9 +1,10 @@
-import shading { Vec2, direction, vec2 }
+import shading { Rgb, Vec2, direction, vec2 }
 import test_tabs { BrowserTab, TestColor, css, open_blank_tab, open_tab, role, wait }
 import ./life/host { Host }
 import ./life/lagoon { Lagoon }
 import ./life/places
 import ./life/species { Species }
+import ./look/motes { Form, Mote }
 import ./look/reef
 import ./page/camera { Camera }
 
@@ -115,4 +116,50 @@ test "every host and every remora is drawn where it is" {
     shoulders = remora.at + direction(remora.heading) * 0.08
     expect count_near(tab, shoulders, 0.05, is_remora) >= 3
   }
+}
+
+// The first time, in whole tenths of a second, at which something is true of the page's lagoon.
+fn time_when(is_true: fn(Lagoon) -> Bool) -> Duration {
+  var time = 300ms, twin = lagoon_after(300ms)
+  while not is_true(twin) {
+    twin.run(6)
+    time += 100ms
+  }
+
+  time
+}
+
+fn open_lagoon_at(time: Duration) -> BrowserTab {
+  tab = open_lagoon()
+  wait(time - 200ms)
+  draw(tab)
+  tab
+}
+
+fn fresh_motes(lagoon: Lagoon, form: Form, color: Rgb) -> List<Mote> {
+  motes.of_events(lagoon)
+    .filter(mote => mote.form == form and mote.color == color and mote.opacity > 0.25)
+}
+
+test "a bite scatters golden crumbs, and a sprint leaves a white wake" {
+  set_time_limit(3m)
+  time = time_when(
+    twin => fresh_motes(twin, :cloud, motes.foam_color).size > 12
+      and fresh_motes(twin, :speck, motes.crumb_color).size > 20
+  )
+  (tab, twin) = (open_lagoon_at(time), lagoon_after(time))
+
+  crumbs = fresh_motes(twin, :speck, motes.crumb_color).filter(mote => mote.opacity > 0.9)
+  expect crumbs.count(crumb => color_at(tab, crumb.at).r > 150) * 4 > crumbs.size * 3
+  wake = twin.events.filter(event => event.kind is :wake and twin.tick - event.tick < 30)
+  expect wake.count(event => color_at(tab, event.at).r > 150) * 4 > wake.size * 3
+}
+
+test "a host on a ledge raises a pale cloud of sand" {
+  set_time_limit(3m)
+  time = time_when(twin => fresh_motes(twin, :cloud, motes.sand_color).size >= 8)
+  (tab, twin) = (open_lagoon_at(time), lagoon_after(time))
+  clouds = fresh_motes(twin, :cloud, motes.sand_color)
+  expect clouds.all(cloud => (places.nearest_ledge(cloud.at).at - cloud.at).length() < 6)
+  expect clouds.all(cloud => color_at(tab, cloud.at).r > 110 and color_at(tab, cloud.at).b > 120)
 }

@@ -4,6 +4,7 @@ import shading { Vec2, direction, smoothstep }
 import ../rules/manifest { Manifest, Spot }
 import ./cast
 import ./clock
+import ./event { Event }
 import ./host { Deed, Host }
 import ./judgment
 import ./lure { Lure }
@@ -21,6 +22,7 @@ pub type Lagoon {
   pub readonly remoras: List<Remora>,
   pub readonly manifest: Manifest,
   pub readonly lures: List<Lure> = [],
+  pub readonly events: List<Event> = [],
   pub readonly tick: Int = 0,
   lures_dropped: Int = 0,
   rng: Rng,
@@ -61,6 +63,8 @@ pub fn Lagoon.run(edit self, ticks: Int) {
 pub fn Lagoon.step(edit self) {
   @tick += 1
   @age_lures()
+  now = @tick
+  @events.retain(recent => now - recent.tick < event.lifetime_ticks)
   for id in 0..@hosts.size { @move_host(id) }
 
   // A sprint is paid for before it's swum.
@@ -71,6 +75,10 @@ pub fn Lagoon.step(edit self) {
     @move_remora(id)
     if (@tick + id) % ticks_between_looks == 0 { @look_around(id) }
   }
+}
+
+fn Lagoon.report(edit self, take kind: event.Kind, at: Vec2) {
+  @events.push(Event { kind, at, tick: @tick })
 }
 
 // ## Lures
@@ -130,12 +138,17 @@ fn Lagoon.nudge_for(self, id: Size) -> Vec2 {
 
 fn Lagoon.feed_riders(edit self, host: Size, scraps: Size) {
   share = @manifest.share_scraps(host, scraps)
+  var riders = List<Size>()
   for id, passenger in @manifest.passengers {
-    if passenger.rides(host) { @remoras[id].eat(share) }
+    if passenger.rides(host) { riders.push(id) }
   }
+
+  for id in riders { @remoras[id].eat(share) }
+  @report(:bite(host, riders), @hosts[host].body.mouth())
 }
 
 fn Lagoon.scrape_rider(edit self, host: Size) {
+  @report(:rub, @hosts[host].body.at)
   id = @manifest.scrape(host) else return
   outward = (@remoras[id].at - @hosts[host].body.at).normalize_or_zero()
   @remoras[id].tumble((outward + direction(F32(@rng.float()) * 6) * 0.5) * 4)
@@ -147,13 +160,17 @@ fn Lagoon.move_remora(edit self, id: Size) {
   @remoras[id].pass_tick(@is_at_a_lure(id))
   match @manifest.passengers[id].hold {
     :riding(spot) => @remoras[id].cling(@hosts[spot.host], spot)
-    :chasing(spot) => if @remoras[id].chase(@hosts[spot.host], spot) { @land(id) }
+    :chasing(spot) => {
+      if @tick % 2 == 0 { @report(:wake, @remoras[id].at) }
+      if @remoras[id].chase(@hosts[spot.host], spot) { @land(id) }
+    }
     :adrift => @remoras[id].wander(@where_to_wait(id), @time())
   }
 }
 
 fn Lagoon.land(edit self, id: Size) {
   @manifest.land(id)
+  @report(:landing(id), @remoras[id].at)
   if not @remoras[id].is_changing { return }
   for edit bait in @lures {
     if bait.is_near(@remoras[id].at) { bait.changes += 1 }
@@ -186,6 +203,7 @@ fn Lagoon.look_around(edit self, id: Size) {
   for spot in spots {
     if @manifest.leap(id, spot, @remoras[id].sight_of(@hosts[spot.host], spot)) {
       @remoras[id].is_changing = hold is :riding(_)
+      @report(:leap, @remoras[id].at)
       return
     }
   }

@@ -70,6 +70,15 @@ pub fn Body.place_of(self, point: Vec2) -> Vec2 {
   @at + vec2(point.x, point.y * cos(@roll) + @flex(point.x)).rotate(direction(@heading))
 }
 
+pub fn Body.mouth(self) -> Vec2 { @place_of(vec2(nose_length(@species), 0)) }
+
+table nose_length(species: Species) -> F32 {
+  :whale_shark => 4.2
+  :shark       => 2.3
+  :ray         => 1.3
+  :turtle      => 1.8
+}
+
 // The reverse of `place_of`.
 pub fn Body.point_under(self, place: Vec2) -> Vec2 {
   bent = (place - @at).rotate(direction(-@heading))

@@ -5,6 +5,7 @@ import graphics { Fragment, Frame, RenderPass, Texture }
 import shading { Camera2d, Vec2, black, direction, transparent }
 import ../life/lagoon { Lagoon }
 import ../life/places { Ledge }
+import ./motes { Mote }
 import ./reef { Coral }
 import ./seabed { Blade }
 import ./swimmers { Sucker }
@@ -50,6 +51,7 @@ pub fn Scene.draw(self, canvas: HTMLCanvasElement, lagoon: Lagoon, view: Camera2
     })
 
     draw_animals(edit pass, lagoon, water)
+    draw_motes(edit pass, motes.of_events(lagoon), water)
   })
 }
 
@@ -111,5 +113,14 @@ fn Scene.draw_floor(self, edit pass: RenderPass, water: Water) {
     :alpha,
     ledge => reef.ledge_quad(ledge),
     (pixel, ledge) => reef.ledge_color(ledge, pixel.position_2d(), water),
+  )
+}
+
+fn draw_motes(edit pass: RenderPass, all: [Mote], water: Water) {
+  pass.draw_quads(
+    gpu.Buffer.of(all),
+    :alpha,
+    mote => mote.quad(water),
+    (pixel, mote) => mote.color_at(pixel.position_2d(), water),
   )
 }

@@ -1,0 +1,10 @@
+// Something that has just happened, which is kept for a little while so that it can be drawn.
+import shading { Vec2 }
+import ./clock
+
+pub const lifetime_ticks = 3 * clock.ticks_per_second
+
+// A `bite` lists the riders that had a share of it.
+pub type Kind = bite(host: Size, riders: List<Size>) | rub | leap | wake | landing(remora: Size)
+
+pub data Event { kind: Kind, at: Vec2, tick: Int }
