@@ -163,3 +163,28 @@ test "a host on a ledge raises a pale cloud of sand" {
   expect clouds.all(cloud => (places.nearest_ledge(cloud.at).at - cloud.at).length() < 6)
   expect clouds.all(cloud => color_at(tab, cloud.at).r > 110 and color_at(tab, cloud.at).b > 120)
 }
+
+// How many of the pixels on a ring have a certain look.
+fn count_around(
+  tab: BrowserTab,
+  center: Vec2,
+  radius: F32,
+  has_look: fn(TestColor) -> Bool,
+) -> Int {
+  var count = 0
+  for k in 0..40 {
+    if has_look(color_at(tab, center + direction(F32(k) * 0.157) * radius)) { count += 1 }
+  }
+
+  count
+}
+
+test "dark sardines and pale plankton are where hosts go to feed on them" {
+  set_time_limit(3m)
+  (tab, twin) = (open_lagoon_at(8s), lagoon_after(8s))
+  (school, bloom) =
+    (places.patch_at(:sardines, 0, twin.time()), places.patch_at(:plankton, 1, twin.time()))
+  expect not is_under(twin.hosts, school) and not is_under(twin.hosts, bloom)
+  expect count_around(tab, school, 1.7, c => c.g < 105) >= 8
+  expect count_around(tab, bloom, 1.2, c => c.r > 110) >= 8
+}

@@ -12,7 +12,7 @@ import ./water { Water }
 
 pub const crumb_color: Rgb = rgb(1.3, 0.75, 0.2)
 pub const foam_color: Rgb = rgb(0.9, 1, 1)
-pub const sand_color: Rgb = rgb(0.82, 0.86, 0.7)
+pub const sand_color: Rgb = rgb(0.78, 1, 0.88)
 
 pub type Form = speck | ring | cloud
 

@@ -5,6 +5,7 @@ import graphics { Fragment, Frame, RenderPass, Texture }
 import shading { Camera2d, Vec2, black, direction, transparent }
 import ../life/lagoon { Lagoon }
 import ../life/places { Ledge }
+import ./forage { Morsel, Patches }
 import ./motes { Mote }
 import ./reef { Coral }
 import ./seabed { Blade }
@@ -16,13 +17,21 @@ const shadow_offset: F32 = 1.25
 const shadow_rows = 240
 
 // What stays on the GPU from one frame to the next.
-pub type Scene { blades: gpu.Buffer<Blade>, corals: gpu.Buffer<Coral>, ledges: gpu.Buffer<Ledge> }
+pub type Scene {
+  blades: gpu.Buffer<Blade>,
+  corals: gpu.Buffer<Coral>,
+  ledges: gpu.Buffer<Ledge>,
+  sardines: gpu.Buffer<Morsel>,
+  plankton: gpu.Buffer<Morsel>,
+}
 
 pub fn Scene.new() -> Scene {
   Scene {
     blades: gpu.Buffer.of(seabed.blades()),
     corals: gpu.Buffer.of(reef.corals()),
     ledges: gpu.Buffer.of(places.ledges),
+    sardines: gpu.Buffer.of(forage.morsels(520)),
+    plankton: gpu.Buffer.of(forage.morsels(2600)),
   }
 }
 
@@ -50,6 +59,7 @@ pub fn Scene.draw(self, canvas: HTMLCanvasElement, lagoon: Lagoon, view: Camera2
       seabed.sunlit(pixel.sample(floor, uv).rgb(), at, blurred(shadows, uv, view), water)
     })
 
+    @draw_forage(edit pass, lagoon, water)
     draw_animals(edit pass, lagoon, water)
     draw_motes(edit pass, motes.of_events(lagoon), water)
   })
@@ -62,6 +72,23 @@ fn blurred(shadows: Texture, uv: Vec2, view: Camera2d) -> F32 {
   }
 
   sum / 8
+}
+
+fn Scene.draw_forage(self, edit pass: RenderPass, lagoon: Lagoon, water: Water) {
+  (blooms, schools) = (Patches.of(:plankton, water.time), Patches.of(:sardines, water.time))
+  hosts = gpu.Buffer.of(lagoon.hosts.map(host => host.body.at.mix(host.body.mouth(), 0.6)))
+  pass.draw_quads(
+    @plankton,
+    :alpha,
+    speck => forage.plankton_quad(speck, blooms, water),
+    (pixel, speck) => forage.plankton_color(speck, pixel.uv, water),
+  )
+  pass.draw_quads(
+    @sardines,
+    :alpha,
+    sardine => forage.sardine_quad(sardine, schools, hosts.items(), water),
+    (pixel, sardine) => forage.sardine_color(sardine, pixel.uv, water),
+  )
 }
 
 // Each host is drawn with its own riders, so that one which passes above hides both.
