@@ -3,6 +3,7 @@ import browser
 import gpu
 import graphics
 import ./look/scene { Scene }
+import ./page/pointer
 import ./page/state
 
 var screen: HTMLCanvasElement? = none
@@ -41,6 +42,11 @@ view Page() {
       role="img"
       aria-label="A blue lagoon from above, where remoras ride on turtles, rays and sharks."
       on.mount={@screen = element}
+      on.pointerdown={pointer.press(event)}
+      on.pointermove={pointer.move(event)}
+      on.pointerup={pointer.lift(event)}
+      on.pointercancel={pointer.cancel(event)}
+      on.wheel={pointer.turn_wheel(event)}
     ></canvas>
     if @has_gpu == false {
       <p class="no-gpu" role="alert">"This page needs a browser that has WebGPU."</p>

@@ -186,5 +186,59 @@ test "dark sardines and pale plankton are where hosts go to feed on them" {
     (places.patch_at(:sardines, 0, twin.time()), places.patch_at(:plankton, 1, twin.time()))
   expect not is_under(twin.hosts, school) and not is_under(twin.hosts, bloom)
   expect count_around(tab, school, 1.7, c => c.g < 105) >= 8
-  expect count_around(tab, bloom, 1.2, c => c.r > 110) >= 8
+  expect count_around(tab, bloom, 1.2, c => c.r > 90) >= 8
+  expect count_around(tab, vec2(10, 0), 1.2, c => c.r > 90) < 4
+}
+
+fn point_at(tab: BrowserTab, place: Vec2) {
+  pixel = opening_view.pixel_of(place)
+  tab.point_at(css("canvas"), F64(pixel.x), F64(pixel.y))
+}
+
+fn tap(tab: BrowserTab, place: Vec2) {
+  point_at(tab, place)
+  tab.pointer_down()
+  tab.pointer_up()
+}
+
+fn drag(tab: BrowserTab, from: Vec2, to: Vec2) {
+  point_at(tab, from)
+  tab.pointer_down()
+  point_at(tab, to)
+  tab.pointer_up()
+}
+
+fn shows_float(tab: BrowserTab, place: Vec2) -> Bool {
+  color = color_at(tab, place)
+  color.r > 200 and color.g < 110
+}
+
+test "a tap drops a lure, a drag tows it, and another tap lifts it" {
+  set_time_limit(3m)
+  (first, second) = (vec2(9, 3), vec2(11, -1))
+  tab = open_lagoon()
+  tap(tab, first)
+  draw(tab)
+  expect shows_float(tab, first)
+
+  drag(tab, first, second)
+  draw(tab)
+  expect shows_float(tab, second) and not shows_float(tab, first)
+
+  tap(tab, second)
+  draw(tab)
+  expect not shows_float(tab, second)
+}
+
+test "the wheel zooms, and a drag on open water moves the view and drops nothing" {
+  set_time_limit(3m)
+  (lure, grip, shift) = (vec2(2, -1), vec2(13, 5), vec2(-3, 2))
+  tab = open_lagoon()
+  tap(tab, lure)
+  point_at(tab, Vec2.zero())
+  for _ in 0..12 { tab.scroll_by(css("canvas"), 0, -500) }
+  drag(tab, grip, grip + shift)
+  draw(tab)
+  expect shows_float(tab, lure * 5 + shift)
+  expect not shows_float(tab, grip + shift)
 }

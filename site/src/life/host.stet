@@ -181,7 +181,10 @@ fn Host.course(self, time: F32, nudge: Vec2) -> Vec2 {
     }
     :lured(bait) => {
       Lane { radius, sense } = lane(@body.species)
-      @toward(point_on_orbit(@body.at, bait, radius, sense), nudge * 0.3) * 1.2
+
+      // It hangs back from a neighbor that's ahead, which spreads them out round the lane.
+      pace = 1.2 + clamp(nudge.dot(direction(@body.heading)) * 0.7, -0.7, 0.3)
+      @toward(point_on_orbit(@body.at, bait, radius, sense), nudge * 0.3) * pace
     }
 
     // Nothing turns it aside from a ledge, and it slows to turn, so it can't circle one for ever.

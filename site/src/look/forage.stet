@@ -69,11 +69,11 @@ pub fn plankton_quad(speck: Morsel, patches: Patches, water: Water) -> Quad {
   at = patches.home_of(speck)
     + direction(arm * (tau / 3) - out * 0.7 + water.time * 0.12) * out
     + wobble
-  Quad.square(at, max(0.035 + speck.luck.z * 0.03, water.pixel * 1.2))
+  Quad.square(at, max(0.025 + speck.luck.z * 0.03, water.pixel * 1.2))
 }
 
 pub fn plankton_color(speck: Morsel, uv: Vec2, water: Water) -> Rgba {
   twinkle = mix(0.35, 1, saturate(sin(water.time * 2 + speck.luck.z * 400)))
   fade = smoothstep(1.1, 0.4, speck.luck.y) * smoothstep(0.5, 0.2, (uv - vec2(0.5, 0.5)).length())
-  rgb(0.8, 1, 0.55).with_alpha(twinkle * fade * 0.7)
+  rgb(0.6, 1, 0.6).with_alpha(twinkle * fade * 0.6)
 }

@@ -5,6 +5,7 @@ import graphics { Fragment, Frame, RenderPass, Texture }
 import shading { Camera2d, Vec2, black, direction, transparent }
 import ../life/lagoon { Lagoon }
 import ../life/places { Ledge }
+import ./buoy { Buoy }
 import ./forage { Morsel, Patches }
 import ./motes { Mote }
 import ./reef { Coral }
@@ -37,6 +38,7 @@ pub fn Scene.new() -> Scene {
 
 pub fn Scene.draw(self, canvas: HTMLCanvasElement, lagoon: Lagoon, view: Camera2d) {
   var frame = Frame.new(canvas)
+  buoys = gpu.Buffer.of(lagoon.lures.map(lure => Buoy.of(lure)))
   water = Water { time: lagoon.time(), pixel: view.size.y / F32(frame.height) }
 
   floor = frame.render_to_texture(frame.width, frame.height, transparent, (edit pass) => {
@@ -59,9 +61,21 @@ pub fn Scene.draw(self, canvas: HTMLCanvasElement, lagoon: Lagoon, view: Camera2
       seabed.sunlit(pixel.sample(floor, uv).rgb(), at, blurred(shadows, uv, view), water)
     })
 
+    pass.draw_quads(
+      buoys,
+      :alpha,
+      buoy => buoy.scent_quad(),
+      (pixel, buoy) => buoy.scent_color(pixel.position_2d(), water),
+    )
     @draw_forage(edit pass, lagoon, water)
     draw_animals(edit pass, lagoon, water)
     draw_motes(edit pass, motes.of_events(lagoon), water)
+    pass.draw_quads(
+      buoys,
+      :premultiplied,
+      buoy => buoy.float_quad(),
+      (pixel, buoy) => buoy.float_color(pixel.position_2d(), water),
+    )
   })
 }
 

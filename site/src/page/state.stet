@@ -1,5 +1,6 @@
 // What the page knows, and all the ways in which that changes.
-import shading { vec2 }
+import shading { Vec2, vec2 }
+import extra/gestures { Motion }
 import ../life/clock
 import ../life/lagoon { Lagoon }
 import ./camera { Camera }
@@ -24,3 +25,14 @@ pub fn advance(seconds: F64) {
     @owed_ticks -= 1
   }
 }
+
+pub fn move_camera(motion: Motion) {
+  @camera.pan(vec2(F32(motion.dx), F32(motion.dy)))
+  @camera.zoom_about(vec2(F32(motion.x), F32(motion.y)), F32(motion.scale))
+}
+
+pub fn drop_lure(at: Vec2) { @lagoon.drop_lure(at) }
+
+pub fn tow_lure(id: Int, to: Vec2) { @lagoon.tow_lure(id, to) }
+
+pub fn lift_lure(id: Int) { @lagoon.lift_lure(id) }

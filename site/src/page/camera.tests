@@ -1,0 +1,28 @@
+test "zooming keeps the place that's under the pointer" {
+  var camera = Camera { window: vec2(800, 500) }
+  pixel = vec2(500, 200)
+  place = camera.place_under(pixel)
+  camera.zoom_about(pixel, 3)
+  expect camera.zoom == 3 and (camera.pixel_of(place) - pixel).length() < 0.1
+}
+
+test "the water follows a drag" {
+  var camera = Camera { window: vec2(800, 500), zoom: 3 }
+  camera.pan(vec2(60, -40))
+  expect (camera.pixel_of(Vec2.zero()) - vec2(460, 210)).length() < 0.1
+}
+
+test "a phone can zoom out to the whole lagoon" {
+  var camera = Camera { window: vec2(390, 800) }
+  camera.zoom_about(vec2(0, 0), 0.01)
+  expect places.half_size.x * 2 < camera.view().size.x < places.half_size.x * 3
+}
+
+test "the lagoon can't be lost" (moves: List<(i16, i16, u8)>) {
+  var camera = Camera { window: vec2(800, 500) }
+  for (x, y, scale) in moves {
+    camera.pan(vec2(F32(x), F32(y)))
+    camera.zoom_about(vec2(F32(x), F32(y)), F32(scale) / 64)
+    expect places.outwardness(camera.center) < 1.5
+  }
+}

@@ -1,0 +1,42 @@
+// What the mouse and fingers do on the water.
+import shading { Vec2, vec2 }
+import extra/gestures
+import ./picking { Target }
+import ./state
+
+var pointers = gestures.Pointers.new()
+
+// What was under the pointer when it went down. An animal may have swum on by the time it's lifted.
+var pressed = Target.water
+
+fn pixel_of(event: PointerEvent) -> Vec2 { vec2(F32(event.x), F32(event.y)) }
+
+pub fn press(event: PointerEvent) {
+  @pointers.press(event)
+  @pressed = picking.target_at(state.lagoon, state.camera, pixel_of(event))
+}
+
+pub fn move(event: PointerEvent) {
+  motion = @pointers.move(event) else return
+  if @pressed is :lure(id) and motion.pointer_count == 1 {
+    state.tow_lure(id, state.camera.place_under(pixel_of(event)))
+  } else {
+    state.move_camera(motion)
+  }
+}
+
+pub fn lift(event: PointerEvent) {
+  is_tap = @pointers.lift(event)
+  if not is_tap { return }
+  match @pressed {
+    :lure(id) => state.lift_lure(id)
+    :water => state.drop_lure(state.camera.place_under(pixel_of(event)))
+  }
+}
+
+pub fn cancel(event: PointerEvent) { @pointers.cancel(event) }
+
+pub fn turn_wheel(event: PointerEvent) {
+  event.prevent_default()
+  state.move_camera(gestures.wheel(event, always_zooms: true))
+}
