@@ -2,7 +2,8 @@
 import browser
 import gpu
 import graphics
-import ./look/scene { Scene }
+import ./look/layers { Scenery }
+import ./look/scene
 import ./page/pointer
 import ./page/state
 
@@ -25,14 +26,14 @@ task find_gpu {
 task play {
   run while @has_gpu == true and @screen is some(canvas)
 
-  var scene = Scene()
+  scenery = Scenery()
   var last_frame = await Window.next_frame()
   loop {
     now = await Window.next_frame()
     state.advance((now - last_frame) / 1000.0)
     last_frame = now
     graphics.resize_to_display(canvas, most_pixels: 3_000_000)
-    scene.draw(canvas, state.lagoon, state.camera.view())
+    scene.draw(canvas, scenery, state.lagoon, state.camera.view(), state.traced)
   }
 }
 

@@ -242,3 +242,22 @@ test "the wheel zooms, and a drag on open water moves the view and drops nothing
   expect shows_float(tab, lure * 5 + shift)
   expect not shows_float(tab, grip + shift)
 }
+
+fn is_thread(color: TestColor) -> Bool { color.r > 200 and color.g < 170 and color.b > color.g }
+
+test "a tap on a remora shows where it has ridden, and another puts the thread away" {
+  set_time_limit(3m)
+  id = 4
+  tab = open_lagoon()
+  wait(1s)
+  tap(tab, lagoon_after(1s).remoras[id].at)
+  draw(tab)
+
+  twin = lagoon_after(1200ms)
+  rides = twin.journeys[id].trail.filter(mark => mark.stage is :riding(_) and mark.tick % 60 == 0)
+  expect rides.count(mark => is_thread(color_at(tab, mark.at))) * 4 > rides.size * 3 > 30
+
+  tap(tab, twin.remoras[id].at)
+  draw(tab)
+  expect not rides.any(mark => is_thread(color_at(tab, mark.at)))
+}

@@ -6,6 +6,7 @@ import ./cast
 import ./clock
 import ./event { Event }
 import ./host { Deed, Host }
+import ./journey { Journey }
 import ./judgment
 import ./lure { Lure }
 import ./places
@@ -16,10 +17,11 @@ const ticks_between_looks = 20
 
 pub const most_lures = 3
 
-// An animal's id is its position in `hosts` or `remoras`.
+// An animal's id is its position in `hosts`, or in `remoras` and `journeys`.
 pub type Lagoon {
   pub readonly hosts: List<Host>,
   pub readonly remoras: List<Remora>,
+  pub readonly journeys: List<Journey>,
   pub readonly manifest: Manifest,
   pub readonly lures: List<Lure> = [],
   pub readonly events: List<Event> = [],
@@ -38,7 +40,8 @@ pub fn Lagoon.new(seed: Int) -> Lagoon {
     remoras.push(Remora { name, at, heading, fussiness })
   }
 
-  Lagoon { hosts, remoras, manifest: Manifest(remoras.size, 7000), rng }
+  journeys = List.filled(remoras.size, Journey())
+  Lagoon { hosts, remoras, journeys, manifest: Manifest(remoras.size, 7000), rng }
 }
 
 // The lagoon that the page opens on, which has run long enough for the remoras to get aboard.
@@ -54,6 +57,16 @@ pub fn Lagoon.time(self) -> F32 { clock.to_seconds(@tick) }
 pub fn Lagoon.host_of(self, id: Size) -> Int? {
   :riding(spot) = @manifest.passengers[id].hold else return none
   spot.host
+}
+
+// The ids of a host's riders, or with none, of the remoras that are in the water.
+pub fn Lagoon.remoras_on(self, host: Int?) -> List<Size> {
+  var ids = List<Size>()
+  for id in 0..@remoras.size {
+    if @host_of(id) == host { ids.push(id) }
+  }
+
+  ids
 }
 
 pub fn Lagoon.run(edit self, ticks: Int) {
@@ -74,6 +87,7 @@ pub fn Lagoon.step(edit self) {
     if hold is :chasing(_) and @manifest.passengers[id].hold is :adrift { @miss(id) }
     @move_remora(id)
     if (@tick + id) % ticks_between_looks == 0 { @look_around(id) }
+    @journeys[id].record(@remoras[id].at, @manifest.passengers[id].hold, @tick)
   }
 }
 
@@ -138,11 +152,7 @@ fn Lagoon.nudge_for(self, id: Size) -> Vec2 {
 
 fn Lagoon.feed_riders(edit self, host: Size, scraps: Size) {
   share = @manifest.share_scraps(host, scraps)
-  var riders = List<Size>()
-  for id, passenger in @manifest.passengers {
-    if passenger.rides(host) { riders.push(id) }
-  }
-
+  riders = @remoras_on(host)
   for id in riders { @remoras[id].eat(share) }
   @report(:bite(host, riders), @hosts[host].body.mouth())
 }

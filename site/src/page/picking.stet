@@ -6,7 +6,7 @@ import ./camera { Camera }
 // A fingertip covers this many pixels each way, so it hits small things from that far off.
 const fingertip: F32 = 20
 
-pub type Target = lure(id: Int) | water
+pub type Target = lure(id: Int) | remora(id: Size) | water
 
 pub fn target_at(lagoon: Lagoon, camera: Camera, pixel: Vec2) -> Target {
   at = camera.place_under(pixel)
@@ -15,5 +15,15 @@ pub fn target_at(lagoon: Lagoon, camera: Camera, pixel: Vec2) -> Target {
     return :lure(lure.id)
   }
 
-  :water
+  nearest = nearest_remora(lagoon, at)
+  if (lagoon.remoras[nearest].at - at).length() < reach { :remora(nearest) } else { :water }
+}
+
+fn nearest_remora(lagoon: Lagoon, at: Vec2) -> Size {
+  var nearest: Size = 0
+  for id, remora in lagoon.remoras {
+    if (remora.at - at).length() < (lagoon.remoras[nearest].at - at).length() { nearest = id }
+  }
+
+  nearest
 }

@@ -30,6 +30,7 @@ pub fn lift(event: PointerEvent) {
   if not is_tap { return }
   match @pressed {
     :lure(id) => state.lift_lure(id)
+    :remora(id) => state.trace(if state.traced == id { none } else { id })
     :water => state.drop_lure(state.camera.place_under(pixel_of(event)))
   }
 }

@@ -11,6 +11,9 @@ const longest_frame = 0.1
 pub var lagoon = Lagoon.opening()
 pub var camera = Camera { window: vec2(1280, 800) }
 
+// The remora whose thread is shown.
+pub var traced: Size? = none
+
 // The part of a tick that has passed but hasn't been run. It starts at a half, so that frames
 // which come a little early or late still get one tick each.
 var owed_ticks = 0.5
@@ -36,3 +39,5 @@ pub fn drop_lure(at: Vec2) { @lagoon.drop_lure(at) }
 pub fn tow_lure(id: Int, to: Vec2) { @lagoon.tow_lure(id, to) }
 
 pub fn lift_lure(id: Int) { @lagoon.lift_lure(id) }
+
+pub fn trace(id: Size?) { @traced = id }
