@@ -5,3 +5,44 @@ html, body { height: 100%; margin: 0; overflow: hidden; background: #06375c; }
 main { color: #f2fbff; background: none; }
 canvas { position: fixed; inset: 0; width: 100%; height: 100%; touch-action: none; }
 .no-gpu { position: fixed; inset: 45% 1rem auto; text-align: center; font-size: 1.2rem; }
+
+:root { --thread: #ff5c9e; --gold: #ffc65c; --faint: #a9d3e6; --edge: 14px; }
+
+.glass {
+  position: fixed;
+  border-radius: 14px;
+  background: rgb(4 36 62 / 0.8);
+  backdrop-filter: blur(10px);
+  box-shadow: 0 4px 22px rgb(0 20 40 / 0.3), inset 0 0 0 1px rgb(255 255 255 / 0.1);
+}
+.glass :is(h1, h2, p, dl, dd, ol) { margin: 0; }
+.glass small { color: var(--faint); }
+.glass button { color: inherit; border: 0; background: none; box-shadow: none; }
+.glass button:hover { background: rgb(255 255 255 / 0.14); }
+.glass button[aria-pressed="true"] { color: #04243e; background: #bdf1ff; }
+
+/* The traced remora's card */
+.passenger { top: var(--edge); right: var(--edge); width: 18.5rem; padding: 0.8rem 1rem; display: grid; gap: 0.6rem; font-size: 0.85rem; }
+.passenger :is(header, footer, li) { display: flex; justify-content: space-between; align-items: center; gap: 0.5rem; }
+.passenger header { align-items: start; }
+.passenger hgroup { display: block; }
+.passenger h2 { font: italic 600 1.45rem/1.2 Georgia, serif; color: var(--thread); }
+.passenger .whereabouts { color: inherit; font-size: inherit; }
+.passenger .thought { min-height: 2.7em; line-height: 1.35; font-style: italic; color: var(--gold); }
+.passenger footer button { box-shadow: inset 0 0 0 1px rgb(255 255 255 / 0.3); }
+
+.gauges { display: grid; gap: 0.15rem; }
+.gauges div { display: grid; grid-template-columns: 3.3rem 1fr 5.8rem; align-items: center; gap: 0.5rem; }
+.gauges :is(dt, dd) { font: inherit; text-align: right; color: inherit; font-variant-numeric: tabular-nums; }
+.gauges dt { text-align: left; color: var(--faint); }
+.gauges .bar { height: 6px; border-radius: 3px; overflow: hidden; background: rgb(255 255 255 / 0.15); }
+.gauges .bar span { display: block; height: 100%; background: #7fe9ff; }
+.gauges div:nth-child(2) span { background: var(--gold); }
+.gauges div:nth-child(3) span { background: #c9b3ff; }
+
+/* Its journey, as stops on a line */
+.legs { list-style: none; padding: 0; background: linear-gradient(var(--thread), var(--thread)) 4px 50% / 3px calc(100% - 1.5rem) no-repeat; }
+.legs li { height: 1.5rem; margin: 0; font-size: 0.8rem; white-space: nowrap; }
+.legs li::before { content: ""; flex: none; box-sizing: border-box; width: 11px; height: 11px; border: 2px solid white; border-radius: 50%; background: #04243e; }
+.legs li.mishap::before { border-color: var(--gold); background: var(--gold); }
+.legs span { flex: 1; overflow: hidden; text-overflow: ellipsis; }

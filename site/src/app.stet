@@ -4,6 +4,7 @@ import gpu
 import graphics
 import ./look/layers { Scenery }
 import ./look/scene
+import ./page/card { Card }
 import ./page/pointer
 import ./page/state
 
@@ -49,6 +50,7 @@ view Page() {
       on.pointercancel={pointer.cancel(event)}
       on.wheel={pointer.turn_wheel(event)}
     ></canvas>
+    if state.traced is some(id) { <Card id={id}/> }
     if @has_gpu == false {
       <p class="no-gpu" role="alert">"This page needs a browser that has WebGPU."</p>
     }

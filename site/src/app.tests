@@ -1,56 +1,17 @@
 import shading { Rgb, Vec2, direction, vec2 }
-import test_tabs { BrowserTab, TestColor, css, open_blank_tab, open_tab, role, wait }
+import test_tabs { TestColor, css, open_tab, role, wait }
 import ./life/host { Host }
 import ./life/lagoon { Lagoon }
 import ./life/places
 import ./life/species { Species }
 import ./look/motes { Form, Mote }
 import ./look/reef
-import ./page/camera { Camera }
+import ./viewer {
+  color_at, count_around, count_near, drag, draw, is_thread, lagoon_after, open_lagoon,
+  open_lagoon_at, point_at, shows_float, tap, time_when,
+}
 
 with test_tabs
-
-// The GPU is drawn in software, so the window is small, and is only drawn just before a look.
-const opening_view = Camera { window: vec2(800, 500) }
-
-fn open_lagoon() -> BrowserTab {
-  tab = open_blank_tab()
-  tab.add_gpu()
-  tab.resize(800, 500)
-  tab.set_frame_rate(10)
-  tab.set_gpu_drawing(false)
-  tab.visit("/")
-  tab
-}
-
-fn draw(tab: BrowserTab) {
-  tab.set_gpu_drawing(true)
-  wait(200ms)
-  tab.set_gpu_drawing(false)
-}
-
-// The page's lagoon, worked out again, once this much time has passed. The page spends its first
-// frame on starting its clock.
-fn lagoon_after(time: Duration) -> Lagoon {
-  var twin = Lagoon.opening()
-  twin.run((time.ms() / 100 - 1) * 6)
-  twin
-}
-
-fn color_at(tab: BrowserTab, place: Vec2) -> TestColor {
-  pixel = opening_view.pixel_of(place)
-  tab.color_at(css("canvas"), F64(pixel.x), F64(pixel.y))
-}
-
-// How many of nine pixels, `gap` meters apart around a place, have a certain look.
-fn count_near(tab: BrowserTab, place: Vec2, gap: F32, has_look: fn(TestColor) -> Bool) -> Int {
-  var count = 0
-  for k in 0..9 {
-    if has_look(color_at(tab, place + vec2(F32(k % 3 - 1), F32(k / 3 - 1)) * gap)) { count += 1 }
-  }
-
-  count
-}
 
 fn is_water(color: TestColor) -> Bool { color.b > 140 and color.b >= color.g > color.r + 40 }
 
@@ -118,24 +79,6 @@ test "every host and every remora is drawn where it is" {
   }
 }
 
-// The first time, in whole tenths of a second, at which something is true of the page's lagoon.
-fn time_when(is_true: fn(Lagoon) -> Bool) -> Duration {
-  var time = 300ms, twin = lagoon_after(300ms)
-  while not is_true(twin) {
-    twin.run(6)
-    time += 100ms
-  }
-
-  time
-}
-
-fn open_lagoon_at(time: Duration) -> BrowserTab {
-  tab = open_lagoon()
-  wait(time - 200ms)
-  draw(tab)
-  tab
-}
-
 fn fresh_motes(lagoon: Lagoon, form: Form, color: Rgb) -> List<Mote> {
   motes.of_events(lagoon)
     .filter(mote => mote.form == form and mote.color == color and mote.opacity > 0.25)
@@ -164,21 +107,6 @@ test "a host on a ledge raises a pale cloud of sand" {
   expect clouds.all(cloud => color_at(tab, cloud.at).r > 110 and color_at(tab, cloud.at).b > 120)
 }
 
-// How many of the pixels on a ring have a certain look.
-fn count_around(
-  tab: BrowserTab,
-  center: Vec2,
-  radius: F32,
-  has_look: fn(TestColor) -> Bool,
-) -> Int {
-  var count = 0
-  for k in 0..40 {
-    if has_look(color_at(tab, center + direction(F32(k) * 0.157) * radius)) { count += 1 }
-  }
-
-  count
-}
-
 test "dark sardines and pale plankton are where hosts go to feed on them" {
   set_time_limit(3m)
   (tab, twin) = (open_lagoon_at(8s), lagoon_after(8s))
@@ -188,29 +116,6 @@ test "dark sardines and pale plankton are where hosts go to feed on them" {
   expect count_around(tab, school, 1.7, c => c.g < 105) >= 8
   expect count_around(tab, bloom, 1.2, c => c.r > 90) >= 8
   expect count_around(tab, vec2(10, 0), 1.2, c => c.r > 90) < 4
-}
-
-fn point_at(tab: BrowserTab, place: Vec2) {
-  pixel = opening_view.pixel_of(place)
-  tab.point_at(css("canvas"), F64(pixel.x), F64(pixel.y))
-}
-
-fn tap(tab: BrowserTab, place: Vec2) {
-  point_at(tab, place)
-  tab.pointer_down()
-  tab.pointer_up()
-}
-
-fn drag(tab: BrowserTab, from: Vec2, to: Vec2) {
-  point_at(tab, from)
-  tab.pointer_down()
-  point_at(tab, to)
-  tab.pointer_up()
-}
-
-fn shows_float(tab: BrowserTab, place: Vec2) -> Bool {
-  color = color_at(tab, place)
-  color.r > 200 and color.g < 110
 }
 
 test "a tap drops a lure, a drag tows it, and another tap lifts it" {
@@ -242,8 +147,6 @@ test "the wheel zooms, and a drag on open water moves the view and drops nothing
   expect shows_float(tab, lure * 5 + shift)
   expect not shows_float(tab, grip + shift)
 }
-
-fn is_thread(color: TestColor) -> Bool { color.r > 200 and color.g < 170 and color.b > color.g }
 
 test "a tap on a remora shows where it has ridden, and another puts the thread away" {
   set_time_limit(3m)

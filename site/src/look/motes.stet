@@ -114,9 +114,9 @@ fn add_ripple(edit motes: List<Mote>, at: Vec2, age: F32, color: Rgb) {
   motes.push(Mote {
     form: :ring,
     at,
-    radius: 0.2 + (1 - exp(age * -4)) * 0.75,
+    radius: 0.15 + (1 - exp(age * -5)) * 0.4,
     color,
-    opacity: 1 - age / 0.8,
+    opacity: 0.8 - age,
   })
 }
 

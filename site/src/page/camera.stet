@@ -3,6 +3,7 @@ import shading { Camera2d, Vec2, vec2 }
 import ../life/places
 
 const closest_zoom: F32 = 5
+const following_zoom: F32 = 2
 
 // The reef, and a little of the ocean beyond it.
 const bounds: Vec2 = places.half_size * 1.28
@@ -36,6 +37,13 @@ pub fn Camera.zoom_about(edit self, pixel: Vec2, factor: F32) {
   widest_zoom = @zoom / (bounds * 2 / @view().size).max_abs_component()
   @zoom = min(max(@zoom * factor, widest_zoom), closest_zoom)
   @look_at(@center + anchor - @place_under(pixel))
+}
+
+// Closes in on a moving place, over a second or two.
+pub fn Camera.follow(edit self, place: Vec2, seconds: F32) {
+  pull = min(seconds * 3.5, 1)
+  @zoom += max(following_zoom - @zoom, 0) * pull
+  @look_at(@center.mix(place, pull))
 }
 
 fn Camera.look_at(edit self, place: Vec2) {

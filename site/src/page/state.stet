@@ -11,8 +11,9 @@ const longest_frame = 0.1
 pub var lagoon = Lagoon.opening()
 pub var camera = Camera { window: vec2(1280, 800) }
 
-// The remora whose thread is shown.
+// The remora whose thread is shown, and whether the camera follows it.
 pub var traced: Size? = none
+pub var is_riding_along = false
 
 // The part of a tick that has passed but hasn't been run. It starts at a half, so that frames
 // which come a little early or late still get one tick each.
@@ -27,9 +28,15 @@ pub fn advance(seconds: F64) {
     @lagoon.step()
     @owed_ticks -= 1
   }
+
+  if @is_riding_along and @traced is some(id) {
+    @camera.follow(@lagoon.remoras[id].at, F32(seconds))
+  }
 }
 
 pub fn move_camera(motion: Motion) {
+  // A drag or a zoom out would fight with a camera that's following.
+  if motion.pointer_count > 0 or motion.scale <= 1 { @is_riding_along = false }
   @camera.pan(vec2(F32(motion.dx), F32(motion.dy)))
   @camera.zoom_about(vec2(F32(motion.x), F32(motion.y)), F32(motion.scale))
 }
@@ -40,4 +47,9 @@ pub fn tow_lure(id: Int, to: Vec2) { @lagoon.tow_lure(id, to) }
 
 pub fn lift_lure(id: Int) { @lagoon.lift_lure(id) }
 
-pub fn trace(id: Size?) { @traced = id }
+pub fn trace(id: Size?) {
+  @traced = id
+  if id is none { @is_riding_along = false }
+}
+
+pub fn toggle_riding_along() { @is_riding_along = not @is_riding_along }

@@ -1,0 +1,80 @@
+// How the page puts the lagoon into words.
+import ../life/clock
+import ../life/host { Host }
+import ../life/journey { Happening, Journey }
+import ../life/judgment
+import ../life/lagoon { Lagoon }
+import ../rules/sprint { Energy }
+
+pub fn full_name(host: Host) -> Text { "{host.name} the {host.body.species.label}" }
+
+pub fn whereabouts(lagoon: Lagoon, id: Size) -> Text {
+  match lagoon.manifest.passengers[id].hold {
+    :riding(spot) => "Riding {full_name(lagoon.hosts[spot.host])}"
+    :chasing(spot) => "Sprinting for {full_name(lagoon.hosts[spot.host])}"
+    :adrift => "In open water"
+  }
+}
+
+pub fn thought(lagoon: Lagoon, id: Size) -> Text {
+  if lagoon.manifest.passengers[id].hold is :chasing(_) { return "I can make it!" }
+  if lagoon.host_of(id) is some(host) and lagoon.hosts[host].is_fed_up() {
+    return "Not the ledge! Anyone passing?"
+  }
+
+  match lagoon.remoras[id].thought {
+    :settling => "Let's see what the food is like here."
+    :dazed => "Ow. Give me a moment."
+    :searching => "I need a lift."
+    :cannot_catch(host) => "I like the look of {lagoon.hosts[host].name}, but I'd never catch up."
+    :staying => verdict(lagoon.rating(id) else 0)
+  }
+}
+
+fn verdict(rating: F32) -> Str {
+  if rating > 0.35 {
+    "This is the life."
+  } else if rating > 0 {
+    "It'll do, until something better comes by."
+  } else {
+    "A poor ride, and nothing better in sight."
+  }
+}
+
+// How far a remora could sprint, rounded down so that it never promises too much.
+pub fn sprint_range(energy: Energy) -> Text {
+  ticks = min(energy / sprint.cost_per_tick, sprint.longest_ticks)
+  decimeters = ticks * sprint.speed / 100
+  "{decimeters / 10}.{decimeters % 10} m sprint"
+}
+
+pub fn meals(scraps_a_second: F32) -> Str {
+  fullness = judgment.fullness(scraps_a_second)
+  if fullness > 0.6 { "plenty" } else if fullness > 0.25 { "some" } else { "few" }
+}
+
+pub fn spots_taken(lagoon: Lagoon, host: Int) -> Text {
+  "{lagoon.manifest.rider_count(host)} of {lagoon.hosts[host].capacity()} spots"
+}
+
+pub fn leg(lagoon: Lagoon, happening: Happening) -> Text {
+  match happening {
+    :boarded(host) => "Boarded {full_name(lagoon.hosts[host])}"
+    :scraped_off(host) => "Scraped off by {lagoon.hosts[host].name}"
+    :missed(host) => "Just missed {lagoon.hosts[host].name}"
+  }
+}
+
+pub fn time_ago(ticks: Int) -> Text {
+  seconds = ticks / clock.ticks_per_second
+  if seconds < 60 { "{seconds} s ago" } else { "{seconds / 60} min ago" }
+}
+
+pub fn totals(journey: Journey) -> Text {
+  "{journey.rides.with_noun("ride", "rides")}, carried {journey.meters_carried.to_fixed(0)} m"
+}
+
+expect [0, 1999, 2000, 10_000].map(energy => sprint_range(energy))
+  == ["0.0 m sprint", "1.9 m sprint", "2.0 m sprint", "6.0 m sprint"]
+
+expect [59, 3599, 3600].map(time_ago) == ["0 s ago", "59 s ago", "1 min ago"]

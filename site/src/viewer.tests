@@ -1,0 +1,104 @@
+// What the page's tests share: ways to open the lagoon, touch it and look at it.
+import shading { Vec2, direction, vec2 }
+import test_tabs { BrowserTab, TestColor, css, open_blank_tab, wait }
+import ./life/lagoon { Lagoon }
+import ./page/camera { Camera }
+
+// The GPU is drawn in software, so the window is small, and is only drawn just before a look.
+pub const opening_view = Camera { window: vec2(800, 500) }
+
+pub fn open_lagoon() -> BrowserTab {
+  tab = open_blank_tab()
+  tab.add_gpu()
+  tab.resize(800, 500)
+  tab.set_frame_rate(10)
+  tab.set_gpu_drawing(false)
+  tab.visit("/")
+  tab
+}
+
+pub fn draw(tab: BrowserTab) {
+  tab.set_gpu_drawing(true)
+  wait(200ms)
+  tab.set_gpu_drawing(false)
+}
+
+// The page's lagoon, worked out again, once this much time has passed.
+pub fn lagoon_after(time: Duration) -> Lagoon {
+  var twin = Lagoon.opening()
+  twin.run(time.ms() / 100 * 6)
+  twin
+}
+
+pub fn color_at(tab: BrowserTab, place: Vec2) -> TestColor {
+  pixel = opening_view.pixel_of(place)
+  tab.color_at(css("canvas"), F64(pixel.x), F64(pixel.y))
+}
+
+// How many of nine pixels, `gap` meters apart around a place, have a certain look.
+pub fn count_near(tab: BrowserTab, place: Vec2, gap: F32, has_look: fn(TestColor) -> Bool) -> Int {
+  var count = 0
+  for k in 0..9 {
+    if has_look(color_at(tab, place + vec2(F32(k % 3 - 1), F32(k / 3 - 1)) * gap)) { count += 1 }
+  }
+
+  count
+}
+
+// The first time, in whole tenths of a second, at which something is true of the page's lagoon.
+pub fn time_when(is_true: fn(Lagoon) -> Bool) -> Duration {
+  var time = 300ms, twin = lagoon_after(300ms)
+  while not is_true(twin) {
+    twin.run(6)
+    time += 100ms
+  }
+
+  time
+}
+
+pub fn open_lagoon_at(time: Duration) -> BrowserTab {
+  tab = open_lagoon()
+  wait(time - 200ms)
+  draw(tab)
+  tab
+}
+
+// How many of the pixels on a ring have a certain look.
+pub fn count_around(
+  tab: BrowserTab,
+  center: Vec2,
+  radius: F32,
+  has_look: fn(TestColor) -> Bool,
+) -> Int {
+  var count = 0
+  for k in 0..40 {
+    if has_look(color_at(tab, center + direction(F32(k) * 0.157) * radius)) { count += 1 }
+  }
+
+  count
+}
+
+pub fn point_at(tab: BrowserTab, place: Vec2) {
+  pixel = opening_view.pixel_of(place)
+  tab.point_at(css("canvas"), F64(pixel.x), F64(pixel.y))
+}
+
+pub fn tap(tab: BrowserTab, place: Vec2) {
+  point_at(tab, place)
+  tab.pointer_down()
+  tab.pointer_up()
+}
+
+pub fn drag(tab: BrowserTab, from: Vec2, to: Vec2) {
+  point_at(tab, from)
+  tab.pointer_down()
+  point_at(tab, to)
+  tab.pointer_up()
+}
+
+pub fn shows_float(tab: BrowserTab, place: Vec2) -> Bool {
+  color = color_at(tab, place)
+  color.r > 200 and color.g < 110
+}
+
+pub fn is_thread(color: TestColor) -> Bool { color.r > 200 and color.g < 170 and color.b > color.g }
