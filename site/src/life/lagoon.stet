@@ -160,6 +160,7 @@ fn Lagoon.feed_riders(edit self, host: Size, scraps: Size) {
 fn Lagoon.scrape_rider(edit self, host: Size) {
   @report(:rub, @hosts[host].body.at)
   id = @manifest.scrape(host) else return
+  @remoras[id].shunned = host
   outward = (@remoras[id].at - @hosts[host].body.at).normalize_or_zero()
   @remoras[id].tumble((outward + direction(F32(@rng.float()) * 6) * 0.5) * 4)
 }
@@ -195,7 +196,7 @@ fn Lagoon.where_to_wait(self, id: Size) -> Vec2 {
   for host_id, host in @hosts {
     distance = (host.body.at - @remoras[id].at).length()
     if distance < least
-        and not host.is_fed_up()
+        and @remoras[id].would_board(host_id, host)
         and @manifest.rider_count(host_id) < host.capacity() {
       (goal, least) = (host.body.at + host.velocity() * 2, distance)
     }
@@ -237,7 +238,7 @@ fn Lagoon.better_spots(self, id: Size) -> List<Spot> {
   to_beat = (@rating(id) else -2) + margin
   var found = List<(F32, Spot)>()
   for host_id, host in @hosts {
-    if host.is_fed_up() or @manifest.passengers[id].rides(host_id) { continue }
+    if not seeker.would_board(host_id, host) or @manifest.passengers[id].rides(host_id) { continue }
     spot = @nearest_free_spot(host_id, seeker.at) else continue
     rating = judgment.rate_prospect(host, @manifest.rider_count(host_id), seeker.fussiness)
     if rating > to_beat { found.push((rating, spot)) }

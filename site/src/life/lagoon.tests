@@ -112,3 +112,17 @@ test "the rules hold however the viewer meddles" (seed: u8, meddlings: [Meddling
     _ = watch(edit lagoon, 240)
   }
 }
+
+test "a remora doesn't go straight back to the host that scraped it off" {
+  var lagoon = Lagoon(each(1, 2)), scrapes = 0
+  lagoon.run(minutes(3))
+  for journey in lagoon.journeys {
+    for k in 1..journey.legs.size {
+      :scraped_off(host) = journey.legs[k - 1].happening else continue
+      expect journey.legs[k].happening != :boarded(host)
+      scrapes += 1
+    }
+  }
+
+  expect scrapes > 10
+}

@@ -23,8 +23,8 @@ const dazed_ticks = 3 * ticks_per_second
 pub type Thought = settling | dazed | searching | staying | cannot_catch(host: Int)
 
 // `meals` is the scraps a second that it has had lately. It doesn't look around until `pause` has
-// counted down, in ticks. `is_changing` is whether its latest leap was from a host, and `wriggle`
-// is the angle that its tail has reached in its cycle.
+// counted down, in ticks. `is_changing` is whether its latest leap was from a host, and `shunned`
+// is a host that has just scraped it off. `wriggle` is the angle that its tail has reached.
 pub data Remora {
   name: Text,
   at: Vec2,
@@ -35,6 +35,7 @@ pub data Remora {
   thought: Thought = :searching,
   pause: Int = 0,
   is_changing: Bool = false,
+  shunned: Int? = none,
   wriggle: F32 = 0,
 }
 
@@ -75,7 +76,7 @@ pub fn Remora.cling(edit self, host: Host, spot: Spot) {
 pub fn Remora.chase(edit self, host: Host, spot: Spot) -> Bool {
   goal = place_of(host, spot)
   if (goal - @at).length() <= stride {
-    (@at, @thought, @pause) = (goal, :settling, settling_ticks)
+    (@at, @thought, @pause, @shunned) = (goal, :settling, settling_ticks, none)
     return true
   }
 
@@ -94,6 +95,10 @@ pub fn Remora.wander(edit self, goal: Vec2, time: F32) {
   @velocity = @velocity.mix(wanted, tick_seconds * 1.4)
   @at = places.pull_inside(@at + @velocity * tick_seconds, 1.1)
   @animate(angle_of(@velocity), 13)
+}
+
+pub fn Remora.would_board(self, host_id: Int, host: Host) -> Bool {
+  @shunned != host_id and not host.is_fed_up()
 }
 
 // Comes off a host, or out of a failed sprint, at this velocity.
