@@ -46,3 +46,30 @@ canvas { position: fixed; inset: 0; width: 100%; height: 100%; touch-action: non
 .legs li::before { content: ""; flex: none; box-sizing: border-box; width: 11px; height: 11px; border: 2px solid white; border-radius: 50%; background: #04243e; }
 .legs li.mishap::before { border-color: var(--gold); background: var(--gold); }
 .legs span { flex: 1; overflow: hidden; text-overflow: ellipsis; }
+
+/* The title, the toolbar and the help */
+.masthead { top: var(--edge); left: var(--edge); padding: 0.6rem 1rem 0.7rem; display: grid; gap: 0.1rem; font-size: 0.85rem; pointer-events: none; }
+.masthead h1 { font: italic 600 1.45rem/1.25 Georgia, serif; letter-spacing: 0; }
+.masthead .tally { color: var(--faint); font-variant-numeric: tabular-nums; }
+.masthead .hint { color: var(--gold); }
+
+.toolbar { bottom: var(--edge); left: 50%; translate: -50%; display: flex; gap: 2px; padding: 5px; }
+.toolbar button { height: 2.5rem; min-width: 2.5rem; padding: 0 0.65rem; border-radius: 10px; }
+
+.help { max-width: min(34rem, 100vw - 2rem); }
+.help h2 { font: italic 600 1.45rem/1.25 Georgia, serif; }
+.help .fed { color: var(--gold); }
+.help .thread { color: var(--thread); }
+
+/* On a phone, the card lies along the bottom and tells only the latest of the journey. */
+@media (max-width: 700px), (max-height: 480px) {
+  :root { --edge: 8px; }
+  .masthead h1, .passenger h2 { font-size: 1.15rem; }
+  .passenger { gap: 0.35rem; padding-block: 0.55rem; }
+  .passenger .thought { min-height: 0; }
+  .legs { background: none; }
+  .passenger .legs li:nth-child(n + 2) { display: none; }
+}
+@media (max-width: 700px) {
+  .passenger { inset: auto var(--edge) calc(var(--edge) * 2 + 50px); width: auto; }
+}

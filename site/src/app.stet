@@ -2,9 +2,12 @@
 import browser
 import gpu
 import graphics
+import widgets/tooltips
 import ./look/layers { Scenery }
 import ./look/scene
 import ./page/card { Card }
+import ./page/controls { Toolbar }
+import ./page/guide { Help, Masthead }
 import ./page/pointer
 import ./page/state
 
@@ -39,7 +42,7 @@ task play {
 }
 
 view Page() {
-  <main class="dark">
+  <main class="dark" on.keydown={controls.press_key(event)}>
     <canvas
       role="img"
       aria-label="A blue lagoon from above, where remoras ride on turtles, rays and sharks."
@@ -50,7 +53,13 @@ view Page() {
       on.pointercancel={pointer.cancel(event)}
       on.wheel={pointer.turn_wheel(event)}
     ></canvas>
-    if state.traced is some(id) { <Card id={id}/> }
+    if @has_gpu == true {
+      <Masthead/>
+      if state.traced is some(id) { <Card id={id}/> }
+      <Toolbar/>
+    }
+    if state.shows_help { <Help/> }
+    <tooltips.Tooltips/>
     if @has_gpu == false {
       <p class="no-gpu" role="alert">"This page needs a browser that has WebGPU."</p>
     }

@@ -17,7 +17,8 @@ const ticks_between_looks = 20
 
 pub const most_lures = 3
 
-// An animal's id is its position in `hosts`, or in `remoras` and `journeys`.
+// An animal's id is its position in `hosts`, or in `remoras` and `journeys`. `changes` counts the
+// times that a remora has leapt from one host and landed on another.
 pub type Lagoon {
   pub readonly hosts: List<Host>,
   pub readonly remoras: List<Remora>,
@@ -26,7 +27,8 @@ pub type Lagoon {
   pub readonly lures: List<Lure> = [],
   pub readonly events: List<Event> = [],
   pub readonly tick: Int = 0,
-  lures_dropped: Int = 0,
+  pub readonly lures_dropped: Int = 0,
+  pub readonly changes: Int = 0,
   rng: Rng,
 }
 
@@ -48,6 +50,7 @@ pub fn Lagoon.new(seed: Int) -> Lagoon {
 pub fn Lagoon.opening() -> Lagoon {
   var lagoon = Lagoon(1)
   lagoon.run(20 * clock.ticks_per_second)
+  lagoon.changes = 0
   lagoon
 }
 
@@ -183,6 +186,7 @@ fn Lagoon.land(edit self, id: Size) {
   @manifest.land(id)
   @report(:landing(id), @remoras[id].at)
   if not @remoras[id].is_changing { return }
+  @changes += 1
   for edit bait in @lures {
     if bait.is_near(@remoras[id].at) { bait.changes += 1 }
   }

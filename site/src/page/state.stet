@@ -8,12 +8,18 @@ import ./camera { Camera }
 // A slow or hidden tab doesn't try to catch up by more than this many seconds at once.
 const longest_frame = 0.1
 
+// `rate` is the lagoon's seconds in each of the viewer's.
+pub table Pace | rate: F64 { paused | 0; normal | 1; fast | 3 }
+
+pub var pace = Pace.normal
+pub var shows_help = false
 pub var lagoon = Lagoon.opening()
 pub var camera = Camera { window: vec2(1280, 800) }
 
 // The remora whose thread is shown, and whether the camera follows it.
 pub var traced: Size? = none
 pub var is_riding_along = false
+pub var has_traced = false
 
 // The part of a tick that has passed but hasn't been run. It starts at a half, so that frames
 // which come a little early or late still get one tick each.
@@ -23,7 +29,7 @@ pub fn advance(seconds: F64) {
   (width, height) = Window.size()
   @camera.window = vec2(F32(max(width, 1)), F32(max(height, 1)))
 
-  @owed_ticks += min(seconds, longest_frame) * F64(clock.ticks_per_second)
+  @owed_ticks += min(seconds, longest_frame) * @pace.rate * F64(clock.ticks_per_second)
   while @owed_ticks >= 1 {
     @lagoon.step()
     @owed_ticks -= 1
@@ -49,7 +55,21 @@ pub fn lift_lure(id: Int) { @lagoon.lift_lure(id) }
 
 pub fn trace(id: Size?) {
   @traced = id
-  if id is none { @is_riding_along = false }
+  if id is none { @is_riding_along = false } else { @has_traced = true }
+}
+
+// Starts with the remora that has had the most rides, and then goes through them all in turn.
+pub fn trace_next() {
+  journeys = @lagoon.journeys
+  most_rides = journeys.map(journey => journey.rides).max() else return
+  trace(match @traced {
+    some(id) => (id + 1) % journeys.size
+    none => journeys.find_where(journey => journey.rides == most_rides)
+  })
 }
 
 pub fn toggle_riding_along() { @is_riding_along = not @is_riding_along }
+
+pub fn toggle_pace(pace: Pace) { @pace = if @pace == pace { :normal } else { pace } }
+
+pub fn show_help(is_shown: Bool) { @shows_help = is_shown }

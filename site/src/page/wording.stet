@@ -8,6 +8,12 @@ import ../rules/sprint { Energy }
 
 pub fn full_name(host: Host) -> Text { "{host.name} the {host.body.species.label}" }
 
+pub fn tally(lagoon: Lagoon) -> Text {
+  swimming = lagoon.remoras_on(none).size
+  changes = lagoon.changes.with_noun("change", "changes")
+  "{lagoon.remoras.size - swimming} riding · {swimming} swimming · {changes}"
+}
+
 pub fn whereabouts(lagoon: Lagoon, id: Size) -> Text {
   match lagoon.manifest.passengers[id].hold {
     :riding(spot) => "Riding {full_name(lagoon.hosts[spot.host])}"

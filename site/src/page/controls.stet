@@ -1,0 +1,73 @@
+// The toolbar and its keyboard shortcuts, which come from one table so that they can't disagree.
+import icons { Icon }
+import extra/gestures
+import widgets/shortcuts
+import ./state
+
+table Control | label: Str       | keys: Str {
+  lure        | "Drop a lure"    | "l"
+  trace       | "Trace a remora" | "t"
+  pause       | "Pause"          | "p"
+  hurry       | "Fast forward"   | "f"
+  help        | "Help"           | "?"
+}
+
+table icon_of(control: Control) -> icons.Drawing {
+  :lure  => icons.life_buoy
+  :trace => icons.route
+  :pause => icons.pause
+  :hurry => icons.fast_forward
+  :help  => icons.circle_question_mark
+}
+
+pub live commands = Control.all.map(control => shortcuts.Command {
+  id: control,
+  label: control.label,
+  keys: control.keys,
+})
+
+var listener = shortcuts.Listener()
+
+fn use(control: Control) {
+  match control {
+    :lure => state.drop_lure(state.camera.center)
+    :trace => state.trace_next()
+    :pause => state.toggle_pace(:paused)
+    :hurry => state.toggle_pace(:fast)
+    :help => state.show_help(true)
+  }
+}
+
+pub fn press_key(event: KeyEvent) {
+  if @listener.press(event, @commands) is some(control) {
+    use(control)
+  } else if event.key == "Escape" {
+    state.trace(none)
+  } else if gestures.key(event, F64(state.camera.window.x), F64(state.camera.window.y))
+      is some(motion) {
+    state.move_camera(motion)
+  }
+}
+
+pub view Toolbar() {
+  <div class="glass toolbar" role="group" aria-label="Controls">
+    <Button control={:lure}><span>"Lure"</span></Button>
+    <Button control={:trace}><span>"Trace"</span></Button>
+    <Button control={:pause} aria-pressed={state.pace is :paused}/>
+    <Button control={:hurry} aria-pressed={state.pace is :fast}/>
+    <Button control={:help}/>
+  </div>
+}
+
+view Button(control: Control, children: view(), ...button) {
+  <button
+    aria-label={control.label}
+    data-tip={control.label}
+    data-tip-keys={control.keys.upper_ascii()}
+    on.click={use(control)}
+    ...
+  >
+    <Icon name={icon_of(control)}/>
+    children()
+  </button>
+}

@@ -1,0 +1,66 @@
+import shading { vec2 }
+import test_tabs { css, role, wait }
+import ../life/lagoon { Lagoon }
+import ../viewer { lagoon_after, open_lagoon, tap }
+
+with test_tabs
+
+fn tally_of(lagoon: Lagoon) -> Text {
+  riding = lagoon.manifest.passengers.count(passenger => passenger.hold is :riding(_))
+  "{riding} riding · {36 - riding} swimming · {lagoon.changes} changes"
+}
+
+test "the tally stands still in a pause, and runs three times as fast in fast forward" {
+  set_time_limit(3m)
+  tab = open_lagoon()
+  wait(8s)
+  expect tab.texts(css(".tally")) == [tally_of(lagoon_after(8s))]
+
+  tab.click("Pause")
+  wait(6s)
+  expect tab.texts(css(".tally")) == [tally_of(lagoon_after(8s))]
+
+  tab.press("f")
+  wait(6s)
+  expect tab.texts(css(".tally")) == [tally_of(lagoon_after(26s))]
+  expect tab.texts(css("[aria-pressed=true]")).size == 1
+}
+
+test "the hints lead from a lure to a thread, all by the keyboard" {
+  set_time_limit(3m)
+  tab = open_lagoon()
+  expect tab.texts(css(".hint")) == ["Tap the water to lure the big animals together."]
+  tab.press("l")
+  expect tab.texts(css(".hint")) == ["Now tap a remora to trace its journey."]
+
+  tab.press("t")
+  first = tab.texts(css(".passenger h2"))
+  expect first.size == 1 and tab.count(css(".hint")) == 0
+  tab.press("t")
+  expect tab.texts(css(".passenger h2")) != first
+  tab.press("escape")
+  expect not tab.is_visible(css(".passenger"))
+}
+
+test "the help opens and closes" {
+  set_time_limit(3m)
+  tab = open_lagoon()
+  tab.click("Help")
+  expect tab.has_text(role(:dialog), "Remoras cling to bigger animals")
+  expect tab.has_text(role(:dialog), "Fast forward")
+  tab.click("Dive in")
+  expect not tab.is_visible(role(:dialog))
+}
+
+test "on a phone, the panels fit and keep clear of each other" {
+  set_time_limit(3m)
+  tab = open_lagoon()
+  tab.resize(360, 700)
+  tab.click("Trace a remora")
+  boxes = tab.bounding_boxes(css(".glass"))
+  expect boxes.size == 3
+  for k, box in boxes {
+    expect box.x >= 0 and box.x + box.width <= 360 and box.y + box.height <= 700
+    expect not boxes[..k].any(other => other.overlaps(box))
+  }
+}

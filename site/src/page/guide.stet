@@ -1,0 +1,37 @@
+// The title, with a hint at what to try next, and the help.
+import widgets/dialog
+import widgets/shortcuts
+import ./controls
+import ./state
+import ./wording
+
+pub view Masthead() {
+  <header class="glass masthead">
+    <h1>"Changing Turtles"</h1>
+    <p class="tally">{wording.tally(state.lagoon)}</p>
+    if state.lagoon.lures_dropped == 0 {
+      <p class="hint">"Tap the water to lure the big animals together."</p>
+    } else if not state.has_traced {
+      <p class="hint">"Now tap a remora to trace its journey."</p>
+    }
+  </header>
+}
+
+pub view Help() {
+  <dialog.Dialog aria-label="About the lagoon" class="help" on.close={state.show_help(false)}>
+    <h2>"About the lagoon"</h2>
+    <p>
+      "Remoras cling to bigger animals and live on their scraps. A "<b class="fed">"gold"</b>
+      " one has eaten well, and a "<b>"silver"</b>
+      " one is hungry. Each weighs its recent meals against the crowd on its host, and leaps for a better one only if it reckons that it has the energy to catch it."
+    </p>
+    <p>"Riders slow a host down. One that has carried too many for too long heads for a ledge, and scrapes them all off."</p>
+    <ul>
+      <li><b>"Tap the water"</b>" to drop a lure. Drag it to lead the animals, or tap it to lift it out. You can have three."</li>
+      <li><b>"Tap a remora"</b>" to trace it. Its "<b class="thread">"thread"</b>" is pink for a ride, bright for a sprint, and dotted for a swim."</li>
+      <li><b>"Drag, scroll or pinch"</b>" to look around. The arrow keys, + and − work too."</li>
+    </ul>
+    <shortcuts.Sheet commands={controls.commands}/>
+    <footer><button class="primary" on.click={state.show_help(false)}>"Dive in"</button></footer>
+  </dialog.Dialog>
+}
