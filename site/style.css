@@ -22,7 +22,7 @@ canvas { position: fixed; inset: 0; width: 100%; height: 100%; touch-action: non
 .glass button[aria-pressed="true"] { color: #04243e; background: #bdf1ff; }
 
 /* The traced remora's card */
-.passenger { top: var(--edge); right: var(--edge); width: 18.5rem; padding: 0.8rem 1rem; display: grid; gap: 0.6rem; font-size: 0.85rem; }
+.passenger { top: var(--edge); right: var(--edge); width: 19.5rem; padding: 0.8rem 1rem; display: grid; gap: 0.6rem; font-size: 0.85rem; }
 .passenger :is(header, footer, li) { display: flex; justify-content: space-between; align-items: center; gap: 0.5rem; }
 .passenger header { align-items: start; }
 .passenger hgroup { display: block; }
@@ -73,3 +73,14 @@ canvas { position: fixed; inset: 0; width: 100%; height: 100%; touch-action: non
 @media (max-width: 700px) {
   .passenger { inset: auto var(--edge) calc(var(--edge) * 2 + 50px); width: auto; }
 }
+
+/* Labels on the water */
+.tags { position: fixed; inset: 0; overflow: hidden; pointer-events: none; user-select: none; }
+.tags p { position: absolute; translate: -50%; margin: 0; padding: 0.15rem 0.55rem; border-radius: 0.7rem; font-size: 0.75rem; line-height: 1.3; text-align: center; white-space: nowrap; background: rgb(4 36 62 / 0.68); }
+.tags small { display: block; font-size: 0.68rem; color: var(--faint); }
+.tags .itchy { background: rgb(104 48 8 / 0.78); }
+.tags .itchy small { color: #ffdcae; }
+.tags .interchange { font-weight: 600; color: #04243e; background: #fff3d6; }
+.tags .remora { font-weight: 600; background: #c8155f; }
+canvas { cursor: crosshair; }
+canvas.over-something { cursor: pointer; }

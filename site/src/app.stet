@@ -10,6 +10,7 @@ import ./page/controls { Toolbar }
 import ./page/guide { Help, Masthead }
 import ./page/pointer
 import ./page/state
+import ./page/tags { Tags }
 
 var screen: HTMLCanvasElement? = none
 var has_gpu: Bool? = none
@@ -46,14 +47,17 @@ view Page() {
     <canvas
       role="img"
       aria-label="A blue lagoon from above, where remoras ride on turtles, rays and sharks."
+      class.over-something={pointer.hovered is some(:lure(_) | :remora(_))}
       on.mount={@screen = element}
       on.pointerdown={pointer.press(event)}
       on.pointermove={pointer.move(event)}
       on.pointerup={pointer.lift(event)}
       on.pointercancel={pointer.cancel(event)}
+      on.pointerleave={pointer.leave()}
       on.wheel={pointer.turn_wheel(event)}
     ></canvas>
     if @has_gpu == true {
+      <Tags/>
       <Masthead/>
       if state.traced is some(id) { <Card id={id}/> }
       <Toolbar/>

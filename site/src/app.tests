@@ -164,3 +164,28 @@ test "a tap on a remora shows where it has ridden, and another puts the thread a
   draw(tab)
   expect not rides.any(mark => is_thread(color_at(tab, mark.at)))
 }
+
+test "at night the water is dark, and hosts leave glowing wakes" {
+  set_time_limit(3m)
+  tab = open_lagoon()
+  tab.click("Fast forward")
+  wait(55s)
+  tab.click("Pause")
+  draw(tab)
+
+  twin = lagoon_after(165s)
+  expect count_near(tab, vec2(0, -13), 1, c => c.g < 100 and c.b > 60) >= 6
+  sparks = motes.of_glowing_wakes(twin, 1)
+    .filter(mote => mote.opacity > 0.7 and not is_under(twin.hosts, mote.at))
+  expect sparks.count(spark => color_at(tab, spark.at).g > 160) * 4 > sparks.size * 3 > 15
+}
+
+test "the lagoon carries on from where it was when the GPU comes back" {
+  set_time_limit(3m)
+  tab = open_lagoon()
+  tap(tab, vec2(9, 3))
+  tab.lose_gpu()
+  wait(10s)
+  draw(tab)
+  expect shows_float(tab, vec2(9, 3))
+}

@@ -138,6 +138,11 @@ fn Lagoon.move_host(edit self, id: Size) {
     some(:rubbed) => @scrape_rider(id)
     none => {}
   }
+
+  if (@tick + id) % 6 == 0 {
+    body = @hosts[id].body
+    @report(:stir(direction(body.heading).perpendicular() * (body.species.radius * 0.6)), body.at)
+  }
 }
 
 // Hosts can pass over one another, but would rather not.

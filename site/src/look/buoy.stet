@@ -36,7 +36,8 @@ pub fn Buoy.scent_color(self, at: Vec2, water: Water) -> Rgba {
   dashes = smoothstep(-0.2, 0.2, sin(offset.y.atan2(offset.x) * 48 - @age * 1.5))
   edge = water.coverage(abs(offset.length() - interchange_radius) - 0.03) * dashes * 0.45
   arrived = smoothstep(@reach + 0.1, @reach - 1, distance) * smoothstep(0, 0.05, @freshness)
-  rgb(0.45, 1, 0.95).with_alpha(splash + (pulses + glow + edge) * arrived)
+  rgb(0.45, 1, 0.95)
+    .with_alpha((splash + (pulses + glow + edge) * arrived) * (1 - water.sky.night * 0.55))
 }
 
 pub fn Buoy.float_quad(self) -> Quad { Quad.square(@at, radius * 2.2) }

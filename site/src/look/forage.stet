@@ -56,8 +56,7 @@ pub fn sardine_color(sardine: Morsel, uv: Vec2, water: Water) -> Rgba {
   side = uv.y * 2 - 1 + sin(water.time * 14 + sardine.luck.z * 60 + uv.x * 5) * (1 - uv.x) * 0.3
   width = max(0.62 - (uv.x - 0.62).powi(2) * 4.3, (0.24 - uv.x) * 2.2)
   flash = saturate(sin(sardine.luck.x * 12.6 + water.time * 1.3 + sardine.luck.y * 2)).powi(8)
-  rgb(0.005, 0.06, 0.15)
-    .mix(rgb(0.55, 0.85, 0.95), flash * 0.9)
+  (rgb(0.005, 0.06, 0.15) * water.sky.light).mix(rgb(0.55, 0.85, 0.95), flash * 0.9)
     .with_alpha(water.coverage((abs(side) - width) * 0.07) * 0.9)
 }
 
@@ -75,5 +74,7 @@ pub fn plankton_quad(speck: Morsel, patches: Patches, water: Water) -> Quad {
 pub fn plankton_color(speck: Morsel, uv: Vec2, water: Water) -> Rgba {
   twinkle = mix(0.35, 1, saturate(sin(water.time * 2 + speck.luck.z * 400)))
   fade = smoothstep(1.1, 0.4, speck.luck.y) * smoothstep(0.5, 0.2, (uv - vec2(0.5, 0.5)).length())
-  rgb(0.6, 1, 0.6).with_alpha(twinkle * fade * 0.6)
+  rgb(0.6, 1, 0.6)
+    .mix(rgb(0.1, 1.2, 0.6), water.sky.night)
+    .with_alpha(twinkle * fade * (0.6 + water.sky.night * 0.3))
 }

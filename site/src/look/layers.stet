@@ -5,7 +5,7 @@ import ../life/lagoon { Lagoon }
 import ../life/places { Ledge }
 import ./buoy { Buoy }
 import ./forage { Morsel, Patches }
-import ./motes
+import ./motes { Mote }
 import ./reef { Coral }
 import ./seabed { Blade }
 import ./swimmers { Sucker }
@@ -95,9 +95,9 @@ pub fn draw_remoras(edit pass: RenderPass, lagoon: Lagoon, ids: [Size], water: W
   )
 }
 
-pub fn draw_motes(edit pass: RenderPass, lagoon: Lagoon, water: Water) {
+pub fn draw_motes(edit pass: RenderPass, all: [Mote], water: Water) {
   pass.draw_quads(
-    gpu.Buffer.of(motes.of_events(lagoon)),
+    gpu.Buffer.of(all),
     :alpha,
     mote => mote.quad(water),
     (pixel, mote) => mote.color_at(pixel.position_2d(), water),

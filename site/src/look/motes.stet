@@ -8,7 +8,7 @@ import ../life/clock
 import ../life/event { Event }
 import ../life/host { Host }
 import ../life/lagoon { Lagoon }
-import ./water { Water }
+import ./water { Water, glow_color }
 
 pub const crumb_color: Rgb = rgb(1.3, 0.75, 0.2)
 pub const foam_color: Rgb = rgb(0.9, 1, 1)
@@ -52,7 +52,40 @@ pub fn of_events(lagoon: Lagoon) -> List<Mote> {
       :rub => add_sand(edit motes, event, age)
       :leap => add_ripple(edit motes, event.at, age, foam_color)
       :wake => add_bubbles(edit motes, event, age)
+      :stir(_) => {}
       :landing(id) => add_ripple(edit motes, lagoon.remoras[id].at, age, crumb_color)
+    }
+  }
+
+  motes
+}
+
+// At night, a host leaves a trail of glowing plankton.
+pub fn of_glowing_wakes(lagoon: Lagoon, night: F32) -> List<Mote> {
+  var motes = List<Mote>()
+  if night == 0 { return motes }
+  for event in lagoon.events {
+    :stir(across) = event.kind else continue
+    age = clock.to_seconds(lagoon.tick - event.tick)
+    fade = smoothstep(3, 1, age) * night
+    motes.push(Mote {
+      form: :cloud,
+      at: event.at,
+      radius: across.length() * 1.5,
+      color: glow_color,
+      opacity: fade * 0.03,
+    })
+
+    for k in 0..5 {
+      at = event.at + across * spray(event, k).x + spray(event, k + 5) * (age * 0.3)
+      twinkle = 0.6 + sin(age * 9 + F32(k * 2 + event.tick % 60)) * 0.4
+      motes.push(Mote {
+        form: :speck,
+        at,
+        radius: 0.03,
+        color: glow_color,
+        opacity: fade * twinkle,
+      })
     }
   }
 

@@ -3,8 +3,14 @@
 import shading { Rgb, Rgba, Vec2, direction, mix, saturate, smoothstep, sqrt, transparent }
 import ./water { Water, downsun }
 
-// `shade` is the way that shadows fall, as the animal sees it.
-pub type Painter { pub readonly painted: Rgba, water: Water, shade: Vec2 }
+// `outline` is the distance from all that has been painted, and `shade` is the way that shadows
+// fall, as the animal sees it.
+pub type Painter {
+  pub readonly painted: Rgba,
+  pub readonly outline: F32 = 9,
+  water: Water,
+  shade: Vec2,
+}
 
 pub fn Painter.new(water: Water, heading: F32) -> Painter {
   Painter { painted: transparent, water, shade: downsun.rotate(direction(-heading)) }
@@ -13,6 +19,7 @@ pub fn Painter.new(water: Water, heading: F32) -> Painter {
 // Paints a shape over what's there. It's darker at its edge, and darkens what's just outside it, so
 // that the parts stand out from one another.
 pub fn Painter.add(edit self, distance: F32, color: Rgb) {
+  @outline = min(@outline, distance)
   contact = mix(0.6, 1, smoothstep(0, 0.14, distance))
   under = (@painted.rgb() * contact).with_alpha(@painted.a)
   edge = mix(1, 0.62, smoothstep(-0.03 - @water.pixel, 0, distance))

@@ -5,7 +5,7 @@ import shading {
 }
 import ../life/places { Ledge, ledge_half_length }
 import ./shapes { cell_at, limb, rough }
-import ./water { Water, depth_at, downsun, reefward, submerge }
+import ./water { Water, depth_at, downsun, reefward }
 
 pub type Growth = brain | plate | knobs
 
@@ -62,8 +62,12 @@ pub fn Coral.color_at(self, at: Vec2, water: Water) -> Rgba? {
   out = offset.length() + (noise(offset * 2 + @seed) - 0.5) * 0.3 + (0.6 - relief) * 0.12
   dome = sqrt(saturate(1 - out * out))
   light = (0.4 + dome * 0.4 - offset.dot(downsun) * 0.25) * (0.5 + relief * 0.8)
+
+  // At night the raised parts fluoresce, in slow waves.
+  pulse = smoothstep(0.35, 0.8, noise(@at * 0.5 + water.time * 0.15))
+  glow = @color * (water.sky.night * light * light * (0.05 + pulse * 0.7))
   over_shadow(
-    submerge(@color * light, 0.06 + depth_at(@at) * 0.2),
+    water.submerge(@color * light, 0.06 + depth_at(@at) * 0.2) + glow,
     water.coverage((out - 0.95) * @radius),
     shadow,
   )
@@ -82,7 +86,7 @@ fn Coral.relief_at(self, offset: Vec2, water: Water) -> F32 {
   mix(relief, 0.55, smoothstep(0.02, 0.09, water.pixel))
 }
 
-fn shade(shadow: F32) -> Rgba { rgb(0, 0.03, 0.08).with_alpha(shadow) }
+fn shade(shadow: F32) -> Rgba { rgb(0, 0.008, 0.03).with_alpha(shadow) }
 
 fn over_shadow(color: Rgb, coverage: F32, shadow: F32) -> Rgba {
   shade(shadow).mix(color.opaque(), coverage)
@@ -105,7 +109,7 @@ pub fn ledge_color(ledge: Ledge, at: Vec2, water: Water) -> Rgba {
   barnacles = smoothstep(0.3, 0.18, crust.to_center) * smoothstep(0.5, 0.7, noise(at * 1.2))
   color =
     stone.mix(rgb(1, 0.93, 0.85), barnacles * crust.tone) * (0.85 + lip) * (1 - overhang * 0.5)
-  over_shadow(submerge(color, 0.2 - saturate(height) * 0.1), water.coverage(-height), shadow)
+  over_shadow(water.submerge(color, 0.2 - saturate(height) * 0.1), water.coverage(-height), shadow)
 }
 
 // This is about the distance in from the ledge's outline, in meters.

@@ -4,7 +4,9 @@ import graphics { Frame, RenderPass, Texture }
 import shading { Camera2d, Vec2, black, direction, transparent }
 import ../life/lagoon { Lagoon }
 import ./layers { Scenery }
+import ./motes
 import ./seabed
+import ./sky { Sky }
 import ./water { Water, downsun }
 
 // How far an animal's shadow falls from it, in meters, and how many rows the shadows are drawn in.
@@ -20,7 +22,8 @@ pub fn draw(
   traced: Size?,
 ) {
   var frame = Frame.new(canvas)
-  water = Water { time: lagoon.time(), pixel: view.size.y / F32(frame.height) }
+  time = lagoon.time()
+  water = Water { time, pixel: view.size.y / F32(frame.height), sky: Sky.at(time) }
 
   floor = frame.render_to_texture(frame.width, frame.height, transparent, (edit pass) => {
     pass.camera = view
@@ -44,8 +47,9 @@ pub fn draw(
 
     layers.draw_scents(edit pass, lagoon, water)
     scenery.draw_forage(edit pass, lagoon, water)
+    layers.draw_motes(edit pass, motes.of_glowing_wakes(lagoon, water.sky.night), water)
     layers.draw_animals(edit pass, lagoon, water)
-    layers.draw_motes(edit pass, lagoon, water)
+    layers.draw_motes(edit pass, motes.of_events(lagoon), water)
     if thread is some(picture) {
       pass.fill_with_alpha(:premultiplied, pixel => picture.sample(pixel.uv))
     }

@@ -5,7 +5,7 @@ import shading {
 }
 import ../life/places
 import ./shapes { rough }
-import ./water { Water, depth_at, reefward, submerge }
+import ./water { Water, depth_at, glow_color, reefward }
 
 const meadow_radii: Vec2 = vec2(5, 3.9)
 const blades_per_meadow = 2200
@@ -24,7 +24,7 @@ pub fn sand_color(at: Vec2, water: Water) -> Rgb {
       smoothstep(1.05, 0.45, meadow_distance(at) + (patches - 0.5) * 0.7) * 0.8,
     )
     .mix(rgb(0.1, 0.27, 0.27) * (0.3 + rough(at * 2.6) * 1.4), rubble * 0.8)
-  submerge(ground, depth_at(at))
+  water.submerge(ground, depth_at(at))
 }
 
 // This is 1 at the edge of the nearest meadow.
@@ -59,7 +59,7 @@ pub fn Blade.color_at(self, uv: Vec2, water: Water) -> Rgba {
   curl = sin(uv.x * 4 + water.time * 1.4 + @luck * 50) * uv.x * 0.05
   distance = abs((uv.y - 0.5) * 0.22 - curl) - 0.034 * sqrt(max(1 - uv.x.powi(4), 0))
   green = rgb(0.03, 0.23, 0.06).mix(rgb(0.5, 0.66, 0.12), @luck * @luck) * mix(0.35, 1.1, uv.x)
-  submerge(green, depth_at(@root) * 0.42)
+  water.submerge(green, depth_at(@root) * 0.42)
     .with_alpha(water.coverage(distance) * smoothstep(0, 0.15, uv.x))
 }
 
@@ -67,9 +67,10 @@ pub fn Blade.color_at(self, uv: Vec2, water: Water) -> Rgba {
 pub fn sunlit(floor: Rgb, at: Vec2, shadow: F32, water: Water) -> Rgb {
   outward = reefward(at)
   sparkle = water.caustics(at) * smoothstep(1.35, 1.1, outward) * (1 - shadow)
-  lit = floor * (0.9 - shadow * 0.42)
-    + (floor * rgb(1.1, 0.8, 0.5) + rgb(0.03, 0.04, 0.02)) * sparkle * 0.8
-  lit.mix(rgb(0.85, 0.97, 1), surf(at, outward, water))
+  glint = rgb(0.03, 0.04, 0.02) * water.sky.light + rgb(0.26, 0.1, 0.02) * water.sky.twilight
+  lit = floor * (0.9 - shadow * 0.42) + (floor * rgb(1.1, 0.8, 0.5) + glint) * sparkle * 0.8
+  foam = rgb(0.85, 0.97, 1) * water.sky.light + glow_color * (water.sky.night * 0.5)
+  lit.mix(foam, surf(at, outward, water))
 }
 
 // Swells roll in from the ocean and break on the outside of the reef.

@@ -1,5 +1,5 @@
 // Hosts and remoras, as they're drawn.
-import shading { Quad, Rgba, Vec2, abs, direction, rgb, saturate, sin, smoothstep, vec2 }
+import shading { Quad, Rgba, Vec2, abs, direction, noise, rgb, saturate, sin, smoothstep, vec2 }
 import ../life/judgment
 import ../life/remora { Remora }
 import ../life/species { Body }
@@ -8,7 +8,7 @@ import ./ray
 import ./shapes { limb, oval, weld }
 import ./shark
 import ./turtle
-import ./water { Water }
+import ./water { Water, glow_color }
 
 pub fn host_quad(body: Body) -> Quad {
   size = match body.species {
@@ -34,7 +34,11 @@ pub fn host_color(body: Body, at: Vec2, water: Water) -> Rgba? {
   painted = painter.painted
   if painted.a == 0 { return none }
   dapple = (painted.rgb() * 0.9 + rgb(0.03, 0.09, 0.1) * painted.a) * water.caustics(at + 30)
-  (painted.rgb() + dapple).with_alpha(painted.a)
+  lit = (painted.rgb() + dapple) * water.sky.light.mix(rgb(0.45, 0.6, 0.85), water.sky.night * 0.8)
+
+  // At night, the plankton that it brushes aside light up its outline.
+  rim = smoothstep(-0.1, 0, painter.outline) * noise(point * 3 + vec2(water.time * 3, 0))
+  (lit + glow_color * (rim * painted.a * water.sky.night * 0.7)).with_alpha(painted.a)
 }
 
 // The part of a remora that its shader needs. `effort` is how hard it swims, from 0 to 1.

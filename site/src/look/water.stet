@@ -2,12 +2,16 @@
 import shading { Rgb, Vec2, exp, mix, noise, rgb, saturate, smoothstep, vec2 }
 import ../life/places
 import ./shapes { cell_at, rough }
+import ./sky { Sky }
 
 // The way that shadows fall.
 pub const downsun: Vec2 = vec2(0.6, 0.8)
 
+// The light that plankton give off at night.
+pub const glow_color: Rgb = rgb(0.08, 0.9, 1)
+
 // The conditions in one frame. `pixel` is the width of a pixel in meters.
-pub data Water { time: F32, pixel: F32 }
+pub data Water { time: F32, pixel: F32, sky: Sky }
 
 // How much of a pixel a shape covers, given the pixel's distance from its outline.
 pub fn Water.coverage(self, distance: F32) -> F32 { saturate(0.5 - distance / (@pixel * 1.3)) }
@@ -26,10 +30,10 @@ pub fn depth_at(at: Vec2) -> F32 {
 
 // How a surface looks from above when it's this deep. Water takes the red out of light first, and
 // adds a blue of its own.
-pub fn submerge(color: Rgb, depth: F32) -> Rgb {
+pub fn Water.submerge(self, color: Rgb, depth: F32) -> Rgb {
   clarity = (rgb(-5.6, -1.25, -0.6) * depth).map(exp)
   blue = rgb(0, 0.1, 0.22).mix(rgb(0.002, 0.025, 0.11), smoothstep(0.5, 2.4, depth))
-  color * clarity * exp(depth * -0.3) + blue * (1 - exp(depth * -1.6))
+  (color * clarity * exp(depth * -0.3) + blue * (1 - exp(depth * -1.6))) * @sky.light
 }
 
 // How far the waves overhead seem to shift what's below them, in meters.

@@ -7,6 +7,7 @@ import ./state
 table Control | label: Str       | keys: Str {
   lure        | "Drop a lure"    | "l"
   trace       | "Trace a remora" | "t"
+  names       | "Name the hosts" | "n"
   pause       | "Pause"          | "p"
   hurry       | "Fast forward"   | "f"
   help        | "Help"           | "?"
@@ -15,6 +16,7 @@ table Control | label: Str       | keys: Str {
 table icon_of(control: Control) -> icons.Drawing {
   :lure  => icons.life_buoy
   :trace => icons.route
+  :names => icons.tag
   :pause => icons.pause
   :hurry => icons.fast_forward
   :help  => icons.circle_question_mark
@@ -32,6 +34,7 @@ fn use(control: Control) {
   match control {
     :lure => state.drop_lure(state.camera.center)
     :trace => state.trace_next()
+    :names => state.toggle_names()
     :pause => state.toggle_pace(:paused)
     :hurry => state.toggle_pace(:fast)
     :help => state.show_help(true)
@@ -53,6 +56,7 @@ pub view Toolbar() {
   <div class="glass toolbar" role="group" aria-label="Controls">
     <Button control={:lure}><span>"Lure"</span></Button>
     <Button control={:trace}><span>"Trace"</span></Button>
+    <Button control={:names} aria-pressed={state.shows_names}/>
     <Button control={:pause} aria-pressed={state.pace is :paused}/>
     <Button control={:hurry} aria-pressed={state.pace is :fast}/>
     <Button control={:help}/>

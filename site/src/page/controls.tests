@@ -1,4 +1,3 @@
-import shading { vec2 }
 import test_tabs { css, role, wait }
 import ../life/lagoon { Lagoon }
 import ../viewer { lagoon_after, open_lagoon, tap }

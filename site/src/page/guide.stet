@@ -25,10 +25,20 @@ pub view Help() {
       " one has eaten well, and a "<b>"silver"</b>
       " one is hungry. Each weighs its recent meals against the crowd on its host, and leaps for a better one only if it reckons that it has the energy to catch it."
     </p>
-    <p>"Riders slow a host down. One that has carried too many for too long heads for a ledge, and scrapes them all off."</p>
+    <p>
+      "Riders slow a host down. One that has carried too many for too long heads for a ledge, and scrapes them all off."
+    </p>
     <ul>
-      <li><b>"Tap the water"</b>" to drop a lure. Drag it to lead the animals, or tap it to lift it out. You can have three."</li>
-      <li><b>"Tap a remora"</b>" to trace it. Its "<b class="thread">"thread"</b>" is pink for a ride, bright for a sprint, and dotted for a swim."</li>
+      <li>
+        <b>"Tap the water"</b>
+        " to drop a lure. Drag it to lead the animals, or tap it to lift it out. You can have three."
+      </li>
+      <li>
+        <b>"Tap a remora"</b>
+        " to trace it. Its "
+        <b class="thread">"thread"</b>
+        " is pink for a ride, bright for a sprint, and dotted for a swim."
+      </li>
       <li><b>"Drag, scroll or pinch"</b>" to look around. The arrow keys, + and − work too."</li>
     </ul>
     <shortcuts.Sheet commands={controls.commands}/>

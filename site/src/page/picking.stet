@@ -27,3 +27,8 @@ fn nearest_remora(lagoon: Lagoon, at: Vec2) -> Size {
 
   nearest
 }
+
+// The topmost host at a place.
+pub fn host_at(lagoon: Lagoon, at: Vec2) -> Size? {
+  lagoon.hosts.find_last_where(host => (host.body.at - at).length() < host.body.species.radius)
+}

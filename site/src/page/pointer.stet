@@ -9,6 +9,10 @@ var pointers = gestures.Pointers.new()
 // What was under the pointer when it went down. An animal may have swum on by the time it's lifted.
 var pressed = Target.water
 
+// Where a mouse is, while it's over the water with no button down.
+pub var resting_at: Vec2? = none
+pub live hovered = @resting_at.map(pixel => picking.target_at(state.lagoon, state.camera, pixel))
+
 fn pixel_of(event: PointerEvent) -> Vec2 { vec2(F32(event.x), F32(event.y)) }
 
 pub fn press(event: PointerEvent) {
@@ -17,6 +21,7 @@ pub fn press(event: PointerEvent) {
 }
 
 pub fn move(event: PointerEvent) {
+  @resting_at = if event.touch or @pointers.count() > 0 { none } else { pixel_of(event) }
   motion = @pointers.move(event) else return
   if @pressed is :lure(id) and motion.pointer_count == 1 {
     state.tow_lure(id, state.camera.place_under(pixel_of(event)))
@@ -36,6 +41,8 @@ pub fn lift(event: PointerEvent) {
 }
 
 pub fn cancel(event: PointerEvent) { @pointers.cancel(event) }
+
+pub fn leave() { @resting_at = none }
 
 pub fn turn_wheel(event: PointerEvent) {
   event.prevent_default()

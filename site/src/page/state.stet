@@ -9,9 +9,14 @@ import ./camera { Camera }
 const longest_frame = 0.1
 
 // `rate` is the lagoon's seconds in each of the viewer's.
-pub table Pace | rate: F64 { paused | 0; normal | 1; fast | 3 }
+pub table Pace | rate: F64 {
+  paused       | 0
+  normal       | 1
+  fast         | 3
+}
 
 pub var pace = Pace.normal
+pub var shows_names = false
 pub var shows_help = false
 pub var lagoon = Lagoon.opening()
 pub var camera = Camera { window: vec2(1280, 800) }
@@ -70,6 +75,10 @@ pub fn trace_next() {
 
 pub fn toggle_riding_along() { @is_riding_along = not @is_riding_along }
 
-pub fn toggle_pace(pace: Pace) { @pace = if @pace == pace { :normal } else { pace } }
+pub fn toggle_pace(pace: Pace) {
+  @pace = if @pace == pace { :normal } else { pace }
+}
+
+pub fn toggle_names() { @shows_names = not @shows_names }
 
 pub fn show_help(is_shown: Bool) { @shows_help = is_shown }

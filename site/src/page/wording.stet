@@ -8,6 +8,16 @@ import ../rules/sprint { Energy }
 
 pub fn full_name(host: Host) -> Text { "{host.name} the {host.body.species.label}" }
 
+pub fn errand(host: Host) -> Text {
+  match host.errand {
+    :roaming(_, _) => "is roaming"
+    :feeding(_, _) => "is after {host.body.species.food.name}"
+    :lured(_) => "smells bait"
+    :seeking_ledge(_) => "needs a scratch"
+    :scraping(_, _) => "is scraping"
+  }
+}
+
 pub fn tally(lagoon: Lagoon) -> Text {
   swimming = lagoon.remoras_on(none).size
   changes = lagoon.changes.with_noun("change", "changes")
