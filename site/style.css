@@ -56,7 +56,9 @@ canvas { position: fixed; inset: 0; width: 100%; height: 100%; touch-action: non
 .toolbar { bottom: var(--edge); left: 50%; translate: -50%; display: flex; gap: 2px; padding: 5px; }
 .toolbar button { height: 2.5rem; min-width: 2.5rem; padding: 0 0.65rem; border-radius: 10px; }
 
-.help { max-width: min(34rem, 100vw - 2rem); }
+.help { max-width: min(34rem, 100vw - 2rem); color: #f2fbff; background: #062c4a; }
+.help::backdrop { background: rgb(2 24 48 / 0.35); }
+.help p { color: inherit; }
 .help h2 { font: italic 600 1.45rem/1.25 Georgia, serif; }
 .help .fed { color: var(--gold); }
 .help .thread { color: var(--thread); }

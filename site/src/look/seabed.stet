@@ -70,7 +70,14 @@ pub fn sunlit(floor: Rgb, at: Vec2, shadow: F32, water: Water) -> Rgb {
   glint = rgb(0.03, 0.04, 0.02) * water.sky.light + rgb(0.26, 0.1, 0.02) * water.sky.twilight
   lit = floor * (0.9 - shadow * 0.42) + (floor * rgb(1.1, 0.8, 0.5) + glint) * sparkle * 0.8
   foam = rgb(0.85, 0.97, 1) * water.sky.light + glow_color * (water.sky.night * 0.5)
-  lit.mix(foam, surf(at, outward, water))
+  (lit * swell(at, outward, water)).mix(foam, surf(at, outward, water))
+}
+
+// A factor that brightens the crests of the waves, out in the ocean.
+fn swell(at: Vec2, outward: F32, water: Water) -> F32 {
+  if outward < 1.2 { return 1 }
+  crests = sin(outward * 22 + water.time * 0.7 + rough(at * 0.22) * 8) * rough(at * 0.9 + water.time * 0.2)
+  1 + crests * smoothstep(1.2, 1.4, outward) * 0.3
 }
 
 // Swells roll in from the ocean and break on the outside of the reef.

@@ -8,13 +8,14 @@ const following_zoom: F32 = 2
 // The reef, and a little of the ocean beyond it.
 const bounds: Vec2 = places.half_size * 1.28
 
-// At a zoom of 1, the window shows about as much water as the lagoon has, whatever its shape.
-// `window` is its size in the page's pixels.
+// At a zoom of 1, the window shows about as much water as the lagoon has, but a tall one closes in
+// so as not to be full of empty ocean. `window` is its size in the page's pixels.
 pub data Camera { window: Vec2, center: Vec2 = Vec2.zero(), zoom: F32 = 1 }
 
 pub fn Camera.pixels_per_meter(self) -> F32 {
   lagoon = places.half_size * 2.14
-  (@window.x * @window.y / (lagoon.x * lagoon.y)).sqrt() * @zoom
+  by_area = (@window.x * @window.y / (lagoon.x * lagoon.y)).sqrt()
+  max(by_area, @window.y / (lagoon.y * 1.1)) * @zoom
 }
 
 pub fn Camera.view(self) -> Camera2d {

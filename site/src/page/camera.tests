@@ -26,3 +26,7 @@ test "the lagoon can't be lost" (moves: List<(i16, i16, u8)>) {
     expect places.outwardness(camera.center) < 1.5
   }
 }
+
+test "a phone opens on the lagoon, and not on the ocean round it" {
+  expect Camera { window: vec2(390, 800) }.view().size.y < places.half_size.y * 2.4
+}
