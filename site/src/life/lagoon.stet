@@ -1,21 +1,25 @@
 // All the animals together, and what passes between them in each tick.
 import random { Rng }
 import shading { Vec2, direction, smoothstep }
-import ../rules/manifest { Manifest, Spot }
+import ../rules/manifest { Manifest }
 import ./cast
 import ./clock
 import ./event { Event }
-import ./host { Deed, Host }
+import ./host { Host }
 import ./journey { Journey }
-import ./judgment
+import ./lookout
 import ./lure { Lure }
 import ./places
 import ./remora { Remora }
 
-// A remora looks around once in this many ticks, and they take turns.
+// How often a remora looks around, and a host marks its wake. They take turns, by their ids.
 const ticks_between_looks = 20
+const ticks_between_stirs = 6
 
-pub const most_lures = 3
+const most_lures = 3
+
+// A lure stays this far in from the reef, so that there's room to circle it.
+const furthest_lure: F32 = 0.8
 
 // An animal's id is its position in `hosts`, or in `remoras` and `journeys`. `changes` counts the
 // times that a remora has leapt from one host and landed on another.
@@ -100,17 +104,16 @@ fn Lagoon.report(edit self, take kind: event.Kind, at: Vec2) {
 
 // ## Lures
 
-// A lure can't go so near the reef that there's no room to circle it. If there are too many, the
-// oldest goes.
+// If there are too many, the oldest goes.
 pub fn Lagoon.drop_lure(edit self, at: Vec2) {
   if @lures.size == most_lures { _ = @lures.remove(0) }
-  @lures.push(Lure { id: @lures_dropped, at: places.pull_inside(at, 0.8) })
+  @lures.push(Lure { id: @lures_dropped, at: places.pull_inside(at, furthest_lure) })
   @lures_dropped += 1
 }
 
 pub fn Lagoon.tow_lure(edit self, id: Int, to: Vec2) {
   for edit bait in @lures {
-    if bait.id == id { bait.at = places.pull_inside(to, 0.8) }
+    if bait.id == id { bait.at = places.pull_inside(to, furthest_lure) }
   }
 }
 
@@ -126,8 +129,6 @@ fn Lagoon.bait_smelled_from(self, at: Vec2) -> Vec2? {
   (try in_range.min_by(bait => (bait.at - at).length())).at
 }
 
-fn Lagoon.is_at_a_lure(self, id: Size) -> Bool { @lures.any(bait => bait.is_near(@remoras[id].at)) }
-
 // ## Hosts
 
 fn Lagoon.move_host(edit self, id: Size) {
@@ -139,7 +140,7 @@ fn Lagoon.move_host(edit self, id: Size) {
     none => {}
   }
 
-  if (@tick + id) % 6 == 0 {
+  if (@tick + id) % ticks_between_stirs == 0 {
     body = @hosts[id].body
     @report(:stir(direction(body.heading).perpendicular() * (body.species.radius * 0.6)), body.at)
   }
@@ -176,14 +177,14 @@ fn Lagoon.scrape_rider(edit self, host: Size) {
 // ## Remoras
 
 fn Lagoon.move_remora(edit self, id: Size) {
-  @remoras[id].pass_tick(@is_at_a_lure(id))
+  @remoras[id].pass_tick(lookout.is_at_a_lure(self, id))
   match @manifest.passengers[id].hold {
     :riding(spot) => @remoras[id].cling(@hosts[spot.host], spot)
     :chasing(spot) => {
       if @tick % 2 == 0 { @report(:wake, @remoras[id].at) }
       if @remoras[id].chase(@hosts[spot.host], spot) { @land(id) }
     }
-    :adrift => @remoras[id].wander(@where_to_wait(id), @time())
+    :adrift => @remoras[id].wander(lookout.where_to_wait(self, id), @time())
   }
 }
 
@@ -199,27 +200,12 @@ fn Lagoon.land(edit self, id: Size) {
 
 fn Lagoon.miss(edit self, id: Size) { @remoras[id].tumble(@remoras[id].velocity * 0.5) }
 
-// A remora with no ride makes for the water ahead of the nearest host that has room.
-fn Lagoon.where_to_wait(self, id: Size) -> Vec2 {
-  var goal = Vec2.zero(), least = F32.infinity()
-  for host_id, host in @hosts {
-    distance = (host.body.at - @remoras[id].at).length()
-    if distance < least
-        and @remoras[id].would_board(host_id, host)
-        and @manifest.rider_count(host_id) < host.capacity() {
-      (goal, least) = (host.body.at + host.velocity() * 2, distance)
-    }
-  }
-
-  goal
-}
-
 // The remora tries the better rides that it can see, best first. The manifest has the last word.
 fn Lagoon.look_around(edit self, id: Size) {
   hold = @manifest.passengers[id].hold
   if @remoras[id].pause > 0 or hold is :chasing(_) { return }
 
-  spots = @better_spots(id)
+  spots = lookout.better_spots(self, id)
   for spot in spots {
     if @manifest.leap(id, spot, @remoras[id].sight_of(@hosts[spot.host], spot)) {
       @remoras[id].is_changing = hold is :riding(_)
@@ -232,37 +218,4 @@ fn Lagoon.look_around(edit self, id: Size) {
     some(best) => :cannot_catch(best.host)
     none => if hold is :adrift { :searching } else { :staying }
   }
-}
-
-// What a remora thinks of its ride, or none if it hasn't got one.
-pub fn Lagoon.rating(self, id: Size) -> F32? {
-  (host, rider) = (try @host_of(id), @remoras[id])
-  judgment.rate(@hosts[host], rider.meals, @manifest.rider_count(host), rider.fussiness)
-}
-
-// The nearest free spot on each host in sight that's worth a leap, from the best to the worst.
-fn Lagoon.better_spots(self, id: Size) -> List<Spot> {
-  seeker = @remoras[id]
-  margin = if @is_at_a_lure(id) { judgment.worth_leaping_at_a_lure } else { judgment.worth_leaping }
-  to_beat = (@rating(id) else -2) + margin
-  var found = List<(F32, Spot)>()
-  for host_id, host in @hosts {
-    if not seeker.would_board(host_id, host) or @manifest.passengers[id].rides(host_id) { continue }
-    spot = @nearest_free_spot(host_id, seeker.at) else continue
-    rating = judgment.rate_prospect(host, @manifest.rider_count(host_id), seeker.fussiness)
-    if rating > to_beat { found.push((rating, spot)) }
-  }
-
-  found.sorted_by(((rating, _)) => -rating).map(((_, spot)) => spot)
-}
-
-fn Lagoon.nearest_free_spot(self, host: Size, from: Vec2) -> Spot? {
-  var nearest: Spot? = none, least = remora.sight
-  for place in 0..@hosts[host].capacity() {
-    spot = Spot { host, place }
-    distance = (remora.place_of(@hosts[host], spot) - from).length()
-    if distance < least and @manifest.is_free(spot) { (nearest, least) = (spot, distance) }
-  }
-
-  nearest
 }

@@ -76,7 +76,8 @@ pub fn sunlit(floor: Rgb, at: Vec2, shadow: F32, water: Water) -> Rgb {
 // A factor that brightens the crests of the waves, out in the ocean.
 fn swell(at: Vec2, outward: F32, water: Water) -> F32 {
   if outward < 1.2 { return 1 }
-  crests = sin(outward * 22 + water.time * 0.7 + rough(at * 0.22) * 8) * rough(at * 0.9 + water.time * 0.2)
+  crests =
+    sin(outward * 22 + water.time * 0.7 + rough(at * 0.22) * 8) * rough(at * 0.9 + water.time * 0.2)
   1 + crests * smoothstep(1.2, 1.4, outward) * 0.3
 }
 

@@ -4,6 +4,7 @@ import ../life/host { Host }
 import ../life/journey { Happening, Journey }
 import ../life/judgment
 import ../life/lagoon { Lagoon }
+import ../life/lookout
 import ../rules/sprint { Energy }
 
 pub fn full_name(host: Host) -> Text { "{host.name} the {host.body.species.label}" }
@@ -43,7 +44,7 @@ pub fn thought(lagoon: Lagoon, id: Size) -> Text {
     :dazed => "Ow. Give me a moment."
     :searching => "I need a lift."
     :cannot_catch(host) => "I like the look of {lagoon.hosts[host].name}, but I'd never catch up."
-    :staying => verdict(lagoon.rating(id) else 0)
+    :staying => verdict(lookout.rating(lagoon, id) else 0)
   }
 }
 

@@ -1,0 +1,68 @@
+// What one remora can see of the lagoon, and where it would rather be. Nothing here changes
+// anything.
+import shading { Vec2 }
+import ../rules/manifest { Spot }
+import ./judgment
+import ./lagoon { Lagoon }
+import ./remora
+
+// What a remora thinks of its ride, or none if it hasn't got one.
+pub fn rating(lagoon: Lagoon, id: Size) -> F32? {
+  (host, rider) = (try lagoon.host_of(id), lagoon.remoras[id])
+  judgment.rate(lagoon.hosts[host], rider.meals, lagoon.manifest.rider_count(host), rider.fussiness)
+}
+
+pub fn is_at_a_lure(lagoon: Lagoon, id: Size) -> Bool {
+  lagoon.lures.any(lure => lure.is_near(lagoon.remoras[id].at))
+}
+
+// The nearest free spot on each host in sight that's worth a leap, from the best to the worst.
+pub fn better_spots(lagoon: Lagoon, id: Size) -> List<Spot> {
+  (seeker, to_beat) = (lagoon.remoras[id], rating_to_beat(lagoon, id))
+  var found = List<(F32, Spot)>()
+  for host_id, host in lagoon.hosts {
+    if not seeker.would_board(host_id, host) or lagoon.host_of(id) == host_id { continue }
+    spot = nearest_free_spot(lagoon, host_id, seeker.at) else continue
+    promise = judgment.rate_prospect(host, lagoon.manifest.rider_count(host_id), seeker.fussiness)
+    if promise > to_beat { found.push((promise, spot)) }
+  }
+
+  found.sorted_by(((promise, _)) => -promise).map(((_, spot)) => spot)
+}
+
+// Any ride is better than none.
+fn rating_to_beat(lagoon: Lagoon, id: Size) -> F32 {
+  present = rating(lagoon, id) else return -F32.infinity()
+  present
+    + if is_at_a_lure(lagoon, id) {
+      judgment.worth_leaping_at_a_lure
+    } else {
+      judgment.worth_leaping
+    }
+}
+
+fn nearest_free_spot(lagoon: Lagoon, host: Size, from: Vec2) -> Spot? {
+  var nearest: Spot? = none, least = remora.sight
+  for place in 0..lagoon.hosts[host].capacity() {
+    spot = Spot { host, place }
+    distance = (remora.place_of(lagoon.hosts[host], spot) - from).length()
+    if distance < least and lagoon.manifest.is_free(spot) { (nearest, least) = (spot, distance) }
+  }
+
+  nearest
+}
+
+// A remora with no ride makes for the water ahead of the nearest host that has room.
+pub fn where_to_wait(lagoon: Lagoon, id: Size) -> Vec2 {
+  seeker = lagoon.remoras[id]
+  var goal = Vec2.zero(), least = F32.infinity()
+  for host_id, host in lagoon.hosts {
+    distance = (host.body.at - seeker.at).length()
+    has_room = lagoon.manifest.rider_count(host_id) < host.capacity()
+    if distance < least and has_room and seeker.would_board(host_id, host) {
+      (goal, least) = (host.body.at + host.velocity() * 2, distance)
+    }
+  }
+
+  goal
+}
