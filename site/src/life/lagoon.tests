@@ -1,3 +1,5 @@
+import ../rules/sprint
+
 fn minutes(count: Int) -> Int { count * 60 * clock.ticks_per_second }
 
 // What happened to all the remoras over a run, as seen from outside.
@@ -125,4 +127,31 @@ test "a remora doesn't go straight back to the host that scraped it off" {
   }
 
   expect scrapes > 10
+}
+
+// One remora on the whale shark, with a well fed shark going by three meters away.
+fn passing_shark(meals: F32, energy: sprint.Energy) -> Lagoon {
+  var lagoon = Lagoon(1)
+  lagoon.hosts.truncate(2)
+  lagoon.remoras.truncate(1)
+  lagoon.manifest = Manifest(1, energy)
+  spot = manifest.Spot { host: 0, place: 2 }
+  expect lagoon.manifest.leap(0, spot, sprint.Sighting { x: 0, y: 0, drift_x: 0, drift_y: 0 })
+  lagoon.manifest.land(0)
+  lagoon.remoras[0].cling(lagoon.hosts[0], spot)
+  lagoon.remoras[0].meals = meals
+  lagoon.hosts[1].body.at = lagoon.remoras[0].at + shading.vec2(0, 3)
+  lagoon.hosts[1].bounty = 300
+  lagoon.look_around(0)
+  lagoon
+}
+
+test "a hungry remora leaps for a richer host, unless it's too tired, and a well fed one stays" {
+  expect passing_shark(0, 9000).manifest.passengers[0].hold is :chasing(spot) and spot.host == 1
+
+  tired = passing_shark(0, 1000)
+  expect tired.host_of(0) == 0 and tired.remoras[0].thought == :cannot_catch(1)
+
+  fed = passing_shark(300, 9000)
+  expect fed.host_of(0) == 0 and fed.remoras[0].thought == :staying
 }

@@ -34,6 +34,10 @@ pub type Manifest { pub readonly passengers: List<Passenger> }
       a == b or first.hold is :adrift or first.hold.spot() != second.hold.spot()
     }
   }
+  // Whatever `spot` may say, two remoras are never attached in the same place.
+  claim every a, first in @passengers {
+    every b, second in @passengers { a == b or first.hold is not :riding(_) or first.hold != second.hold }
+  }
 
 // Every remora starts in open water, so the only way onto a host is by a leap.
 pub fn Manifest.new(count: Size, energy: Energy) -> Manifest {
