@@ -71,11 +71,22 @@ test "every host and every remora is drawn where it is" {
   }
 
   expect seen.size == Species.all.size
+  expect twin.remoras.any(remora => remora.meals > 200)
+    and twin.remoras.any(remora => remora.meals < 20)
+
+  // The whale shark's shadow falls down and to the right of it.
+  flank = twin.hosts[0].body.place_of(vec2(0.3, 0))
+  expect color_at(tab, flank + vec2(1.35, 1)).g < color_at(tab, flank - vec2(1.6, 0)).g - 15
 
   for id, remora in twin.remoras {
     if twin.host_of(id) is some(host) and is_under(twin.hosts[host + 1..], remora.at) { continue }
     shoulders = remora.at + direction(remora.heading) * 0.08
     expect count_near(tab, shoulders, 0.05, is_remora) >= 3
+
+    // The well fed are gold, and the hungry are silver.
+    golden = count_near(tab, shoulders, 0.05, c => c.r > c.b + 70)
+    if remora.meals > 200 { expect golden >= 3 }
+    if remora.meals < 20 { expect golden == 0 }
   }
 }
 
@@ -123,8 +134,10 @@ test "a tap drops a lure, a drag tows it, and another tap lifts it" {
   (first, second) = (vec2(9, 3), vec2(11, -1))
   tab = open_lagoon()
   tap(tab, first)
+  wait(500ms)
   draw(tab)
   expect shows_float(tab, first)
+  expect count_around(tab, first, 1.3, c => c.r > 85) > 30  // Its scent glows.
 
   drag(tab, first, second)
   draw(tab)
@@ -159,6 +172,8 @@ test "a tap on a remora shows where it has ridden, and another puts the thread a
   twin = lagoon_after(1200ms)
   rides = twin.journeys[id].trail.filter(mark => mark.stage is :riding(_) and mark.tick % 60 == 0)
   expect rides.count(mark => is_thread(color_at(tab, mark.at))) * 4 > rides.size * 3 > 30
+  sprints = twin.journeys[id].trail.filter(mark => mark.stage is :sprinting)
+  expect sprints.count(mark => color_at(tab, mark.at).r > 230) == sprints.size > 3
 
   tap(tab, twin.remoras[id].at)
   draw(tab)
@@ -188,4 +203,19 @@ test "the lagoon carries on from where it was when the GPU comes back" {
   wait(10s)
   draw(tab)
   expect shows_float(tab, vec2(9, 3))
+}
+
+test "two fingers zoom, and drop no lure" {
+  set_time_limit(3m)
+  tab = open_lagoon()
+  tap(tab, vec2(2, -1))
+  tab.finger_down(css("canvas"), 400, 200)
+  tab.finger_down(css("canvas"), 400, 300, finger: 2)
+  tab.finger_move(css("canvas"), 400, 150)
+  tab.finger_move(css("canvas"), 400, 350, finger: 2)
+  tab.finger_up()
+  tab.finger_up(finger: 2)
+  draw(tab)
+  expect shows_float(tab, vec2(4, -2))
+  expect not shows_float(tab, vec2(0, 6.66)) and not shows_float(tab, vec2(0, -6.66))
 }

@@ -36,7 +36,9 @@ pub type Manifest { pub readonly passengers: List<Passenger> }
   }
   // Whatever `spot` may say, two remoras are never attached in the same place.
   claim every a, first in @passengers {
-    every b, second in @passengers { a == b or first.hold is not :riding(_) or first.hold != second.hold }
+    every b, second in @passengers {
+      a == b or first.hold is not :riding(_) or first.hold != second.hold
+    }
   }
 
 // Every remora starts in open water, so the only way onto a host is by a leap.
