@@ -74,10 +74,6 @@ test "every host and every remora is drawn where it is" {
   expect twin.remoras.any(remora => remora.meals > 200)
     and twin.remoras.any(remora => remora.meals < 20)
 
-  // The whale shark's shadow falls down and to the right of it.
-  flank = twin.hosts[0].body.place_of(vec2(0.3, 0))
-  expect color_at(tab, flank + vec2(1.35, 1)).g < color_at(tab, flank - vec2(1.6, 0)).g - 15
-
   for id, remora in twin.remoras {
     if twin.host_of(id) is some(host) and is_under(twin.hosts[host + 1..], remora.at) { continue }
     shoulders = remora.at + direction(remora.heading) * 0.08
@@ -218,4 +214,21 @@ test "two fingers zoom, and drop no lure" {
   draw(tab)
   expect shows_float(tab, vec2(4, -2))
   expect not shows_float(tab, vec2(0, 6.66)) and not shows_float(tab, vec2(0, -6.66))
+}
+
+test "remoras in open water are drawn, and a host casts a shadow that moves on with it" {
+  set_time_limit(3m)
+  (tab, twin) = (open_lagoon_at(8s), lagoon_after(8s))
+  swimmers = twin.remoras_on(none).map(id => twin.remoras[id])
+  expect swimmers.size >= 2
+  for swimmer in swimmers {
+    expect count_near(tab, swimmer.at, 0.05, c => c.r > 205) >= 3
+  }
+
+  shaded = twin.hosts[0].body.place_of(vec2(-0.6, 0.45)) + vec2(0.75, 1)
+  in_shadow = color_at(tab, shaded)
+  wait(7800ms)
+  draw(tab)
+  expect is_water(color_at(tab, shaded)) and not is_under(lagoon_after(16s).hosts, shaded)
+  expect in_shadow.r < 30 and in_shadow.g < color_at(tab, shaded).g - 20
 }
