@@ -232,3 +232,12 @@ test "remoras in open water are drawn, and a host casts a shadow that moves on w
   expect is_water(color_at(tab, shaded)) and not is_under(lagoon_after(16s).hosts, shaded)
   expect in_shadow.r < 30 and in_shadow.g < color_at(tab, shaded).g - 20
 }
+
+test "two quick taps drop two lures" {
+  set_time_limit(3m)
+  tab = open_lagoon()
+  tap(tab, vec2(9, 3))
+  tap(tab, vec2(-11, -2))
+  draw(tab)
+  expect shows_float(tab, vec2(9, 3)) and shows_float(tab, vec2(-11, -2))
+}
