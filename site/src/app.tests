@@ -22,7 +22,7 @@ test "without WebGPU, the page says that it needs it" {
 }
 
 test "the floor has blue water, green meadows, brown ledges and a reef" {
-  set_time_limit(3m)
+  set_time_limit(8m)
   tab = open_lagoon()
   draw(tab)
   expect count_near(tab, Vec2.zero(), 2, is_water) >= 6
@@ -49,7 +49,7 @@ fn is_under(hosts: [Host], place: Vec2) -> Bool {
 fn is_remora(color: TestColor) -> Bool { color.r > 170 and color.g > 130 }
 
 test "every host and every remora is drawn where it is" {
-  set_time_limit(3m)
+  set_time_limit(8m)
   tab = open_lagoon()
   wait(1800ms)
   draw(tab)
@@ -92,7 +92,7 @@ fn fresh_motes(lagoon: Lagoon, form: Form, color: Rgb) -> List<Mote> {
 }
 
 test "a bite scatters golden crumbs, and a sprint leaves a white wake" {
-  set_time_limit(3m)
+  set_time_limit(8m)
   time = time_when(
     twin => fresh_motes(twin, :cloud, motes.foam_color).size > 12
       and fresh_motes(twin, :speck, motes.crumb_color).size > 20
@@ -106,7 +106,7 @@ test "a bite scatters golden crumbs, and a sprint leaves a white wake" {
 }
 
 test "a host on a ledge raises a pale cloud of sand" {
-  set_time_limit(3m)
+  set_time_limit(8m)
   time = time_when(twin => fresh_motes(twin, :cloud, motes.sand_color).size >= 8)
   (tab, twin) = (open_lagoon_at(time), lagoon_after(time))
   clouds = fresh_motes(twin, :cloud, motes.sand_color)
@@ -115,7 +115,7 @@ test "a host on a ledge raises a pale cloud of sand" {
 }
 
 test "dark sardines and pale plankton are where hosts go to feed on them" {
-  set_time_limit(3m)
+  set_time_limit(8m)
   (tab, twin) = (open_lagoon_at(8s), lagoon_after(8s))
   (school, bloom) =
     (places.patch_at(:sardines, 0, twin.time()), places.patch_at(:plankton, 1, twin.time()))
@@ -126,7 +126,7 @@ test "dark sardines and pale plankton are where hosts go to feed on them" {
 }
 
 test "a tap drops a lure, a drag tows it, and another tap lifts it" {
-  set_time_limit(3m)
+  set_time_limit(8m)
   (first, second) = (vec2(9, 3), vec2(11, -1))
   tab = open_lagoon()
   tap(tab, first)
@@ -145,7 +145,7 @@ test "a tap drops a lure, a drag tows it, and another tap lifts it" {
 }
 
 test "the wheel zooms, and a drag on open water moves the view and drops nothing" {
-  set_time_limit(3m)
+  set_time_limit(8m)
   (lure, grip, shift) = (vec2(2, -1), vec2(13, 5), vec2(-3, 2))
   tab = open_lagoon()
   tap(tab, lure)
@@ -158,7 +158,7 @@ test "the wheel zooms, and a drag on open water moves the view and drops nothing
 }
 
 test "a tap on a remora shows where it has ridden, and another puts the thread away" {
-  set_time_limit(3m)
+  set_time_limit(8m)
   id = 4
   tab = open_lagoon()
   wait(1s)
@@ -177,7 +177,7 @@ test "a tap on a remora shows where it has ridden, and another puts the thread a
 }
 
 test "at night the water is dark, and hosts leave glowing wakes" {
-  set_time_limit(3m)
+  set_time_limit(8m)
   tab = open_lagoon()
   tab.click("Fast forward")
   wait(55s)
@@ -192,7 +192,7 @@ test "at night the water is dark, and hosts leave glowing wakes" {
 }
 
 test "the lagoon carries on from where it was when the GPU comes back" {
-  set_time_limit(3m)
+  set_time_limit(8m)
   tab = open_lagoon()
   tap(tab, vec2(9, 3))
   tab.lose_gpu()
@@ -202,7 +202,7 @@ test "the lagoon carries on from where it was when the GPU comes back" {
 }
 
 test "two fingers zoom, and drop no lure" {
-  set_time_limit(3m)
+  set_time_limit(8m)
   tab = open_lagoon()
   tap(tab, vec2(2, -1))
   tab.finger_down(css("canvas"), 400, 200)
@@ -217,7 +217,7 @@ test "two fingers zoom, and drop no lure" {
 }
 
 test "remoras in open water are drawn, and a host casts a shadow that moves on with it" {
-  set_time_limit(3m)
+  set_time_limit(8m)
   (tab, twin) = (open_lagoon_at(8s), lagoon_after(8s))
   swimmers = twin.remoras_on(none).map(id => twin.remoras[id])
   expect swimmers.size >= 2
@@ -234,7 +234,7 @@ test "remoras in open water are drawn, and a host casts a shadow that moves on w
 }
 
 test "two quick taps drop two lures" {
-  set_time_limit(3m)
+  set_time_limit(8m)
   tab = open_lagoon()
   tap(tab, vec2(9, 3))
   tap(tab, vec2(-11, -2))

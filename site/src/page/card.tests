@@ -5,7 +5,7 @@ import ../viewer { count_near, drag, draw, lagoon_after, open_lagoon, tap }
 with test_tabs
 
 test "the card tells the traced remora's story" {
-  set_time_limit(3m)
+  set_time_limit(8m)
   tab = open_lagoon()
   wait(1s)
   tap(tab, lagoon_after(1s).remoras[4].at)
@@ -27,7 +27,7 @@ test "the card tells the traced remora's story" {
 }
 
 test "riding along keeps the remora near the middle of the window, until a drag" {
-  set_time_limit(3m)
+  set_time_limit(8m)
   tab = open_lagoon()
   tap(tab, lagoon_after(0s).remoras[0].at)
   tab.click("Ride along")

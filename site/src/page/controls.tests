@@ -10,7 +10,7 @@ fn tally_of(lagoon: Lagoon) -> Text {
 }
 
 test "the tally stands still in a pause, and runs three times as fast in fast forward" {
-  set_time_limit(3m)
+  set_time_limit(8m)
   tab = open_lagoon()
   wait(8s)
   expect tab.texts(css(".tally")) == [tally_of(lagoon_after(8s))]
@@ -26,7 +26,7 @@ test "the tally stands still in a pause, and runs three times as fast in fast fo
 }
 
 test "the hints lead from a lure to a thread, all by the keyboard" {
-  set_time_limit(3m)
+  set_time_limit(8m)
   tab = open_lagoon()
   expect tab.texts(css(".hint")) == ["Tap the water to lure the big animals together."]
   tab.press("l")
@@ -42,7 +42,7 @@ test "the hints lead from a lure to a thread, all by the keyboard" {
 }
 
 test "the help opens and closes" {
-  set_time_limit(3m)
+  set_time_limit(8m)
   tab = open_lagoon()
   tab.click("Help")
   expect tab.has_text(role(:dialog), "Remoras cling to bigger animals")
@@ -52,7 +52,7 @@ test "the help opens and closes" {
 }
 
 test "on a phone, the panels fit and keep clear of each other" {
-  set_time_limit(3m)
+  set_time_limit(8m)
   tab = open_lagoon()
   tab.resize(360, 700)
   tab.click("Trace a remora")

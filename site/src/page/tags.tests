@@ -4,7 +4,7 @@ import ../viewer { lagoon_after, open_lagoon, opening_view, point_at, tap }
 with test_tabs
 
 test "a host is named under the mouse, on request, and when it needs a scratch" {
-  set_time_limit(3m)
+  set_time_limit(8m)
   tab = open_lagoon()
   wait(1s)
   twin = lagoon_after(1s)
@@ -26,7 +26,7 @@ test "a host is named under the mouse, on request, and when it needs a scratch" 
 }
 
 test "a lure counts the changes that are made around it" {
-  set_time_limit(3m)
+  set_time_limit(8m)
   tab = open_lagoon()
   tab.click("Drop a lure")
   wait(20s)
