@@ -2,7 +2,7 @@
 // have bothered it for long enough.
 import math { pi }
 import random { Rng }
-import shading { Vec2, clamp, cos, direction, mix, saturate, sin, smoothstep, vec2 }
+import shading { Vec2, clamp, cos, direction, mix, saturate, smoothstep, vec2 }
 import ./clock { ease, tick_seconds, ticks_per_second }
 import ./places { Ledge }
 import ./species { Body, Species }

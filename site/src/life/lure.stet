@@ -1,5 +1,5 @@
-// A floating basket of bait that the viewer drops. Hosts come to circle it, which brings them close
-// enough for their riders to change.
+// A float with bait under it, that the viewer drops. Hosts come to circle it, which brings them
+// close enough for their riders to change.
 import shading { Vec2, saturate }
 import ./clock
 

@@ -7,7 +7,7 @@ import ../life/clock
 import ../life/lure { Lure, interchange_radius }
 import ./water { Water, downsun }
 
-pub const radius: F32 = 0.62
+const radius: F32 = 0.62
 
 pub data Buoy { at: Vec2, age: F32, freshness: F32, reach: F32 }
 

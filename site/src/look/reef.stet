@@ -1,7 +1,7 @@
 // The corals that ring the lagoon, and the ledges that hosts scratch on.
 import shading {
-  Quad, Rgb, Rgba, Vec2, abs, black, direction, floor, fract, mix, noise, random, rgb, saturate,
-  sin, smoothstep, sqrt, vec2,
+  Quad, Rgb, Rgba, Vec2, abs, direction, floor, fract, mix, noise, random, rgb, saturate, sin,
+  smoothstep, sqrt, vec2,
 }
 import ../life/places { Ledge, ledge_half_length }
 import ./shapes { cell_at, limb, rough }

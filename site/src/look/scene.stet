@@ -1,6 +1,6 @@
 // Draws a frame, from the floor of the lagoon up.
 import browser
-import graphics { Frame, RenderPass, Texture }
+import graphics { Frame, Texture }
 import shading { Camera2d, Vec2, black, direction, transparent }
 import ../life/lagoon { Lagoon }
 import ./layers { Scenery }

@@ -3,7 +3,7 @@ import shading { Vec2, abs, floor, fract, mix, noise, saturate, sin, sqrt, vec2 
 
 // Two numbers from 0 to 1 that look random.
 pub fn scatter(seed: Vec2) -> Vec2 {
-  mixed = (vec2(seed.x, seed.y) * vec2(0.1031, 0.0973)).map(fract)
+  mixed = (seed * vec2(0.1031, 0.0973)).map(fract)
   stirred = mixed + mixed.dot(vec2(mixed.y, mixed.x) + 33.33)
   (vec2(stirred.y, stirred.x) * (stirred.x + stirred.y) * vec2(7.13, 5.71)).map(fract)
 }

@@ -2,7 +2,7 @@
 import math { tau }
 import shading { Rgb, cos, rgb, smoothstep, white }
 
-pub const day_seconds: F32 = 300
+const day_seconds: F32 = 300
 
 const sunset: Rgb = rgb(1.35, 0.74, 0.88)
 const moonlight: Rgb = rgb(0.045, 0.11, 0.27)

@@ -33,7 +33,7 @@ pub fn stitches(journey: Journey, head: Vec2, now: Int) -> List<Stitch> {
   all
 }
 
-pub fn halo(at: Vec2) -> Stitch { Stitch { form: :halo, from: at, to: at, age: 0 } }
+fn halo(at: Vec2) -> Stitch { Stitch { form: :halo, from: at, to: at, age: 0 } }
 
 fn age_of(mark: Mark, now: Int) -> F32 { F32(now - mark.tick) / F32(journey.trail_ticks) }
 

@@ -1,5 +1,5 @@
 // A green turtle.
-import shading { Rgb, Vec2, abs, cos, direction, fract, noise, rgb, sin, smoothstep, vec2 }
+import shading { Rgb, Vec2, abs, cos, direction, fract, mix, noise, rgb, sin, smoothstep, vec2 }
 import ./paint { Painter }
 import ./shapes { cell_at, limb, oval, weld }
 
@@ -55,7 +55,7 @@ fn shell_color(half: Vec2, outward: Vec2) -> Rgb {
     .mix(rgb(0.24, 0.17, 0.035), rays * smoothstep(0.42, 0.02, nearest) + 0.1)
   on_rim = smoothstep(0.82, 0.85, outward.length())
   notch = abs(fract(abs(outward.y).atan2(outward.x) * 3.8) - 0.5) * 0.3
-  seam = min(shading.mix(second - nearest, notch, on_rim), abs(outward.length() - 0.835) * 2)
+  seam = min(mix(second - nearest, notch, on_rim), abs(outward.length() - 0.835) * 2)
   plate
     .mix(rgb(0.13, 0.19, 0.045), on_rim)
     .mix(rgb(0.36, 0.45, 0.17), smoothstep(0.05, 0.01, seam) * 0.8)

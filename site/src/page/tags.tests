@@ -1,5 +1,5 @@
 import test_tabs { css, wait }
-import ../viewer { lagoon_after, open_lagoon, opening_view, point_at, tap }
+import ../viewer { lagoon_after, open_lagoon, opening_view, point_at }
 
 with test_tabs
 
