@@ -24,7 +24,12 @@ pub fn Hold.spot(self) -> Spot? {
 
 pub data Passenger { hold: Hold, energy: Energy }
 
-pub fn Passenger.rides(self, host: Int) -> Bool { @hold is :riding(spot) and spot.host == host }
+pub fn Passenger.rides(self, host: Int) -> Bool {
+  // The claims about scraps and scrapes call this, so a slip here would be in them too.
+  claim result == any place: Int { @hold == :riding(Spot { host, place }) }
+
+  @hold is :riding(spot) and spot.host == host
+}
 
 // A remora's id is its position in `passengers`.
 pub type Manifest { pub readonly passengers: List<Passenger> }
@@ -38,6 +43,33 @@ pub type Manifest { pub readonly passengers: List<Passenger> }
   claim every a, first in @passengers {
     every b, second in @passengers {
       a == b or first.hold is not :riding(_) or first.hold != second.hold
+    }
+  }
+  // The rest are about every change, so a method that's added later has to keep them too.
+  // Nobody dies, and nobody arrives.
+  claim every method { @passengers.size == old @passengers.size }
+  // A sprint only begins with a leap, which is where the forecast is made.
+  claim every method except [leap] {
+    every id, now in @passengers {
+      now.hold is not :chasing(_) or (old @passengers).get(id)?.hold == now.hold
+    }
+  }
+  // A ride only begins with a landing.
+  claim every method except [land] {
+    every id, now in @passengers {
+      now.hold is not :riding(_) or (old @passengers).get(id)?.hold == now.hold
+    }
+  }
+  // A ride only ends with a leap or a scrape.
+  claim every method except [leap, scrape] {
+    every id, before in old @passengers {
+      before.hold is not :riding(_) or @passengers.get(id)?.hold == before.hold
+    }
+  }
+  // Outside open water, scraps are the only food.
+  claim every method except [share_scraps] {
+    every id, before in old @passengers {
+      before.hold is :adrift or (@passengers.get(id) is some(now) and now.energy <= before.energy)
     }
   }
 
@@ -58,6 +90,8 @@ pub fn Manifest.is_free(self, spot: Spot) -> Bool {
 }
 
 pub fn Manifest.rider_count(self, host: Int) -> Size {
+  claim result == @passengers.filter(passenger => passenger.rides(host)).size
+
   @passengers.count(passenger => passenger.rides(host))
 }
 

@@ -10,6 +10,10 @@ pub const cost_per_tick = 80
 // No remora plans a longer sprint than this, however well fed it is.
 pub const longest_ticks = 75
 
+// The claims below take their limits from these figures. README.md promises six meters, and that a
+// sprint isn't free.
+claim speed * longest_ticks == 6000, cost_per_tick > 0
+
 pub type Energy = Int where 0 <= it <= full_energy
 pub type Ticks = Int where 1 <= it <= longest_ticks
 
