@@ -3,6 +3,7 @@ import browser
 import gpu
 import graphics
 import widgets/tooltips
+import ./life/lagoon { Lagoon }
 import ./look/layers { Scenery }
 import ./look/scene
 import ./page/card { Card }
@@ -11,6 +12,11 @@ import ./page/guide { Help, Masthead }
 import ./page/pointer
 import ./page/state
 import ./page/tags { Tags }
+import ./rules/manifest { Manifest }
+
+// What's claimed of the lagoon's tick holds for the whole page, since nothing goes around it.
+claim never uses Manifest.share_scraps except [Lagoon.move_host]
+claim never uses Manifest.new except [Lagoon.new]
 
 var screen: HTMLCanvasElement? = none
 var has_gpu: Bool? = none

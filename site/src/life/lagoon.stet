@@ -1,7 +1,7 @@
 // All the animals together, and what passes between them in each tick.
 import random { Rng }
 import shading { Vec2, direction, smoothstep }
-import ../rules/manifest { Manifest }
+import ../rules/manifest { Manifest, total_energy }
 import ./cast
 import ./clock
 import ./event { Event }
@@ -81,6 +81,10 @@ pub fn Lagoon.run(edit self, ticks: Int) {
 }
 
 pub fn Lagoon.step(edit self) {
+  // Each host has one turn.
+  claim before Lagoon.move_host(_, id) { id == Lagoon.move_host.calls.size }
+  claim Lagoon.move_host.calls.size == old @hosts.size
+
   @tick += 1
   @age_lures()
   now = @tick
@@ -132,6 +136,29 @@ fn Lagoon.bait_smelled_from(self, at: Vec2) -> Vec2? {
 // ## Hosts
 
 fn Lagoon.move_host(edit self, id: Size) {
+  // It's this host that swims, and just once.
+  claim Host.step.calls.size == 1
+  claim before Host.step(swimmer, _, _, _, _) {
+    (old @hosts).get(id) is some(own) and identical(swimmer.body, own.body)
+  }
+
+  // Whatever it drops is shared among its own riders, whole and once.
+  claim after Host.step returned some(:dropped(scraps)) {
+    Manifest.share_scraps(host: id, dropped: scraps) called
+  }
+
+  claim before Manifest.share_scraps(_, host, scraps) {
+    host == id and last Host.step returned some(:dropped(scraps))
+  }
+
+  claim Manifest.share_scraps.calls.size <= 1
+
+  // However that's done, all the remoras together gain no more than it dropped.
+  claim every Host.step returned deed {
+    total_energy(@manifest.passengers) - total_energy(old @manifest.passengers)
+      <= if deed is some(:dropped(scraps)) { scraps } else { 0 }
+  }
+
   @hosts[id].smell(@bait_smelled_from(@hosts[id].body.at), edit @rng)
   (riders, nudge, time) = (@manifest.rider_count(id), @nudge_for(id), @time())
   match @hosts[id].step(riders, nudge, time, edit @rng) {

@@ -1,56 +1,14 @@
 import ../rules/sprint
+import ./watcher { watch }
 
 fn minutes(count: Int) -> Int { count * 60 * clock.ticks_per_second }
-
-// What happened to all the remoras over a run, as seen from outside.
-data Census { leaps: Int = 0, transfers: Int = 0, misses: Int = 0, scrapes: Int = 0 }
-
-// Runs the lagoon, and checks each change of hold against the rules as it goes.
-fn watch(edit lagoon: Lagoon, ticks: Int) -> Census {
-  var census = Census {}
-  for _ in 0..ticks {
-    (holds, was_scraping) = (
-      lagoon.manifest.passengers.map(passenger => passenger.hold),
-      lagoon.hosts.map(host => host.errand is :scraping(_, _)),
-    )
-    was_at = lagoon.remoras.map(remora => remora.at)
-    lagoon.step()
-    for id, passenger in lagoon.manifest.passengers {
-      expect (lagoon.remoras[id].at - was_at[id]).length() < 0.2
-      match (holds[id], passenger.hold) {
-        (:riding(old_spot), :riding(spot)) => expect spot == old_spot
-        (:riding(spot), :adrift) => {
-          expect was_scraping[spot.host]
-          census.scrapes += 1
-        }
-        (:riding(_) | :adrift, :chasing(spot)) => {
-          goal = remora.place_of(lagoon.hosts[spot.host], spot)
-          drift = lagoon.hosts[spot.host].velocity()
-          expect can_afford(goal - lagoon.remoras[id].at, drift, passenger.energy)
-          census.leaps += 1
-          if holds[id] is :riding(_) { census.transfers += 1 }
-        }
-        (:chasing(_), :adrift) => census.misses += 1
-        else => {}
-      }
-    }
-  }
-
-  census
-}
-
-// The forecast again, but in meters and seconds. A remora sprints at 4.8 meters a second, which
-// costs it 4800 energy a second. Rounding to millimeters can add up to 6 cm over a long sprint.
-fn can_afford(offset: Vec2, drift: Vec2, energy: Int) -> Bool {
-  seconds = F32(energy) / 4800
-  (offset + drift * seconds).length() <= 4.8 * seconds + 0.06
-}
 
 test "left alone, remoras change hosts, seldom miss, and get scraped off" {
   var lagoon = Lagoon(each(1, 2, 3))
   census = watch(edit lagoon, minutes(4))
   expect census.transfers > 40 and census.scrapes > 12
   expect census.misses * 5 < census.leaps
+  expect census.shared_bites > 300
 }
 
 test "after a long time, everyone is still in the lagoon and most remoras have a ride" {

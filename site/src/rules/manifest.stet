@@ -181,7 +181,7 @@ fn Passenger.after_tick(self) -> Passenger {
   }
 }
 
-spec fn total_energy(passengers: [Passenger]) -> Int {
+pub spec fn total_energy(passengers: [Passenger]) -> Int {
   passengers.sum(passenger => passenger.energy)
 }
 

@@ -1,0 +1,104 @@
+// Runs a lagoon and checks each tick against README.md's rules, from what can be seen outside. It
+// has its own figures and formulas, so that a slip in the lagoon's isn't repeated here.
+import shading { Vec2 }
+import ../rules/manifest { Passenger }
+import ./host { Host, memory }
+import ./lagoon { Lagoon }
+import ./remora { Remora }
+
+// What happened over a run. It shows that the checks had something to check.
+pub data Census {
+  leaps: Int = 0,
+  transfers: Int = 0,
+  misses: Int = 0,
+  scrapes: Int = 0,
+  shared_bites: Int = 0,
+}
+
+data Snapshot { hosts: List<Host>, remoras: List<Remora>, passengers: List<Passenger> }
+
+fn snapshot(lagoon: Lagoon) -> Snapshot {
+  Snapshot { hosts: lagoon.hosts, remoras: lagoon.remoras, passengers: lagoon.manifest.passengers }
+}
+
+pub fn watch(edit lagoon: Lagoon, ticks: Int) -> Census {
+  var census = Census {}, was = snapshot(lagoon)
+  for _ in 0..ticks {
+    lagoon.step()
+    now = snapshot(lagoon)
+    check_scraps(was, now, edit census)
+    for id in 0..now.remoras.size { check_hold(was, now, id, edit census) }
+    was = now
+  }
+
+  census
+}
+
+// ## Scraps
+
+// The scraps that a memory of meals has taken in over one tick, while it faded.
+fn scraps_added(before: F32, after: F32) -> F32 { (after - before) * memory + before / 60 }
+
+// Each rider gets an even share of what its host was seen to drop, in energy and in its memory.
+fn check_scraps(was: Snapshot, now: Snapshot, edit census: Census) {
+  var shares = List.filled(was.passengers.size, 0)
+  for host_id, host in now.hosts {
+    dropped =
+      scraps_added(was.hosts[host_id].bounty, host.bounty).round().to_int() else panic("NaN")
+    if dropped == 0 { continue }
+    riders = riders_of(was, host_id)
+    for id in riders { shares[id] = dropped / riders.size }
+    if riders.size > 1 { census.shared_bites += 1 }
+  }
+
+  for id, share in shares {
+    // A meal fades a little within its own tick.
+    remembered = scraps_added(was.remoras[id].meals, now.remoras[id].meals)
+    expect remembered.is_near(F32(share), 0.05 + F32(share) / 500)
+
+    // Holding on costs a rider one unit in each tick. One that's scraped off has begun to forage.
+    if was.passengers[id].hold is :riding(_) and now.passengers[id].hold is not :adrift {
+      fed = min(was.passengers[id].energy + share, 10_000)
+      expect fed - 1 <= now.passengers[id].energy <= fed
+    }
+  }
+}
+
+fn riders_of(seen: Snapshot, host: Int) -> List<Int> {
+  var ids = List<Int>()
+  for id, passenger in seen.passengers {
+    if passenger.hold is :riding(spot) and spot.host == host { ids.push(id) }
+  }
+
+  ids
+}
+
+// ## Leaps, landings and scrapes
+
+fn check_hold(was: Snapshot, now: Snapshot, id: Size, edit census: Census) {
+  (before, after) = (was.passengers[id].hold, now.passengers[id].hold)
+  expect (now.remoras[id].at - was.remoras[id].at).length() < 0.2
+  match (before, after) {
+    (:riding(old_spot), :riding(spot)) => expect spot == old_spot
+    (:riding(spot), :adrift) => {
+      expect was.hosts[spot.host].errand is :scraping(_, _)
+      census.scrapes += 1
+    }
+    (:riding(_) | :adrift, :chasing(spot)) => {
+      host = now.hosts[spot.host]
+      offset = remora.place_of(host, spot) - now.remoras[id].at
+      expect can_afford(offset, host.velocity(), now.passengers[id].energy)
+      census.leaps += 1
+      if before is :riding(_) { census.transfers += 1 }
+    }
+    (:chasing(_), :adrift) => census.misses += 1
+    else => {}
+  }
+}
+
+// The forecast again, but in meters and seconds. A remora sprints at 4.8 meters a second, which
+// costs it 4800 energy a second. Rounding to millimeters can add up to 6 cm over a long sprint.
+fn can_afford(offset: Vec2, drift: Vec2, energy: Int) -> Bool {
+  seconds = F32(energy) / 4800
+  (offset + drift * seconds).length() <= 4.8 * seconds + 0.06
+}
