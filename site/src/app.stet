@@ -4,6 +4,7 @@ import gpu
 import graphics
 import widgets/tooltips
 import ./life/lagoon { Lagoon }
+import ./life/remora { Remora }
 import ./look/layers { Scenery }
 import ./look/scene
 import ./page/card { Card }
@@ -16,6 +17,8 @@ import ./rules/manifest { Manifest }
 
 // What's claimed of the lagoon's tick holds for the whole page, since nothing goes around it.
 claim never uses Manifest.share_scraps except [Lagoon.move_host]
+claim never uses Manifest.land except [Lagoon.move_remora]
+claim never uses Remora.chase except [Lagoon.move_remora]
 claim never uses Manifest.new except [Lagoon.new]
 
 var screen: HTMLCanvasElement? = none

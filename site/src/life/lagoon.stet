@@ -85,6 +85,14 @@ pub fn Lagoon.step(edit self) {
   claim before Lagoon.move_host(_, id) { id == Lagoon.move_host.calls.size }
   claim Lagoon.move_host.calls.size == old @hosts.size
 
+  // The tick is charged for once, and then each remora moves once.
+  claim Manifest.pass_tick.calls.size == 1
+  claim before Lagoon.move_remora(_, id) {
+    Manifest.pass_tick returned _ and id == Lagoon.move_remora.calls.size
+  }
+
+  claim Lagoon.move_remora.calls.size == old @manifest.passengers.size
+
   @tick += 1
   @age_lures()
   now = @tick
@@ -95,6 +103,8 @@ pub fn Lagoon.step(edit self) {
   holds = @manifest.passengers.map(passenger => passenger.hold)
   @manifest.pass_tick()
   for id, hold in holds {
+    invariant Lagoon.move_remora.calls.size == id
+
     if hold is :chasing(_) and @manifest.passengers[id].hold is :adrift { @miss(id) }
     @move_remora(id)
     if (@tick + id) % ticks_between_looks == 0 { @look_around(id) }
@@ -136,6 +146,8 @@ fn Lagoon.bait_smelled_from(self, at: Vec2) -> Vec2? {
 // ## Hosts
 
 fn Lagoon.move_host(edit self, id: Size) {
+  claim @manifest.passengers.size == old @manifest.passengers.size
+
   // It's this host that swims, and just once.
   claim Host.step.calls.size == 1
   claim before Host.step(swimmer, _, _, _, _) {
@@ -204,6 +216,17 @@ fn Lagoon.scrape_rider(edit self, host: Size) {
 // ## Remoras
 
 fn Lagoon.move_remora(edit self, id: Size) {
+  // Only a sprinter sprints: one stride, for the spot that the manifest is keeping for it.
+  claim Remora.chase.calls.size <= 1
+  claim before Remora.chase(_, host, spot) {
+    (old @manifest.passengers).get(id)?.hold == :chasing(spot)
+      and (old @hosts).get(spot.host) is some(chased)
+      and identical(host, chased)
+  }
+
+  // It's only aboard once it has got there.
+  claim before Manifest.land(_, lander) { lander == id and last Remora.chase returned true }
+
   @remoras[id].pass_tick(lookout.is_at_a_lure(self, id))
   match @manifest.passengers[id].hold {
     :riding(spot) => @remoras[id].cling(@hosts[spot.host], spot)

@@ -74,6 +74,10 @@ pub fn Remora.cling(edit self, host: Host, spot: Spot) {
 // Sprints one tick toward where it expects to meet the spot, and returns whether it's there. The
 // host may have turned since the leap, so it makes a fresh forecast each time.
 pub fn Remora.chase(edit self, host: Host, spot: Spot) -> Bool {
+  // It lands just when the spot is within the 80 mm that one tick pays for.
+  claim result == ((place_of(host, spot) - old @at).length() <= 0.08)
+  claim if result { identical(@at, place_of(host, spot)) }
+
   goal = place_of(host, spot)
   if (goal - @at).length() <= stride {
     (@at, @thought, @pause, @shunned) = (goal, :settling, settling_ticks, none)

@@ -21,3 +21,17 @@ test "a forecast comes true if the host holds its course" (x: i8, y: i8, heading
   // A remora sees only to the nearest millimeter, which can put it out by a tick or two.
   expect (ticks - predicted).abs() <= 2
 }
+
+test "a sprinter lands from 79 mm away, but from 81 mm it swims 80 and isn't there yet" {
+  var rng = random.new(1)
+  (host, spot) = (Host("Ada", each(Species.all), edit rng), Spot { host: 0, place: 1 })
+  (goal, side) = (place_of(host, spot), direction(F32(each(0..6))))
+
+  var near = Remora { name: "Pip", at: goal + side * 0.079, heading: 0, fussiness: 0 }
+  expect near.chase(host, spot) and near.at == goal
+
+  start = goal + side * 0.081
+  var far = Remora { name: "Tack", at: start, heading: 0, fussiness: 0 }
+  expect not far.chase(host, spot)
+  expect (far.at - start).length().is_near(0.08, 0.00002)
+}

@@ -1,7 +1,7 @@
 // Runs a lagoon and checks each tick against README.md's rules, from what can be seen outside. It
 // has its own figures and formulas, so that a slip in the lagoon's isn't repeated here.
 import shading { Vec2 }
-import ../rules/manifest { Passenger }
+import ../rules/manifest { Passenger, Spot }
 import ./host { Host, memory }
 import ./lagoon { Lagoon }
 import ./remora { Remora }
@@ -27,7 +27,11 @@ pub fn watch(edit lagoon: Lagoon, ticks: Int) -> Census {
     lagoon.step()
     now = snapshot(lagoon)
     check_scraps(was, now, edit census)
-    for id in 0..now.remoras.size { check_hold(was, now, id, edit census) }
+    for id in 0..now.remoras.size {
+      check_motion(was, now, id)
+      check_hold(was, now, id, edit census)
+    }
+
     was = now
   }
 
@@ -73,11 +77,37 @@ fn riders_of(seen: Snapshot, host: Int) -> List<Int> {
   ids
 }
 
+// ## Motion
+
+// A place in the lagoon is held to a few thousandths of a millimeter.
+const rounding: F32 = 0.00002
+
+fn place_of(seen: Snapshot, spot: Spot) -> Vec2 {
+  body = seen.hosts[spot.host].body
+  body.place_of(body.species.spots()[spot.place])
+}
+
+// Nothing jumps, a rider is on its own spot, and each 80 mm of a sprint costs 80 energy.
+fn check_motion(was: Snapshot, now: Snapshot, id: Size) {
+  (before, after) = (was.passengers[id], now.passengers[id])
+  moved = (now.remoras[id].at - was.remoras[id].at).length()
+  expect moved < 0.2
+  if after.hold is :riding(spot) { expect now.remoras[id].at == place_of(now, spot) }
+  if before.hold is not :chasing(_) { return }
+
+  if after.hold is :adrift {
+    expect before.energy < 80 and moved < 0.05
+  } else {
+    expect after.energy == before.energy - 80
+    expect moved <= 0.08 + rounding
+    expect after.hold is :riding(_) or moved >= 0.08 - rounding
+  }
+}
+
 // ## Leaps, landings and scrapes
 
 fn check_hold(was: Snapshot, now: Snapshot, id: Size, edit census: Census) {
   (before, after) = (was.passengers[id].hold, now.passengers[id].hold)
-  expect (now.remoras[id].at - was.remoras[id].at).length() < 0.2
   match (before, after) {
     (:riding(old_spot), :riding(spot)) => expect spot == old_spot
     (:riding(spot), :adrift) => {
@@ -85,9 +115,8 @@ fn check_hold(was: Snapshot, now: Snapshot, id: Size, edit census: Census) {
       census.scrapes += 1
     }
     (:riding(_) | :adrift, :chasing(spot)) => {
-      host = now.hosts[spot.host]
-      offset = remora.place_of(host, spot) - now.remoras[id].at
-      expect can_afford(offset, host.velocity(), now.passengers[id].energy)
+      offset = place_of(now, spot) - now.remoras[id].at
+      expect can_afford(offset, now.hosts[spot.host].velocity(), now.passengers[id].energy)
       census.leaps += 1
       if before is :riding(_) { census.transfers += 1 }
     }
