@@ -33,7 +33,8 @@ The animals move in floating point, and all of that is **only tested**:
 ## Where the brief was silent
 
 - Nobody dies. A remora in open water lives on plankton, which gives it the energy to get aboard again, and it makes the same forecast before it tries.
-- A remora won't board a host that's off to a ledge, or go straight back to the one that scraped it off.
+- A remora won't leap for a host that's off to a ledge. But if a host sets off for one during the sprint, the remora carries on and can land on it.
+- A remora won't leap for the host that scraped it off until it has ridden another.
 - Near a lure, remoras look around sooner and leap for a smaller gain.
 - Food never runs out, and the sardines, plankton and seagrass that are drawn only mark where hosts feed.
 - The lagoon starts the same way at each visit, and goes its own way from the first lure.

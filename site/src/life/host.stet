@@ -81,6 +81,8 @@ pub fn Host.smell(edit self, bait: Vec2?, edit rng: Rng) {
 
 // `nudge` pushes it away from its neighbors.
 pub fn Host.step(edit self, riders: Size, nudge: Vec2, time: F32, edit rng: Rng) -> Deed? {
+  claim if result is some(:rubbed) { old @errand is :scraping(_, _) }
+
   @rest = max(@rest - 1, 0)
   @bounty = ease(@bounty, 0, memory)
   @feel_riders(riders)

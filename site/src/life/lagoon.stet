@@ -171,6 +171,9 @@ fn Lagoon.move_host(edit self, id: Size) {
       <= if deed is some(:dropped(scraps)) { scraps } else { 0 }
   }
 
+  // It only knocks off a rider of its own, and only as it rubs on a ledge.
+  claim before Manifest.scrape(_, host) { host == id and last Host.step returned some(:rubbed) }
+
   @hosts[id].smell(@bait_smelled_from(@hosts[id].body.at), edit @rng)
   (riders, nudge, time) = (@manifest.rider_count(id), @nudge_for(id), @time())
   match @hosts[id].step(riders, nudge, time, edit @rng) {
@@ -206,6 +209,10 @@ fn Lagoon.feed_riders(edit self, host: Size, scraps: Size) {
 }
 
 fn Lagoon.scrape_rider(edit self, host: Size) {
+  claim every Manifest.scrape returned scraped {
+    if scraped is some(id) { @remoras.get(id)?.shunned == host }
+  }
+
   @report(:rub, @hosts[host].body.at)
   id = @manifest.scrape(host) else return
   @remoras[id].shunned = host
@@ -252,6 +259,21 @@ fn Lagoon.miss(edit self, id: Size) { @remoras[id].tumble(@remoras[id].velocity 
 
 // The remora tries the better rides that it can see, best first. The manifest has the last word.
 fn Lagoon.look_around(edit self, id: Size) {
+  // The forecast is made from what this remora sees of the spot that it would leap for.
+  claim before Manifest.leap(_, leaper, spot, sighting) {
+    leaper == id
+      and (old @remoras).get(id) is some(seeker)
+      and (old @hosts).get(spot.host) is some(target)
+      and sighting == seeker.sight_of(target, spot)
+  }
+
+  // It never leaps for a host that's off to a ledge, or for the one that it shuns.
+  claim before Manifest.leap(_, _, spot, _) {
+    (old @hosts).get(spot.host) is some(target)
+      and target.errand is not :seeking_ledge(_) | :scraping(_, _)
+      and (old @remoras).get(id)?.shunned != spot.host
+  }
+
   hold = @manifest.passengers[id].hold
   if @remoras[id].pause > 0 or hold is :chasing(_) { return }
 

@@ -87,19 +87,40 @@ test "a remora doesn't go straight back to the host that scraped it off" {
   expect scrapes > 10
 }
 
+// ## Staged meetings
+
+pub const whale_shark = 0
+
+fn seat(edit lagoon: Lagoon, id: Size, spot: manifest.Spot) {
+  expect lagoon.manifest.leap(id, spot, sprint.Sighting { x: 0, y: 0, drift_x: 0, drift_y: 0 })
+  lagoon.manifest.land(id)
+  lagoon.remoras[id].cling(lagoon.hosts[spot.host], spot)
+}
+
+// Remora 0 is alone on the whale shark, in the middle. All the other animals are out of its sight.
+pub fn lone_rider(meals: F32, energy: sprint.Energy = 9000) -> Lagoon {
+  var lagoon = Lagoon(1)
+  for edit host in lagoon.hosts {
+    (host.body.at, host.body.heading, host.itch) = (shading.vec2(-18, 0), 0, 0)
+  }
+
+  for edit other in lagoon.remoras { other.at = shading.vec2(18, 0) }
+  lagoon.hosts[whale_shark].body.at = shading.vec2(-2.2, 0)
+  lagoon.manifest = Manifest(lagoon.remoras.size, energy)
+  seat(edit lagoon, 0, manifest.Spot { host: whale_shark, place: 2 })
+  (lagoon.remoras[0].meals, lagoon.remoras[0].fussiness) = (meals, 0.5)
+  lagoon
+}
+
+// Has a host swim by, `y` meters to the side of the middle.
+pub fn bring_past(edit lagoon: Lagoon, host: Size, y: F32, bounty: F32) {
+  (lagoon.hosts[host].body.at, lagoon.hosts[host].bounty) = (shading.vec2(0, y), bounty)
+}
+
 // One remora on the whale shark, with a well fed shark going by three meters away.
 fn passing_shark(meals: F32, energy: sprint.Energy) -> Lagoon {
-  var lagoon = Lagoon(1)
-  lagoon.hosts.truncate(2)
-  lagoon.remoras.truncate(1)
-  lagoon.manifest = Manifest(1, energy)
-  spot = manifest.Spot { host: 0, place: 2 }
-  expect lagoon.manifest.leap(0, spot, sprint.Sighting { x: 0, y: 0, drift_x: 0, drift_y: 0 })
-  lagoon.manifest.land(0)
-  lagoon.remoras[0].cling(lagoon.hosts[0], spot)
-  lagoon.remoras[0].meals = meals
-  lagoon.hosts[1].body.at = lagoon.remoras[0].at + shading.vec2(0, 3)
-  lagoon.hosts[1].bounty = 300
+  var lagoon = lone_rider(meals, energy: energy)
+  bring_past(edit lagoon, 1, 3, 300)
   lagoon.look_around(0)
   lagoon
 }
@@ -112,4 +133,26 @@ test "a hungry remora leaps for a richer host, unless it's too tired, and a well
 
   fed = passing_shark(300, 9000)
   expect fed.host_of(0) == 0 and fed.remoras[0].thought == :staying
+}
+
+test "a remora doesn't leap for a host that's off to a ledge, however rich it is" {
+  var lagoon = lone_rider(0)
+  bring_past(edit lagoon, 1, 3, 5000)
+  ledge = places.ledges[0]
+  lagoon.hosts[1].errand = each(host.Errand.seeking_ledge(ledge), host.Errand.scraping(ledge, 3))
+  lagoon.look_around(0)
+  expect lagoon.host_of(0) == whale_shark and lagoon.remoras[0].thought == :staying
+
+  // Nor does one that has no ride at all.
+  lagoon.remoras[1].at = Vec2.zero()
+  lagoon.remoras[1].shunned = whale_shark
+  lagoon.look_around(1)
+  expect lagoon.manifest.passengers[1].hold is :adrift and lagoon.remoras[1].thought == :searching
+}
+
+test "a remora that's already sprinting still lands, when its host sets off for a ledge" {
+  var lagoon = passing_shark(0, 9000)
+  lagoon.hosts[1].errand = :seeking_ledge(places.ledges[1])
+  _ = watch(edit lagoon, 75)
+  expect lagoon.host_of(0) == 1 and lagoon.hosts[1].is_fed_up()
 }

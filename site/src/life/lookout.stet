@@ -18,9 +18,13 @@ pub fn is_at_a_lure(lagoon: Lagoon, id: Size) -> Bool {
 
 // The nearest free spot on each host in sight that's worth a leap, from the best to the worst.
 pub fn better_spots(lagoon: Lagoon, id: Size) -> List<Spot> {
+  claim every spot in result { may_leap_for(lagoon, id, spot) }
+
   (seeker, to_beat) = (lagoon.remoras[id], rating_to_beat(lagoon, id))
   var found = List<(F32, Spot)>()
   for host_id, host in lagoon.hosts {
+    invariant every entry in found { may_leap_for(lagoon, id, entry.1) }
+
     if not seeker.would_board(host_id, host) or lagoon.host_of(id) == host_id { continue }
     spot = nearest_free_spot(lagoon, host_id, seeker.at) else continue
     promise = judgment.rate_prospect(host, lagoon.manifest.rider_count(host_id), seeker.fussiness)
@@ -28,6 +32,12 @@ pub fn better_spots(lagoon: Lagoon, id: Size) -> List<Spot> {
   }
 
   found.sorted_by(((promise, _)) => -promise).map(((_, spot)) => spot)
+}
+
+spec fn may_leap_for(lagoon: Lagoon, id: Int, spot: Spot) -> Bool {
+  lagoon.hosts.get(spot.host) is some(host)
+    and host.errand is not :seeking_ledge(_) | :scraping(_, _)
+    and lagoon.remoras.get(id)?.shunned != spot.host
 }
 
 // Any ride is better than none.
@@ -42,6 +52,8 @@ fn rating_to_beat(lagoon: Lagoon, id: Size) -> F32 {
 }
 
 fn nearest_free_spot(lagoon: Lagoon, host: Size, from: Vec2) -> Spot? {
+  claim if result is some(spot) { spot.host == host }
+
   var nearest: Spot? = none, least = remora.sight
   for place in 0..lagoon.hosts[host].capacity() {
     spot = Spot { host, place }

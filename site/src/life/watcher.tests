@@ -23,13 +23,16 @@ fn snapshot(lagoon: Lagoon) -> Snapshot {
 
 pub fn watch(edit lagoon: Lagoon, ticks: Int) -> Census {
   var census = Census {}, was = snapshot(lagoon)
+
+  // For each remora, the host that scraped it off, until it has boarded another.
+  var scraped_by = lagoon.remoras.map(remora => remora.shunned)
   for _ in 0..ticks {
     lagoon.step()
     now = snapshot(lagoon)
     check_scraps(was, now, edit census)
     for id in 0..now.remoras.size {
       check_motion(was, now, id)
-      check_hold(was, now, id, edit census)
+      check_hold(was, now, id, edit scraped_by[id], edit census)
     }
 
     was = now
@@ -106,22 +109,31 @@ fn check_motion(was: Snapshot, now: Snapshot, id: Size) {
 
 // ## Leaps, landings and scrapes
 
-fn check_hold(was: Snapshot, now: Snapshot, id: Size, edit census: Census) {
+fn check_hold(was: Snapshot, now: Snapshot, id: Size, edit scraped_by: Int?, edit census: Census) {
   (before, after) = (was.passengers[id].hold, now.passengers[id].hold)
   match (before, after) {
     (:riding(old_spot), :riding(spot)) => expect spot == old_spot
     (:riding(spot), :adrift) => {
       expect was.hosts[spot.host].errand is :scraping(_, _)
+      scraped_by = spot.host
       census.scrapes += 1
     }
     (:riding(_) | :adrift, :chasing(spot)) => {
       offset = place_of(now, spot) - now.remoras[id].at
       expect can_afford(offset, now.hosts[spot.host].velocity(), now.passengers[id].energy)
+      expect now.hosts[spot.host].errand is not :seeking_ledge(_) | :scraping(_, _)
+      expect scraped_by != spot.host
+      expect before is not :riding(left) or left.host != spot.host
       census.leaps += 1
       if before is :riding(_) { census.transfers += 1 }
     }
+    (:chasing(wanted), :chasing(spot)) => expect spot == wanted
+    (:chasing(wanted), :riding(spot)) => {
+      expect spot == wanted
+      scraped_by = none
+    }
     (:chasing(_), :adrift) => census.misses += 1
-    else => {}
+    (:adrift, :adrift | :riding(_)) => expect after is :adrift
   }
 }
 
