@@ -117,6 +117,27 @@ pub fn bring_past(edit lagoon: Lagoon, host: Size, y: F32, bounty: F32) {
   (lagoon.hosts[host].body.at, lagoon.hosts[host].bounty) = (shading.vec2(0, y), bounty)
 }
 
+// Seats remoras that have no ride in a host's last free spots.
+pub fn crowd(edit lagoon: Lagoon, host: Size, count: Int) {
+  var left = count
+  for place in reverse 0..lagoon.hosts[host].capacity() {
+    spot = manifest.Spot { host, place }
+    if left == 0 or not lagoon.manifest.is_free(spot) { continue }
+    seat(edit lagoon, lagoon.remoras_on(none)[0], spot)
+    left -= 1
+  }
+}
+
+// Puts a remora that has no ride at a place.
+pub fn strand(edit lagoon: Lagoon, id: Size, at: Vec2) { lagoon.remoras[id].at = at }
+
+// Has a remora look around at once, and returns the spot that it's then sprinting for.
+pub fn choice_of(edit lagoon: Lagoon, id: Size) -> manifest.Spot? {
+  lagoon.look_around(id)
+  :chasing(spot) = lagoon.manifest.passengers[id].hold else return none
+  spot
+}
+
 // One remora on the whale shark, with a well fed shark going by three meters away.
 fn passing_shark(meals: F32, energy: sprint.Energy) -> Lagoon {
   var lagoon = lone_rider(meals, energy: energy)
@@ -144,7 +165,7 @@ test "a remora doesn't leap for a host that's off to a ledge, however rich it is
   expect lagoon.host_of(0) == whale_shark and lagoon.remoras[0].thought == :staying
 
   // Nor does one that has no ride at all.
-  lagoon.remoras[1].at = Vec2.zero()
+  strand(edit lagoon, 1, Vec2.zero())
   lagoon.remoras[1].shunned = whale_shark
   lagoon.look_around(1)
   expect lagoon.manifest.passengers[1].hold is :adrift and lagoon.remoras[1].thought == :searching
@@ -155,4 +176,27 @@ test "a remora that's already sprinting still lands, when its host sets off for 
   lagoon.hosts[1].errand = :seeking_ledge(places.ledges[1])
   _ = watch(edit lagoon, 75)
   expect lagoon.host_of(0) == 1 and lagoon.hosts[1].is_fed_up()
+}
+
+// How long a remora that has just landed on a poor host takes to leave it for a rich one alongside.
+fn ticks_before_leaving(has_lure: Bool) -> Int {
+  var lagoon = lone_rider(0), ticks = 0
+  spot = manifest.Spot { host: whale_shark, place: 2 }
+  expect lagoon.remoras[0].chase(lagoon.hosts[whale_shark], spot)
+  if has_lure { lagoon.drop_lure(Vec2.zero()) }
+  while lagoon.host_of(0) == whale_shark and ticks < 1000 {
+    // Both hosts are held where they are, and kept from their food.
+    lagoon.hosts[whale_shark].body.at = shading.vec2(-2.2, 0)
+    bring_past(edit lagoon, 1, 2, 600)
+    for edit host in lagoon.hosts { (host.body.heading, host.rest) = (0, 9) }
+    lagoon.step()
+    ticks += 1
+  }
+
+  ticks
+}
+
+test "a remora gives a new ride a few seconds, and looks around sooner near a lure" {
+  (usual, lured) = (ticks_before_leaving(false), ticks_before_leaving(true))
+  expect 120 < lured and lured + 120 < usual < 600
 }

@@ -1,0 +1,149 @@
+import shading { vec2 }
+import ../rules/sprint
+import ./lagoon { bring_past, choice_of, crowd, lone_rider, strand, whale_shark }
+
+// The reef sharks are alike but for their names.
+const sharks = [1, 2, 3]
+
+test "a remora leaves a crowded host for the same meals, and stays on an empty one" {
+  var quiet = lone_rider(150)
+  bring_past(edit quiet, 1, 3, 150)
+  var crowded = copy quiet
+  crowd(edit crowded, whale_shark, 9)
+
+  expect choice_of(edit quiet, 0) is none
+  expect choice_of(edit crowded, 0)?.host == 1
+}
+
+test "each new neighbor lowers a remora's opinion of its ride, and another host's riders don't" {
+  var lagoon = lone_rider(150)
+  var last = rating(lagoon, 0) else panic("it has a ride")
+  crowd(edit lagoon, 1, 5)
+  expect rating(lagoon, 0) == last
+
+  for _ in 0..9 {
+    crowd(edit lagoon, whale_shark, 1)
+    now = rating(lagoon, 0) else panic("it has a ride")
+    expect now < last
+    last = now
+  }
+}
+
+test "of several better hosts it takes the richest, though that's the furthest" {
+  var lagoon = lone_rider(0)
+  first = each(0..3)
+  (best, middling, worst) = (sharks[first], sharks[(first + 1) % 3], sharks[(first + 2) % 3])
+  bring_past(edit lagoon, best, 3.5, 600)
+  bring_past(edit lagoon, middling, -2.5, 300)
+  bring_past(edit lagoon, worst, 1.5, 150)
+
+  expect better_spots(lagoon, 0).map(spot => spot.host) == [best, middling, worst]
+  expect choice_of(edit lagoon, 0)?.host == best
+}
+
+test "of two hosts that are as rich, it takes the one with fewer mouths" {
+  var lagoon = lone_rider(0)
+  (busy, empty) = each((1, 2), (2, 1))
+  bring_past(edit lagoon, busy, 2, 600)
+  bring_past(edit lagoon, empty, -3, 600)
+  crowd(edit lagoon, busy, 2)
+  expect choice_of(edit lagoon, 0)?.host == empty
+}
+
+test "it settles for the second best if it can't catch the best, or that one is full" {
+  var lagoon = lone_rider(0, energy: 2500)
+  bring_past(edit lagoon, 2, -1.5, 300)
+  if each(false, true) {
+    bring_past(edit lagoon, 1, 4, 5000)
+  } else {
+    bring_past(edit lagoon, 1, 1, 5000)
+    crowd(edit lagoon, 1, 5)
+  }
+
+  expect choice_of(edit lagoon, 0)?.host == 2
+}
+
+test "a small gain is worth a leap near a lure, and nowhere else" {
+  var lagoon = lone_rider(150)
+  bring_past(edit lagoon, 1, 3, 190)
+  expect choice_of(edit lagoon, 0) is none
+  lagoon.drop_lure(vec2(9.5, 0))
+  expect choice_of(edit lagoon, 0) is none
+  lagoon.drop_lure(vec2(8.5, 0))
+  expect choice_of(edit lagoon, 0)?.host == 1
+}
+
+test "even at a lure, a remora doesn't leap for a ride that's no better" {
+  var lagoon = lone_rider(150)
+  bring_past(edit lagoon, 1, 3, 150)
+  lagoon.drop_lure(Vec2.zero())
+  expect choice_of(edit lagoon, 0) is none
+}
+
+test "a remora in open water takes even a poor and crowded ride" {
+  var lagoon = lone_rider(0)
+  crowd(edit lagoon, whale_shark, 8)
+  swimmer = lagoon.remoras_on(none)[0]
+  strand(edit lagoon, swimmer, vec2(0, 2))
+  expect choice_of(edit lagoon, swimmer)?.host == whale_shark
+}
+
+// ## A plain model
+
+fn mouths_on(lagoon: Lagoon, host: Int) -> Int {
+  lagoon.manifest.passengers.count(other => other.hold is :riding(spot) and spot.host == host)
+}
+
+// The spots that a remora could catch and would gain by, each with its rating. It goes through
+// every spot in the lagoon, and takes only the formula for a rating and the forecast from the real
+// code.
+fn chances(lagoon: Lagoon, id: Size) -> List<(Spot, F32)> {
+  (seeker, passenger) = (lagoon.remoras[id], lagoon.manifest.passengers[id])
+  is_lured = lagoon.lures.any(lure => (lure.at - seeker.at).length() < 9)
+  margin = if is_lured { judgment.worth_leaping_at_a_lure } else { judgment.worth_leaping }
+
+  var found = List<(Spot, F32)>()
+  for host_id, host in lagoon.hosts {
+    if host.errand is :seeking_ledge(_) | :scraping(_, _) or seeker.shunned == host_id { continue }
+    mouths = mouths_on(lagoon, host_id) + 1
+    promise = judgment.rate(host, host.bounty / F32(mouths), mouths, seeker.fussiness)
+    if passenger.hold is :riding(own) {
+      company = mouths_on(lagoon, own.host)
+      present = judgment.rate(lagoon.hosts[own.host], seeker.meals, company, seeker.fussiness)
+      if own.host == host_id or promise <= present + margin { continue }
+    }
+
+    var in_sight = List<(Spot, F32)>()
+    for place, point in host.body.species.spots() {
+      (spot, distance) =
+        (Spot { host: host_id, place }, (host.body.place_of(point) - seeker.at).length())
+      if distance < 6 and lagoon.manifest.is_free(spot) { in_sight.push((spot, distance)) }
+    }
+
+    (nearest, _) = in_sight.min_by(((_, distance)) => distance) else continue
+    if sprint.forecast(seeker.sight_of(host, nearest), passenger.energy) is not none {
+      found.push((nearest, promise))
+    }
+  }
+
+  found
+}
+
+test "in a running lagoon, each remora takes the best ride that it can catch, or stays" {
+  set_time_limit(2m)
+  var lagoon = Lagoon(each(1, 2, 3)), leaps = 0, dilemmas = 0
+  for round in 0..1000 {
+    lagoon.run(11)
+    if round % 400 == 200 { lagoon.drop_lure(vec2(3, -2)) }
+    for id in 0..lagoon.remoras.size {
+      if lagoon.manifest.passengers[id].hold is :chasing(_) { continue }
+      open = if lagoon.remoras[id].pause > 0 { [] } else { chances(lagoon, id) }
+      best = open.map(((_, promise)) => promise).max()
+      expect choice_of(edit lagoon, id) == open.first_where(((_, promise)) => promise == best)?.0
+      if open.size > 0 { leaps += 1 }
+      if open.size > 1 { dilemmas += 1 }
+    }
+  }
+
+  expect leaps > 50 and dilemmas > 5
+}
