@@ -20,6 +20,45 @@ test "each rider slows a host down" {
   }
 }
 
+// Straight ahead of a host that's at the left of the lagoon and faces right.
+const far_ledge = Ledge { at: vec2(12, 0), angle: 0 }
+
+// One of each kind of errand. A new kind won't compile until it's in the match.
+fn next_errand(errand: Errand) -> Errand? {
+  match errand {
+    :roaming(_, _) => :feeding(1, 99)
+    :feeding(_, _) => :lured(vec2(12, 0))
+    :lured(_) => :seeking_ledge(far_ledge)
+    :seeking_ledge(_) => :scraping(Ledge { at: vec2(-9, 0), angle: 0 }, 99)
+    :scraping(_, _) => none
+  }
+}
+
+test "on every errand, each rider shortens the way that a host swims" {
+  var rng = random.new(1), next: Errand? = :roaming(vec2(12, 0), 9999)
+  body = Body { species: each(Species.all), at: vec2(-11, 0), heading: 0 }
+  while next is some(errand) {
+    var last_way = F32.infinity()
+    for riders in 0..=body.species.spots().size {
+      var host = Host { name: "Ada", body, errand }
+      _ = swim_for(edit host, riders, 4, edit rng)
+      way = (host.body.at - body.at).length()
+      expect way < last_way * 0.985
+      last_way = way
+    }
+
+    next = next_errand(errand)
+  }
+}
+
+test "no bait turns a host aside from a ledge" {
+  var rng = random.new(1)
+  errand = each(Errand.seeking_ledge(far_ledge), Errand.scraping(far_ledge, 3))
+  var host = Host { ..Host("Ada", :turtle, edit rng), errand }
+  host.smell(vec2(0, 0), edit rng)
+  expect host.errand == errand
+}
+
 test "a lightly loaded host feeds, and never bothers with a ledge" {
   var rng = random.new(2)
   var host = Host("Ada", each(Species.all), edit rng)

@@ -154,6 +154,9 @@ fn Lagoon.move_host(edit self, id: Size) {
     (old @hosts).get(id) is some(own) and identical(swimmer.body, own.body)
   }
 
+  // It's told how many riders it really has, which sets its drag and its itch.
+  claim before Host.step(_, riders, _, _, _) { riders == old @manifest.rider_count(id) }
+
   // Whatever it drops is shared among its own riders, whole and once.
   claim after Host.step returned some(:dropped(scraps)) {
     Manifest.share_scraps(host: id, dropped: scraps) called

@@ -200,3 +200,23 @@ test "a remora gives a new ride a few seconds, and looks around sooner near a lu
   (usual, lured) = (ticks_before_leaving(false), ticks_before_leaving(true))
   expect 120 < lured and lured + 120 < usual < 600
 }
+
+test "a full host is scraped clean at a ledge, even with a lure beside it" {
+  var lagoon = lone_rider(0), ticks = 0
+  id = each(0, 1, 4, 7)
+  if id != whale_shark { bring_past(edit lagoon, id, 3, 0) }
+  crowd(edit lagoon, id, lagoon.hosts[id].capacity())
+  if each(false, true) { lagoon.drop_lure(Vec2.zero()) }
+
+  var has_scraped = false
+  while not has_scraped or lagoon.hosts[id].is_fed_up() {
+    // Its riders don't look around, so only the ledge can take them off.
+    for rider in lagoon.remoras_on(id) { lagoon.remoras[rider].pause = 9 }
+    _ = watch(edit lagoon, 1)
+    if lagoon.hosts[id].errand is :scraping(_, _) { has_scraped = true }
+    ticks += 1
+    expect ticks < minutes(1) + 900
+  }
+
+  expect ticks > minutes(1) / 4 and lagoon.remoras_on(id).is_empty()
+}
