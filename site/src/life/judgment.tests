@@ -1,5 +1,6 @@
 import random
 import ./places
+import ./species { Species }
 
 fn ray() -> Host {
   var rng = random.new(1)
@@ -24,4 +25,10 @@ test "a host that's off to a ledge is worth leaving" {
 test "a remora counts itself among the mouths of a host that it might join" {
   host = Host { ..ray(), bounty: 600 }
   expect rate_prospect(host, 2, 0.5) == rate(host, 200, 3, 0.5)
+}
+
+test "a crowd runs from none for a lone rider to all for a full host, whatever its size" {
+  var rng = random.new(1)
+  host = Host("Ada", each(Species.all), edit rng)
+  expect crowding(host, 1) == 0 and crowding(host, host.capacity()) == 1
 }

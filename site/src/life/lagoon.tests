@@ -128,6 +128,10 @@ pub fn crowd(edit lagoon: Lagoon, host: Size, count: Int) {
   }
 }
 
+pub fn send_to_a_ledge(edit lagoon: Lagoon, host: Size) {
+  lagoon.hosts[host].errand = :seeking_ledge(places.ledges[1])
+}
+
 // Puts a remora that has no ride at a place.
 pub fn strand(edit lagoon: Lagoon, id: Size, at: Vec2) { lagoon.remoras[id].at = at }
 
@@ -171,9 +175,22 @@ test "a remora doesn't leap for a host that's off to a ledge, however rich it is
   expect lagoon.manifest.passengers[1].hold is :adrift and lagoon.remoras[1].thought == :searching
 }
 
+test "a remora forgives the host that scraped it off, once it has ridden another" {
+  var lagoon = lone_rider(0)
+  bring_past(edit lagoon, 1, 3, 0)
+  lagoon.hosts[whale_shark].bounty = 5000
+  lagoon.scrape_rider(whale_shark)
+  lagoon.remoras[0].pause = 0
+  expect choice_of(edit lagoon, 0)?.host == 1
+
+  _ = watch(edit lagoon, 75)
+  expect lagoon.host_of(0) == 1
+  expect lookout.better_spots(lagoon, 0).any(spot => spot.host == whale_shark)
+}
+
 test "a remora that's already sprinting still lands, when its host sets off for a ledge" {
   var lagoon = passing_shark(0, 9000)
-  lagoon.hosts[1].errand = :seeking_ledge(places.ledges[1])
+  send_to_a_ledge(edit lagoon, 1)
   _ = watch(edit lagoon, 75)
   expect lagoon.host_of(0) == 1 and lagoon.hosts[1].is_fed_up()
 }

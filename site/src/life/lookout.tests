@@ -1,6 +1,6 @@
 import shading { vec2 }
 import ../rules/sprint
-import ./lagoon { bring_past, choice_of, crowd, lone_rider, strand, whale_shark }
+import ./lagoon { bring_past, choice_of, crowd, lone_rider, send_to_a_ledge, strand, whale_shark }
 
 // The reef sharks are alike but for their names.
 const sharks = [1, 2, 3]
@@ -86,6 +86,18 @@ test "a remora in open water takes even a poor and crowded ride" {
   swimmer = lagoon.remoras_on(none)[0]
   strand(edit lagoon, swimmer, vec2(0, 2))
   expect choice_of(edit lagoon, swimmer)?.host == whale_shark
+}
+
+test "a remora in open water makes for the nearest host that it could board" {
+  var lagoon = lone_rider(0)
+  for k, shark in sharks { bring_past(edit lagoon, shark, 6 - F32(k) * 1.5, 0) }
+  strand(edit lagoon, 35, vec2(0, 7))
+  ahead_of = lagoon.hosts.map(host => host.body.at + host.velocity() * 2)
+  expect where_to_wait(lagoon, 35) == ahead_of[1]
+  crowd(edit lagoon, 1, 5)
+  expect where_to_wait(lagoon, 35) == ahead_of[2]
+  send_to_a_ledge(edit lagoon, 2)
+  expect where_to_wait(lagoon, 35) == ahead_of[3]
 }
 
 // ## A plain model

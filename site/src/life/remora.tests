@@ -1,6 +1,6 @@
 import random
 import shading { vec2 }
-import ./species { Species }
+import ./species { Body, Species }
 
 test "a forecast comes true if the host holds its course" (x: i8, y: i8, heading: u8, speed: u8) {
   var rng = random.new(1)
@@ -34,4 +34,31 @@ test "a sprinter lands from 79 mm away, but from 81 mm it swims 80 and isn't the
   var far = Remora { name: "Tack", at: start, heading: 0, fussiness: 0 }
   expect not far.chase(host, spot)
   expect (far.at - start).length().is_near(0.08, 0.00002)
+}
+
+test "a remora sees a spot where it is, and moving as it does, to the nearest millimeter" (
+  x: i8,
+  y: i8,
+  heading: u8,
+  riders: u8,
+) {
+  var rng = random.new(1)
+  body = Body { species: each(Species.all), at: vec2(1, -2), heading: F32(heading) / 40 }
+  ahead = body.at + direction(body.heading) * 20
+  var host = Host { name: "Ada", body, errand: :roaming(ahead, 9999) }
+  load = Int(riders) % (host.capacity() + 1)
+  for _ in 0..60 { _ = host.step(load, Vec2.zero(), 0, edit rng) }
+
+  seeker = Remora { name: "Pip", at: vec2(F32(x), F32(y)) / 25, heading: 0, fussiness: 0 }
+  for place, point in body.species.spots() {
+    seen = seeker.sight_of(host, Spot { host: 0, place })
+    offset = (host.body.place_of(point) - seeker.at) * 1000
+    expect F32(seen.x).is_near(offset.x, 0.51) and F32(seen.y).is_near(offset.y, 0.51)
+  }
+
+  // The drift is set beside the way that the host has really just swum.
+  start = host.body.at
+  _ = host.step(load, Vec2.zero(), 0, edit rng)
+  (seen, swum) = (seeker.sight_of(host, Spot { host: 0, place: 0 }), (host.body.at - start) * 1000)
+  expect F32(seen.drift_x).is_near(swum.x, 0.51) and F32(seen.drift_y).is_near(swum.y, 0.51)
 }
