@@ -51,6 +51,14 @@ test "on every errand, each rider shortens the way that a host swims" {
   }
 }
 
+test "a lured host drops no scraps until it has reached the bait" {
+  var rng = random.new(1)
+  body = Body { species: each(Species.all), at: vec2(-11, 0), heading: 0 }
+  var host = Host { name: "Ada", body, errand: :lured(vec2(7, 0)) }
+  expect swim_for(edit host, 0, 2, edit rng).is_empty()
+  expect swim_for(edit host, 0, 20, edit rng).any(deed => deed is :dropped(_))
+}
+
 test "no bait turns a host aside from a ledge" {
   var rng = random.new(1)
   errand = each(Errand.seeking_ledge(far_ledge), Errand.scraping(far_ledge, 3))

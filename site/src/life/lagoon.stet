@@ -35,6 +35,8 @@ pub type Lagoon {
   pub readonly changes: Int = 0,
   rng: Rng,
 }
+  // The viewer never has more than three lures.
+  claim @lures.size <= 3
 
 // Each remora starts in the water beside a host, and finds its own way aboard.
 pub fn Lagoon.new(seed: Int) -> Lagoon {

@@ -4,6 +4,7 @@ import shading { Vec2 }
 import ../rules/manifest { Passenger, Spot }
 import ./host { Host, memory }
 import ./lagoon { Lagoon }
+import ./lure { Lure }
 import ./remora { Remora }
 
 // What happened over a run. It shows that the checks had something to check.
@@ -15,26 +16,45 @@ pub data Census {
   shared_bites: Int = 0,
 }
 
-data Snapshot { hosts: List<Host>, remoras: List<Remora>, passengers: List<Passenger> }
+// `scraped_by` lasts until the remora has boarded another host, and `left_a_host` is about its
+// latest leap.
+data Past { scraped_by: Int?, left_a_host: Bool }
+
+data Snapshot {
+  hosts: List<Host>,
+  remoras: List<Remora>,
+  passengers: List<Passenger>,
+  lures: List<Lure>,
+  changes: Int,
+}
 
 fn snapshot(lagoon: Lagoon) -> Snapshot {
-  Snapshot { hosts: lagoon.hosts, remoras: lagoon.remoras, passengers: lagoon.manifest.passengers }
+  Snapshot {
+    hosts: lagoon.hosts,
+    remoras: lagoon.remoras,
+    passengers: lagoon.manifest.passengers,
+    lures: lagoon.lures,
+    changes: lagoon.changes,
+  }
 }
 
 pub fn watch(edit lagoon: Lagoon, ticks: Int) -> Census {
   var census = Census {}, was = snapshot(lagoon)
+  var pasts = lagoon.remoras.map(remora => Past {
+    scraped_by: remora.shunned,
+    left_a_host: remora.is_changing,
+  })
 
-  // For each remora, the host that scraped it off, until it has boarded another.
-  var scraped_by = lagoon.remoras.map(remora => remora.shunned)
   for _ in 0..ticks {
     lagoon.step()
     now = snapshot(lagoon)
     check_scraps(was, now, edit census)
     for id in 0..now.remoras.size {
       check_motion(was, now, id)
-      check_hold(was, now, id, edit scraped_by[id], edit census)
+      check_hold(was, now, id, edit pasts[id], edit census)
     }
 
+    check_counts(was, now, pasts)
     was = now
   }
 
@@ -109,28 +129,29 @@ fn check_motion(was: Snapshot, now: Snapshot, id: Size) {
 
 // ## Leaps, landings and scrapes
 
-fn check_hold(was: Snapshot, now: Snapshot, id: Size, edit scraped_by: Int?, edit census: Census) {
+fn check_hold(was: Snapshot, now: Snapshot, id: Size, edit past: Past, edit census: Census) {
   (before, after) = (was.passengers[id].hold, now.passengers[id].hold)
   match (before, after) {
     (:riding(old_spot), :riding(spot)) => expect spot == old_spot
     (:riding(spot), :adrift) => {
       expect was.hosts[spot.host].errand is :scraping(_, _)
-      scraped_by = spot.host
+      past.scraped_by = spot.host
       census.scrapes += 1
     }
     (:riding(_) | :adrift, :chasing(spot)) => {
       offset = place_of(now, spot) - now.remoras[id].at
       expect can_afford(offset, now.hosts[spot.host].velocity(), now.passengers[id].energy)
       expect now.hosts[spot.host].errand is not :seeking_ledge(_) | :scraping(_, _)
-      expect scraped_by != spot.host
+      expect past.scraped_by != spot.host
       expect before is not :riding(left) or left.host != spot.host
       census.leaps += 1
-      if before is :riding(_) { census.transfers += 1 }
+      past.left_a_host = before is :riding(_)
+      if past.left_a_host { census.transfers += 1 }
     }
     (:chasing(wanted), :chasing(spot)) => expect spot == wanted
     (:chasing(wanted), :riding(spot)) => {
       expect spot == wanted
-      scraped_by = none
+      past.scraped_by = none
     }
     (:chasing(_), :adrift) => census.misses += 1
     (:adrift, :adrift | :riding(_)) => expect after is :adrift
@@ -142,4 +163,22 @@ fn check_hold(was: Snapshot, now: Snapshot, id: Size, edit scraped_by: Int?, edi
 fn can_afford(offset: Vec2, drift: Vec2, energy: Int) -> Bool {
   seconds = F32(energy) / 4800
   (offset + drift * seconds).length() <= 4.8 * seconds + 0.06
+}
+
+// ## Counts
+
+// The tally counts each remora that lands after leaving another host, and so does each lure that's
+// within nine meters of it.
+fn check_counts(was: Snapshot, now: Snapshot, pasts: [Past]) {
+  var changes = List<Vec2>()
+  for id, past in pasts {
+    has_landed = was.passengers[id].hold is :chasing(_) and now.passengers[id].hold is :riding(_)
+    if has_landed and past.left_a_host { changes.push(now.remoras[id].at) }
+  }
+
+  expect now.changes == was.changes + changes.size
+  for before in was.lures {
+    after = now.lures.first_where(lure => lure.id == before.id) else continue
+    expect after.changes == before.changes + changes.count(at => (at - after.at).length() < 9)
+  }
 }

@@ -1,0 +1,49 @@
+import shading { vec2 }
+import ./lagoon { Lagoon, bring_past, lone_rider }
+import ./places
+
+fn places_of(lagoon: Lagoon) -> List<Vec2> { lagoon.lures.map(lure => lure.at) }
+
+test "a lure lasts a minute" {
+  var lagoon = Lagoon(1)
+  lagoon.drop_lure(Vec2.zero())
+  lagoon.run(3599)
+  expect lagoon.lures.size == 1
+  lagoon.step()
+  expect lagoon.lures.is_empty()
+}
+
+test "towing or lifting one lure leaves the others alone" {
+  var lagoon = Lagoon(1)
+  for k in 0..3 { lagoon.drop_lure(vec2(F32(k), 0)) }
+  middle = lagoon.lures[1].id
+  lagoon.tow_lure(middle, vec2(5, 5))
+  expect places_of(lagoon) == [vec2(0, 0), vec2(5, 5), vec2(2, 0)]
+  lagoon.lift_lure(middle)
+  expect places_of(lagoon) == [vec2(0, 0), vec2(2, 0)]
+
+  // A finger may still be on a lure that has gone, and a new one mustn't answer to it.
+  lagoon.drop_lure(vec2(3, 0))
+  lagoon.tow_lure(middle, vec2(5, 5))
+  lagoon.lift_lure(middle)
+  expect places_of(lagoon) == [vec2(0, 0), vec2(2, 0), vec2(3, 0)]
+}
+
+test "a lure stays inside the reef, wherever it's dropped or towed" (x: i8, y: i8) {
+  var lagoon = Lagoon(1)
+  lagoon.drop_lure(vec2(F32(x), F32(y)))
+  lagoon.drop_lure(Vec2.zero())
+  lagoon.tow_lure(lagoon.lures[1].id, vec2(F32(y), F32(x)))
+  expect lagoon.lures.all(lure => places.outwardness(lure.at) < 0.9)
+}
+
+test "a host goes to the nearest lure, once its scent has come" {
+  var lagoon = lone_rider(0)
+  bring_past(edit lagoon, 1, 0, 0)
+  (near, far) = (vec2(8, 0), vec2(0, 11))
+  for at in each([near, far], [far, near]) { lagoon.drop_lure(at) }
+  lagoon.run(20)
+  expect lagoon.hosts[1].errand is not :lured(_)
+  lagoon.run(160)
+  expect lagoon.hosts[1].errand == :lured(near)
+}
