@@ -89,3 +89,12 @@ test "an overloaded host gets to a ledge, and rubs there once for each rider at 
 
   expect rubs >= host.capacity() and host.itch == 0
 }
+
+test "a host that has had enough sets off for the nearest ledge" {
+  var rng = random.new(1)
+  ledge = each(places.ledges)
+  body = Body { species: :turtle, at: ledge.at * 0.7, heading: 0 }
+  var host = Host { name: "Ada", body, errand: :lured(Vec2.zero()), itch: 0.99 }
+  _ = swim_for(edit host, host.capacity(), 1, edit rng)
+  expect host.errand is :seeking_ledge(chosen) | :scraping(chosen, _) and chosen == ledge
+}

@@ -22,6 +22,49 @@ test "after a long time, everyone is still in the lagoon and most remoras have a
   }
 }
 
+test "through a long visit with lures, nobody is stranded or stuck, and nothing piles up" {
+  set_time_limit(2m)
+  var lagoon = Lagoon(5), rng = random.new(5)
+  var last_ride = List.filled(lagoon.remoras.size, 0), last_ease = List.filled(lagoon.hosts.size, 0)
+  for second in 0..900 {
+    (x, y) = rng.float32_pair()
+    anywhere = (shading.vec2(x, y) * 2 - 1) * 30
+    if second % 25 == 0 { lagoon.drop_lure(anywhere) }
+    if second % 7 == 0 { lagoon.tow_lure(lagoon.lures_dropped - 1, anywhere) }
+    _ = watch(edit lagoon, clock.ticks_per_second)
+
+    for id in 0..last_ride.size {
+      if lagoon.host_of(id) is not none { last_ride[id] = second }
+    }
+
+    for id, host in lagoon.hosts {
+      if not host.is_fed_up() { last_ease[id] = second }
+    }
+
+    // Over 32 hours of runs like this one, neither wait was ever as long as this.
+    expect last_ride.all(then => second - then < 75) and last_ease.all(then => second - then < 35)
+    expect lagoon.events.size < 1500 and lagoon.journeys.all(journey => journey.trail.size < 800)
+  }
+}
+
+test "each remora's thread covers its own last two minutes" {
+  var lagoon = Lagoon(1)
+  lagoon.run(minutes(1))
+  starts = lagoon.remoras.map(remora => remora.at)
+  lagoon.run(minutes(2))
+  for id, journey in lagoon.journeys {
+    expect journey.trail.first()?.at == starts[id]
+    expect journey.trail.last()?.at == lagoon.remoras[id].at
+  }
+}
+
+test "a bite's crumbs go to that host's riders" {
+  var lagoon = lone_rider(0)
+  crowd(edit lagoon, 1, 2)
+  lagoon.feed_riders(1, 1000)
+  expect lagoon.events.last()?.kind == :bite(1, [1, 2])
+}
+
 test "riders remember no more of a meal than was dropped" {
   var lagoon = Lagoon(1)
   lagoon.run(180)

@@ -54,6 +54,7 @@ pub fn watch(edit lagoon: Lagoon, ticks: Int) -> Census {
       check_hold(was, now, id, edit pasts[id], edit census)
     }
 
+    check_ledges(was, now)
     check_counts(was, now, pasts)
     was = now
   }
@@ -163,6 +164,15 @@ fn check_hold(was: Snapshot, now: Snapshot, id: Size, edit past: Past, edit cens
 fn can_afford(offset: Vec2, drift: Vec2, energy: Int) -> Bool {
   seconds = F32(energy) / 4800
   (offset + drift * seconds).length() <= 4.8 * seconds + 0.06
+}
+
+// A host gives up its errand to a ledge only after it has scraped, and has nobody left aboard.
+fn check_ledges(was: Snapshot, now: Snapshot) {
+  for id, host in was.hosts {
+    if host.is_fed_up() and not now.hosts[id].is_fed_up() {
+      expect host.errand is :scraping(_, _) and riders_of(now, id).is_empty()
+    }
+  }
 }
 
 // ## Counts

@@ -22,3 +22,6 @@ pub fn Sky.at(time: F32) -> Sky {
 expect Sky.at(20) == Sky { light: white, twilight: 0, night: 0 }
 expect Sky.at(200).night == 1
 expect Sky.at(200 + day_seconds / 2).night == 0
+
+// A day lasts five minutes, so a sunset looks the same 300 seconds later.
+expect 0.2 < Sky.at(150).night < 0.8 and Sky.at(450).night.is_near(Sky.at(150).night, 0.001)
