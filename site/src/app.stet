@@ -21,6 +21,7 @@ claim never uses Manifest.scrape except [Lagoon.move_host]
 claim never uses Manifest.leap except [Lagoon.look_around]
 claim never uses Manifest.land except [Lagoon.move_remora]
 claim never uses Remora.chase except [Lagoon.move_remora]
+claim never uses Lagoon.move_remora except [Lagoon.step]
 claim never uses Manifest.new except [Lagoon.new]
 
 var screen: HTMLCanvasElement? = none

@@ -95,6 +95,9 @@ pub fn Lagoon.step(edit self) {
 
   claim Lagoon.move_remora.calls.size == old @manifest.passengers.size
 
+  // A remora looks around after it has moved, so a leap gets no stride before it's charged for one.
+  claim before Lagoon.look_around(_, id) { last Lagoon.move_remora(_, id) returned _ }
+
   @tick += 1
   @age_lures()
   now = @tick
@@ -148,6 +151,7 @@ fn Lagoon.bait_smelled_from(self, at: Vec2) -> Vec2? {
 // ## Hosts
 
 fn Lagoon.move_host(edit self, id: Size) {
+  // No remora comes or goes, which `step` relies on to count their moves.
   claim @manifest.passengers.size == old @manifest.passengers.size
 
   // It's this host that swims, and just once.
@@ -230,8 +234,10 @@ fn Lagoon.scrape_rider(edit self, host: Size) {
 fn Lagoon.move_remora(edit self, id: Size) {
   // Only a sprinter sprints: one stride, for the spot that the manifest is keeping for it.
   claim Remora.chase.calls.size <= 1
-  claim before Remora.chase(_, host, spot) {
+  claim before Remora.chase(chaser, host, spot) {
     (old @manifest.passengers).get(id)?.hold == :chasing(spot)
+      and (old @remoras).get(id) is some(own)
+      and identical(chaser.at, own.at)
       and (old @hosts).get(spot.host) is some(chased)
       and identical(host, chased)
   }

@@ -117,6 +117,12 @@ fn check_motion(was: Snapshot, now: Snapshot, id: Size) {
   moved = (now.remoras[id].at - was.remoras[id].at).length()
   expect moved < 0.2
   if after.hold is :riding(spot) { expect now.remoras[id].at == place_of(now, spot) }
+
+  // A rider that leaps gets its first stride in the next tick, which is the first that it pays for.
+  if before.hold is :riding(spot) and after.hold is :chasing(_) {
+    expect now.remoras[id].at == place_of(now, spot)
+  }
+
   if before.hold is not :chasing(_) { return }
 
   if after.hold is :adrift {
