@@ -14,20 +14,28 @@ To run it:
 
 ## The rules that it keeps
 
-Who rides where, and how much energy each remora has, are kept in whole numbers in a `Manifest`. The rest of the code can only change it through its methods. These rules are **proved** of it:
+Who rides where, and how much energy each remora has, are kept in whole numbers in a `Manifest`, which can only be changed through its methods. The claims in rules/ are about those methods, including any that's added later. Those in life/ are about how the running lagoon calls them, and those in app.stet say that nothing goes around it.
 
-- **Each spot holds one passenger.** No two remoras are on the same spot, or are even sprinting for the same one.
-- **A remora leaps only if it predicts a catch.** A leap that it asks for goes ahead exactly when the spot is free, and a sprint of at most six meters, which its energy pays for, would meet the spot if the host held its course and speed. A remora can only land on the spot that it leapt for, and only leaves a host by a leap or by being scraped off.
-- **A sprint is paid for.** Each tick of it costs the same, and one that can't be paid for ends in open water. So a remora can still miss a host that turns away.
-- **Riders never get more scraps than their host dropped.** Each gets an even share, rounded down, or as much of it as it has room for, and no other remora gets any. Passing time never feeds a rider.
+### Proved, and where each proof stops
 
-The animals move in floating point, and all of that is **only tested**:
+- **Each spot holds one passenger.** No two remoras have the same spot, or are even sprinting for the same one. To the proof a spot is a number. That a rider is really at its spot, and that a host's spots are far enough apart, is only tested.
+- **A remora leaps only if it predicts a catch.** A leap that it asks for goes ahead exactly when the spot is free, and a sprint of at most six meters, which its energy pays for, would meet the spot if the host held its course and speed. The forecast is made from that remora's own sighting of that spot. That a sighting has the true distance and speed is only tested, as is that the forecast then comes true to within two ticks.
+- **A sprint is paid for.** Each tick of it costs the same and buys at most one stride, and a sprint that can't be paid for ends in open water. So a remora can still miss a host that turns away. It lands only on the spot that it leapt for, and only from within 80 mm. That the strides before that are 80 mm long, and where on the body a spot is, are only tested.
+- **Riders never get more scraps than their host dropped.** Each bite that a host drops is shared once, among its own riders. Each gets an even share, rounded down, or as much of it as it has room for, and no other remora gets any. Nothing else feeds a rider. The proof is about energy. That the meals which riders remember, and the scraps that other remoras see a host drop, match the same bites is only tested.
+- **A remora only leaves a host by a leap, or by being scraped off.** A host only knocks off its own riders, and only while it's scraping. That it's at a ledge by then is only tested.
+- **A remora never leaps for a host that's off to a ledge, or for the one that it shuns.** It starts to shun a host when that one scrapes it off. That this lasts until it has ridden another is only tested.
+- **There are never more than three lures.**
 
-- that the distances and speeds which a remora's forecast is given are the true ones, and that the forecast comes true to within two ticks if the host holds its course;
-- that no remora jumps from place to place, and that only a host which is scraping knocks one off;
-- that the meals which riders remember come to no more than was dropped;
-- that a hungry remora leaves for a richer host, while a fed or a tired one stays;
-- that each rider slows its host, that an overloaded host gets to a ledge, and that a lure in the middle at least doubles the changes;
+That an animal's id or a spot's number is in range isn't proved. It's **checked at run time**.
+
+### Only tested
+
+The animals move and judge in floating point. life/watcher.tests checks each tick of long runs, with and without lures, against figures of its own. Other tests stage a meeting, or compare each remora's choice with a plain model's. Besides what's named above, they cover:
+
+- that no remora jumps from place to place, or is left in open water for long;
+- that a remora takes the best ride that it can catch, by its meals and by the crowd on both hosts, and stays if it's fed or tired. The model shares the formula for a rating, which has tests of its own;
+- that each rider slows its host on every kind of errand, and that an overloaded host gets to the nearest ledge and leaves it with nobody aboard;
+- that a lure lasts a minute, counts just the changes around it, and in the middle at least doubles them;
 - what the page shows. Tests open it on a software GPU, run a twin of its lagoon, and look for each kind of thing where the twin says that it is. They also read its labels and its card. It hasn't been timed on a real GPU.
 
 ## Where the brief was silent
