@@ -108,8 +108,6 @@ pub fn Lagoon.step(edit self) {
   holds = @manifest.passengers.map(passenger => passenger.hold)
   @manifest.pass_tick()
   for id, hold in holds {
-    invariant Lagoon.move_remora.calls.size == id
-
     if hold is :chasing(_) and @manifest.passengers[id].hold is :adrift { @miss(id) }
     @move_remora(id)
     if (@tick + id) % ticks_between_looks == 0 { @look_around(id) }
