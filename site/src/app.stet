@@ -18,6 +18,7 @@ import ./rules/manifest { Manifest }
 // What's claimed of the lagoon's tick holds for the whole page, since nothing goes around it.
 claim never uses Manifest.share_scraps except [Lagoon.move_host]
 claim never uses Manifest.scrape except [Lagoon.move_host]
+claim never uses Manifest.scrape except [Lagoon.scrape_rider]
 claim never uses Manifest.leap except [Lagoon.look_around]
 claim never uses Manifest.land except [Lagoon.move_remora]
 claim never uses Remora.chase except [Lagoon.move_remora]
