@@ -1,5 +1,6 @@
 import random
 import shading { vec2 }
+import ../rules/manifest { Manifest }
 import ./species { Body, Species }
 
 test "a forecast comes true if the host holds its course" (x: i8, y: i8, heading: u8, speed: u8) {
@@ -61,4 +62,33 @@ test "a remora sees a spot where it is, and moving as it does, to the nearest mi
   _ = host.step(load, Vec2.zero(), 0, edit rng)
   (seen, swum) = (seeker.sight_of(host, Spot { host: 0, place: 0 }), (host.body.at - start) * 1000)
   expect F32(seen.drift_x).is_near(swum.x, 0.51) and F32(seen.drift_y).is_near(swum.y, 0.51)
+}
+
+type Outcome = stayed | landed | fell_short
+
+// A remora in the middle tries for the first spot on a host, which holds its course and its speed.
+fn try_for(take host: Host, energy: sprint.Energy) -> Outcome {
+  var book = Manifest(1, energy)
+  var chaser = Remora { name: "Pip", at: Vec2.zero(), heading: 0, fussiness: 0 }
+  spot = Spot { host: 0, place: 0 }
+  if not book.leap(0, spot, chaser.sight_of(host, spot)) { return :stayed }
+  loop {
+    host.body.at += host.velocity() * tick_seconds
+    book.pass_tick()
+    if book.passengers[0].hold is :adrift { return :fell_short }
+    if chaser.chase(host, spot) { return :landed }
+  }
+}
+
+fn host_with_spot_at(species: Species, place: Vec2, heading: F32, speed: F32) -> Host {
+  body = Body { species, at: Vec2.zero(), heading }
+  at = place - body.place_of(species.spots()[0])
+  Host { name: "Ada", body: Body { ..body, at }, errand: :roaming(Vec2.zero(), 0), speed }
+}
+
+test "a remora doesn't leap for a turtle that's a hair out of its reach" {
+  // The spot is 2400 mm ahead and leaves at 20.4 mm a tick, so it takes 41 ticks to catch.
+  turtle = host_with_spot_at(:turtle, vec2(2.4, 0), 0, 1.224)
+  expect try_for(turtle, 40 * 80) == :stayed
+  expect try_for(turtle, 45 * 80) == :landed
 }
