@@ -92,3 +92,25 @@ test "a remora doesn't leap for a turtle that's a hair out of its reach" {
   expect try_for(turtle, 40 * 80) == :stayed
   expect try_for(turtle, 45 * 80) == :landed
 }
+
+test "however tired it is, a remora that leaps catches a host that holds its course" (seed: u16) {
+  var rng = random.new(seed), leaps = 0
+  for _ in 0..100 {
+    ((x, y), (heading, speed)) = (rng.float32_pair(), rng.float32_pair())
+
+    // No host is faster than a lured shark, at 3.6 meters a second.
+    species = Species.all[rng.below(Species.all.size)]
+    host = host_with_spot_at(species, (vec2(x, y) * 2 - 1) * 4, heading * 6.28, speed * 3.6)
+
+    // It goes as soon as it has the energy to, which leaves it the least to spare.
+    for energy in 0..=sprint.full_energy by 80 {
+      outcome = try_for(host, energy)
+      if outcome is :stayed { continue }
+      expect outcome == :landed
+      leaps += 1
+      break
+    }
+  }
+
+  expect leaps > 50
+}
