@@ -19,7 +19,7 @@ Who rides where, and how much energy each remora has, are kept in whole numbers 
 ### Proved, and where each proof stops
 
 - **Each spot holds one passenger.** No two remoras have the same spot, or are even sprinting for the same one. To the proof a spot is a number. That a rider is really at its spot, and that a host's spots are far enough apart, is only tested.
-- **A remora leaps only if it predicts a catch.** A leap that it asks for goes ahead exactly when the spot is free, and a sprint of at most six meters, which its energy pays for, would meet the spot if the host held its course and speed. The forecast is made from that remora's own sighting of that spot. That a sighting has the true distance and speed is only tested, as is that the forecast then comes true to within two ticks.
+- **A remora leaps only if it predicts a catch.** A leap that it asks for goes ahead exactly when the spot is free, and a sprint of at most six meters, which its energy pays for with three ticks to spare, would meet the spot if the host held its course and speed. The forecast is made from that remora's own sighting of that spot. That a sighting has the true distance and speed is only tested, as is that it then catches a host that does hold its course and speed.
 - **A sprint is paid for.** Each tick of it costs the same and buys at most one stride, and a sprint that can't be paid for ends in open water. So a remora can still miss a host that turns away. It lands only on the spot that it leapt for, and only from within 80 mm. That the strides before that are 80 mm long, and where on the body a spot is, are only tested.
 - **Riders never get more scraps than their host dropped.** Each bite that a host drops is shared once, among its own riders. Each gets an even share, rounded down, or as much of it as it has room for, and no other remora gets any. Nothing else feeds a rider. The proof is about energy. That the meals which riders remember, and the scraps that other remoras see a host drop, match the same bites is only tested.
 - **A remora only leaves a host by a leap, or by being scraped off.** A host only knocks off its own riders, and only while it's scraping. That it's at a ledge by then is only tested.

@@ -225,7 +225,10 @@ test "remoras in open water are drawn, and a host casts a shadow that moves on w
     expect count_near(tab, swimmer.at, 0.05, c => c.r > 205) >= 3
   }
 
-  shaded = twin.hosts[0].body.place_of(vec2(-0.6, 0.45)) + vec2(0.75, 1)
+  // The shadow shows beside the flank that's away from the sun.
+  (whale_shark, fall) = (twin.hosts[0].body, vec2(0.75, 1))
+  flank = whale_shark.point_under(whale_shark.at + fall).y
+  shaded = whale_shark.place_of(vec2(-0.6, if flank < 0 { -0.45 } else { 0.45 })) + fall
   in_shadow = color_at(tab, shaded)
   wait(7800ms)
   draw(tab)

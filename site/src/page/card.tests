@@ -12,7 +12,7 @@ test "the card tells the traced remora's story" {
   expect tab.texts(css(".passenger h2, .whereabouts")) == ["Fig", "Riding Zephyr the manta ray"]
   expect tab.texts(css(".thought")) == ["“Not the ledge! Anyone passing?”"]
   expect tab.texts(css(".gauges div"))
-    == ["Energy 2.4 m sprint", "Meals some", "Crowd 6 of 6 spots"]
+    == ["Energy 2.2 m sprint", "Meals some", "Crowd 6 of 6 spots"]
   expect tab.texts(css(".legs li"))
     == ["Boarded Zephyr the manta ray 8 s ago", "Boarded Kite the manta ray 20 s ago"]
   expect tab.texts(css(".passenger footer small")) == ["2 rides, carried 25 m"]

@@ -60,8 +60,7 @@ fn verdict(rating: F32) -> Str {
 
 // How far a remora could sprint, rounded down so that it never promises too much.
 pub fn sprint_range(energy: Energy) -> Text {
-  ticks = min(energy / sprint.cost_per_tick, sprint.longest_ticks)
-  decimeters = ticks * sprint.speed / 100
+  decimeters = sprint.affordable_ticks(energy) * sprint.speed / 100
   "{decimeters / 10}.{decimeters % 10} m sprint"
 }
 
@@ -91,7 +90,7 @@ pub fn totals(journey: Journey) -> Text {
   "{journey.rides.with_noun("ride", "rides")}, carried {journey.meters_carried.to_fixed(0)} m"
 }
 
-expect [0, 1999, 2000, 10_000].map(energy => sprint_range(energy))
+expect [0, 2239, 2240, 10_000].map(energy => sprint_range(energy))
   == ["0.0 m sprint", "1.9 m sprint", "2.0 m sprint", "6.0 m sprint"]
 
 expect [59, 3599, 3600].map(time_ago) == ["0 s ago", "59 s ago", "1 min ago"]

@@ -20,16 +20,16 @@ test "a spot is taken from the moment that someone leaps for it, until they leav
 }
 
 test "a rider that's too tired for a leap stays where it is" {
-  var manifest = Manifest(1, 3999)
+  var manifest = Manifest(1, 4239)
   seat(edit manifest, 0, 0, 0)
   expect not manifest.leap(0, Spot { host: 1, place: 0 }, far_off)
   expect manifest.passengers[0].rides(0)
 }
 
 test "a sprint that goes on for too long ends in open water" {
-  var manifest = Manifest(1, 4000)
+  var manifest = Manifest(1, 4240)
   expect manifest.leap(0, Spot { host: 1, place: 0 }, far_off)
-  for _ in 0..50 { manifest.pass_tick() }
+  for _ in 0..53 { manifest.pass_tick() }
   expect manifest.passengers[0].hold is :chasing(_)
   manifest.pass_tick()
   expect manifest.passengers[0] == Passenger { hold: :adrift, energy: 0 }

@@ -10,6 +10,10 @@ pub const cost_per_tick = 80
 // No remora plans a longer sprint than this, however well fed it is.
 pub const longest_ticks = 75
 
+// A remora sees only to the nearest millimeter, so a sprint can take a little longer than it
+// forecast. It keeps back the energy for this many more ticks.
+const spare_ticks = 3
+
 // The claims below take their limits from these figures. README.md promises six meters, and that a
 // sprint isn't free.
 claim speed * longest_ticks == 6000, cost_per_tick > 0
@@ -24,11 +28,12 @@ pub type Millimeters = Int where -1_000_000 <= it <= 1_000_000
 pub data Sighting { x: Millimeters, y: Millimeters, drift_x: Millimeters, drift_y: Millimeters }
 
 // Whether a sprint of this length reaches the spot, if its host holds its course and its speed, and
-// costs no more than the remora has.
+// leaves the remora its energy to spare.
 pub spec fn is_catch(sighting: Sighting, energy: Int, ticks: Int) -> Bool {
   x = sighting.x + sighting.drift_x * ticks
   y = sighting.y + sighting.drift_y * ticks
-  x * x + y * y <= (speed * ticks) * (speed * ticks) and cost_per_tick * ticks <= energy
+  x * x + y * y <= (speed * ticks) * (speed * ticks)
+    and cost_per_tick * (ticks + spare_ticks) <= energy
 }
 
 pub spec fn can_catch(sighting: Sighting, energy: Int) -> Bool {
@@ -43,12 +48,16 @@ pub fn forecast(sighting: Sighting, energy: Energy) -> Ticks? {
       and every fewer in 1..ticks { not is_catch(sighting, energy, fewer) }
   }
 
-  affordable = min(energy / cost_per_tick, longest_ticks)
-  for ticks in 1..=affordable {
+  for ticks in 1..=affordable_ticks(energy) {
     if sighting.is_in_reach_after(ticks) { return ticks }
   }
 
   none
+}
+
+// The longest sprint that a remora with this much energy would plan.
+pub fn affordable_ticks(energy: Energy) -> Int {
+  (energy / cost_per_tick - spare_ticks).clamp(0, longest_ticks)
 }
 
 fn Sighting.is_in_reach_after(self, ticks: Ticks) -> Bool {

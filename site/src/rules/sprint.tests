@@ -15,9 +15,9 @@ test "a host that crosses is met where it will be" {
   expect forecast(Sighting { x: 3200, y: 0, drift_x: 0, drift_y: 48 }, full_energy) == 50
 }
 
-test "one unit of energy makes the difference" {
-  expect forecast(ahead(2400, 0), 2400) == 30
-  expect forecast(ahead(2400, 0), 2399) is none
+test "one unit of energy makes the difference, with three ticks to spare" {
+  expect forecast(ahead(2400, 0), 2640) == 30
+  expect forecast(ahead(2400, 0), 2639) is none
 }
 
 test "six meters is the longest sprint" {
