@@ -156,8 +156,9 @@ pub fn lone_rider(meals: F32, energy: sprint.Energy = 9000) -> Lagoon {
 }
 
 // Has a host swim by, `y` meters to the side of the middle.
-pub fn bring_past(edit lagoon: Lagoon, host: Size, y: F32, bounty: F32) {
-  (lagoon.hosts[host].body.at, lagoon.hosts[host].bounty) = (shading.vec2(0, y), bounty)
+pub fn bring_past(edit lagoon: Lagoon, host: Size, y: F32, bounty: F32, speed: F32 = 1) {
+  edit passer = lagoon.hosts[host]
+  (passer.body.at, passer.bounty, passer.speed) = (shading.vec2(0, y), bounty, speed)
 }
 
 // Seats remoras that have no ride in a host's last free spots.

@@ -63,6 +63,13 @@ test "it settles for the second best if it can't catch the best, or that one is 
   expect choice_of(edit lagoon, 0)?.host == 2
 }
 
+test "it leaps for the tail of a passing shark, if the nearer spots would outrun it" {
+  // The spot alongside takes 45 ticks to catch, and the one at the tail only 40.
+  var lagoon = lone_rider(0, energy: 3600)
+  bring_past(edit lagoon, 1, 3, 300, speed: 3)
+  expect choice_of(edit lagoon, 0) == Spot { host: 1, place: 4 }
+}
+
 test "a small gain is worth a leap near a lure, and nowhere else" {
   var lagoon = lone_rider(150)
   bring_past(edit lagoon, 1, 3, 190)
