@@ -113,9 +113,8 @@ fn mouths_on(lagoon: Lagoon, host: Int) -> Int {
   lagoon.manifest.passengers.count(other => other.hold is :riding(spot) and spot.host == host)
 }
 
-// The spots that a remora could catch and would gain by, each with its rating. It goes through
-// every spot in the lagoon, and takes only the formula for a rating and the forecast from the real
-// code.
+// The rides that a remora could catch and would gain by, each with its rating. It makes a forecast
+// for every spot in sight, and takes only that and the formula for a rating from the real code.
 fn chances(lagoon: Lagoon, id: Size) -> List<(Spot, F32)> {
   (seeker, passenger) = (lagoon.remoras[id], lagoon.manifest.passengers[id])
   is_lured = lagoon.lures.any(lure => (lure.at - seeker.at).length() < 9)
@@ -132,17 +131,17 @@ fn chances(lagoon: Lagoon, id: Size) -> List<(Spot, F32)> {
       if own.host == host_id or promise <= present + margin { continue }
     }
 
-    var in_sight = List<(Spot, F32)>()
+    var in_reach = List<(Spot, F32)>()
     for place, point in host.body.species.spots() {
       (spot, distance) =
         (Spot { host: host_id, place }, (host.body.place_of(point) - seeker.at).length())
-      if distance < 6 and lagoon.manifest.is_free(spot) { in_sight.push((spot, distance)) }
+      if distance >= 6 or not lagoon.manifest.is_free(spot) { continue }
+      if sprint.forecast(seeker.sight_of(host, spot), passenger.energy) is none { continue }
+      in_reach.push((spot, distance))
     }
 
-    (nearest, _) = in_sight.min_by(((_, distance)) => distance) else continue
-    if sprint.forecast(seeker.sight_of(host, nearest), passenger.energy) is not none {
-      found.push((nearest, promise))
-    }
+    (nearest, _) = in_reach.min_by(((_, distance)) => distance) else continue
+    found.push((nearest, promise))
   }
 
   found
