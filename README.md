@@ -33,7 +33,7 @@ That an animal's id or a spot's number is in range isn't proved. It's **checked 
 The animals move and judge in floating point. life/watcher.tests checks each tick of long runs, with and without lures, against figures of its own. Other tests stage a meeting, or compare each remora's choice with a plain model's. Besides what's named above, they cover:
 
 - that no remora jumps from place to place, or is left in open water for long;
-- that a remora takes the best ride that it can catch, by its meals and by the crowd on both hosts, and stays if it's fed or tired. The model shares the formula for a rating, which has tests of its own;
+- that a remora takes the best ride that it can catch at any free spot within six meters, by its meals and by the crowd on both hosts, and stays if it's fed or tired. The model shares the formula for a rating, which has tests of its own;
 - that each rider slows its host on every kind of errand, and that an overloaded host gets to the nearest ledge and leaves it with nobody aboard;
 - that a lure lasts a minute, counts just the changes around it, and in the middle at least doubles them;
 - what the page shows. Tests open it on a software GPU, run a twin of its lagoon, and look for each kind of thing where the twin says that it is. They also read its labels and its card. It hasn't been timed on a real GPU.

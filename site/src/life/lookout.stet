@@ -16,7 +16,8 @@ pub fn is_at_a_lure(lagoon: Lagoon, id: Size) -> Bool {
   lagoon.lures.any(lure => lure.is_near(lagoon.remoras[id].at))
 }
 
-// The nearest free spot on each host in sight that's worth a leap, from the best to the worst.
+// The free spots in sight that are worth a leap, from the best host to the worst. A host's spots
+// are all listed, since its nearest may be pulling away while another comes closer.
 pub fn better_spots(lagoon: Lagoon, id: Size) -> List<Spot> {
   claim every spot in result { may_leap_for(lagoon, id, spot) }
 
@@ -26,9 +27,9 @@ pub fn better_spots(lagoon: Lagoon, id: Size) -> List<Spot> {
     invariant every entry in found { may_leap_for(lagoon, id, entry.1) }
 
     if not seeker.would_board(host_id, host) or lagoon.host_of(id) == host_id { continue }
-    spot = nearest_free_spot(lagoon, host_id, seeker.at) else continue
     promise = judgment.rate_prospect(host, lagoon.manifest.rider_count(host_id), seeker.fussiness)
-    if promise > to_beat { found.push((promise, spot)) }
+    if promise <= to_beat { continue }
+    found.append(free_spots(lagoon, host_id, seeker.at).map(spot => (promise, spot)))
   }
 
   found.sorted_by(((promise, _)) => -promise).map(((_, spot)) => spot)
@@ -51,17 +52,18 @@ fn rating_to_beat(lagoon: Lagoon, id: Size) -> F32 {
     }
 }
 
-fn nearest_free_spot(lagoon: Lagoon, host: Size, from: Vec2) -> Spot? {
-  claim if result is some(spot) { spot.host == host }
+// The nearest comes first.
+fn free_spots(lagoon: Lagoon, host: Size, from: Vec2) -> List<Spot> {
+  claim every spot in result { spot.host == host }
 
-  var nearest: Spot? = none, least = remora.sight
+  var found = List<(F32, Spot)>()
   for place in 0..lagoon.hosts[host].capacity() {
     spot = Spot { host, place }
     distance = (remora.place_of(lagoon.hosts[host], spot) - from).length()
-    if distance < least and lagoon.manifest.is_free(spot) { (nearest, least) = (spot, distance) }
+    if distance < remora.sight and lagoon.manifest.is_free(spot) { found.push((distance, spot)) }
   }
 
-  nearest
+  found.sorted_by(((distance, _)) => distance).map(((_, spot)) => spot)
 }
 
 // A remora with no ride makes for the water ahead of the nearest host that has room.

@@ -37,7 +37,8 @@ test "of several better hosts it takes the richest, though that's the furthest" 
   bring_past(edit lagoon, middling, -2.5, 300)
   bring_past(edit lagoon, worst, 1.5, 150)
 
-  expect better_spots(lagoon, 0).map(spot => spot.host) == [best, middling, worst]
+  expect better_spots(lagoon, 0).map(spot => spot.host)
+    == [best, middling, worst].flat_map(shark => List.filled(5, shark))
   expect choice_of(edit lagoon, 0)?.host == best
 }
 
