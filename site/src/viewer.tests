@@ -17,6 +17,23 @@ pub fn open_lagoon() -> BrowserTab {
   tab
 }
 
+// The lagoon is paused and its hosts are named, so their labels only move when the camera does.
+pub fn open_still_lagoon() -> BrowserTab {
+  tab = open_lagoon()
+  tab.press("p")
+  tab.press("n")
+  wait(100ms)
+  tab
+}
+
+// The pixel that the whale shark's label hangs from.
+pub fn landmark(tab: BrowserTab) -> Vec2 { top_of(tab, css(".tags p", showing: "Domino")) }
+
+fn top_of(tab: BrowserTab, label: Str) -> Vec2 {
+  box = tab.bounding_box(label)
+  vec2(F32(box.x + box.width / 2), F32(box.y))
+}
+
 pub fn draw(tab: BrowserTab) {
   tab.set_gpu_drawing(true)
   wait(200ms)

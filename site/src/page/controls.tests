@@ -1,6 +1,7 @@
+import shading { vec2 }
 import test_tabs { css, role, wait }
 import ../life/lagoon { Lagoon }
-import ../viewer { lagoon_after, open_lagoon, tap }
+import ../viewer { lagoon_after, landmark, open_lagoon, open_still_lagoon }
 
 with test_tabs
 
@@ -62,4 +63,14 @@ test "on a phone, the panels fit and keep clear of each other" {
     expect box.x >= 0 and box.x + box.width <= 360 and box.y + box.height <= 700
     expect not boxes[..k].any(other => other.overlaps(box))
   }
+}
+
+test "the arrow keys still look around after a click on the toolbar" {
+  set_time_limit(8m)
+  tab = open_still_lagoon()
+  tab.press("+")
+  tab.click("Trace a remora")
+  before = landmark(tab)
+  tab.press("left")
+  expect (landmark(tab) - before - vec2(80, 0)).length() < 1
 }
