@@ -1,5 +1,5 @@
-import shading { vec2 }
-import test_tabs { css, role, wait }
+import shading { Vec2, round, vec2 }
+import test_tabs { BrowserTab, css, role, wait }
 import ../life/lagoon { Lagoon }
 import ../viewer { lagoon_after, landmark, open_lagoon, open_still_lagoon }
 
@@ -73,4 +73,27 @@ test "the arrow keys still look around after a click on the toolbar" {
   before = landmark(tab)
   tab.press("left")
   expect (landmark(tab) - before - vec2(80, 0)).length() < 1
+}
+
+// Where each key that looks around puts the landmark. They end with the view that they began with.
+fn tour_by_keys(tab: BrowserTab) -> List<Vec2> {
+  ["+", "left", "up", "right", "down", "-"].map(key => {
+    tab.press(key)
+    landmark(tab).map(round)
+  })
+}
+
+test "the keys look around in the same way, whichever button has the focus" {
+  set_time_limit(8m)
+  tab = open_still_lagoon()
+  tab.press("t")
+  tour = tour_by_keys(tab)
+  for k in 1..tour.size { expect (tour[k] - tour[k - 1]).length() >= 49 }
+
+  buttons = Control.all.map(control => Text(control.label)) + ["Stop tracing", "Ride along"]
+  expect tab.count(css("button")) == buttons.size
+  for button in buttons {
+    tab.focus(button)
+    expect tour_by_keys(tab) == tour
+  }
 }
