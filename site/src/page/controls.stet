@@ -46,10 +46,16 @@ pub fn press_key(event: KeyEvent) {
     use(control)
   } else if event.key == "Escape" {
     state.trace(none)
-  } else if gestures.key(event, F64(state.camera.window.x), F64(state.camera.window.y))
-      is some(motion) {
+  } else if motion_of(event) is some(motion) {
     state.move_camera(motion)
   }
+}
+
+// `gestures.key` leaves a key to whatever has the focus. Here that can only be a button, which has
+// no use for these keys.
+fn motion_of(event: KeyEvent) -> gestures.Motion? {
+  window = state.camera.window
+  gestures.key(KeyEvent { ..event, target_is_self: true }, F64(window.x), F64(window.y))
 }
 
 pub view Toolbar() {
