@@ -29,7 +29,7 @@ pub fn open_still_lagoon() -> BrowserTab {
 // The pixel that the whale shark's label hangs from.
 pub fn landmark(tab: BrowserTab) -> Vec2 { top_of(tab, css(".tags p", showing: "Domino")) }
 
-fn top_of(tab: BrowserTab, label: Str) -> Vec2 {
+pub fn top_of(tab: BrowserTab, label: Str) -> Vec2 {
   box = tab.bounding_box(label)
   vec2(F32(box.x + box.width / 2), F32(box.y))
 }

@@ -1,0 +1,33 @@
+import test_tabs { BrowserTab, css, wait }
+import ../viewer { open_lagoon, top_of }
+
+with test_tabs
+
+const canvas = css("canvas")
+
+// The lagoon is paused, with a lure in the middle that has been there long enough to have a label.
+fn open_with_a_lure() -> BrowserTab {
+  tab = open_lagoon()
+  tab.press("l")
+  wait(8s)
+  tab.press("p")
+  tab
+}
+
+// Zooms all the way out, so that the answer doesn't depend on where the camera has been.
+fn find_lure(tab: BrowserTab) -> Vec2 {
+  tab.press("0")
+  top_of(tab, css(".interchange"))
+}
+
+test "a lure doesn't jump to the finger that's left after a pinch" {
+  set_time_limit(8m)
+  tab = open_with_a_lure()
+  before = find_lure(tab)
+  tab.finger_down(canvas, 200, 250)
+  tab.finger_down(canvas, 400, 250, finger: 2)
+  tab.finger_up(finger: 2)
+  tab.finger_move(canvas, 180, 250)
+  tab.finger_up()
+  expect find_lure(tab) == before
+}
