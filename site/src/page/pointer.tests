@@ -31,3 +31,28 @@ test "a lure doesn't jump to the finger that's left after a pinch" {
   tab.finger_up()
   expect find_lure(tab) == before
 }
+
+test "two fingers leave a lure alone, however they come and go, and then one can tow it" {
+  set_time_limit(8m)
+  tab = open_with_a_lure()
+  before = find_lure(tab)
+
+  // The lure is at 400.
+  for starts in [[400.0, 200.0], [200.0, 400.0], [200.0, 600.0]] {
+    for (first_up, last_up) in [(1, 2), (2, 1)] {
+      for slide in [0.0, 40.0] {
+        for k, x in starts { tab.finger_down(canvas, x, 250, finger: k + 1) }
+        tab.finger_move(canvas, starts[first_up - 1] + slide, 250, finger: first_up)
+        tab.finger_up(finger: first_up)
+        tab.finger_move(canvas, starts[last_up - 1] - slide, 250, finger: last_up)
+        tab.finger_up(finger: last_up)
+        expect find_lure(tab) == before
+      }
+    }
+  }
+
+  tab.finger_down(canvas, 400, 250)
+  tab.finger_move(canvas, 460, 250)
+  tab.finger_up()
+  expect find_lure(tab).x.is_near(460, 1)
+}
