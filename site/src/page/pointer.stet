@@ -17,13 +17,19 @@ fn pixel_of(event: PointerEvent) -> Vec2 { vec2(F32(event.x), F32(event.y)) }
 
 pub fn press(event: PointerEvent) {
   @pointers.press(event)
-  @pressed = picking.target_at(state.lagoon, state.camera, pixel_of(event))
+
+  // A second finger makes it a pinch, which only moves the camera until every finger is lifted.
+  @pressed = if @pointers.count() > 1 {
+    :water
+  } else {
+    picking.target_at(state.lagoon, state.camera, pixel_of(event))
+  }
 }
 
 pub fn move(event: PointerEvent) {
   @resting_at = if event.touch or @pointers.count() > 0 { none } else { pixel_of(event) }
   motion = @pointers.move(event) else return
-  if @pressed is :lure(id) and motion.pointer_count == 1 {
+  if @pressed is :lure(id) {
     state.tow_lure(id, state.camera.place_under(pixel_of(event)))
   } else {
     state.move_camera(motion)
