@@ -1,5 +1,5 @@
 import test_tabs { BrowserTab, css, wait }
-import ../viewer { open_lagoon, top_of }
+import ../viewer { open_lagoon, point_at, top_of }
 
 with test_tabs
 
@@ -55,4 +55,12 @@ test "two fingers leave a lure alone, however they come and go, and then one can
   tab.finger_move(canvas, 460, 250)
   tab.finger_up()
   expect find_lure(tab).x.is_near(460, 1)
+}
+
+test "a right click drops no lure" {
+  set_time_limit(8m)
+  tab = open_lagoon()
+  point_at(tab, vec2(9, 3))
+  tab.right_click(canvas)
+  expect tab.texts(css(".hint")) == ["Tap the water to lure the big animals together."]
 }
