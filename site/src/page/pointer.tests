@@ -1,5 +1,5 @@
 import test_tabs { BrowserTab, css, wait }
-import ../viewer { open_lagoon, point_at, top_of }
+import ../viewer { lagoon_after, open_lagoon, opening_view, point_at, tap, top_of }
 
 with test_tabs
 
@@ -63,4 +63,29 @@ test "a right click drops no lure" {
   point_at(tab, vec2(9, 3))
   tab.right_click(canvas)
   expect tab.texts(css(".hint")) == ["Tap the water to lure the big animals together."]
+}
+
+test "a right click changes nothing, whatever it's on" {
+  set_time_limit(8m)
+  tab = open_lagoon()
+  for _ in 0..3 { tab.press("l") }
+  wait(8s)
+  tab.press("p")
+  var twin = lagoon_after(0s)
+  for _ in 0..3 { twin.drop_lure(Vec2.zero()) }
+  twin.run(8 * 60)
+
+  // There are three lures, so dropping one would take a label away, just as lifting one would.
+  places = [vec2(20, 9), Vec2.zero(), twin.remoras[0].at]
+  expect places.map(at => picking.target_at(twin, opening_view, opening_view.pixel_of(at)))
+    == [:water, :lure(2), :remora(0)]
+
+  for place in places {
+    point_at(tab, place)
+    tab.right_click(canvas)
+    expect tab.count(css(".interchange")) == 3 and tab.count(css(".passenger")) == 0
+  }
+
+  tap(tab, places[2])
+  expect tab.count(css(".passenger")) == 1
 }
