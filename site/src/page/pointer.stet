@@ -16,6 +16,7 @@ pub live hovered = @resting_at.map(pixel => picking.target_at(state.lagoon, stat
 fn pixel_of(event: PointerEvent) -> Vec2 { vec2(F32(event.x), F32(event.y)) }
 
 pub fn press(event: PointerEvent) {
+  if event.button != 0 { return }
   @pointers.press(event)
 
   // A second finger makes it a pinch, which only moves the camera until every finger is lifted.
