@@ -97,3 +97,12 @@ test "the keys look around in the same way, whichever button has the focus" {
     expect tour_by_keys(tab) == tour
   }
 }
+
+test "holding P leaves the lagoon paused" {
+  set_time_limit(8m)
+  tab = open_lagoon()
+  tab.key_down("p")
+  tab.key_repeat("p")
+  tab.key_up("p")
+  expect tab.attribute("Pause", "aria-pressed") == "true"
+}
