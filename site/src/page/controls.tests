@@ -106,3 +106,21 @@ test "holding P leaves the lagoon paused" {
   tab.key_up("p")
   expect tab.attribute("Pause", "aria-pressed") == "true"
 }
+
+test "a key that's held works its control just once" {
+  set_time_limit(8m)
+  tab = open_lagoon()
+  for control in Control.all {
+    before = tab.screen()
+    tab.key_down(control.keys)
+    once = tab.screen()
+    tab.key_repeat(control.keys)
+    tab.key_up(control.keys)
+    expect once != before and tab.screen() == once
+  }
+
+  // A second lure would only show once it had a count of its own.
+  tab.click("Dive in")
+  wait(4s)
+  expect tab.count(css(".interchange")) == 1
+}
