@@ -43,7 +43,7 @@ fn use(control: Control) {
 
 pub fn press_key(event: KeyEvent) {
   if @listener.press(event, @commands) is some(control) {
-    use(control)
+    if not event.repeat { use(control) }
   } else if event.key == "Escape" {
     state.trace(none)
   } else if motion_of(event) is some(motion) {
