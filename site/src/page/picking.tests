@@ -1,5 +1,6 @@
 import shading { vec2 }
 import ../life/lagoon { lone_rider }
+import ../life/lure { Lure }
 
 // A phone, zoomed out to the whole lagoon.
 const far_view = Camera { window: vec2(390, 800), zoom: 0.28 }
@@ -9,4 +10,37 @@ test "on a phone, a tap on a remora that's circling a lure doesn't lift the lure
   at = lagoon.remoras[0].at
   lagoon.drop_lure(at + vec2(2.6, 0))
   expect target_at(lagoon, far_view, far_view.pixel_of(at)) == :remora(0)
+}
+
+// A float has a radius of 0.62 meters, and is drawn over the remoras and over any older float.
+fn is_covered(at: Vec2, lures: [Lure]) -> Bool { lures.any(lure => (lure.at - at).length() < 0.63) }
+
+test "at any zoom, a tap on the middle of something that shows picks that very thing" (
+  seed: u8,
+  drops: [(i8, i8); 3],
+) {
+  var lagoon = Lagoon(seed)
+  for (x, y) in drops { lagoon.drop_lure(vec2(F32(x), F32(y)) / 40) }
+  lagoon.run(300)
+  camera = Camera { ..far_view, zoom: each(0.28, 1, 5) }
+
+  for k, lure in lagoon.lures {
+    if is_covered(lure.at, lagoon.lures[k + 1..]) { continue }
+    expect target_at(lagoon, camera, camera.pixel_of(lure.at)) == :lure(lure.id)
+  }
+
+  for id, remora in lagoon.remoras {
+    if is_covered(remora.at, lagoon.lures) { continue }
+    expect target_at(lagoon, camera, camera.pixel_of(remora.at)) == :remora(id)
+  }
+}
+
+test "a fingertip that just misses a lure or a remora still picks it, but one further off doesn't" {
+  var lagoon = lone_rider(0)
+  lagoon.drop_lure(vec2(0, 10))
+  for (at, target) in [(vec2(0, 10), Target.lure(0)), (lagoon.remoras[0].at, Target.remora(0))] {
+    pixel = far_view.pixel_of(at)
+    expect target_at(lagoon, far_view, pixel + vec2(19, 0)) == target
+    expect target_at(lagoon, far_view, pixel + vec2(21, 0)) == :water
+  }
 }
