@@ -9,6 +9,8 @@ pub const lifetime_ticks = 60 * clock.ticks_per_second
 const scent_speed: F32 = 7
 const scent_range: F32 = 19
 
+pub const float_radius: F32 = 0.62
+
 // The interchange is the water within this many meters of a lure.
 pub const interchange_radius: F32 = 9
 

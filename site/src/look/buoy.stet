@@ -4,10 +4,10 @@ import shading {
   Quad, Rgba, Vec2, abs, direction, fract, modulo, rgb, sin, smoothstep, transparent,
 }
 import ../life/clock
-import ../life/lure { Lure, interchange_radius }
+import ../life/lure { Lure, float_radius, interchange_radius }
 import ./water { Water, downsun }
 
-const radius: F32 = 0.62
+const radius = float_radius
 
 pub data Buoy { at: Vec2, age: F32, freshness: F32, reach: F32 }
 

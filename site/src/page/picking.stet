@@ -1,6 +1,7 @@
 // What a pointer is pointing at.
 import shading { Vec2 }
 import ../life/lagoon { Lagoon }
+import ../life/lure { float_radius }
 import ./camera { Camera }
 
 // A fingertip covers this many pixels each way, so it hits small things from that far off.
@@ -8,21 +9,20 @@ const fingertip: F32 = 20
 
 pub type Target = lure(id: Int) | remora(id: Size) | water
 
+// The nearest thing in reach. A float covers the remoras and any older float, so it wins a tie.
 pub fn target_at(lagoon: Lagoon, camera: Camera, pixel: Vec2) -> Target {
   at = camera.place_under(pixel)
   reach = max(fingertip / camera.pixels_per_meter(), 0.9)
-  if lagoon.lures.last_where(lure => (lure.at - at).length() < reach) is some(lure) {
-    return :lure(lure.id)
+  var nearest = Target.water, least = reach
+  for id, remora in lagoon.remoras {
+    distance = (remora.at - at).length()
+    if distance < least { (nearest, least) = (:remora(id), distance) }
   }
 
-  nearest = nearest_remora(lagoon, at)
-  if (lagoon.remoras[nearest].at - at).length() < reach { :remora(nearest) } else { :water }
-}
-
-fn nearest_remora(lagoon: Lagoon, at: Vec2) -> Size {
-  var nearest: Size = 0
-  for id, remora in lagoon.remoras {
-    if (remora.at - at).length() < (lagoon.remoras[nearest].at - at).length() { nearest = id }
+  for lure in lagoon.lures {
+    distance = (lure.at - at).length()
+    to_float = max(distance - float_radius, 0)
+    if distance < reach and to_float <= least { (nearest, least) = (:lure(lure.id), to_float) }
   }
 
   nearest
