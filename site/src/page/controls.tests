@@ -124,3 +124,11 @@ test "a key that's held works its control just once" {
   wait(4s)
   expect tab.count(css(".interchange")) == 1
 }
+
+test "on a phone that's held sideways, the card leaves the middle of the window clear" {
+  set_time_limit(8m)
+  tab = open_lagoon()
+  tab.resize(667, 375)
+  tab.click("Trace a remora")
+  expect tab.bounding_box(css(".passenger")).x > 667.0 / 2
+}
