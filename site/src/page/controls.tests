@@ -52,16 +52,31 @@ test "the help opens and closes" {
   expect not tab.is_visible(role(:dialog))
 }
 
-test "on a phone, the panels fit and keep clear of each other" {
+// Phones both ways up, with and without a browser's bars, and windows where the layout changes.
+const windows = [
+  (320, 568), (375, 553), (360, 700), (390, 844), (568, 320), (640, 360), (667, 375), (844, 390),
+  (600, 600), (700, 699), (701, 481), (768, 1024),
+]
+
+test "in any window, the panels fit, and keep clear of each other and of the middle" {
   set_time_limit(8m)
   tab = open_lagoon()
-  tab.resize(360, 700)
   tab.click("Trace a remora")
-  boxes = tab.bounding_boxes(css(".glass"))
-  expect boxes.size == 3
-  for k, box in boxes {
-    expect box.x >= 0 and box.x + box.width <= 360 and box.y + box.height <= 700
-    expect not boxes[..k].any(other => other.overlaps(box))
+  for (width, height) in windows {
+    tab.resize(width, height)
+    (right, bottom) = (F64(width), F64(height))
+    boxes = tab.bounding_boxes(css(".glass"))
+    expect boxes.size == 3
+    for k, box in boxes {
+      expect box.x >= 0 and box.y >= 0
+      expect box.x + box.width <= right and box.y + box.height <= bottom
+      expect not boxes[..k].any(other => other.overlaps(box))
+
+      // Riding along keeps the remora in the middle, and it needs this much room to be seen.
+      across = max(box.x - right / 2, right / 2 - box.x - box.width)
+      down = max(box.y - bottom / 2, bottom / 2 - box.y - box.height)
+      expect max(across, down) >= 20
+    }
   }
 }
 
