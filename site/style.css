@@ -22,7 +22,7 @@ canvas { position: fixed; inset: 0; width: 100%; height: 100%; touch-action: non
 .glass button[aria-pressed="true"] { color: #04243e; background: #bdf1ff; }
 
 /* The traced remora's card */
-.passenger { top: var(--edge); right: var(--edge); width: 19.5rem; padding: 0.8rem 1rem; display: grid; gap: 0.6rem; font-size: 0.85rem; }
+.passenger { top: var(--edge); right: var(--edge); width: 19.5rem; padding: 0.8rem 1rem; display: grid; grid-template-columns: minmax(0, 1fr); gap: 0.6rem; font-size: 0.85rem; }
 .passenger :is(header, footer, li) { display: flex; justify-content: space-between; align-items: center; gap: 0.5rem; }
 .passenger header { align-items: start; }
 .passenger hgroup { display: block; }
@@ -63,7 +63,8 @@ canvas { position: fixed; inset: 0; width: 100%; height: 100%; touch-action: non
 .help .fed { color: var(--gold); }
 .help .thread { color: var(--thread); }
 
-/* On a phone, the card lies along the bottom and tells only the latest of the journey. */
+/* On a phone, the card tells only the latest of the journey. It lies along the bottom, or at one
+   side if the phone is held sideways, and leaves the middle clear for riding along. */
 @media (max-width: 700px), (max-height: 480px) {
   :root { --edge: 8px; }
   .masthead h1, .passenger h2 { font-size: 1.15rem; }
@@ -72,8 +73,18 @@ canvas { position: fixed; inset: 0; width: 100%; height: 100%; touch-action: non
   .legs { background: none; }
   .passenger .legs li:nth-child(n + 2) { display: none; }
 }
-@media (max-width: 700px) {
+@media (max-width: 700px) and (orientation: portrait) {
   .passenger { inset: auto var(--edge) calc(var(--edge) * 2 + 50px); width: auto; }
+}
+@media (max-width: 700px) and (orientation: portrait) and (max-height: 620px) {
+  .passenger .legs { display: none; }
+}
+@media (max-width: 700px) and (orientation: landscape) {
+  .masthead { max-width: 50vw; }
+  .passenger { max-width: calc(50vw - var(--edge) - 24px); padding-inline: 0.6rem; }
+}
+@media (max-width: 340px) {
+  .toolbar button { padding: 0 0.4rem; }
 }
 
 /* Labels on the water */

@@ -66,7 +66,7 @@ test "in any window, the panels fit, and keep clear of each other and of the mid
     tab.resize(width, height)
     (right, bottom) = (F64(width), F64(height))
     boxes = tab.bounding_boxes(css(".glass"))
-    expect boxes.size == 3
+    expect boxes.size == 3 and not tab.overflows_horizontally(css(".passenger"))
     for k, box in boxes {
       expect box.x >= 0 and box.y >= 0
       expect box.x + box.width <= right and box.y + box.height <= bottom
