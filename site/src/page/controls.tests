@@ -147,3 +147,16 @@ test "on a phone that's held sideways, the card leaves the middle of the window 
   tab.click("Trace a remora")
   expect tab.bounding_box(css(".passenger")).x > 667.0 / 2
 }
+
+test "the help opens at its top, even where it has to scroll" {
+  set_time_limit(8m)
+  tab = open_lagoon()
+  for (width, height) in [(360, 640), (667, 375), (800, 500)] {
+    tab.resize(width, height)
+    tab.press("?")
+    wait(500ms)
+    expect tab.bounding_box(css(".help h2")).y > tab.bounding_box(role(:dialog)).y
+    tab.press("escape")
+    expect not tab.is_visible(role(:dialog))
+  }
+}
