@@ -59,7 +59,7 @@ canvas { position: fixed; inset: 0; width: 100%; height: 100%; touch-action: non
 .help { max-width: min(34rem, 100vw - 2rem); color: #f2fbff; background: #062c4a; }
 .help::backdrop { background: rgb(2 24 48 / 0.35); }
 .help p { color: inherit; }
-.help h2 { font: italic 600 1.45rem/1.25 Georgia, serif; }
+.help h2 { font: italic 600 1.45rem/1.25 Georgia, serif; outline: none; }
 .help .fed { color: var(--gold); }
 .help .thread { color: var(--thread); }
 

@@ -19,7 +19,7 @@ pub view Masthead() {
 
 pub view Help() {
   <dialog.Dialog aria-label="About the lagoon" class="help" on.close={state.show_help(false)}>
-    <h2>"About the lagoon"</h2>
+    <h2 tabindex="-1" autofocus>"About the lagoon"</h2>
     <p>
       "Remoras cling to bigger animals and live on their scraps. A "<b class="fed">"gold"</b>
       " one has eaten well, and a "<b>"silver"</b>
