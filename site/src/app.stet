@@ -3,6 +3,7 @@ import browser
 import gpu
 import graphics
 import widgets/tooltips
+import ./life/host { Host }
 import ./life/lagoon { Lagoon }
 import ./life/remora { Remora }
 import ./look/layers { Scenery }
@@ -23,6 +24,12 @@ claim never uses Manifest.leap except [Lagoon.look_around]
 claim never uses Manifest.land except [Lagoon.move_remora]
 claim never uses Remora.chase except [Lagoon.move_remora]
 claim never uses Lagoon.move_remora except [Lagoon.step]
+claim never uses Remora.cling except [Lagoon.move_remora]
+claim never uses Remora.wander except [Lagoon.move_remora]
+claim never uses Host.step except [Lagoon.move_host]
+claim never uses Manifest.pass_tick except [Lagoon.step]
+claim never uses Lagoon.move_host except [Lagoon.step]
+claim never uses Lagoon.look_around except [Lagoon.step]
 claim never uses Manifest.new except [Lagoon.new]
 
 var screen: HTMLCanvasElement? = none

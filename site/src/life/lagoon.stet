@@ -240,6 +240,13 @@ fn Lagoon.move_remora(edit self, id: Size) {
       and identical(host, chased)
   }
 
+  // A sprinter gets no free meters by clinging or wandering as well.
+  claim before Remora.cling(_, _, spot) {
+    (old @manifest.passengers).get(id)?.hold == :riding(spot)
+  }
+
+  claim before Remora.wander(_, _, _) { (old @manifest.passengers).get(id)?.hold == :adrift }
+
   // It's only aboard once it has got there.
   claim before Manifest.land(_, lander) { lander == id and last Remora.chase returned true }
 
@@ -281,6 +288,11 @@ fn Lagoon.look_around(edit self, id: Size) {
     (old @hosts).get(spot.host) is some(target)
       and target.errand is not :seeking_ledge(_) | :scraping(_, _)
       and (old @remoras).get(id)?.shunned != spot.host
+  }
+
+  // It doesn't change its mind in the middle of a sprint.
+  claim before Manifest.leap(_, _, _, _) {
+    (old @manifest.passengers).get(id) is some(own) and own.hold is not :chasing(_)
   }
 
   hold = @manifest.passengers[id].hold
