@@ -2,7 +2,7 @@
 
 A blue lagoon seen from above, drawn in the browser by WebGPU. Thirty-six remoras hitch rides on turtles, manta rays, reef sharks and a whale shark, and live on their scraps. Each judges its ride by its recent meals and by the crowd, and sprints for a better host when one passes close enough. A well fed remora is gold, and a hungry one is silver. Riders slow a host down, and one that has carried too many for too long goes to a ledge and scrapes them off. A day lasts five minutes, and at night the wakes and the corals glow.
 
-- **Tap the water** to drop a lure. Hosts come to circle it in lanes, and it counts the remoras that change there. Drag it to lead them about, or tap it to lift it out. A lure lasts a minute, and you can have three.
+- **Tap the water** to drop a lure. Hosts come to circle it in lanes, and it counts the remoras that change there. Drag it to lead them about, or tap it to lift it out. A lure lasts a minute, and you can have three: a fourth replaces the oldest.
 - **Tap a remora** to see its last two minutes as a bright thread. Its card tells what it's thinking, how far it could sprint and whom it has ridden, and the camera can ride along.
 - **Drag, scroll or pinch** to look around. The toolbar names the hosts, pauses and fast-forwards, and `?` lists the keys.
 
@@ -12,6 +12,14 @@ To run it:
     stet prove    # proves the claims
     stet test     # runs the tests, some of them in Chromium
 
+## Questions for the owner
+
+- **Should a forecast allow for a turning host?** It takes the host to hold its course and speed, so from 1 to 4 leaps in 100 miss, and end in open water. Allowing for turns would make misses rarer.
+- **Should a sprinter give up when its host sets off for a ledge?** It carries on and can land, about once in six minutes. Giving up would leave it in open water.
+- **Should a host go on to the ledge if all its riders have leapt off?** It does, on up to one visit in twelve. It could turn back instead.
+- **Should a lure's ring take in the whale shark?** It mostly circles outside the nine meters in which changes are counted, and at about one lure in sixteen it never comes near enough to feed. The ring could be wider, or the lanes tighter.
+- **Should the keyboard do all that the mouse does?** It can drop a lure in the middle of the view, but can't tow one or lift it out. And a host's kind, errand and riders show only under a mouse, so not by keyboard or by touch.
+
 ## The rules that it keeps
 
 Who rides where, and how much energy each remora has, are kept in whole numbers in a `Manifest`, which can only be changed through its methods. The claims in rules/ are about those methods, including any that's added later. Those in life/ are about how the running lagoon calls them, and those in app.stet say that nothing goes around it.
@@ -19,8 +27,8 @@ Who rides where, and how much energy each remora has, are kept in whole numbers 
 ### Proved, and where each proof stops
 
 - **Each spot holds one passenger.** No two remoras have the same spot, or are even sprinting for the same one. To the proof a spot is a number. That a rider is really at its spot, and that a host's spots are far enough apart, is only tested.
-- **A remora leaps only if it predicts a catch.** A leap that it asks for goes ahead exactly when the spot is free, and a sprint of at most six meters, which its energy pays for with three ticks to spare, would meet the spot if the host held its course and speed. The forecast is made from that remora's own sighting of that spot. That a sighting has the true distance and speed is only tested, as is that it then catches a host that does hold its course and speed.
-- **A sprint is paid for.** Each tick of it costs the same and buys at most one stride, and a sprint that can't be paid for ends in open water. So a remora can still miss a host that turns away. It lands only on the spot that it leapt for, and only from within 80 mm. That the strides before that are 80 mm long, and where on the body a spot is, are only tested.
+- **A remora leaps only if it predicts a catch.** A leap that it asks for goes ahead exactly when the spot is free, and a sprint of at most six meters, which its energy pays for with three ticks to spare, would meet the spot if the host held its course and speed. The forecast is made from that remora's own sighting of that spot. That a sighting has the true distance and speed is only tested, as is that the remora then catches a host that does hold its course and speed.
+- **A sprint is paid for.** Each tick of it costs the same and buys at most one stride, and a sprint that can't be paid for ends in open water. So a remora can still miss a host that turns or speeds up. It lands only on the spot that it leapt for, and only from within 80 mm. That it moves just 80 mm in each tick before that, and where on the body a spot is, are only tested.
 - **Riders never get more scraps than their host dropped.** Each bite that a host drops is shared once, among its own riders. Each gets an even share, rounded down, or as much of it as it has room for, and no other remora gets any. Nothing else feeds a rider. The proof is about energy. That the meals which riders remember, and the scraps that other remoras see a host drop, match the same bites is only tested.
 - **A remora only leaves a host by a leap, or by being scraped off.** A host only knocks off its own riders, and only while it's scraping. That it's at a ledge by then is only tested.
 - **A remora never leaps for a host that's off to a ledge, or for the one that it shuns.** It starts to shun a host when that one scrapes it off. That this lasts until it has ridden another is only tested.
@@ -36,12 +44,13 @@ The animals move and judge in floating point. life/watcher.tests checks each tic
 - that a remora takes the best ride that it can catch at any free spot within six meters, by its meals and by the crowd on both hosts, and stays if it's fed or tired. The model shares the formula for a rating, which has tests of its own;
 - that each rider slows its host on every kind of errand, and that an overloaded host gets to the nearest ledge and leaves it with nobody aboard;
 - that a lure lasts a minute, counts just the changes around it, and in the middle at least doubles them;
+- that a tap picks what's under it, that a pinch or a right click leaves the lures alone, that the keys work wherever the focus is, and that the panels fit a phone either way up;
 - what the page shows. Tests open it on a software GPU, run a twin of its lagoon, and look for each kind of thing where the twin says that it is. They also read its labels and its card. It hasn't been timed on a real GPU.
 
 ## Where the brief was silent
 
 - Nobody dies. A remora in open water lives on plankton, which gives it the energy to get aboard again, and it makes the same forecast before it tries.
-- A remora won't leap for a host that's off to a ledge. But if a host sets off for one during the sprint, the remora carries on and can land on it.
+- A remora won't leap for a host that's off to a ledge, though a sprint that's under way can still land on it.
 - A remora won't leap for the host that scraped it off until it has ridden another.
 - Near a lure, remoras look around sooner and leap for a smaller gain.
 - Food never runs out, and the sardines, plankton and seagrass that are drawn only mark where hosts feed.
