@@ -12,13 +12,13 @@ To run it:
     stet prove    # proves the claims
     stet test     # runs the tests, some of them in Chromium
 
-## Questions for the owner
+## What the owner has settled
 
-- **Should a forecast allow for a turning host?** It takes the host to hold its course and speed, so from 1 to 4 leaps in 100 miss, and end in open water. Allowing for turns would make misses rarer.
-- **Should a sprinter give up when its host sets off for a ledge?** It carries on and can land, about once in six minutes. Giving up would leave it in open water.
-- **Should a host go on to the ledge if all its riders have leapt off?** It does, on up to one visit in twelve. It could turn back instead.
-- **Should a lure's ring take in the whale shark?** It mostly circles outside the nine meters in which changes are counted, and at about one lure in sixteen it never comes near enough to feed. The ring could be wider, or the lanes tighter.
-- **Should the keyboard do all that the mouse does?** It can drop a lure in the middle of the view, but can't tow one or lift it out. And a host's kind, errand and riders show only under a mouse, so not by keyboard or by touch.
+- **A forecast takes a host to hold its course and speed,** so a leap can miss, and end in open water.
+- **A sprint that's under way carries on** when its host sets off for a ledge, and can still land.
+- **A lure has one ring, 12 meters from its float.** It's the ring that's drawn, the one in which changes are counted, and the one in which remoras look around sooner and leap for a smaller gain. A lured whale shark feeds anywhere inside it, and the other kinds only near their lanes.
+- **No host begins to scrape unless a remora is riding it or sprinting for it.** One that's on its way to a ledge turns back as soon as there's neither. Its itch is gone, and it roams, and can be lured and boarded again. One that has begun to scrape finishes.
+- **The keyboard can tow and lift a lure, and a key or a finger can pin a host's details.** One label is pinned at most. Looking at a host changes nothing in the lagoon.
 
 ## The rules that it keeps
 
@@ -50,9 +50,8 @@ The animals move and judge in floating point. life/watcher.tests checks each tic
 ## Where the brief was silent
 
 - Nobody dies. A remora in open water lives on plankton, which gives it the energy to get aboard again, and it makes the same forecast before it tries.
-- A remora won't leap for a host that's off to a ledge, though a sprint that's under way can still land on it.
+- A remora won't leap for a host that's off to a ledge.
 - A remora won't leap for the host that scraped it off until it has ridden another.
-- Near a lure, remoras look around sooner and leap for a smaller gain.
 - Food never runs out, and the sardines, plankton and seagrass that are drawn only mark where hosts feed.
 - The lagoon starts the same way at each visit, and goes its own way from the first lure.
 
