@@ -1,5 +1,5 @@
 import shading { vec2 }
-import ./lagoon { Lagoon, bring_past, lone_rider }
+import ./lagoon { Lagoon, bring_past, lone_rider, whale_shark }
 import ./places
 
 fn places_of(lagoon: Lagoon) -> List<Vec2> { lagoon.lures.map(lure => lure.at) }
@@ -46,4 +46,29 @@ test "a host goes to the nearest lure, once its scent has come" {
   expect lagoon.hosts[1].errand is not :lured(_)
   lagoon.run(160)
   expect lagoon.hosts[1].errand == :lured(near)
+}
+
+test "Domino spends the second half of a lure inside its ring, and feeds there" {
+  set_time_limit(2m)
+  var lured = 0, inside = 0, bites = 0
+  for delay in [0, 30, 60, 90] {
+    var lagoon = Lagoon.opening()
+    lagoon.run(delay * 60)
+    lagoon.drop_lure(Vec2.zero())
+    lagoon.run(30 * 60 - 1)
+    for _ in 0..30 * 60 {
+      lagoon.step()
+      domino = lagoon.hosts[whale_shark]
+      if domino.errand is not :lured(_) { continue }
+      lured += 1
+      if lagoon.lures[0].is_near(domino.body.at) { inside += 1 }
+      bites += lagoon.events.count(
+        event => event.tick == lagoon.tick and event.kind is :bite(host, _) and host == whale_shark
+      )
+    }
+  }
+
+  expect lured > 3600
+  expect inside * 5 >= lured * 4
+  expect bites * 3600 >= lured * 20
 }
