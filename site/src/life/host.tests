@@ -1,3 +1,5 @@
+import ./lure
+
 fn swim_for(edit host: Host, riders: Size, seconds: Int, edit rng: Rng) -> List<Deed> {
   var deeds = List<Deed>()
   for tick in 0..seconds * ticks_per_second {
@@ -97,4 +99,20 @@ test "a host that has had enough sets off for the nearest ledge" {
   var host = Host { name: "Ada", body, errand: :lured(Vec2.zero()), itch: 0.99 }
   _ = swim_for(edit host, host.capacity(), 1, edit rng)
   expect host.errand is :seeking_ledge(chosen) | :scraping(chosen, _) and chosen == ledge
+}
+
+// The lure is at most halfway to the reef, which would otherwise cut across the lanes.
+test "a lured host of any kind keeps inside the ring, and feeds there" (seed: u8, x: i8, y: i8) {
+  var rng = random.new(seed), inside = 0, bites = 0
+  bait = lure.Lure { id: 0, at: places.pull_inside(vec2(F32(x), F32(y)) / 5, 0.5) }
+  var host = Host { ..Host("Ada", each(Species.all), edit rng), errand: :lured(bait.at) }
+  riders = rng.below(host.capacity() / 2 + 1)
+  _ = swim_for(edit host, riders, 45, edit rng)
+  for _ in 0..300 {
+    bites += swim_for(edit host, riders, 1, edit rng).size
+    if bait.is_near(host.body.at) { inside += 1 }
+  }
+
+  // That's four fifths of the five minutes, and twenty bites in each.
+  expect inside >= 240 and bites >= 100
 }
