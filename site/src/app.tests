@@ -7,8 +7,8 @@ import ./life/species { Species }
 import ./look/motes { Form, Mote }
 import ./look/reef
 import ./viewer {
-  color_at, count_around, count_near, drag, draw, is_thread, lagoon_after, open_lagoon,
-  open_lagoon_at, point_at, shows_float, tap, time_when,
+  color_at, colors_around, count_around, count_near, drag, draw, is_thread, lagoon_after,
+  open_lagoon, open_lagoon_at, point_at, shows_float, tap, time_when,
 }
 
 with test_tabs
@@ -142,6 +142,29 @@ test "a tap drops a lure, a drag tows it, and another tap lifts it" {
   tap(tab, second)
   draw(tab)
   expect not shows_float(tab, second)
+}
+
+test "a lure's dashed ring is drawn twelve meters from its float" {
+  set_time_limit(8m)
+  tab = open_lagoon()
+  tab.press("l")
+  wait(4s)
+  tab.press("p")
+  draw(tab)
+  radii: List<F32> = [9, 11.5, 12, 12.5]
+  with_lure = radii.map(radius => colors_around(tab, Vec2.zero(), radius))
+  tap(tab, Vec2.zero())
+  draw(tab)
+
+  // The lagoon is paused, so whatever fades with the lure was part of it.
+  for k, radius in radii {
+    var dashes = 0
+    for j, bare in colors_around(tab, Vec2.zero(), radius) {
+      if with_lure[k][j].r > bare.r + 10 { dashes += 1 }
+    }
+
+    expect if radius == 12 { 10 <= dashes <= 30 } else { dashes == 0 }
+  }
 }
 
 test "the wheel zooms, and a drag on open water moves the view and drops nothing" {

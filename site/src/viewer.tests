@@ -80,6 +80,10 @@ pub fn open_lagoon_at(time: Duration) -> BrowserTab {
   tab
 }
 
+pub fn colors_around(tab: BrowserTab, center: Vec2, radius: F32) -> List<TestColor> {
+  List.filled_by(40, k => color_at(tab, center + direction(F32(k) * 0.157) * radius))
+}
+
 // How many of the pixels on a ring have a certain look.
 pub fn count_around(
   tab: BrowserTab,
@@ -87,12 +91,7 @@ pub fn count_around(
   radius: F32,
   has_look: fn(TestColor) -> Bool,
 ) -> Int {
-  var count = 0
-  for k in 0..40 {
-    if has_look(color_at(tab, center + direction(F32(k) * 0.157) * radius)) { count += 1 }
-  }
-
-  count
+  colors_around(tab, center, radius).count(color => has_look(color))
 }
 
 pub fn point_at(tab: BrowserTab, place: Vec2) {

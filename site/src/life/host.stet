@@ -4,6 +4,7 @@ import math { pi }
 import random { Rng }
 import shading { Vec2, clamp, cos, direction, mix, saturate, smoothstep, vec2 }
 import ./clock { ease, tick_seconds, ticks_per_second }
+import ./lure { interchange_radius }
 import ./places { Ledge }
 import ./species { Body, Species }
 import ./steering { angle_of, point_on_orbit, turn_between }
@@ -130,7 +131,7 @@ pub fn Host.is_at_food(self, time: F32) -> Bool {
 
 // It eats in fits and starts, so the best ride at a lure keeps changing.
 fn Host.keep_circling(edit self, bait: Vec2, edit rng: Rng) -> Deed? {
-  if @rest > 0 or (bait - @body.at).length() > lane(@body.species).radius + 2 { return none }
+  if @rest > 0 or (bait - @body.at).length() > bait_range(@body.species) { return none }
   deed = @bite(edit rng)
   @rest = if rng.chance(0.16) {
     rng.between(5, 14) * ticks_per_second
@@ -149,6 +150,11 @@ table lane(species: Species) -> Lane {
   :shark       => Lane { radius: 4.4, sense: -1 }
   :ray         => Lane { radius: 6, sense: 1 }
   :whale_shark => Lane { radius: 7.6, sense: -1 }
+}
+
+// How near a lure a host has to be to feed. The whale shark swings well wide of its lane.
+fn bait_range(species: Species) -> F32 {
+  if species is :whale_shark { interchange_radius } else { lane(species).radius + 2 }
 }
 
 fn Host.bite(edit self, edit rng: Rng) -> Deed {

@@ -1,5 +1,3 @@
-import ./lure
-
 fn swim_for(edit host: Host, riders: Size, seconds: Int, edit rng: Rng) -> List<Deed> {
   var deeds = List<Deed>()
   for tick in 0..seconds * ticks_per_second {
@@ -59,6 +57,16 @@ test "a lured host drops no scraps until it has reached the bait" {
   var host = Host { name: "Ada", body, errand: :lured(vec2(7, 0)) }
   expect swim_for(edit host, 0, 2, edit rng).is_empty()
   expect swim_for(edit host, 0, 20, edit rng).any(deed => deed is :dropped(_))
+}
+
+test "the whale shark feeds anywhere in a lure's ring, and the others only near their lanes" {
+  var rng = random.new(1)
+  (species, range) = each((Species.whale_shark, 12.0), (:ray, 8.0), (:shark, 6.4), (:turtle, 4.6))
+  for distance in [0, range - 0.1, range + 0.1] {
+    body = Body { species, at: vec2(F32(distance), 0), heading: 0 }
+    var host = Host { name: "Ada", body, errand: :lured(Vec2.zero()) }
+    expect (host.step(0, Vec2.zero(), 0, edit rng) is some(:dropped(_))) == (distance < range)
+  }
 }
 
 test "no bait turns a host aside from a ledge" {

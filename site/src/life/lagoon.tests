@@ -80,7 +80,7 @@ test "a lure gathers hosts, and at least doubles the changes" {
   busy.drop_lure(Vec2.zero())
   ticks = lure.lifetime_ticks - 1
   (usual, lured) = (watch(edit quiet, ticks), watch(edit busy, ticks))
-  expect busy.hosts.count(host => host.body.at.length() < lure.interchange_radius) >= 7
+  expect busy.hosts.count(host => host.body.at.length() < 9) >= 7
   expect lured.transfers >= usual.transfers * 2
   expect usual.transfers < busy.lures[0].changes <= lured.transfers + 2
 }
@@ -237,6 +237,20 @@ test "a remora that's already sprinting still lands, when its host sets off for 
   send_to_a_ledge(edit lagoon, 1)
   _ = watch(edit lagoon, 75)
   expect lagoon.host_of(0) == 1 and lagoon.hosts[1].is_fed_up()
+}
+
+test "a lure counts a change that lands 11.5 meters from it, and not one at 12.5" {
+  (distance, counted) = each((11.5, 1), (12.5, 0))
+  var lagoon = passing_shark(0, 9000)
+  var rehearsal = copy lagoon
+  while rehearsal.host_of(0) is none { rehearsal.step() }
+  landing = rehearsal.remoras[0].at
+
+  // The remora lands before the scent has reached its new host.
+  lagoon.drop_lure(landing + shading.vec2(F32(distance), 0))
+  _ = watch(edit lagoon, rehearsal.tick)
+  expect lagoon.host_of(0) == 1 and lagoon.remoras[0].at == landing
+  expect lagoon.changes == 1 and lagoon.lures[0].changes == counted
 }
 
 // How long a remora that has just landed on a poor host takes to leave it for a rich one alongside.

@@ -75,9 +75,9 @@ test "a small gain is worth a leap near a lure, and nowhere else" {
   var lagoon = lone_rider(150)
   bring_past(edit lagoon, 1, 3, 190)
   expect choice_of(edit lagoon, 0) is none
-  lagoon.drop_lure(vec2(9.5, 0))
+  lagoon.drop_lure(vec2(12.5, 0))
   expect choice_of(edit lagoon, 0) is none
-  lagoon.drop_lure(vec2(8.5, 0))
+  lagoon.drop_lure(vec2(11.5, 0))
   expect choice_of(edit lagoon, 0)?.host == 1
 }
 
@@ -118,7 +118,7 @@ fn mouths_on(lagoon: Lagoon, host: Int) -> Int {
 // for every spot in sight, and takes only that and the formula for a rating from the real code.
 fn chances(lagoon: Lagoon, id: Size) -> List<(Spot, F32)> {
   (seeker, passenger) = (lagoon.remoras[id], lagoon.manifest.passengers[id])
-  is_lured = lagoon.lures.any(lure => (lure.at - seeker.at).length() < 9)
+  is_lured = lagoon.lures.any(lure => (lure.at - seeker.at).length() < 12)
   margin = if is_lured { judgment.worth_leaping_at_a_lure } else { judgment.worth_leaping }
 
   var found = List<(Spot, F32)>()

@@ -11,8 +11,8 @@ const scent_range: F32 = 19
 
 pub const float_radius: F32 = 0.62
 
-// The interchange is the water within this many meters of a lure.
-pub const interchange_radius: F32 = 9
+// The interchange is the water within this many meters of a lure, and a ring is drawn round it.
+pub const interchange_radius: F32 = 12
 
 // `age` is in ticks, and `changes` counts the remoras that have changed hosts around it.
 pub data Lure { key id: Int, at: Vec2, age: Int = 0, changes: Int = 0 }

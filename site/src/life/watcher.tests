@@ -184,7 +184,7 @@ fn check_ledges(was: Snapshot, now: Snapshot) {
 // ## Counts
 
 // The tally counts each remora that lands after leaving another host, and so does each lure that's
-// within nine meters of it.
+// within twelve meters of it.
 fn check_counts(was: Snapshot, now: Snapshot, pasts: [Past]) {
   var changes = List<Vec2>()
   for id, past in pasts {
@@ -195,6 +195,6 @@ fn check_counts(was: Snapshot, now: Snapshot, pasts: [Past]) {
   expect now.changes == was.changes + changes.size
   for before in was.lures {
     after = now.lures.first_where(lure => lure.id == before.id) else continue
-    expect after.changes == before.changes + changes.count(at => (at - after.at).length() < 9)
+    expect after.changes == before.changes + changes.count(at => (at - after.at).length() < 12)
   }
 }
