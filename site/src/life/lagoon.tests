@@ -130,6 +130,24 @@ test "a remora doesn't go straight back to the host that scraped it off" {
   expect scrapes > 10
 }
 
+test "with a lure kept in the middle, no host begins to scrape with nobody aboard or on the way" {
+  set_time_limit(2m)
+  var lagoon = Lagoon.opening(), visits = 0
+  for tick in 0..minutes(5) {
+    if tick % minutes(1) == 0 { lagoon.drop_lure(Vec2.zero()) }
+    were_scraping = lagoon.hosts.map(host => host.errand is :scraping(_, _))
+    wanted = lagoon.manifest.passengers.filter_map(passenger => passenger.hold.spot()?.host)
+    lagoon.step()
+    for id, host in lagoon.hosts {
+      if were_scraping[id] or host.errand is not :scraping(_, _) { continue }
+      expect wanted.has(id)
+      visits += 1
+    }
+  }
+
+  expect visits > 10
+}
+
 // ## Staged meetings
 
 pub const whale_shark = 0
