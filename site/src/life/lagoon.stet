@@ -37,6 +37,28 @@ pub type Lagoon {
 }
   // The viewer never has more than three lures.
   claim @lures.size <= 3
+  // No host begins to scrape unless a remora is riding it or sprinting for it. `run` is only steps.
+  claim every method except [run] {
+    every host: Int { has_cause_to_scrape(old self, self, host) }
+  }
+
+spec fn is_wanted(lagoon: Lagoon, host: Int) -> Bool {
+  any passenger in lagoon.manifest.passengers {
+    passenger.hold is :riding(spot) | :chasing(spot) and spot.host == host
+  }
+}
+
+spec fn has_cause_to_scrape(before: Lagoon, after: Lagoon, host: Int) -> Bool {
+  after.hosts.get(host)?.errand is not some(:scraping(_, _))
+    or before.hosts.get(host)?.errand is some(:scraping(_, _))
+    or is_wanted(before, host)
+}
+
+spec fn has_no_new_holds(before: Manifest, after: Manifest) -> Bool {
+  every id, passenger in after.passengers {
+    passenger.hold is :adrift or before.passengers.get(id)?.hold == passenger.hold
+  }
+}
 
 // Each remora starts in the water beside a host, and finds its own way aboard.
 pub fn Lagoon.new(seed: Int) -> Lagoon {
@@ -102,12 +124,19 @@ pub fn Lagoon.step(edit self) {
   @age_lures()
   now = @tick
   @events.retain(recent => now - recent.tick < event.lifetime_ticks)
-  for id in 0..@hosts.size { @move_host(id) }
+  for id in 0..@hosts.size {
+    invariant every host: Int { has_cause_to_scrape(old self, self, host) }
+    invariant has_no_new_holds(old @manifest, @manifest)
+
+    @move_host(id)
+  }
 
   // A sprint is paid for before it's swum.
   holds = @manifest.passengers.map(passenger => passenger.hold)
   @manifest.pass_tick()
   for id, hold in holds {
+    invariant every host: Int { has_cause_to_scrape(old self, self, host) }
+
     if hold is :chasing(_) and @manifest.passengers[id].hold is :adrift { @miss(id) }
     @move_remora(id)
     if (@tick + id) % ticks_between_looks == 0 { @look_around(id) }
@@ -152,6 +181,9 @@ fn Lagoon.move_host(edit self, id: Size) {
   // No remora comes or goes, which `step` relies on to count their moves.
   claim @manifest.passengers.size == old @manifest.passengers.size
 
+  // Nor does one land or leap, so the later hosts see nothing that wasn't so when the tick began.
+  claim has_no_new_holds(old @manifest, @manifest)
+
   // It's this host that swims, and just once.
   claim Host.step.calls.size == 1
   claim before Host.step(swimmer, _, _, _, _) {
@@ -180,6 +212,16 @@ fn Lagoon.move_host(edit self, id: Size) {
 
   // It only knocks off a rider of its own, and only as it rubs on a ledge.
   claim before Manifest.scrape(_, host) { host == id and last Host.step returned some(:rubbed) }
+
+  // On its way to a ledge, it goes on while it's wanted. Otherwise it roams, and its itch is gone.
+  claim if (old @hosts).get(id)?.errand is some(:seeking_ledge(ledge)) {
+    @hosts.get(id) is some(host)
+      and if is_wanted(old self, id) {
+        host.errand is :seeking_ledge(goal) | :scraping(goal, _) and identical(goal, ledge)
+      } else {
+        host.errand is :roaming(_, _) and host.itch == 0
+      }
+  }
 
   @hosts[id].smell(@bait_smelled_from(@hosts[id].body.at), edit @rng)
   (riders, nudge, time) = (@manifest.rider_count(id), @nudge_for(id), @time())

@@ -172,11 +172,19 @@ fn can_afford(offset: Vec2, drift: Vec2, energy: Int) -> Bool {
   (offset + drift * seconds).length() <= 4.8 * seconds + 0.06
 }
 
-// A host gives up its errand to a ledge only after it has scraped, and has nobody left aboard.
+// A host makes for a ledge for just as long as a remora rides it or sprints for it. Once it has
+// begun to scrape it makes every rub, and it leaves with nobody aboard and no itch.
 fn check_ledges(was: Snapshot, now: Snapshot) {
-  for id, host in was.hosts {
-    if host.is_fed_up() and not now.hosts[id].is_fed_up() {
-      expect host.errand is :scraping(_, _) and riders_of(now, id).is_empty()
+  for id, before in was.hosts {
+    after = now.hosts[id]
+    if before.errand is :scraping(_, rubs_left) {
+      expect rubs_left == 1 or after.errand is :scraping(_, left) and left >= rubs_left - 1
+    } else if before.is_fed_up() or after.is_fed_up() {
+      expect after.is_fed_up() == was.passengers.any(passenger => passenger.hold.spot()?.host == id)
+    }
+
+    if before.is_fed_up() and not after.is_fed_up() {
+      expect after.errand is :roaming(_, _) and after.itch == 0 and riders_of(now, id).is_empty()
     }
   }
 }
