@@ -80,13 +80,22 @@ pub fn Host.smell(edit self, bait: Vec2?, edit rng: Rng) {
   }
 }
 
-// `nudge` pushes it away from its neighbors.
-pub fn Host.step(edit self, riders: Size, nudge: Vec2, time: F32, edit rng: Rng) -> Deed? {
+// `is_chased` is whether a remora is sprinting for it, and `nudge` pushes it away from its
+// neighbors.
+pub fn Host.step(
+  edit self,
+  riders: Size,
+  is_chased: Bool,
+  nudge: Vec2,
+  time: F32,
+  edit rng: Rng,
+) -> Deed? {
   claim if result is some(:rubbed) { old @errand is :scraping(_, _) }
 
   @rest = max(@rest - 1, 0)
   @bounty = ease(@bounty, 0, memory)
   @feel_riders(riders)
+  if @errand is :seeking_ledge(_) and riders == 0 and not is_chased { @forget_itch(edit rng) }
   @swim(@course(time, nudge), riders)
 
   match @errand {
@@ -107,6 +116,8 @@ fn Host.feel_riders(edit self, riders: Size) {
   @itch = saturate(@itch + max(excess, -0.15) * tick_seconds / patience)
   if @itch == 1 and not @is_fed_up() { @errand = :seeking_ledge(places.nearest_ledge(@body.at)) }
 }
+
+fn Host.forget_itch(edit self, edit rng: Rng) { (@errand, @itch) = (roam(edit rng), 0) }
 
 fn Host.keep_roaming(edit self, goal: Vec2, ticks_left: Int, edit rng: Rng) {
   @errand = if ticks_left <= 0 {
@@ -169,11 +180,7 @@ fn Host.keep_scraping(edit self, ledge: Ledge, rubs_left: Int, edit rng: Rng) ->
   @body.at = @body.at.mix(ledge.nearest_point(@body.at), tick_seconds * 0.9)
   if @rest > 0 { return none }
   @rest = ticks_between_rubs
-  if rubs_left > 1 {
-    @errand = :scraping(ledge, rubs_left - 1)
-  } else {
-    (@errand, @itch) = (roam(edit rng), 0)
-  }
+  if rubs_left > 1 { @errand = :scraping(ledge, rubs_left - 1) } else { @forget_itch(edit rng) }
 
   :rubbed
 }

@@ -1,7 +1,13 @@
-fn swim_for(edit host: Host, riders: Size, seconds: Int, edit rng: Rng) -> List<Deed> {
+fn swim_for(
+  edit host: Host,
+  riders: Size,
+  seconds: Int,
+  edit rng: Rng,
+  is_chased: Bool = false,
+) -> List<Deed> {
   var deeds = List<Deed>()
   for tick in 0..seconds * ticks_per_second {
-    if host.step(riders, Vec2.zero(), clock.to_seconds(tick), edit rng) is some(deed) {
+    if host.step(riders, is_chased, Vec2.zero(), clock.to_seconds(tick), edit rng) is some(deed) {
       deeds.push(deed)
     }
   }
@@ -41,7 +47,9 @@ test "on every errand, each rider shortens the way that a host swims" {
     var last_way = F32.infinity()
     for riders in 0..=body.species.spots().size {
       var host = Host { name: "Ada", body, errand }
-      _ = swim_for(edit host, riders, 4, edit rng)
+
+      // With no riders, it would only keep on for a ledge if it were chased.
+      _ = swim_for(edit host, riders, 4, edit rng, is_chased: true)
       way = (host.body.at - body.at).length()
       expect way < last_way * 0.985
       last_way = way
@@ -65,7 +73,8 @@ test "the whale shark feeds anywhere in a lure's ring, and the others only near 
   for distance in [0, range - 0.1, range + 0.1] {
     body = Body { species, at: vec2(F32(distance), 0), heading: 0 }
     var host = Host { name: "Ada", body, errand: :lured(Vec2.zero()) }
-    expect (host.step(0, Vec2.zero(), 0, edit rng) is some(:dropped(_))) == (distance < range)
+    expect (host.step(0, false, Vec2.zero(), 0, edit rng) is some(:dropped(_)))
+      == (distance < range)
   }
 }
 
@@ -89,7 +98,8 @@ test "an overloaded host gets to a ledge, and rubs there once for each rider at 
   var rng = random.new(seed), rubs = 0
   var host = Host("Ada", each(Species.all), edit rng)
   for tick in 0..75 * ticks_per_second {
-    if host.step(host.capacity(), Vec2.zero(), clock.to_seconds(tick), edit rng) is some(:rubbed) {
+    if host.step(host.capacity(), false, Vec2.zero(), clock.to_seconds(tick), edit rng)
+        is some(:rubbed) {
       expect (places.nearest_ledge(host.body.at).at - host.body.at).length() < 3.5
       rubs += 1
     }

@@ -186,12 +186,12 @@ fn Lagoon.move_host(edit self, id: Size) {
 
   // It's this host that swims, and just once.
   claim Host.step.calls.size == 1
-  claim before Host.step(swimmer, _, _, _, _) {
+  claim before Host.step(swimmer, _, _, _, _, _) {
     (old @hosts).get(id) is some(own) and identical(swimmer.body, own.body)
   }
 
   // It's told how many riders it really has, which sets its drag and its itch.
-  claim before Host.step(_, riders, _, _, _) { riders == old @manifest.rider_count(id) }
+  claim before Host.step(_, riders, _, _, _, _) { riders == old @manifest.rider_count(id) }
 
   // Whatever it drops is shared among its own riders, whole and once.
   claim after Host.step returned some(:dropped(scraps)) {
@@ -225,7 +225,7 @@ fn Lagoon.move_host(edit self, id: Size) {
 
   @hosts[id].smell(@bait_smelled_from(@hosts[id].body.at), edit @rng)
   (riders, nudge, time) = (@manifest.rider_count(id), @nudge_for(id), @time())
-  match @hosts[id].step(riders, nudge, time, edit @rng) {
+  match @hosts[id].step(riders, @manifest.is_chased(id), nudge, time, edit @rng) {
     some(:dropped(scraps)) => @feed_riders(id, scraps)
     some(:rubbed) => @scrape_rider(id)
     none => {}

@@ -313,3 +313,74 @@ test "a full host is scraped clean at a ledge, even with a lure beside it" {
 
   expect ticks > minutes(1) / 4 and lagoon.remoras_on(id).is_empty()
 }
+
+// ## Turning back
+
+const turtle = 7
+
+// The turtle is ten meters from the ledge that it's making for, with remora 1 as its only rider,
+// and a well fed whale shark is alongside. If it `is_chased`, remora 0 is sprinting for it.
+fn turtle_on_its_way(is_chased: Bool) -> Lagoon {
+  var lagoon = lone_rider(0)
+  bring_past(edit lagoon, turtle, -2.9, 600)
+  crowd(edit lagoon, turtle, 1)
+  if is_chased { expect choice_of(edit lagoon, 0)?.host == turtle }
+  send_to_a_ledge(edit lagoon, turtle)
+  (lagoon.hosts[turtle].itch, lagoon.hosts[whale_shark].bounty) = (1, 5000)
+  expect (places.ledges[1].at - lagoon.hosts[turtle].body.at).length().is_near(10, 0.05)
+  lagoon
+}
+
+// Runs until the turtle is done with the ledge. No remora looks around meanwhile.
+fn finish_the_trip(edit lagoon: Lagoon) {
+  while lagoon.hosts[turtle].is_fed_up() {
+    for edit remora in lagoon.remoras { remora.pause = 9 }
+    _ = watch(edit lagoon, 1)
+    expect lagoon.tick < minutes(1)
+  }
+}
+
+test "a host turns back in the tick after its last rider leaps, and can be boarded and lured" {
+  var lagoon = turtle_on_its_way(false)
+  expect choice_of(edit lagoon, 1)?.host == whale_shark
+  lagoon.step()
+  expect lagoon.hosts[turtle].errand is :roaming(_, _) and lagoon.hosts[turtle].itch == 0
+  expect lookout.better_spots(lagoon, 0).any(spot => spot.host == turtle)
+
+  lagoon.drop_lure(Vec2.zero())
+  _ = watch(edit lagoon, 120)
+  expect lagoon.hosts[turtle].errand is :lured(_)
+  expect not lagoon.events.any(event => event.kind is :rub) and lagoon.remoras[1].shunned is none
+}
+
+test "a host goes on to the ledge with just one rider, and scrapes it off" {
+  var lagoon = turtle_on_its_way(false)
+  finish_the_trip(edit lagoon)
+  expect lagoon.journeys[1].legs.last()?.happening == :scraped_off(turtle)
+}
+
+test "a host with no rider goes on for a sprinter, and scrapes it off once it has landed" {
+  var lagoon = turtle_on_its_way(true)
+  expect choice_of(edit lagoon, 1)?.host == whale_shark
+  finish_the_trip(edit lagoon)
+  expect lagoon.journeys[0].legs.map(leg => leg.happening)
+    == [:boarded(turtle), :scraped_off(turtle)]
+}
+
+test "a host with no rider turns back in the tick after its sprinter misses" {
+  var lagoon = turtle_on_its_way(true)
+  expect choice_of(edit lagoon, 1)?.host == whale_shark
+  lagoon.remoras[0].at = shading.vec2(-10, 8)  // That's further than its energy will take it.
+  finish_the_trip(edit lagoon)
+  expect lagoon.journeys[0].legs.map(leg => (leg.happening, leg.tick))
+    == [(:missed(turtle), lagoon.tick - 1)]
+  expect not lagoon.events.any(event => event.kind is :rub)
+}
+
+test "a host that has begun to scrape finishes, though its last rider leaps off" {
+  var lagoon = turtle_on_its_way(false)
+  lagoon.hosts[turtle].errand = :scraping(places.ledges[1], 6)
+  expect choice_of(edit lagoon, 1)?.host == whale_shark
+  finish_the_trip(edit lagoon)
+  expect lagoon.events.count(event => event.kind is :rub) == 6
+}

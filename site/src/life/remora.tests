@@ -48,7 +48,7 @@ test "a remora sees a spot where it is, and moving as it does, to the nearest mi
   ahead = body.at + direction(body.heading) * 20
   var host = Host { name: "Ada", body, errand: :roaming(ahead, 9999) }
   load = Int(riders) % (host.capacity() + 1)
-  for _ in 0..60 { _ = host.step(load, Vec2.zero(), 0, edit rng) }
+  for _ in 0..60 { _ = host.step(load, false, Vec2.zero(), 0, edit rng) }
 
   seeker = Remora { name: "Pip", at: vec2(F32(x), F32(y)) / 25, heading: 0, fussiness: 0 }
   for place, point in body.species.spots() {
@@ -59,7 +59,7 @@ test "a remora sees a spot where it is, and moving as it does, to the nearest mi
 
   // The drift is set beside the way that the host has really just swum.
   start = host.body.at
-  _ = host.step(load, Vec2.zero(), 0, edit rng)
+  _ = host.step(load, false, Vec2.zero(), 0, edit rng)
   (seen, swum) = (seeker.sight_of(host, Spot { host: 0, place: 0 }), (host.body.at - start) * 1000)
   expect F32(seen.drift_x).is_near(swum.x, 0.51) and F32(seen.drift_y).is_near(swum.y, 0.51)
 }

@@ -95,6 +95,10 @@ pub fn Manifest.rider_count(self, host: Int) -> Size {
   @passengers.count(passenger => passenger.rides(host))
 }
 
+pub fn Manifest.is_chased(self, host: Int) -> Bool {
+  @passengers.any(passenger => passenger.hold is :chasing(spot) and spot.host == host)
+}
+
 spec fn only_one_differs(before: Manifest, after: Manifest, id: Int) -> Bool {
   after.passengers.size == before.passengers.size and every other, passenger in before.passengers {
     other == id or after.passengers[other] == passenger
