@@ -1,5 +1,6 @@
 // The toolbar and its keyboard shortcuts, which come from one table so that they can't disagree.
 import icons { Icon }
+import shading { Vec2, vec2 }
 import extra/gestures
 import widgets/shortcuts
 import ./state
@@ -22,11 +23,27 @@ table icon_of(control: Control) -> icons.Drawing {
   :help  => icons.circle_question_mark
 }
 
+// What a key can do. Those that aren't controls have no button, since a finger does them on the
+// water.
+pub type Shortcut = control(Control) | tow(meters: Vec2) | lift
+
+const keys_without_buttons: List<shortcuts.Command<Shortcut>> = [
+  shortcuts.Command {
+    id: :tow(vec2(-1, 0)),
+    label: "Tow the newest lure left",
+    keys: "shift+left",
+  },
+  shortcuts.Command { id: :tow(vec2(1, 0)), label: "Tow it right", keys: "shift+right" },
+  shortcuts.Command { id: :tow(vec2(0, -1)), label: "Tow it up", keys: "shift+up" },
+  shortcuts.Command { id: :tow(vec2(0, 1)), label: "Tow it down", keys: "shift+down" },
+  shortcuts.Command { id: :lift, label: "Lift it out", keys: "x" },
+]
+
 pub live commands = Control.all.map(control => shortcuts.Command {
-  id: control,
+  id: Shortcut.control(control),
   label: control.label,
   keys: control.keys,
-})
+}) + keys_without_buttons
 
 var listener = shortcuts.Listener()
 
@@ -42,8 +59,13 @@ fn use(control: Control) {
 }
 
 pub fn press_key(event: KeyEvent) {
-  if @listener.press(event, @commands) is some(control) {
-    if not event.repeat { use(control) }
+  if @listener.press(event, @commands) is some(shortcut) {
+    if event.repeat and shortcut is not :tow(_) { return }
+    match shortcut {
+      :control(control) => use(control)
+      :tow(meters) => state.tow_newest_lure(meters)
+      :lift => state.lift_newest_lure()
+    }
   } else if event.key == "Escape" {
     state.trace(none)
   } else if motion_of(event) is some(motion) {

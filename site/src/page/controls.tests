@@ -1,7 +1,9 @@
 import shading { Vec2, round, vec2 }
 import test_tabs { BrowserTab, css, role, wait }
 import ../life/lagoon { Lagoon }
-import ../viewer { lagoon_after, landmark, open_lagoon, open_still_lagoon }
+import ../viewer {
+  draw, lagoon_after, landmark, open_lagoon, open_still_lagoon, opening_view, shows_float, top_of,
+}
 
 with test_tabs
 
@@ -48,6 +50,7 @@ test "the help opens and closes" {
   tab.click("Help")
   expect tab.has_text(role(:dialog), "Remoras cling to bigger animals")
   expect tab.has_text(role(:dialog), "Fast forward")
+  expect tab.has_text(role(:dialog), "Shift with an arrow key tows the newest, and X lifts it out.")
   tab.click("Dive in")
   expect not tab.is_visible(role(:dialog))
 }
@@ -158,5 +161,73 @@ test "the help opens at its top, even where it has to scroll" {
     expect tab.bounding_box(css(".help h2")).y > tab.bounding_box(role(:dialog)).y
     tab.press("escape")
     expect not tab.is_visible(role(:dialog))
+  }
+}
+
+fn press_times(tab: BrowserTab, key: Str, times: Int) {
+  for _ in 0..times { tab.press(key) }
+}
+
+// Which of these places have a float drawn on them.
+fn floats_among(tab: BrowserTab, places: [Vec2]) -> List<Vec2> {
+  draw(tab)
+  places.filter(place => shows_float(tab, place))
+}
+
+test "Shift and an arrow tow the newest lure and X lifts it, while a button has the focus" {
+  set_time_limit(8m)
+  tab = open_still_lagoon()
+  tab.focus("Fast forward")
+  before = landmark(tab)
+  tab.press("l")
+  press_times(tab, "shift+right", 3)
+  tab.press("l")
+  press_times(tab, "shift+up", 2)
+  (first, second) = (vec2(3, 0), vec2(0, -2))
+  places = [first, second, Vec2.zero()]
+  expect floats_among(tab, places) == [first, second] and landmark(tab) == before
+
+  tab.key_down("x")
+  for _ in 0..3 { tab.key_repeat("x") }
+  tab.key_up("x")
+  expect floats_among(tab, places) == [first]
+
+  press_times(tab, "x", 2)
+  expect floats_among(tab, places).is_empty() and tab.is_focused("Fast forward")
+}
+
+test "a held arrow keeps towing, a meter at a time, and stops short of the reef" {
+  set_time_limit(8m)
+  tab = open_lagoon()
+  tab.press("l")
+  wait(8s)
+  tab.press("p")
+  middle = top_of(tab, css(".interchange"))
+  tab.key_down("shift")
+
+  // A drag stops at the same places, which are four fifths of the way to the reef.
+  for (key, repeats, end) in [
+    ("left", 4, vec2(-5, 0)), ("right", 29, vec2(20, 0)), ("left", 19, vec2(0, 0)),
+    ("down", 1, vec2(0, 2)), ("up", 19, vec2(0, -12.4)),
+  ] {
+    tab.key_down(key)
+    for _ in 0..repeats { tab.key_repeat(key) }
+    tab.key_up(key)
+    towed = (top_of(tab, css(".interchange")) - middle) / opening_view.pixels_per_meter()
+    expect (towed - end).length() < 0.05
+  }
+}
+
+test "Shift and an arrow never move the camera, and with no lure they and X do nothing" {
+  set_time_limit(8m)
+  tab = open_still_lagoon()
+  press_times(tab, "+", 2)
+  for has_lure in [false, true] {
+    if has_lure { tab.press("l") }
+    before = (landmark(tab), tab.screen())
+    for key in ["shift+left", "shift+up", "shift+right", "shift+down", "x"] {
+      tab.press(key)
+      expect (landmark(tab), tab.screen()) == before
+    }
   }
 }

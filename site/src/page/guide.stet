@@ -31,7 +31,7 @@ pub view Help() {
     <ul>
       <li>
         <b>"Tap the water"</b>
-        " to drop a lure. Drag it to lead the animals, or tap it to lift it out. You can have three."
+        " to drop a lure. Drag it to lead the animals, or tap it to lift it out. You can have three. Shift with an arrow key tows the newest, and X lifts it out."
       </li>
       <li>
         <b>"Tap a remora"</b>

@@ -58,6 +58,14 @@ pub fn tow_lure(id: Int, to: Vec2) { @lagoon.tow_lure(id, to) }
 
 pub fn lift_lure(id: Int) { @lagoon.lift_lure(id) }
 
+pub fn tow_newest_lure(meters: Vec2) {
+  if @lagoon.lures.last() is some(lure) { tow_lure(lure.id, lure.at + meters) }
+}
+
+pub fn lift_newest_lure() {
+  if @lagoon.lures.last() is some(lure) { lift_lure(lure.id) }
+}
+
 pub fn trace(id: Size?) {
   @traced = id
   if id is none { @is_riding_along = false } else { @has_traced = true }
