@@ -34,6 +34,9 @@ pub fn top_of(tab: BrowserTab, label: Str) -> Vec2 {
   vec2(F32(box.x + box.width / 2), F32(box.y))
 }
 
+// The names on the labels that give a host's details.
+pub fn detailed_hosts(tab: BrowserTab) -> List<Text> { tab.texts(css(".tags p:has(small) b")) }
+
 pub fn draw(tab: BrowserTab) {
   tab.set_gpu_drawing(true)
   wait(200ms)

@@ -25,7 +25,7 @@ table icon_of(control: Control) -> icons.Drawing {
 
 // What a key can do. Those that aren't controls have no button, since a finger does them on the
 // water.
-pub type Shortcut = control(Control) | tow(meters: Vec2) | lift
+pub type Shortcut = control(Control) | tow(meters: Vec2) | lift | pin
 
 const keys_without_buttons: List<shortcuts.Command<Shortcut>> = [
   shortcuts.Command {
@@ -37,6 +37,7 @@ const keys_without_buttons: List<shortcuts.Command<Shortcut>> = [
   shortcuts.Command { id: :tow(vec2(0, -1)), label: "Tow it up", keys: "shift+up" },
   shortcuts.Command { id: :tow(vec2(0, 1)), label: "Tow it down", keys: "shift+down" },
   shortcuts.Command { id: :lift, label: "Lift it out", keys: "x" },
+  shortcuts.Command { id: :pin, label: "Pin the next host's details", keys: "h" },
 ]
 
 pub live commands = Control.all.map(control => shortcuts.Command {
@@ -65,9 +66,11 @@ pub fn press_key(event: KeyEvent) {
       :control(control) => use(control)
       :tow(meters) => state.tow_newest_lure(meters)
       :lift => state.lift_newest_lure()
+      :pin => state.pin_next()
     }
   } else if event.key == "Escape" {
     state.trace(none)
+    state.pin(none)
   } else if motion_of(event) is some(motion) {
     state.move_camera(motion)
   }

@@ -40,6 +40,7 @@ pub fn move(event: PointerEvent) {
 pub fn lift(event: PointerEvent) {
   is_tap = @pointers.lift(event)
   if not is_tap { return }
+  state.pin(none)
   match @pressed {
     :lure(id) => state.lift_lure(id)
     :remora(id) => state.trace(if state.traced == id { none } else { id })

@@ -26,6 +26,9 @@ pub var traced: Size? = none
 pub var is_riding_along = false
 pub var has_traced = false
 
+// The host whose detailed label stays up.
+pub var pinned: Size? = none
+
 // The part of a tick that has passed but hasn't been run. It starts at a half, so that frames
 // which come a little early or late still get one tick each.
 var owed_ticks = 0.5
@@ -79,6 +82,21 @@ pub fn trace_next() {
     some(id) => (id + 1) % journeys.size
     none => journeys.find_where(journey => journey.rides == most_rides)
   })
+}
+
+pub fn pin(host: Size?) {
+  // Looking at a host changes nothing in the lagoon.
+  claim identical(@lagoon, old @lagoon)
+
+  @pinned = host
+}
+
+// Goes through the hosts in turn, and after the last comes none.
+pub fn pin_next() {
+  claim identical(@lagoon, old @lagoon)
+
+  next = if @pinned is some(id) { id + 1 } else { 0 }
+  pin(if next < @lagoon.hosts.size { next } else { none })
 }
 
 pub fn toggle_riding_along() { @is_riding_along = not @is_riding_along }

@@ -15,9 +15,9 @@ pub view Tags() {
 
   <div class="tags">
     for id, host in state.lagoon.hosts key id {
-      is_hovered = @hovered_host == id
-      if is_hovered or state.shows_names or host.is_fed_up() {
-        <HostTag id={id} is_detailed={is_hovered}/>
+      is_detailed = @hovered_host == id or state.pinned == id
+      if is_detailed or state.shows_names or host.is_fed_up() {
+        <HostTag id={id} is_detailed={is_detailed}/>
       }
     }
     for lure in state.lagoon.lures {

@@ -1,5 +1,8 @@
+import shading { vec2 }
 import test_tabs { css, wait }
-import ../viewer { lagoon_after, open_lagoon, opening_view, point_at }
+import ../viewer {
+  detailed_hosts, drag, draw, lagoon_after, open_lagoon, opening_view, point_at, shows_float, tap,
+}
 
 with test_tabs
 
@@ -35,4 +38,84 @@ test "a lure counts the changes that are made around it" {
   twin.drop_lure(Vec2.zero())
   twin.run(20 * 60)
   expect tab.texts(css(".interchange")) == ["{twin.lures[0].changes} changes"]
+}
+
+test "H pins the details to each host in turn and then to none, and the lagoon runs as ever" {
+  set_time_limit(8m)
+  tab = open_lagoon()
+  tab.focus("Fast forward")
+  var twin = lagoon_after(0s)
+  for id in 0..11 {
+    tab.key_down("h")
+    tab.key_repeat("h")
+    tab.key_up("h")
+    wait(1s)
+    twin.run(60)
+
+    host = twin.hosts[id]
+    details = "{host.body.species.label}, {twin.remoras_on(id).size} of {host.capacity()} spots"
+    label = css(".tags p:has(small)")
+    expect tab.texts(label) == ["{host.name} {wording.errand(host)} {details}"]
+    box = tab.bounding_box(label)
+    expect (box.x + box.width / 2).is_near(F64(opening_view.pixel_of(host.body.at).x), 0.2)
+    if id is 0 | 1 | 10 {
+      expect host.name == ["Domino", "Sickle", "Olive"][min(id, 2)]
+    }
+  }
+
+  tab.press("h")
+  expect detailed_hosts(tab).is_empty() and tab.texts(css(".tally")) == [wording.tally(twin)]
+  tab.press("h")
+  expect detailed_hosts(tab) == ["Domino"]
+}
+
+test "a pinned label keeps up with its host's errand and riders" {
+  set_time_limit(8m)
+  tab = open_lagoon()
+  for _ in 0..7 { tab.press("h") }
+  wait(1s)
+  label = css(".tags p:has(small)")
+  expect tab.texts(label) == ["Zephyr needs a scratch manta ray, 6 of 6 spots"]
+  wait(11s)
+  expect lagoon_after(12s).remoras_on(6).size == 1
+  expect tab.texts(label) == ["Zephyr is roaming manta ray, 1 of 6 spots"]
+}
+
+test "Escape and any tap unpin a label and do what they always did, and a drag leaves it" {
+  set_time_limit(8m)
+  tab = open_lagoon()
+  tab.press("p")
+  tab.press("h")
+  tap(tab, lagoon_after(0s).remoras[4].at)
+  expect detailed_hosts(tab).is_empty() and tab.is_visible(css(".passenger"))
+
+  // The button's tooltip is up, which Escape also closes.
+  tab.focus("Fast forward")
+  tab.press("h")
+  wait(1s)
+  tab.press("escape")
+  expect detailed_hosts(tab).is_empty() and not tab.is_visible(css(".passenger"))
+
+  // The first tap drops a lure, and the second lifts it.
+  water = vec2(9, 3)
+  for has_lure in [true, false] {
+    tab.press("h")
+    tap(tab, water)
+    draw(tab)
+    expect detailed_hosts(tab).is_empty() and shows_float(tab, water) == has_lure
+  }
+
+  tab.press("h")
+  drag(tab, water, water + vec2(0, 2))
+  expect detailed_hosts(tab) == ["Domino"]
+}
+
+test "the mouse still shows a host's details while another's are pinned" {
+  set_time_limit(8m)
+  tab = open_lagoon()
+  for _ in 0..2 { tab.press("h") }
+  point_at(tab, lagoon_after(0s).hosts[0].body.place_of(vec2(-2.4, 0)))
+  expect detailed_hosts(tab) == ["Domino", "Sickle"]
+  point_at(tab, vec2(-20, 9))
+  expect detailed_hosts(tab) == ["Sickle"]
 }
