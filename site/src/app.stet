@@ -74,6 +74,7 @@ view Page() {
       on.pointerup={pointer.lift(event)}
       on.pointercancel={pointer.cancel(event)}
       on.pointerleave={pointer.leave()}
+      on.contextmenu={pointer.ask_for_menu(event)}
       on.wheel={pointer.turn_wheel(event)}
     ></canvas>
     if @has_gpu == true {

@@ -39,6 +39,10 @@ pub view Help() {
         <b class="thread">"thread"</b>
         " is pink for a ride, bright for a sprint, and dotted for a swim."
       </li>
+      <li>
+        <b>"Hold a finger on a host"</b>
+        " to pin a label with its kind, errand and riders. H pins it to each host in turn, and Escape or a tap unpins it."
+      </li>
       <li><b>"Drag, scroll or pinch"</b>" to look around. The arrow keys, + and − work too."</li>
     </ul>
     <shortcuts.Sheet commands={controls.commands}/>

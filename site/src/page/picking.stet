@@ -32,3 +32,13 @@ pub fn target_at(lagoon: Lagoon, camera: Camera, pixel: Vec2) -> Target {
 pub fn host_at(lagoon: Lagoon, at: Vec2) -> Size? {
   lagoon.hosts.find_last_where(host => (host.body.at - at).length() < host.body.species.radius)
 }
+
+// The host that a held finger picks. A rider can stick out past its host, and stands for it there.
+pub fn host_to_pin(lagoon: Lagoon, camera: Camera, pixel: Vec2) -> Size? {
+  beneath = host_at(lagoon, camera.place_under(pixel))
+  match target_at(lagoon, camera, pixel) {
+    :lure(_) => none
+    :remora(id) if beneath is none => Size(try lagoon.host_of(id))
+    else => beneath
+  }
+}

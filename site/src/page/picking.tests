@@ -1,5 +1,5 @@
 import shading { vec2 }
-import ../life/lagoon { lone_rider }
+import ../life/lagoon { bring_past, crowd, lone_rider, strand, whale_shark }
 import ../life/lure { Lure }
 
 // A phone, zoomed out to the whole lagoon.
@@ -43,4 +43,30 @@ test "a fingertip that just misses a lure or a remora still picks it, but one fu
     expect target_at(lagoon, far_view, pixel + vec2(19, 0)) == target
     expect target_at(lagoon, far_view, pixel + vec2(21, 0)) == :water
   }
+}
+
+const near_view = Camera { window: vec2(800, 500), zoom: 2 }
+
+fn pin_at(lagoon: Lagoon, at: Vec2) -> Size? {
+  host_to_pin(lagoon, near_view, near_view.pixel_of(at))
+}
+
+test "a held finger picks the topmost host, even on a lower one's rider, but not through a lure" {
+  var lagoon = lone_rider(0)
+  at = lagoon.remoras[0].at
+  expect pin_at(lagoon, at) == whale_shark
+  for host in [7, 4] { bring_past(edit lagoon, host, 0.5, 0) }
+  expect pin_at(lagoon, at) == 7
+  lagoon.drop_lure(at)
+  expect pin_at(lagoon, at) is none
+}
+
+test "a finger on a rider that sticks out picks its host, and on a swimmer or open water, none" {
+  var lagoon = lone_rider(0)
+  crowd(edit lagoon, whale_shark, 9)
+  snout = lagoon.hosts[whale_shark].body.place_of(vec2(3.45, 0.5))
+  expect host_at(lagoon, snout) is none and pin_at(lagoon, snout) == whale_shark
+
+  strand(edit lagoon, 35, vec2(0, 8))
+  expect pin_at(lagoon, vec2(0, 8)) is none and pin_at(lagoon, vec2(0, -8)) is none
 }

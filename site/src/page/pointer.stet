@@ -4,10 +4,14 @@ import extra/gestures
 import ./picking { Target }
 import ./state
 
+// How long a finger has to be held still on a host to pin its details.
+const hold_time = 500ms
+
 var pointers = gestures.Pointers.new()
 
 // What was under the pointer when it went down. An animal may have swum on by the time it's lifted.
-var pressed = Target.water
+// It's none once the press has pinned a label, which is then all that it does.
+var pressed: Target? = :water
 
 // Where a mouse is, while it's over the water with no button down.
 pub var resting_at: Vec2? = none
@@ -20,17 +24,33 @@ pub fn press(event: PointerEvent) {
   @pointers.press(event)
 
   // A second finger makes it a pinch, which only moves the camera until every finger is lifted.
-  @pressed = if @pointers.count() > 1 {
-    :water
-  } else {
-    picking.target_at(state.lagoon, state.camera, pixel_of(event))
+  if @pointers.count() > 1 {
+    @pressed = :water
+    hold.stop()
+    return
   }
+
+  pixel = pixel_of(event)
+  @pressed = picking.target_at(state.lagoon, state.camera, pixel)
+  if event.touch and picking.host_to_pin(state.lagoon, state.camera, pixel) is some(host) {
+    hold(host)
+  }
+}
+
+// Whatever moves or ends the press stops this.
+action hold(host: Size) {
+  restart if running
+
+  await sleep(hold_time)
+  @pressed = none
+  state.pin(host)
 }
 
 pub fn move(event: PointerEvent) {
   @resting_at = if event.touch or @pointers.count() > 0 { none } else { pixel_of(event) }
   motion = @pointers.move(event) else return
-  if @pressed is :lure(id) {
+  hold.stop()
+  if @pressed is some(:lure(id)) {
     state.tow_lure(id, state.camera.place_under(pixel_of(event)))
   } else {
     state.move_camera(motion)
@@ -39,16 +59,26 @@ pub fn move(event: PointerEvent) {
 
 pub fn lift(event: PointerEvent) {
   is_tap = @pointers.lift(event)
+  hold.stop()
   if not is_tap { return }
+  target = @pressed else return
   state.pin(none)
-  match @pressed {
+  match target {
     :lure(id) => state.lift_lure(id)
     :remora(id) => state.trace(if state.traced == id { none } else { id })
     :water => state.drop_lure(state.camera.place_under(pixel_of(event)))
   }
 }
 
-pub fn cancel(event: PointerEvent) { @pointers.cancel(event) }
+pub fn cancel(event: PointerEvent) {
+  @pointers.cancel(event)
+  hold.stop()
+}
+
+// Some browsers answer a held finger with their own menu, which would cancel the press.
+pub fn ask_for_menu(event: PointerEvent) {
+  if event.touch { event.prevent_default() }
+}
 
 pub fn leave() { @resting_at = none }
 

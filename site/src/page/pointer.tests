@@ -1,5 +1,8 @@
 import test_tabs { BrowserTab, css, wait }
-import ../viewer { lagoon_after, open_lagoon, opening_view, point_at, tap, top_of }
+import ../viewer {
+  detailed_hosts, draw, lagoon_after, open_lagoon, opening_view, point_at, shows_float, tap, top_of,
+}
+import ./camera { Camera }
 
 with test_tabs
 
@@ -88,4 +91,114 @@ test "a right click changes nothing, whatever it's on" {
 
   tap(tab, places[2])
   expect tab.count(css(".passenger")) == 1
+}
+
+// ## A held finger
+
+const mantilla = 5
+
+// The hint shows until the first lure is dropped.
+fn has_dropped_a_lure(tab: BrowserTab) -> Bool {
+  tab.texts(css(".hint")) != ["Tap the water to lure the big animals together."]
+}
+
+fn touch(tab: BrowserTab, pixel: Vec2) { tab.finger_down(canvas, F64(pixel.x), F64(pixel.y)) }
+
+fn hold_for(tab: BrowserTab, pixel: Vec2, time: Duration) {
+  touch(tab, pixel)
+  wait(time)
+  tab.finger_up()
+}
+
+// A patch of the whale shark, in the opening lagoon, that's clear of its riders.
+fn dominos_back() -> Vec2 { lagoon_after(0s).hosts[0].body.place_of(vec2(-2.4, 0)) }
+
+test "on a phone, a finger held on a manta's rider pins the manta's label, until the next tap" {
+  set_time_limit(8m)
+  tab = open_lagoon()
+  tab.resize(390, 800)
+  wait(100ms)
+  (phone, start) = (Camera { window: vec2(390, 800) }, lagoon_after(100ms))
+  rider = start.remoras_on(mantilla)[0]
+  pixel = phone.pixel_of(start.remoras[rider].at)
+  expect picking.target_at(start, phone, pixel) == :remora(rider)
+
+  hold_for(tab, pixel, 600ms)
+  expect detailed_hosts(tab) == ["Mantilla"]
+  expect not has_dropped_a_lure(tab) and not tab.is_visible(css(".passenger"))
+
+  wait(1s)
+  manta = phone.pixel_of(lagoon_after(1700ms).hosts[mantilla].body.at)
+  expect top_of(tab, css(".tags p", showing: "Mantilla")).x.is_near(manta.x, 0.2)
+
+  hold_for(tab, phone.pixel_of(vec2(3, 11)), 100ms)
+  expect has_dropped_a_lure(tab) and detailed_hosts(tab).is_empty()
+}
+
+test "it takes half of the viewer's second at any pace, and pins the host that was there at first" {
+  set_time_limit(8m)
+  tab = open_lagoon()
+  tab.press(each("p", "f"))
+  for _ in 0..3 { tab.press("h") }
+  expect picking.host_at(lagoon_after(1500ms), dominos_back()) != 0
+
+  touch(tab, opening_view.pixel_of(dominos_back()))
+  wait(490ms)
+  expect detailed_hosts(tab) == ["Flint"]
+  wait(20ms)
+  expect detailed_hosts(tab) == ["Domino"]
+  tab.finger_up()
+  expect detailed_hosts(tab) == ["Domino"] and not has_dropped_a_lure(tab)
+
+  tab.press("h")
+  expect detailed_hosts(tab) == ["Sickle"]
+}
+
+test "a drag, a pinch or an interrupted touch pins nothing, but a finger that trembles does" {
+  set_time_limit(8m)
+  tab = open_lagoon()
+  tab.press("p")
+  pixel = opening_view.pixel_of(dominos_back())
+  (x, y) = (F64(pixel.x), F64(pixel.y))
+  for upset in ["drag", "pinch", "interruption", "tremble"] {
+    touch(tab, pixel)
+    wait(300ms)
+    match upset {
+      "drag" => for to in [x + 30, x] { tab.finger_move(canvas, to, y) }
+      "pinch" => {
+        tab.finger_down(canvas, x + 5, y, finger: 2)
+        tab.finger_up(finger: 2)
+      }
+      "interruption" => tab.cancel_touch()
+      else => tab.finger_move(canvas, x + 2, y)
+    }
+
+    wait(1s)
+    expect detailed_hosts(tab).size == if upset == "tremble" { 1 } else { 0 }
+    if upset != "interruption" { tab.finger_up() }
+  }
+
+  expect not has_dropped_a_lure(tab)
+}
+
+test "a quick tap on a host, a long press on a lure or on water, and a held mouse pin nothing" {
+  set_time_limit(8m)
+  tab = open_lagoon()
+  tab.press("p")
+  (back, water) = (dominos_back(), vec2(9, 3))
+  for (place, time, has_lure) in [(back, 400ms, true), (back, 1s, false), (water, 1s, true)] {
+    touch(tab, opening_view.pixel_of(place))
+    wait(time)
+    expect detailed_hosts(tab).is_empty()
+    tab.finger_up()
+    draw(tab)
+    expect detailed_hosts(tab).is_empty() and shows_float(tab, place) == has_lure
+  }
+
+  point_at(tab, back)
+  tab.pointer_down()
+  wait(1s)
+  tab.pointer_up()
+  draw(tab)
+  expect detailed_hosts(tab).is_empty() and shows_float(tab, back)
 }
