@@ -304,6 +304,12 @@ fn Lagoon.move_remora(edit self, id: Size) {
 }
 
 fn Lagoon.land(edit self, id: Size) {
+  // Each lure counts a change of hosts just when it lands within twelve meters.
+  claim (old @remoras).get(id) is some(lander) and every k, before in old @lures {
+    is_inside = (lander.at - before.at).length() < 12
+    @lures.get(k)?.changes == before.changes + if lander.is_changing and is_inside { 1 } else { 0 }
+  }
+
   @manifest.land(id)
   @report(:landing(id), @remoras[id].at)
   if not @remoras[id].is_changing { return }

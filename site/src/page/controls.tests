@@ -52,7 +52,10 @@ test "the help opens and closes" {
   expect tab.has_text(role(:dialog), "Fast forward")
   expect tab.has_text(role(:dialog), "Shift with an arrow key tows the newest, and X lifts it out.")
   expect tab.has_text(role(:dialog), "Hold a finger on a host")
-  expect tab.has_text(role(:dialog), "H pins it to each host in turn, and Escape or a tap unpins it.")
+  expect tab.has_text(
+    role(:dialog),
+    "H pins it to each host in turn, and Escape or a tap unpins it.",
+  )
   tab.click("Dive in")
   expect not tab.is_visible(role(:dialog))
 }
