@@ -2,8 +2,9 @@
 
 A blue lagoon seen from above, drawn in the browser by WebGPU. Thirty-six remoras hitch rides on turtles, manta rays, reef sharks and a whale shark, and live on their scraps. Each judges its ride by its recent meals and by the crowd, and sprints for a better host when one passes close enough. A well fed remora is gold, and a hungry one is silver. Riders slow a host down, and one that has carried too many for too long goes to a ledge and scrapes them off. A day lasts five minutes, and at night the wakes and the corals glow.
 
-- **Tap the water** to drop a lure. Hosts come to circle it in lanes, and it counts the remoras that change there. Drag it to lead them about, or tap it to lift it out. A lure lasts a minute, and you can have three: a fourth replaces the oldest.
+- **Tap the water** to drop a lure. Hosts come to circle it in lanes, and it counts the remoras that change inside its dashed ring. Drag it to lead them about, or tap it to lift it out. A lure lasts a minute, and you can have three: a fourth replaces the oldest. **Shift with an arrow key** tows the newest lure a meter, and repeats while held. **X** lifts the newest out, one for each press.
 - **Tap a remora** to see its last two minutes as a bright thread. Its card tells what it's thinking, how far it could sprint and whom it has ridden, and the camera can ride along.
+- **Hold a finger on a host** for half a second to pin a label with its kind, errand and riders, which a mouse shows by pointing. **H** pins it to the next host, and after the last to none. Escape or the next tap unpins it, as well as doing what it usually does.
 - **Drag, scroll or pinch** to look around. The toolbar names the hosts, pauses and fast-forwards, and `?` lists the keys.
 
 To run it:
@@ -18,7 +19,8 @@ To run it:
 - **A sprint that's under way carries on** when its host sets off for a ledge, and can still land.
 - **A lure has one ring, 12 meters from its float.** It's the ring that's drawn, the one in which changes are counted, and the one in which remoras look around sooner and leap for a smaller gain. A lured whale shark feeds anywhere inside it, and the other kinds only near their lanes.
 - **No host begins to scrape unless a remora is riding it or sprinting for it.** One that's on its way to a ledge turns back as soon as there's neither. Its itch is gone, and it roams, and can be lured and boarded again. One that has begun to scrape finishes.
-- **The keyboard can tow and lift a lure, and a key or a finger can pin a host's details.** One label is pinned at most. Looking at a host changes nothing in the lagoon.
+- **The keys that tow and lift a lure leave the camera still,** and do nothing if there's no lure. A towed lure stops short of the reef, as a dragged one does.
+- **Looking at a host changes nothing in the lagoon.** One label is pinned at most, and it follows its host. A held finger pins the topmost host that was under it when it came down, even on a rider, and lifting it then drops no lure and traces nobody. A drag, a pinch or a press on a lure pins nothing.
 
 ## The rules that it keeps
 
@@ -31,8 +33,11 @@ Who rides where, and how much energy each remora has, are kept in whole numbers 
 - **A sprint is paid for.** Each tick of it costs the same and buys at most one stride, and a sprint that can't be paid for ends in open water. So a remora can still miss a host that turns or speeds up. It lands only on the spot that it leapt for, and only from within 80 mm. That it moves just 80 mm in each tick before that, and where on the body a spot is, are only tested.
 - **Riders never get more scraps than their host dropped.** Each bite that a host drops is shared once, among its own riders. Each gets an even share, rounded down, or as much of it as it has room for, and no other remora gets any. Nothing else feeds a rider. The proof is about energy. That the meals which riders remember, and the scraps that other remoras see a host drop, match the same bites is only tested.
 - **A remora only leaves a host by a leap, or by being scraped off.** A host only knocks off its own riders, and only while it's scraping. That it's at a ledge by then is only tested.
+- **No host begins to scrape unless a remora is riding it or sprinting for it** when that tick begins. A host that's on its way to a ledge goes on while there's one, and otherwise roams with no itch from its next move. That one which has begun to scrape finishes is only tested.
 - **A remora never leaps for a host that's off to a ledge, or for the one that it shuns.** It starts to shun a host when that one scrapes it off. That this lasts until it has ridden another is only tested.
 - **There are never more than three lures.**
+- **When a remora lands from another host, each lure within 12 meters counts one change, and no other lure does.** That the ring is drawn at that distance, that the remora really left a host, and that nothing else changes a count are only tested.
+- **Pinning or unpinning a label changes nothing in the lagoon.** That H and a held finger do nothing besides is only tested.
 
 That an animal's id or a spot's number is in range isn't proved. It's **checked at run time**.
 
@@ -43,15 +48,19 @@ The animals move and judge in floating point. life/watcher.tests checks each tic
 - that no remora jumps from place to place, or is left in open water for long;
 - that a remora takes the best ride that it can catch at any free spot within six meters, by its meals and by the crowd on both hosts, and stays if it's fed or tired. The model shares the formula for a rating, which has tests of its own;
 - that each rider slows its host on every kind of errand, and that an overloaded host gets to the nearest ledge and leaves it with nobody aboard;
-- that a lure lasts a minute, counts just the changes around it, and in the middle at least doubles them;
-- that a tap picks what's under it, that a pinch or a right click leaves the lures alone, that the keys work wherever the focus is, and that the panels fit a phone either way up;
-- what the page shows. Tests open it on a software GPU, run a twin of its lagoon, and look for each kind of thing where the twin says that it is. They also read its labels and its card. It hasn't been timed on a real GPU.
+- that a lure lasts a minute, and in the middle at least doubles the changes;
+- that a lured host of any kind keeps inside the ring and feeds, if the lure is at most halfway to the reef. Further out the reef can block a lane, and a shark, a ray or the whale shark may then spend much of its time outside;
+- that a tap picks what's under it, that a pinch or a right click leaves the lures alone, that a held finger pins a label and no other gesture does, that the keys work wherever the focus is, and that the panels fit a phone either way up;
+- what the page shows. Tests open it on a software GPU, run a twin of its lagoon, and look for each kind of thing where the twin says that it is. They also read its labels and its card. It hasn't been timed on a real GPU, or touched on a real phone.
 
 ## Where the brief was silent
 
 - Nobody dies. A remora in open water lives on plankton, which gives it the energy to get aboard again, and it makes the same forecast before it tries.
 - A remora won't leap for a host that's off to a ledge.
 - A remora won't leap for the host that scraped it off until it has ridden another.
+- A lure's ring shows once its scent has spread that far, in under two seconds, and fades with the last of the bait. It counts all the while.
+- To a finger, as to the mouse, a host is a circle round its middle, which leaves out the tips of its snout and tail. A rider that sticks out past the circle stands for its host. A long press anywhere else is still a tap.
+- H goes on from whichever host is pinned, and doesn't move the camera to it. The mouse can show a second host's details meanwhile.
 - Food never runs out, and the sardines, plankton and seagrass that are drawn only mark where hosts feed.
 - The lagoon starts the same way at each visit, and goes its own way from the first lure.
 
