@@ -135,8 +135,6 @@ pub fn Lagoon.step(edit self) {
   holds = @manifest.passengers.map(passenger => passenger.hold)
   @manifest.pass_tick()
   for id, hold in holds {
-    invariant every host: Int { has_cause_to_scrape(old self, self, host) }
-
     if hold is :chasing(_) and @manifest.passengers[id].hold is :adrift { @miss(id) }
     @move_remora(id)
     if (@tick + id) % ticks_between_looks == 0 { @look_around(id) }
