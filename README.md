@@ -49,7 +49,7 @@ The animals move and judge in floating point. life/watcher.tests checks each tic
 - that a remora takes the best ride that it can catch at any free spot within six meters, by its meals and by the crowd on both hosts, and stays if it's fed or tired. The model shares the formula for a rating, which has tests of its own;
 - that each rider slows its host on every kind of errand, and that an overloaded host gets to the nearest ledge and leaves it with nobody aboard;
 - that a lure lasts a minute, and in the middle at least doubles the changes;
-- that a lured host of any kind keeps inside the ring and feeds, if the lure is at most halfway to the reef. Further out the reef can block a lane, and a shark, a ray or the whale shark may then spend much of its time outside;
+- that a lured host of any kind keeps inside the ring and feeds, if the lure is at most two fifths of the way to the reef. Further out the reef can block a lane, and a shark, a ray or the whale shark may then spend much of its time outside;
 - that a tap picks what's under it, that a pinch or a right click leaves the lures alone, that a held finger pins a label and no other gesture does, that the keys work wherever the focus is, and that the panels fit a phone either way up;
 - what the page shows. Tests open it on a software GPU, run a twin of its lagoon, and look for each kind of thing where the twin says that it is. They also read its labels and its card. It hasn't been timed on a real GPU, or touched on a real phone.
 

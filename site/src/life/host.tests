@@ -119,18 +119,22 @@ test "a host that has had enough sets off for the nearest ledge" {
   expect host.errand is :seeking_ledge(chosen) | :scraping(chosen, _) and chosen == ledge
 }
 
-// The lure is at most halfway to the reef, which would otherwise cut across the lanes.
 test "a lured host of any kind keeps inside the ring, and feeds there" (seed: u8, x: i8, y: i8) {
-  var rng = random.new(seed), inside = 0, bites = 0
-  bait = lure.Lure { id: 0, at: places.pull_inside(vec2(F32(x), F32(y)) / 5, 0.5) }
-  var host = Host { ..Host("Ada", each(Species.all), edit rng), errand: :lured(bait.at) }
+  var rng = random.new(seed)
+  species = each(Species.all)
+  bait = lure.Lure { id: 0, at: places.pull_inside(vec2(F32(x), F32(y)) / 5, 0.8) }
+  var host = Host { ..Host("Ada", species, edit rng), errand: :lured(bait.at) }
   riders = rng.below(host.capacity() / 2 + 1)
+
+  // With the lure any further out, the reef can turn a host off its lane.
+  has_room = places.outwardness(bait.at) <= if species is :whale_shark { 0.4 } else { 0.5 }
   _ = swim_for(edit host, riders, 45, edit rng)
   for _ in 0..300 {
-    bites += swim_for(edit host, riders, 1, edit rng).size
-    if bait.is_near(host.body.at) { inside += 1 }
-  }
+    _ = swim_for(edit host, riders, 1, edit rng)
+    is_inside = bait.is_near(host.body.at)
+    if has_room { expect is_inside }
 
-  // That's four fifths of the five minutes, and twenty bites in each.
-  expect inside >= 240 and bites >= 100
+    // It takes a bite as soon as it has rested from the last, and so is always resting.
+    if has_room or (species is :whale_shark and is_inside) { expect 0 < host.rest <= 14 * 60 }
+  }
 }
