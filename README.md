@@ -21,6 +21,23 @@ To run it:
 - **No host begins to scrape unless a remora is riding it or sprinting for it.** One that's on its way to a ledge turns back as soon as there's neither. Its itch is gone, and it roams, and can be lured and boarded again. One that has begun to scrape finishes.
 - **The keys that tow and lift a lure leave the camera still,** and do nothing if there's no lure. A towed lure stops short of the reef, as a dragged one does.
 - **Looking at a host changes nothing in the lagoon.** One label is pinned at most, and it follows its host. A held finger pins the topmost host that was under it when it came down, even on a rider, and lifting it then drops no lure and traces nobody. A drag, a pinch or a press on a lure pins nothing.
+- **The reef can turn a lured host off its lane.**
+- **Labels keep clear of the traced remora and of each other,** without jitter.
+
+### What the traced remora can catch
+
+A faint ring round it shows the card's sprint range. A spot glows when the remora could leap for it now, better ride or not: it's free, within six meters, on another host that's neither shunned nor off to a ledge, and the forecast is a catch. So a spot that's coming can glow outside the ring, and one that's going may not glow inside it. Nothing glows while the remora is dazed or sprinting. During a sprint, a mark shows where it expects to meet the spot.
+
+### Trips
+
+- **Sending.** A drag from the traced remora sends it to the topmost host where it's let go. The drag may start within a fingertip of it, even among neighbors, but a lure comes first. It draws a line and doesn't pan, and letting go on water, or pinching, sends nobody. G or the card's button sends it to the host whose label is pinned. Sending it to the host that it's riding does nothing. All this works while paused.
+- **A sent remora leaps in the first tick in which it could leap for a spot on its destination,** and takes the nearest. It ignores meals and crowding, and doesn't wait to settle in.
+- **Until then it stays aboard,** however good a ride passes. In open water, or on a host that's off to a ledge, it otherwise chooses as any remora does, and the trip goes on. So it does after a miss or a scraping, and a sprint under way always carries on.
+- **Landing on the destination ends the trip,** and counts as any landing does. The journey says "Reached Olive in 18 s", rounded down, in place of "Boarded".
+- **After 60 seconds of lagoon time it gives up,** and the journey says so. If it's sprinting then, the trip lasts until that sprint ends.
+- **Cancel ends a trip with no line,** and so does tracing another remora, or none. Sending again replaces it, with a fresh minute. After a trip the remora chooses for itself again.
+- **The destination is marked on the water.** The card says "Bound for Olive", the seconds left, and the first of these that's true: "Sprinting", "Dazed", "Shuns Olive", "Olive is off to a ledge", "Olive is full" (counting spots that others are sprinting for), "Ready" (a spot on her glows), "Too tired" (one would at full energy), and "Out of reach".
+- **Until a remora is sent, none of this changes how the lagoon runs.**
 
 ## The rules that it keeps
 
