@@ -384,3 +384,25 @@ test "a host that has begun to scrape finishes, though its last rider leaps off"
   finish_the_trip(edit lagoon)
   expect lagoon.events.count(event => event.kind is :rub) == 6
 }
+
+// ## Before anyone is sent
+
+// The lagoon's whole past bears on these: changes, rides, energy, and millimeters from the middle.
+fn fingerprint(lagoon: Lagoon) -> [Int; 4] {
+  [
+    lagoon.changes,
+    lagoon.journeys.sum(journey => journey.rides),
+    lagoon.manifest.passengers.sum(passenger => Int(passenger.energy)),
+    lagoon.remoras.sum(remora => (remora.at.length() * 1000).to_int() else panic("NaN")),
+  ]
+}
+
+// These figures were taken from the program as it was before there were trips.
+test "until a remora is sent, the lagoon runs just as it always has" {
+  var lagoon = Lagoon.opening()
+  lagoon.run(minutes(2))
+  expect fingerprint(lagoon) == [64, 150, 61_719, 272_288]
+  lagoon.drop_lure(Vec2.zero())
+  lagoon.run(minutes(2))
+  expect fingerprint(lagoon) == [158, 281, 98_021, 391_086]
+}
