@@ -90,6 +90,8 @@ pub fn Lagoon.host_of(self, id: Size) -> Int? {
   spot.host
 }
 
+pub fn Lagoon.is_sprinting(self, id: Size) -> Bool { @manifest.passengers[id].hold is :chasing(_) }
+
 // The ids of a host's riders, or with none, of the remoras that are in the water.
 pub fn Lagoon.remoras_on(self, host: Int?) -> List<Size> {
   var ids = List<Size>()

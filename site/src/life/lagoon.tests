@@ -1,5 +1,6 @@
 import ../rules/sprint
 import ./watcher { watch }
+import ./species
 
 fn minutes(count: Int) -> Int { count * 60 * clock.ticks_per_second }
 
@@ -383,6 +384,25 @@ test "a host that has begun to scrape finishes, though its last rider leaps off"
   expect choice_of(edit lagoon, 1)?.host == whale_shark
   finish_the_trip(edit lagoon)
   expect lagoon.events.count(event => event.kind is :rub) == 6
+}
+
+// ## A turtle to aim for
+
+pub const olive = 10
+pub const olives_spot = manifest.Spot { host: olive, place: 0 }
+
+// Remora 0 is the lone rider, with the energy for a sprint of 4.0 meters. Olive has one free spot,
+// which is `meters` ahead of it, and she swims straight at it or straight away at 1.5 m a second.
+pub fn meeting_olive(meters: F32, is_coming: Bool) -> Lagoon {
+  var lagoon = lone_rider(300, energy: 4300)
+  heading: F32 = if is_coming { 3.14159 } else { 0 }
+  body = species.Body { species: :turtle, at: Vec2.zero(), heading }
+  at = lagoon.remoras[0].at + shading.vec2(meters, 0) - body.place_of(body.species.spots()[0])
+  edit host = lagoon.hosts[olive]
+  (host.body, host.speed) = (species.Body { ..body, at }, 1.5)
+  host.errand = :roaming(at + direction(heading) * 99, minutes(9))
+  crowd(edit lagoon, olive, 3)
+  lagoon
 }
 
 // ## Before anyone is sent

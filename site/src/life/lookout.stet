@@ -2,6 +2,7 @@
 // anything.
 import shading { Vec2 }
 import ../rules/manifest { Spot }
+import ../rules/sprint { Energy }
 import ./judgment
 import ./lagoon { Lagoon }
 import ./remora
@@ -50,6 +51,30 @@ fn rating_to_beat(lagoon: Lagoon, id: Size) -> F32 {
     } else {
       judgment.worth_leaping
     }
+}
+
+// The spots that a remora could leap for now, better ride or not. Those are the ones that glow.
+pub fn catchable_spots(lagoon: Lagoon, id: Size) -> List<Spot> {
+  energy = lagoon.manifest.passengers[id].energy
+  var found = List<Spot>()
+  for host in 0..lagoon.hosts.size { found.append(catchable_spots_on(lagoon, id, host, energy)) }
+  found
+}
+
+// The spots on one host that a remora could leap for now, if it had this much energy. The nearest
+// comes first.
+pub fn catchable_spots_on(lagoon: Lagoon, id: Size, host: Size, energy: Energy) -> List<Spot> {
+  (seeker, target) = (lagoon.remoras[id], lagoon.hosts[host])
+  if seeker.is_dazed() or lagoon.is_sprinting(id) { return [] }
+  if not seeker.would_board(host, target) or lagoon.host_of(id) == host { return [] }
+  free_spots(lagoon, host, seeker.at)
+    .filter(spot => sprint.forecast(seeker.sight_of(target, spot), energy) is not none)
+}
+
+// Where a remora expects its sprint to end, or none if it isn't sprinting.
+pub fn meeting_place(lagoon: Lagoon, id: Size) -> Vec2? {
+  :chasing(spot) = lagoon.manifest.passengers[id].hold else return none
+  lagoon.remoras[id].meeting_place(lagoon.hosts[spot.host], spot)
 }
 
 // The nearest comes first.

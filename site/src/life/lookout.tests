@@ -1,6 +1,9 @@
 import shading { vec2 }
-import ../rules/sprint
-import ./lagoon { bring_past, choice_of, crowd, lone_rider, send_to_a_ledge, strand, whale_shark }
+import ../rules/manifest { Passenger }
+import ./lagoon {
+  bring_past, choice_of, crowd, lone_rider, meeting_olive, olive, olives_spot, send_to_a_ledge,
+  strand, whale_shark,
+}
 
 // The reef sharks are alike but for their names.
 const sharks = [1, 2, 3]
@@ -108,6 +111,26 @@ test "a remora in open water makes for the nearest host that it could board" {
   expect where_to_wait(lagoon, 35) == ahead_of[3]
 }
 
+// ## What it can catch
+
+test "with a range of 4 m, a spot can be caught at 5 m and coming, but not at 3 m and going" {
+  expect catchable_spots(meeting_olive(5, true), 0) == [olives_spot]
+  expect catchable_spots(meeting_olive(3, false), 0).is_empty()
+}
+
+test "a spot beyond six meters can't be leapt for, though the forecast is a catch" {
+  expect catchable_spots_on(meeting_olive(5.99, true), 0, olive, 10_000) == [olives_spot]
+  far = meeting_olive(6.01, true)
+  expect sprint.forecast(far.remoras[0].sight_of(far.hosts[olive], olives_spot), 10_000) == 58
+  expect catchable_spots_on(far, 0, olive, 10_000).is_empty()
+}
+
+test "nor can one that's taken, or on a host that's off to a ledge" {
+  var lagoon = meeting_olive(5, true)
+  if each(false, true) { crowd(edit lagoon, olive, 1) } else { send_to_a_ledge(edit lagoon, olive) }
+  expect catchable_spots(lagoon, 0).is_empty()
+}
+
 // ## A plain model
 
 fn mouths_on(lagoon: Lagoon, host: Int) -> Int {
@@ -165,4 +188,41 @@ test "in a running lagoon, each remora takes the best ride that it can catch, or
   }
 
   expect leaps > 50 and dilemmas > 5
+}
+
+// Tries every spot in the lagoon against the ticket's words.
+pub fn could_leap_for(lagoon: Lagoon, id: Size) -> List<Spot> {
+  (seeker, Passenger { hold, energy }) = (lagoon.remoras[id], lagoon.manifest.passengers[id])
+  var found = List<Spot>()
+  if hold is :chasing(_) or (hold is :adrift and seeker.pause > 0) { return found }
+  for host_id, host in lagoon.hosts {
+    if host.errand is :seeking_ledge(_) | :scraping(_, _) or seeker.shunned == host_id { continue }
+    if hold is :riding(own) and own.host == host_id { continue }
+    for place, point in host.body.species.spots() {
+      spot = Spot { host: host_id, place }
+      if (host.body.place_of(point) - seeker.at).length() >= 6 { continue }
+      if lagoon.manifest.passengers.any(other => other.hold.spot() == spot) { continue }
+      if sprint.forecast(seeker.sight_of(host, spot), energy) is not none { found.push(spot) }
+    }
+  }
+
+  found
+}
+
+test "in a running lagoon, the spots that glow are all those that could be leapt for, and no more" {
+  set_time_limit(2m)
+  var lagoon = Lagoon(each(1, 2)), glows = 0, dazes = 0
+  for tick in 1..=9000 {
+    if tick == 5400 { lagoon.drop_lure(vec2(3, -2)) }
+    lagoon.step()
+    if tick % 19 != 0 { continue }
+    for id in 0..lagoon.remoras.size {
+      spots = catchable_spots(lagoon, id)
+      expect spots.sorted_by(spot => (spot.host, spot.place)) == could_leap_for(lagoon, id)
+      glows += spots.size
+      if lagoon.remoras[id].is_dazed() { dazes += 1 }
+    }
+  }
+
+  expect glows > 5000 and dazes > 50
 }

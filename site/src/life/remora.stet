@@ -84,12 +84,22 @@ pub fn Remora.chase(edit self, host: Host, spot: Spot) -> Bool {
     return true
   }
 
-  ticks = sprint.forecast(@sight_of(host, spot), sprint.full_energy) else sprint.longest_ticks
+  ticks = @ticks_to_meet(host, spot)
   way = (goal + host.velocity() * clock.to_seconds(ticks - 1) - @at).normalize_or_zero()
   @velocity = way * (stride / tick_seconds)
   @at += way * stride
   @animate(angle_of(way), 34)
   false
+}
+
+// If the host has got away, the remora aims as far ahead as it ever plans.
+fn Remora.ticks_to_meet(self, host: Host, spot: Spot) -> Int {
+  sprint.forecast(@sight_of(host, spot), sprint.full_energy) else sprint.longest_ticks
+}
+
+// Where a sprinter expects to meet its spot, as things stand between two ticks.
+pub fn Remora.meeting_place(self, host: Host, spot: Spot) -> Vec2 {
+  place_of(host, spot) + host.velocity() * clock.to_seconds(@ticks_to_meet(host, spot))
 }
 
 // Swims along at an easy pace, weaving a little.
@@ -109,6 +119,9 @@ pub fn Remora.would_board(self, host_id: Int, host: Host) -> Bool {
 pub fn Remora.tumble(edit self, velocity: Vec2) {
   (@velocity, @thought, @pause) = (velocity, :dazed, dazed_ticks)
 }
+
+// The thought can outlast the daze, since it only changes when the remora next looks around.
+pub fn Remora.is_dazed(self) -> Bool { @thought is :dazed and @pause > 0 }
 
 // Swings round toward a heading, and beats its tail at `beat` radians a second.
 fn Remora.animate(edit self, heading: F32, beat: F32) {

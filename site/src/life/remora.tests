@@ -114,3 +114,22 @@ test "however tired it is, a remora that leaps catches a host that holds its cou
 
   expect leaps > 50
 }
+
+test "a sprinter ends up where it expected to, if the host holds its course" (
+  x: i8,
+  y: i8,
+  heading: u8,
+) {
+  var host = host_with_spot_at(each(Species.all), vec2(F32(x), F32(y)) / 50, F32(heading) / 40, 1.5)
+  var chaser = Remora { name: "Pip", at: Vec2.zero(), heading: 0, fussiness: 0 }
+  spot = Spot { host: 0, place: 0 }
+  var expected = List<Vec2>()
+  loop {
+    expected.push(chaser.meeting_place(host, spot))
+    host.body.at += host.velocity() * tick_seconds
+    if chaser.chase(host, spot) { break }
+  }
+
+  // That's how far the host swims in the two ticks by which a forecast can be out.
+  expect expected.all(place => (place - chaser.at).length() < 0.051)
+}
