@@ -20,7 +20,7 @@ import ./rules/manifest { Manifest }
 claim never uses Manifest.share_scraps except [Lagoon.move_host]
 claim never uses Manifest.scrape except [Lagoon.move_host]
 claim never uses Manifest.scrape except [Lagoon.scrape_rider]
-claim never uses Manifest.leap except [Lagoon.look_around]
+claim never uses Manifest.leap except [Lagoon.look_around, Lagoon.look_for_destination]
 claim never uses Manifest.land except [Lagoon.move_remora]
 claim never uses Remora.chase except [Lagoon.move_remora]
 claim never uses Lagoon.move_remora except [Lagoon.step]
@@ -30,6 +30,7 @@ claim never uses Host.step except [Lagoon.move_host]
 claim never uses Manifest.pass_tick except [Lagoon.step]
 claim never uses Lagoon.move_host except [Lagoon.step]
 claim never uses Lagoon.look_around except [Lagoon.step]
+claim never uses Lagoon.look_for_destination except [Lagoon.step]
 claim never uses Manifest.new except [Lagoon.new]
 
 var screen: HTMLCanvasElement? = none

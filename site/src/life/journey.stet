@@ -14,9 +14,16 @@ pub type Stage = riding(host: Int) | sprinting | swimming
 // `stage` is what the remora did from this mark to the next.
 pub data Mark { at: Vec2, tick: Int, stage: Stage }
 
-pub type Happening = boarded(host: Int) | scraped_off(host: Int) | missed(host: Int)
+// A trip ends in `reached`, with the ticks that it took, or in `gave_up`.
+pub type Happening =
+  | boarded(host: Int)
+  | scraped_off(host: Int)
+  | missed(host: Int)
+  | reached(host: Int, ticks: Int)
+  | gave_up(host: Int)
 
-pub data Leg { happening: Happening, key tick: Int }
+// Two legs can have the same tick, since a trip is given up as its last sprint ends.
+pub data Leg { happening: Happening, tick: Int }
 
 // `legs` has the latest few, oldest first, while `rides` and `meters_carried` count them all.
 pub type Journey {
@@ -40,6 +47,15 @@ pub fn Journey.record(edit self, at: Vec2, hold: Hold, tick: Int) {
 
   @trail.push(Mark { at, tick, stage: stage_of(hold) })
   @trail.remove_range(0, @trail.partition_point(mark => tick - mark.tick > trail_ticks))
+}
+
+// Retells the boarding that has just been recorded as the end of a trip.
+pub fn Journey.reach(edit self, host: Int, ticks: Int) {
+  @legs[@legs.size - 1].happening = :reached(host, ticks)
+}
+
+pub fn Journey.give_up(edit self, host: Int, tick: Int) {
+  @add_leg(Leg { happening: :gave_up(host), tick })
 }
 
 fn Journey.add_leg(edit self, leg: Leg) {

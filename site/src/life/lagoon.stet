@@ -1,7 +1,7 @@
 // All the animals together, and what passes between them in each tick.
 import random { Rng }
 import shading { Vec2, direction, smoothstep }
-import ../rules/manifest { Manifest, total_energy }
+import ../rules/manifest { Manifest, Spot, total_energy }
 import ./cast
 import ./clock
 import ./event { Event }
@@ -11,6 +11,7 @@ import ./lookout
 import ./lure { Lure }
 import ./places
 import ./remora { Remora }
+import ./trip { Trip }
 
 // How often a remora looks around, and a host marks its wake. They take turns, by their ids.
 const ticks_between_looks = 20
@@ -22,13 +23,15 @@ const most_lures = 3
 const furthest_lure: F32 = 0.8
 
 // An animal's id is its position in `hosts`, or in `remoras` and `journeys`. `changes` counts the
-// times that a remora has leapt from one host and landed on another.
+// times that a remora has leapt from one host and landed on another. Only one remora is on a trip at
+// a time.
 pub type Lagoon {
   pub readonly hosts: List<Host>,
   pub readonly remoras: List<Remora>,
   pub readonly journeys: List<Journey>,
   pub readonly manifest: Manifest,
   pub readonly lures: List<Lure> = [],
+  pub readonly trip: Trip? = none,
   pub readonly events: List<Event> = [],
   pub readonly tick: Int = 0,
   pub readonly lures_dropped: Int = 0,
@@ -139,9 +142,14 @@ pub fn Lagoon.step(edit self) {
   for id, hold in holds {
     if hold is :chasing(_) and @manifest.passengers[id].hold is :adrift { @miss(id) }
     @move_remora(id)
-    if (@tick + id) % ticks_between_looks == 0 { @look_around(id) }
+
+    // One that began the tick in a sprint has spent it, even if it has landed.
+    if hold is not :chasing(_) { @look_for_destination(id) }
+    if (@tick + id) % ticks_between_looks == 0 and not @is_sitting_tight(id) { @look_around(id) }
     @journeys[id].record(@remoras[id].at, @manifest.passengers[id].hold, @tick)
   }
+
+  @end_trip_if_over()
 }
 
 fn Lagoon.report(edit self, take kind: event.Kind, at: Vec2) {
@@ -348,15 +356,57 @@ fn Lagoon.look_around(edit self, id: Size) {
 
   spots = lookout.better_spots(self, id)
   for spot in spots {
-    if @manifest.leap(id, spot, @remoras[id].sight_of(@hosts[spot.host], spot)) {
-      @remoras[id].is_changing = hold is :riding(_)
-      @report(:leap, @remoras[id].at)
-      return
-    }
+    if @leap_for(id, spot) { return }
   }
 
   @remoras[id].thought = match spots.first() {
     some(best) => :cannot_catch(best.host)
     none => if hold is :adrift { :searching } else { :staying }
+  }
+}
+
+// Returns whether it went.
+fn Lagoon.leap_for(edit self, id: Size, spot: Spot) -> Bool {
+  was_riding = @host_of(id) is not none
+  if not @manifest.leap(id, spot, @remoras[id].sight_of(@hosts[spot.host], spot)) { return false }
+  @remoras[id].is_changing = was_riding
+  @report(:leap, @remoras[id].at)
+  true
+}
+
+// ## Trips
+
+// This replaces any other trip, unless the remora is already there.
+pub fn Lagoon.send(edit self, id: Size, host: Size) {
+  if @host_of(id) != host { @trip = Trip { remora: id, host, began: @tick } }
+}
+
+pub fn Lagoon.cancel_trip(edit self) { @trip = none }
+
+pub fn Lagoon.destination_of(self, id: Size) -> Size? {
+  trip = try @trip
+  if trip.remora == id { trip.host } else { none }
+}
+
+// On a trip, a remora only chooses for itself in open water, or on a host that's off to a ledge.
+pub fn Lagoon.is_sitting_tight(self, id: Size) -> Bool {
+  @destination_of(id) is not none and @host_of(id) is some(host) and not @hosts[host].is_fed_up()
+}
+
+// A sent remora looks in every tick, settled in or not, and takes the nearest spot that glows.
+fn Lagoon.look_for_destination(edit self, id: Size) {
+  host = @destination_of(id) else return
+  spots = lookout.catchable_spots_on(self, id, host, @manifest.passengers[id].energy)
+  if spots.first() is some(spot) { _ = @leap_for(id, spot) }
+}
+
+fn Lagoon.end_trip_if_over(edit self) {
+  trip = @trip else return
+  if @host_of(trip.remora) == trip.host {
+    @journeys[trip.remora].reach(trip.host, @tick - trip.began)
+    @trip = none
+  } else if trip.ticks_left(@tick) == 0 and not @is_sprinting(trip.remora) {
+    @journeys[trip.remora].give_up(trip.host, @tick)
+    @trip = none
   }
 }

@@ -101,7 +101,7 @@ test "a fourth lure replaces the first" {
   expect lagoon.lures.map(bait => bait.at.x) == [1, 2, 3]
 }
 
-type Meddling = drop(x: i8, y: i8) | tow(id: u8, x: i8, y: i8) | lift(id: u8)
+type Meddling = drop(x: i8, y: i8) | tow(id: u8, x: i8, y: i8) | lift(id: u8) | send(id: u8, host: u8) | cancel
 
 test "the rules hold however the viewer meddles" (seed: u8, meddlings: [Meddling; 5]) {
   set_time_limit(2m)
@@ -111,6 +111,8 @@ test "the rules hold however the viewer meddles" (seed: u8, meddlings: [Meddling
       :drop(x, y) => lagoon.drop_lure(shading.vec2(F32(x), F32(y)) / 4)
       :tow(id, x, y) => lagoon.tow_lure(id % 3, shading.vec2(F32(x), F32(y)) / 4)
       :lift(id) => lagoon.lift_lure(id % 3)
+      :send(id, host) => lagoon.send(id % 36, host % 11)
+      :cancel => lagoon.cancel_trip()
     }
 
     _ = watch(edit lagoon, 240)
@@ -388,6 +390,7 @@ test "a host that has begun to scrape finishes, though its last rider leaps off"
 
 // ## A turtle to aim for
 
+pub const honu = 8
 pub const olive = 10
 pub const olives_spot = manifest.Spot { host: olive, place: 0 }
 
@@ -402,7 +405,45 @@ pub fn meeting_olive(meters: F32, is_coming: Bool) -> Lagoon {
   (host.body, host.speed) = (species.Body { ..body, at }, 1.5)
   host.errand = :roaming(at + direction(heading) * 99, minutes(9))
   crowd(edit lagoon, olive, 3)
+  for id in lagoon.remoras_on(olive) { unsettle(edit lagoon, id) }  // Or they'd make room.
   lagoon
+}
+
+// Olive has just scraped remora 0 off, in the middle, and Honu is the only other host in sight.
+pub fn scraped_off_olive() -> Lagoon {
+  var lagoon = lone_rider(0)
+  lagoon.hosts[whale_shark].body.at = shading.vec2(-18, 0)
+  bring_past(edit lagoon, olive, 0, 0)
+  bring_past(edit lagoon, honu, 2, 0)
+  seat(edit lagoon, 0, olives_spot)
+  mark_time(edit lagoon, 1)
+  lagoon.hosts[olive].errand = :scraping(places.ledges[1], 6)
+  lagoon.scrape_rider(olive)
+  lagoon
+}
+
+pub fn send_roaming(edit lagoon: Lagoon, host: Size) {
+  lagoon.hosts[host].errand = :roaming(shading.vec2(15, 0), minutes(1))
+}
+
+// Runs with every host held where it is, and kept from its food and from any itch.
+pub fn mark_time(edit lagoon: Lagoon, ticks: Int) {
+  hosts = copy lagoon.hosts
+  for _ in 0..ticks {
+    for edit host in lagoon.hosts { host.rest = 9 }
+    lagoon.step()
+    lagoon.hosts = hosts
+  }
+}
+
+// Has a remora's trip begun this many ticks ago.
+pub fn backdate_trip(edit lagoon: Lagoon, ticks: Int) {
+  if edit lagoon.trip is some(trip) { trip.began = lagoon.tick - ticks }
+}
+
+// Has a remora come aboard a second ago.
+pub fn unsettle(edit lagoon: Lagoon, id: Size) {
+  (lagoon.remoras[id].thought, lagoon.remoras[id].pause) = (:settling, 360)
 }
 
 // ## Before anyone is sent

@@ -3,9 +3,12 @@
 import shading { Vec2 }
 import ../rules/manifest { Passenger, Spot }
 import ./host { Host, memory }
+import ./journey { Happening }
 import ./lagoon { Lagoon }
+import ./lookout { could_leap_for }
 import ./lure { Lure }
 import ./remora { Remora }
+import ./trip { Trip }
 
 // What happened over a run. It shows that the checks had something to check.
 pub data Census {
@@ -14,6 +17,9 @@ pub data Census {
   misses: Int = 0,
   scrapes: Int = 0,
   shared_bites: Int = 0,
+  arrivals: Int = 0,
+  detours: Int = 0,
+  trips_given_up: Int = 0,
 }
 
 // `scraped_by` lasts until the remora has boarded another host, and `left_a_host` is about its
@@ -26,6 +32,7 @@ data Snapshot {
   passengers: List<Passenger>,
   lures: List<Lure>,
   changes: Int,
+  trip: Trip?,
 }
 
 fn snapshot(lagoon: Lagoon) -> Snapshot {
@@ -35,6 +42,7 @@ fn snapshot(lagoon: Lagoon) -> Snapshot {
     passengers: lagoon.manifest.passengers,
     lures: lagoon.lures,
     changes: lagoon.changes,
+    trip: lagoon.trip,
   }
 }
 
@@ -56,6 +64,13 @@ pub fn watch(edit lagoon: Lagoon, ticks: Int) -> Census {
 
     check_ledges(was, now)
     check_counts(was, now, pasts)
+    if was.trip is some(trip) {
+      check_sent_remora(trip, was, lagoon, edit census)
+      check_ending(trip, lagoon, edit census)
+    } else {
+      expect now.trip is none
+    }
+
     was = now
   }
 
@@ -204,5 +219,37 @@ fn check_counts(was: Snapshot, now: Snapshot, pasts: [Past]) {
   for before in was.lures {
     after = now.lures.first_where(lure => lure.id == before.id) else continue
     expect after.changes == before.changes + changes.count(at => (at - after.at).length() < 12)
+  }
+}
+
+// ## Trips
+
+// It takes the first chance that it gets, and only leaves for another host if it has to.
+fn check_sent_remora(trip: Trip, was: Snapshot, lagoon: Lagoon, edit census: Census) {
+  before = was.passengers[trip.remora].hold
+  if before is :chasing(_) { return }
+
+  // A spot that another remora left in this tick may still have been taken in this one's turn.
+  for spot in could_leap_for(lagoon, trip.remora) {
+    expect spot.host != trip.host or was.passengers.any(other => other.hold.spot() == spot)
+  }
+
+  :chasing(spot) = lagoon.manifest.passengers[trip.remora].hold else return
+  if spot.host == trip.host { return }
+  expect before is not :riding(left) or lagoon.hosts[left.host].errand is :seeking_ledge(_) | :scraping(_, _)
+  census.detours += 1
+}
+
+fn check_ending(trip: Trip, lagoon: Lagoon, edit census: Census) {
+  (hold, ticks) = (lagoon.manifest.passengers[trip.remora].hold, lagoon.tick - trip.began)
+  news = lagoon.journeys[trip.remora].legs.filter(leg => leg.tick == lagoon.tick).map(leg => leg.happening)
+  if hold is :riding(spot) and spot.host == trip.host {
+    expect lagoon.trip is none and news == [Happening.reached(trip.host, ticks)]
+    census.arrivals += 1
+  } else if ticks >= 3600 and hold is not :chasing(_) {
+    expect lagoon.trip is none and news.last() == :gave_up(trip.host)
+    census.trips_given_up += 1
+  } else {
+    expect lagoon.trip == trip and not news.any(happening => happening is :reached(_, _) | :gave_up(_))
   }
 }

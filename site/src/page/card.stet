@@ -66,8 +66,8 @@ view Gauge(label: Str, share: F32, reading: Str) {
 
 view Legs(id: Size) {
   <ol class="legs" aria-label="Journey">
-    for leg in state.lagoon.journeys[id].legs.reversed() {
-      <li class.mishap={leg.happening is not :boarded(_)}>
+    for k, leg in state.lagoon.journeys[id].legs.reversed() key k {
+      <li class.mishap={leg.happening is not :boarded(_) | :reached(_, _)}>
         <span>{wording.leg(state.lagoon, leg.happening)}</span>
         <small>{wording.time_ago(state.lagoon.tick - leg.tick)}</small>
       </li>

@@ -78,6 +78,8 @@ pub fn leg(lagoon: Lagoon, happening: Happening) -> Text {
     :boarded(host) => "Boarded {full_name(lagoon.hosts[host])}"
     :scraped_off(host) => "Scraped off by {lagoon.hosts[host].name}"
     :missed(host) => "Just missed {lagoon.hosts[host].name}"
+    :reached(host, ticks) => "Reached {lagoon.hosts[host].name} in {ticks / clock.ticks_per_second} s"
+    :gave_up(host) => "Gave up on {lagoon.hosts[host].name}"
   }
 }
 

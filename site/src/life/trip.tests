@@ -1,0 +1,215 @@
+import random
+import shading { Vec2, vec2 }
+import ../rules/manifest { Spot }
+import ./journey { Happening }
+import ./lagoon {
+  Lagoon, backdate_trip, bring_past, choice_of, lone_rider, mark_time, meeting_olive, olive,
+  olives_spot, honu, scraped_off_olive, send_roaming, strand, send_to_a_ledge, unsettle,
+  whale_shark,
+}
+import ./lookout
+import ./watcher { Census, watch }
+
+const kite = 4
+
+fn story(lagoon: Lagoon) -> List<Happening> { lagoon.journeys[0].legs.map(leg => leg.happening) }
+
+fn finish_sprint(edit lagoon: Lagoon) {
+  expect lagoon.is_sprinting(0)
+  while lagoon.is_sprinting(0) { _ = watch(edit lagoon, 1) }
+}
+
+test "a sent remora leaps in the next tick, though it has just boarded and the ride is worse" {
+  var lagoon = meeting_olive(5, true)
+  unsettle(edit lagoon, 0)
+  expect lookout.better_spots(lagoon, 0).is_empty()
+  lagoon.send(0, olive)
+  _ = watch(edit lagoon, 1)
+  expect lagoon.manifest.passengers[0].hold == :chasing(olives_spot)
+  mark = lookout.meeting_place(lagoon, 0) else panic("it's sprinting")
+  expect (mark - lagoon.remoras[0].at).length().is_near(3.8, 0.05)
+
+  finish_sprint(edit lagoon)
+  expect story(lagoon) == [:reached(olive, lagoon.tick)] and lagoon.trip is none
+  expect lagoon.journeys[0].rides == 1 and lagoon.changes == 1
+}
+
+test "it takes the nearest spot that it can catch, which needn't be the nearest of all" {
+  (energy, speed, place) = each((9000, 1, 3), (3700, 3, 4))
+  var lagoon = lone_rider(300, energy: energy)
+  bring_past(edit lagoon, 1, -3, 0, speed: F32(speed))
+  lagoon.send(0, 1)
+  lagoon.step()
+  expect lagoon.manifest.passengers[0].hold == :chasing(Spot { host: 1, place })
+}
+
+test "it stays aboard while its destination is getting away" {
+  var lagoon = meeting_olive(3, false)
+  lagoon.send(0, olive)
+  _ = watch(edit lagoon, 60)
+  expect lagoon.host_of(0) == whale_shark and lagoon.destination_of(0) == olive
+}
+
+// Remora 0 is hungry and bound for Olive, who is far off, and Kite is alongside with plenty.
+fn tempted_by_kite() -> Lagoon {
+  var lagoon = lone_rider(0)
+  bring_past(edit lagoon, kite, 3, 5000)
+  lagoon.send(0, olive)
+  lagoon
+}
+
+test "it lets a better ride pass until its host is off to a ledge, and gives up after a minute" {
+  var lagoon = tempted_by_kite()
+  mark_time(edit lagoon, 300)
+  expect lagoon.host_of(0) == whale_shark
+  expect lookout.catchable_spots(lagoon, 0).count(spot => spot.host == kite) == 6
+
+  send_to_a_ledge(edit lagoon, whale_shark)
+  var unsent = copy lagoon
+  unsent.cancel_trip()
+  while lagoon.host_of(0) != kite {
+    mark_time(edit lagoon, 1)
+    mark_time(edit unsent, 1)
+    expect lagoon.manifest == unsent.manifest and lagoon.tick < 400
+  }
+
+  mark_time(edit lagoon, 3599 - lagoon.tick)
+  expect lagoon.trip == Trip { remora: 0, host: olive, began: 0 }
+  mark_time(edit lagoon, 1)
+  expect lagoon.trip is none and story(lagoon).last() == :gave_up(olive)
+}
+
+test "once a trip is canceled or given up, the remora chooses for itself again" {
+  var lagoon = tempted_by_kite()
+  is_canceled = each(false, true)
+  if is_canceled { lagoon.cancel_trip() } else { backdate_trip(edit lagoon, 3599) }
+  _ = watch(edit lagoon, 80)
+  ending: List<Happening> = if is_canceled { [] } else { [:gave_up(olive)] }
+  expect story(lagoon) == ending + [:boarded(kite)]
+}
+
+test "sending it again gives it a fresh minute, but sending it to its own host does nothing" {
+  var lagoon = tempted_by_kite()
+  lagoon.run(5)
+  lagoon.send(0, whale_shark)
+  expect lagoon.trip == Trip { remora: 0, host: olive, began: 0 }
+  host = each(olive, kite)
+  lagoon.send(0, host)
+  expect lagoon.trip == Trip { remora: 0, host, began: 5 }
+}
+
+// Remora 0 has leapt for Olive 59.8 seconds into its trip.
+fn last_minute_leap() -> Lagoon {
+  var lagoon = meeting_olive(3.7, true)
+  lagoon.send(0, olive)
+  backdate_trip(edit lagoon, 3587)
+  _ = watch(edit lagoon, 1)
+  lagoon
+}
+
+test "a sprint that outlasts the minute still reaches its destination" {
+  var lagoon = last_minute_leap()
+  finish_sprint(edit lagoon)
+  lagoon.run(60)
+  expect story(lagoon) == [:reached(olive, 3624)]
+}
+
+test "a sprint carries on when the trip is canceled, and ends as any other does" {
+  var lagoon = last_minute_leap()
+  lagoon.cancel_trip()
+  finish_sprint(edit lagoon)
+  expect story(lagoon) == [:boarded(olive)]
+}
+
+// Remora 0 is sprinting for Kite by its own choice when it's sent to a shark that's alongside.
+fn sent_in_mid_sprint() -> Lagoon {
+  var lagoon = lone_rider(0)
+  bring_past(edit lagoon, kite, 2, 5000)
+  expect choice_of(edit lagoon, 0)?.host == kite
+  bring_past(edit lagoon, 1, 3.5, 0)
+  lagoon.send(0, 1)
+  lagoon
+}
+
+test "a sprint for another host carries on, and the remora goes on from there in the next tick" {
+  var lagoon = sent_in_mid_sprint()
+  finish_sprint(edit lagoon)
+  expect lagoon.host_of(0) == kite
+  _ = watch(edit lagoon, 1)
+  finish_sprint(edit lagoon)
+  expect story(lagoon) == [:boarded(kite), :reached(1, lagoon.tick)] and lagoon.changes == 2
+}
+
+test "if the minute runs out in a sprint for another host, the trip ends as that sprint does" {
+  var lagoon = sent_in_mid_sprint()
+  backdate_trip(edit lagoon, 3599)
+  finish_sprint(edit lagoon)
+  expect lagoon.trip is none and story(lagoon) == [:boarded(kite), :gave_up(1)]
+}
+
+test "a remora that's sent back to the host that scraped it off goes by way of another" {
+  var lagoon = scraped_off_olive()
+  lagoon.send(0, olive)
+  while lagoon.host_of(0) != honu {
+    expect not lookout.catchable_spots(lagoon, 0).any(spot => spot.host == olive)
+    mark_time(edit lagoon, 1)
+    expect lagoon.tick < 400
+  }
+
+  // It has forgiven her, but she's still at the ledge.
+  mark_time(edit lagoon, 300)
+  expect lagoon.host_of(0) == honu and lagoon.changes == 0
+
+  bring_past(edit lagoon, olive, 0, 0)
+  send_roaming(edit lagoon, olive)
+  for x in [11, 15] { lagoon.drop_lure(vec2(F32(x), 0)) }
+  _ = watch(edit lagoon, 1)
+  finish_sprint(edit lagoon)
+  expect story(lagoon) == [:scraped_off(olive), :boarded(honu), :reached(olive, lagoon.tick - 1)]
+  expect lagoon.changes == 1 and lagoon.lures.map(lure => lure.changes) == [1, 0]
+}
+
+test "a miss doesn't end a trip" {
+  var lagoon = meeting_olive(5, true)
+  lagoon.send(0, olive)
+  lagoon.step()
+  strand(edit lagoon, 0, vec2(-10, 8))  // That's further than its energy will take it.
+  finish_sprint(edit lagoon)
+  expect story(lagoon) == [:missed(olive)] and lagoon.destination_of(0) == olive
+}
+
+test "the rules hold through one trip after another, with and without lures" {
+  set_time_limit(3m)
+  seed = each(1, 2)
+  var lagoon = Lagoon(seed), rng = random.new(seed), seen = List<Census>()
+  for second in 0..1200 {
+    if second % 200 == 0 { lagoon.drop_lure(Vec2.zero()) }
+    if lagoon.trip is none { lagoon.send(rng.below(36), rng.below(11)) }
+    seen.push(watch(edit lagoon, 60))
+  }
+
+  expect seen.sum(census => census.arrivals) > 10 and seen.sum(census => census.detours) > 3
+  expect seen.sum(census => census.trips_given_up) > 3
+}
+
+fn arrivals_at_olive(has_lure: Bool) -> (Int, Int) {
+  opening = Lagoon.opening()
+  var sent = 0, arrived = 0
+  for id in 0..opening.remoras.size {
+    if opening.host_of(id) == olive { continue }
+    var lagoon = copy opening
+    if has_lure { lagoon.drop_lure(Vec2.zero()) }
+    lagoon.send(id, olive)
+    while lagoon.trip is not none { lagoon.step() }
+    sent += 1
+    if lagoon.journeys[id].legs.last()?.happening is some(:reached(_, _)) { arrived += 1 }
+  }
+
+  (arrived, sent)
+}
+
+test "with a lure in the middle, three quarters of the remoras reach Olive, and without it, fewer" {
+  set_time_limit(3m)
+  ((lured, sent), (unaided, _)) = (arrivals_at_olive(true), arrivals_at_olive(false))
+  expect lured * 4 >= sent * 3 and unaided * 4 < sent * 3 and sent > 30
+}
