@@ -6,7 +6,7 @@ main { color: #f2fbff; background: none; }
 canvas { position: fixed; inset: 0; width: 100%; height: 100%; touch-action: none; -webkit-user-select: none; user-select: none; }
 .no-gpu { position: fixed; inset: 45% 1rem auto; text-align: center; font-size: 1.2rem; }
 
-:root { --thread: #ff5c9e; --gold: #ffc65c; --faint: #a9d3e6; --edge: 14px; }
+:root { --thread: #ff5c9e; --gold: #ffc65c; --trip: #c8ff3d; --faint: #a9d3e6; --edge: 14px; }
 
 .glass {
   position: fixed;
@@ -29,7 +29,17 @@ canvas { position: fixed; inset: 0; width: 100%; height: 100%; touch-action: non
 .passenger h2 { font: italic 600 1.45rem/1.2 Georgia, serif; color: var(--thread); }
 .passenger .whereabouts { color: inherit; font-size: inherit; }
 .passenger .thought { min-height: 2.7em; line-height: 1.35; font-style: italic; color: var(--gold); }
-.passenger footer button { box-shadow: inset 0 0 0 1px rgb(255 255 255 / 0.3); }
+.passenger :is(footer, .trip) button { box-shadow: inset 0 0 0 1px rgb(255 255 255 / 0.3); }
+.passenger footer:has(.send) { flex-wrap: wrap; }
+.passenger footer:has(.send) small { width: 100%; }
+.passenger footer .send { color: var(--trip); }
+
+/* Its trip */
+.trip { display: grid; grid-template-columns: auto 1fr auto; align-items: baseline; column-gap: 0.4rem; line-height: 1.3; white-space: nowrap; }
+.trip b { color: var(--trip); }
+.trip small { font-variant-numeric: tabular-nums; }
+.trip .outlook { grid-area: 2 / 1 / 3 / 3; color: inherit; font-size: inherit; }
+.trip button { grid-area: 1 / 3 / 3 / 4; align-self: center; }
 
 .gauges { display: grid; gap: 0.15rem; }
 .gauges div { display: grid; grid-template-columns: 3.3rem 1fr 5.8rem; align-items: center; gap: 0.5rem; }
@@ -63,6 +73,12 @@ canvas { position: fixed; inset: 0; width: 100%; height: 100%; touch-action: non
 .help .fed { color: var(--gold); }
 .help .thread { color: var(--thread); }
 
+/* In a small window the card can't grow, so a trip takes the place of its thought, and the button
+   that sends it takes that of its totals. */
+@media (max-width: 700px), (max-height: 560px) {
+  .passenger:has(.trip) .thought, .passenger footer:has(.send) small { display: none; }
+}
+
 /* On a phone, the card tells only the latest of the journey. It lies along the bottom, or at one
    side if the phone is held sideways, and leaves the middle clear for riding along. */
 @media (max-width: 700px), (max-height: 480px) {
@@ -77,7 +93,12 @@ canvas { position: fixed; inset: 0; width: 100%; height: 100%; touch-action: non
   .passenger { inset: auto var(--edge) calc(var(--edge) * 2 + 50px); width: auto; }
 }
 @media (max-width: 700px) and (orientation: portrait) and (max-height: 620px) {
+  .passenger { gap: 0.2rem; padding-block: 0.45rem; }
   .passenger .legs { display: none; }
+
+  /* There's no room for the journey, but how a trip has ended matters more than a thought. */
+  .passenger:has(.ending:first-child):not(:has(.trip)) .legs { display: block; }
+  .passenger:has(.ending:first-child) .thought { display: none; }
 }
 @media (max-width: 700px) and (orientation: landscape) {
   .masthead { max-width: 50vw; }

@@ -97,6 +97,10 @@ pub fn count_around(
   colors_around(tab, center, radius).count(color => has_look(color))
 }
 
+pub fn press_times(tab: BrowserTab, key: Str, times: Int) {
+  for _ in 0..times { tab.press(key) }
+}
+
 pub fn point_at(tab: BrowserTab, place: Vec2) {
   pixel = opening_view.pixel_of(place)
   tab.point_at(css("canvas"), F64(pixel.x), F64(pixel.y))

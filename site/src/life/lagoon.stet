@@ -23,8 +23,8 @@ const most_lures = 3
 const furthest_lure: F32 = 0.8
 
 // An animal's id is its position in `hosts`, or in `remoras` and `journeys`. `changes` counts the
-// times that a remora has leapt from one host and landed on another. Only one remora is on a trip at
-// a time.
+// times that a remora has leapt from one host and landed on another. Only one remora is on a trip
+// at a time.
 pub type Lagoon {
   pub readonly hosts: List<Host>,
   pub readonly remoras: List<Remora>,

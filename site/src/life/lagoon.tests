@@ -101,7 +101,12 @@ test "a fourth lure replaces the first" {
   expect lagoon.lures.map(bait => bait.at.x) == [1, 2, 3]
 }
 
-type Meddling = drop(x: i8, y: i8) | tow(id: u8, x: i8, y: i8) | lift(id: u8) | send(id: u8, host: u8) | cancel
+type Meddling =
+  | drop(x: i8, y: i8)
+  | tow(id: u8, x: i8, y: i8)
+  | lift(id: u8)
+  | send(id: u8, host: u8)
+  | cancel
 
 test "the rules hold however the viewer meddles" (seed: u8, meddlings: [Meddling; 5]) {
   set_time_limit(2m)
@@ -156,7 +161,7 @@ test "with a lure kept in the middle, no host begins to scrape with nobody aboar
 pub const whale_shark = 0
 
 fn seat(edit lagoon: Lagoon, id: Size, spot: manifest.Spot) {
-  expect lagoon.manifest.leap(id, spot, sprint.Sighting { x: 0, y: 0, drift_x: 0, drift_y: 0 })
+  set_sprinting(edit lagoon, id, spot)
   lagoon.manifest.land(id)
   lagoon.remoras[id].cling(lagoon.hosts[spot.host], spot)
 }
@@ -439,6 +444,11 @@ pub fn mark_time(edit lagoon: Lagoon, ticks: Int) {
 // Has a remora's trip begun this many ticks ago.
 pub fn backdate_trip(edit lagoon: Lagoon, ticks: Int) {
   if edit lagoon.trip is some(trip) { trip.began = lagoon.tick - ticks }
+}
+
+// Has a remora that has no ride sprint for a spot, from wherever it is.
+pub fn set_sprinting(edit lagoon: Lagoon, id: Size, spot: manifest.Spot) {
+  expect lagoon.manifest.leap(id, spot, sprint.Sighting { x: 0, y: 0, drift_x: 0, drift_y: 0 })
 }
 
 // Has a remora come aboard a second ago.

@@ -6,6 +6,7 @@ import ../rules/sprint { Energy }
 import ./judgment
 import ./lagoon { Lagoon }
 import ./remora
+import ./trip { Trip }
 
 // What a remora thinks of its ride, or none if it hasn't got one.
 pub fn rating(lagoon: Lagoon, id: Size) -> F32? {
@@ -69,6 +70,33 @@ pub fn catchable_spots_on(lagoon: Lagoon, id: Size, host: Size, energy: Energy) 
   if not seeker.would_board(host, target) or lagoon.host_of(id) == host { return [] }
   free_spots(lagoon, host, seeker.at)
     .filter(spot => sprint.forecast(seeker.sight_of(target, spot), energy) is not none)
+}
+
+// How a trip stands.
+pub type Outlook =
+  | sprinting
+  | dazed
+  | shunning
+  | off_to_a_ledge
+  | full
+  | ready
+  | too_tired
+  | out_of_reach
+
+pub fn outlook(lagoon: Lagoon, trip: Trip) -> Outlook {
+  (id, host) = (trip.remora, trip.host)
+  if lagoon.is_sprinting(id) { return :sprinting }
+  if lagoon.remoras[id].is_dazed() { return :dazed }
+  if lagoon.remoras[id].shunned == host { return :shunning }
+  if lagoon.hosts[host].is_fed_up() { return :off_to_a_ledge }
+
+  taken = lagoon.manifest.passengers.count(passenger => passenger.hold.spot()?.host == host)
+  if taken == lagoon.hosts[host].capacity() { return :full }
+
+  energy = lagoon.manifest.passengers[id].energy
+  if not catchable_spots_on(lagoon, id, host, energy).is_empty() { return :ready }
+  if not catchable_spots_on(lagoon, id, host, sprint.full_energy).is_empty() { return :too_tired }
+  :out_of_reach
 }
 
 // Where a remora expects its sprint to end, or none if it isn't sprinting.

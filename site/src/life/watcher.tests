@@ -236,13 +236,16 @@ fn check_sent_remora(trip: Trip, was: Snapshot, lagoon: Lagoon, edit census: Cen
 
   :chasing(spot) = lagoon.manifest.passengers[trip.remora].hold else return
   if spot.host == trip.host { return }
-  expect before is not :riding(left) or lagoon.hosts[left.host].errand is :seeking_ledge(_) | :scraping(_, _)
+  expect before is not :riding(left)
+    or lagoon.hosts[left.host].errand is :seeking_ledge(_) | :scraping(_, _)
   census.detours += 1
 }
 
 fn check_ending(trip: Trip, lagoon: Lagoon, edit census: Census) {
   (hold, ticks) = (lagoon.manifest.passengers[trip.remora].hold, lagoon.tick - trip.began)
-  news = lagoon.journeys[trip.remora].legs.filter(leg => leg.tick == lagoon.tick).map(leg => leg.happening)
+  news = lagoon.journeys[trip.remora].legs
+    .filter(leg => leg.tick == lagoon.tick)
+    .map(leg => leg.happening)
   if hold is :riding(spot) and spot.host == trip.host {
     expect lagoon.trip is none and news == [Happening.reached(trip.host, ticks)]
     census.arrivals += 1
@@ -250,6 +253,7 @@ fn check_ending(trip: Trip, lagoon: Lagoon, edit census: Census) {
     expect lagoon.trip is none and news.last() == :gave_up(trip.host)
     census.trips_given_up += 1
   } else {
-    expect lagoon.trip == trip and not news.any(happening => happening is :reached(_, _) | :gave_up(_))
+    expect lagoon.trip == trip
+      and not news.any(happening => happening is :reached(_, _) | :gave_up(_))
   }
 }

@@ -1,6 +1,7 @@
 // The card that tells the traced remora's story.
 import icons { Icon }
 import ../life/judgment
+import ../life/trip { Trip }
 import ../rules/sprint
 import ./state
 import ./wording
@@ -19,10 +20,16 @@ pub view Card(id: Size) {
       </button>
     </header>
     <p class="thought">"“{wording.thought(state.lagoon, id)}”"</p>
+    if state.lagoon.trip is some(trip) { <Progress trip={trip}/> }
     <Gauges id={id}/>
     <Legs id={id}/>
     <footer>
       <small>{wording.totals(state.lagoon.journeys[id])}</small>
+      if state.pinned is some(host) and state.lagoon.host_of(id) != host {
+        <button class="small send" on.click={state.send_to_pinned()}>
+          "Send to {state.lagoon.hosts[host].name}"
+        </button>
+      }
       <button
         class="small"
         aria-pressed={state.is_riding_along}
@@ -32,6 +39,15 @@ pub view Card(id: Size) {
       </button>
     </footer>
   </aside>
+}
+
+view Progress(trip: Trip) {
+  <div class="trip" role="group" aria-label="Trip">
+    <b>"Bound for {state.lagoon.hosts[trip.host].name}"</b>
+    <small>{wording.time_left(trip.ticks_left(state.lagoon.tick))}</small>
+    <p class="outlook">{wording.outlook(state.lagoon, trip)}</p>
+    <button class="small" on.click={state.cancel_trip()}>"Cancel"</button>
+  </div>
 }
 
 view Gauges(id: Size) {
@@ -67,7 +83,10 @@ view Gauge(label: Str, share: F32, reading: Str) {
 view Legs(id: Size) {
   <ol class="legs" aria-label="Journey">
     for k, leg in state.lagoon.journeys[id].legs.reversed() key k {
-      <li class.mishap={leg.happening is not :boarded(_) | :reached(_, _)}>
+      <li
+        class.mishap={leg.happening is not :boarded(_) | :reached(_, _)}
+        class.ending={leg.happening is :reached(_, _) | :gave_up(_)}
+      >
         <span>{wording.leg(state.lagoon, leg.happening)}</span>
         <small>{wording.time_ago(state.lagoon.tick - leg.tick)}</small>
       </li>

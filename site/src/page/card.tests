@@ -1,6 +1,6 @@
 import shading { vec2 }
-import test_tabs { css, wait }
-import ../viewer { count_near, drag, draw, lagoon_after, open_lagoon, tap }
+import test_tabs { BrowserTab, css, wait }
+import ../viewer { count_near, drag, draw, lagoon_after, open_lagoon, press_times, tap }
 
 with test_tabs
 
@@ -38,4 +38,115 @@ test "riding along keeps the remora near the middle of the window, until a drag"
 
   drag(tab, vec2(-10, 5), vec2(-6, 5))
   expect tab.attribute("Ride along", "aria-pressed") == "false"
+}
+
+// ## Trips
+
+const fig = 4
+const olive = 10
+
+fn trip_of(tab: BrowserTab) -> List<Text> { tab.texts(css(".trip :is(b, small, p)")) }
+
+// The lagoon is paused at its opening, with Fig traced. Fig is riding Zephyr.
+fn open_with_fig() -> BrowserTab {
+  tab = open_lagoon()
+  tab.press("p")
+  tap(tab, lagoon_after(0s).remoras[fig].at)
+  tab
+}
+
+test "G or the card's button sends the traced remora to the pinned host, unless it's riding it" {
+  set_time_limit(8m)
+  tab = open_with_fig()
+  tab.press("g")
+  expect trip_of(tab).is_empty() and not tab.is_visible(css(".send"))
+
+  tab.press("h")
+  tab.click("Send to Domino")
+  expect trip_of(tab)[..2] == ["Bound for Domino", "60 s left"]
+
+  // The clock runs in the lagoon's time.
+  wait(2s)
+  tab.press("f")
+  wait(1s)
+  tab.press("p")
+  expect trip_of(tab)[..2] == ["Bound for Domino", "57 s left"]
+
+  press_times(tab, "h", 6)
+  tab.press("g")
+  expect trip_of(tab)[..2] == ["Bound for Domino", "57 s left"] and not tab.is_visible(css(".send"))
+
+  press_times(tab, "h", 4)
+  tab.press("g")
+  expect trip_of(tab)[..2] == ["Bound for Olive", "60 s left"]
+}
+
+test "Cancel, or tracing another remora or none, ends a trip and leaves no line" {
+  set_time_limit(8m)
+  tab = open_with_fig()
+  legs = tab.texts(css(".legs li"))
+  for ending in ["cancel", "next", "close", "escape"] {
+    tab.press("h")
+    tab.press("g")
+    expect trip_of(tab).size == 3
+    match ending {
+      "cancel" => tab.click("Cancel")
+      "next" => tab.press("t")
+      "close" => tab.click("Stop tracing")
+      else => tab.press("escape")
+    }
+
+    expect trip_of(tab).is_empty()
+
+    // With nobody traced, G does nothing.
+    tab.press("escape")
+    tab.press("h")
+    tab.press("g")
+    tap(tab, lagoon_after(0s).remoras[fig].at)
+    expect trip_of(tab).is_empty() and tab.texts(css(".legs li")) == legs
+  }
+
+  tab.press("p")
+  wait(20s)
+  expect tab.texts(css(".tally")) == [wording.tally(lagoon_after(20s))]
+}
+
+test "the card follows a trip to its end, and the journey tells how long it took" {
+  set_time_limit(8m)
+  tab = open_with_fig()
+  tab.press("l")
+  press_times(tab, "h", 11)
+  tab.press("g")
+  tab.press("p")
+  var twin = lagoon_after(0s), outlooks = Set<Text>()
+  twin.drop_lure(vec2(0, 0))
+  twin.send(fig, olive)
+  while twin.trip is some(trip) {
+    outlook = wording.outlook(twin, trip)
+    expect trip_of(tab) == ["Bound for Olive", "{60 - (twin.tick - 1200) / 60} s left", outlook]
+    outlooks.add(outlook)
+    wait(500ms)
+    twin.run(30)
+  }
+
+  landing = twin.journeys[fig].legs.last() else panic("it has landed")
+  expect outlooks.size > 3 and trip_of(tab).is_empty()
+  expect tab.texts(css(".legs li:first-child:not(.mishap) span"))
+    == ["Reached Olive in {(landing.tick - 1200) / 60} s"]
+}
+
+test "in fast forward, a remora gives up after twenty of the viewer's seconds" {
+  set_time_limit(8m)
+  tab = open_with_fig()
+  press_times(tab, "h", 11)
+  tab.press("g")
+  tab.press("f")
+  wait(19_900ms)
+  expect trip_of(tab)[..2] == ["Bound for Olive", "1 s left"]
+  wait(100ms)
+  expect trip_of(tab).is_empty() and tab.texts(css(".legs .mishap span"))[0] == "Gave up on Olive"
+
+  // Even a phone that has no room for the rest of the journey shows that.
+  tab.resize(375, 553)
+  expect tab.is_visible("Gave up on Olive")
 }

@@ -25,7 +25,7 @@ table icon_of(control: Control) -> icons.Drawing {
 
 // What a key can do. Those that aren't controls have no button, since a finger does them on the
 // water.
-pub type Shortcut = control(Control) | tow(meters: Vec2) | lift | pin
+pub type Shortcut = control(Control) | tow(meters: Vec2) | lift | pin | send
 
 const keys_without_buttons: List<shortcuts.Command<Shortcut>> = [
   shortcuts.Command {
@@ -38,6 +38,7 @@ const keys_without_buttons: List<shortcuts.Command<Shortcut>> = [
   shortcuts.Command { id: :tow(vec2(0, 1)), label: "Tow it down", keys: "shift+down" },
   shortcuts.Command { id: :lift, label: "Lift it out", keys: "x" },
   shortcuts.Command { id: :pin, label: "Pin the next host's details", keys: "h" },
+  shortcuts.Command { id: :send, label: "Send the traced remora to the pinned host", keys: "g" },
 ]
 
 pub live commands = Control.all.map(control => shortcuts.Command {
@@ -67,6 +68,7 @@ pub fn press_key(event: KeyEvent) {
       :tow(meters) => state.tow_newest_lure(meters)
       :lift => state.lift_newest_lure()
       :pin => state.pin_next()
+      :send => state.send_to_pinned()
     }
   } else if event.key == "Escape" {
     state.trace(none)

@@ -2,7 +2,8 @@ import shading { Vec2, round, vec2 }
 import test_tabs { BrowserTab, css, role, wait }
 import ../life/lagoon { Lagoon }
 import ../viewer {
-  draw, lagoon_after, landmark, open_lagoon, open_still_lagoon, opening_view, shows_float, top_of,
+  draw, lagoon_after, landmark, open_lagoon, open_still_lagoon, opening_view, press_times,
+  shows_float, tap, time_when, top_of,
 }
 
 with test_tabs
@@ -63,13 +64,35 @@ test "the help opens and closes" {
 // Phones both ways up, with and without a browser's bars, and windows where the layout changes.
 const windows = [
   (320, 568), (375, 553), (360, 700), (390, 844), (568, 320), (640, 360), (667, 375), (844, 390),
-  (600, 600), (700, 699), (701, 481), (768, 1024),
+  (600, 600), (700, 699), (701, 481), (701, 561), (768, 1024),
 ]
 
 test "in any window, the panels fit, and keep clear of each other and of the middle" {
   set_time_limit(8m)
   tab = open_lagoon()
   tab.click("Trace a remora")
+  expect_panels_to_fit(tab)
+}
+
+test "they still do with a button that sends the remora, and with a trip on the card" {
+  set_time_limit(8m)
+  tab = open_lagoon()
+
+  // These make for the longest lines that the card has.
+  time =
+    time_when(twin => twin.hosts[5].is_fed_up() and twin.host_of(0) is some(host) and host != 5)
+  wait(time)
+  tab.press("p")
+  tap(tab, lagoon_after(time).remoras[0].at)
+  press_times(tab, "h", 6)
+  expect tab.is_visible("Send to Mantilla")
+  expect_panels_to_fit(tab)
+  tab.press("g")
+  expect tab.texts(css(".outlook")) == ["Mantilla is off to a ledge"]
+  expect_panels_to_fit(tab)
+}
+
+fn expect_panels_to_fit(tab: BrowserTab) {
   for (width, height) in windows {
     tab.resize(width, height)
     (right, bottom) = (F64(width), F64(height))
@@ -167,10 +190,6 @@ test "the help opens at its top, even where it has to scroll" {
     tab.press("escape")
     expect not tab.is_visible(role(:dialog))
   }
-}
-
-fn press_times(tab: BrowserTab, key: Str, times: Int) {
-  for _ in 0..times { tab.press(key) }
 }
 
 // Which of these places have a float drawn on them.

@@ -25,6 +25,7 @@ pub var camera = Camera { window: vec2(1280, 800) }
 pub var traced: Size? = none
 pub var is_riding_along = false
 pub var has_traced = false
+pub var has_sent = false
 
 // The host whose detailed label stays up.
 pub var pinned: Size? = none
@@ -70,6 +71,7 @@ pub fn lift_newest_lure() {
 }
 
 pub fn trace(id: Size?) {
+  if id != @traced { @lagoon.cancel_trip() }
   @traced = id
   if id is none { @is_riding_along = false } else { @has_traced = true }
 }
@@ -83,6 +85,19 @@ pub fn trace_next() {
     none => journeys.find_where(journey => journey.rides == most_rides)
   })
 }
+
+// Only the traced remora is ever on a trip.
+pub fn send_to(host: Size) {
+  id = @traced else return
+  @lagoon.send(id, host)
+  if @lagoon.trip is not none { @has_sent = true }
+}
+
+pub fn send_to_pinned() {
+  if @pinned is some(host) { send_to(host) }
+}
+
+pub fn cancel_trip() { @lagoon.cancel_trip() }
 
 pub fn pin(host: Size?) {
   // Looking at a host changes nothing in the lagoon.

@@ -5,6 +5,7 @@ import ../life/journey { Happening, Journey }
 import ../life/judgment
 import ../life/lagoon { Lagoon }
 import ../life/lookout
+import ../life/trip { Trip }
 import ../rules/sprint { Energy }
 
 pub fn full_name(host: Host) -> Text { "{host.name} the {host.body.species.label}" }
@@ -39,6 +40,8 @@ pub fn thought(lagoon: Lagoon, id: Size) -> Text {
     return "Not the ledge! Anyone passing?"
   }
 
+  if lagoon.is_sitting_tight(id) { return "I'll sit tight until I get my chance." }
+
   match lagoon.remoras[id].thought {
     :settling => "Let's see what the food is like here."
     :dazed => "Ow. Give me a moment."
@@ -57,6 +60,23 @@ fn verdict(rating: F32) -> Str {
     "A poor ride, and nothing better in sight."
   }
 }
+
+pub fn outlook(lagoon: Lagoon, trip: Trip) -> Text {
+  name = lagoon.hosts[trip.host].name
+  match lookout.outlook(lagoon, trip) {
+    :sprinting => "Sprinting"
+    :dazed => "Dazed"
+    :shunning => "Shuns {name}"
+    :off_to_a_ledge => "{name} is off to a ledge"
+    :full => "{name} is full"
+    :ready => "Ready"
+    :too_tired => "Too tired"
+    :out_of_reach => "Out of reach"
+  }
+}
+
+// It's rounded up, so that it only says 0 once the time has run out.
+pub fn time_left(ticks: Int) -> Text { "{ticks.ceil_div(clock.ticks_per_second)} s left" }
 
 // How far a remora could sprint, rounded down so that it never promises too much.
 pub fn sprint_range(energy: Energy) -> Text {
@@ -78,7 +98,8 @@ pub fn leg(lagoon: Lagoon, happening: Happening) -> Text {
     :boarded(host) => "Boarded {full_name(lagoon.hosts[host])}"
     :scraped_off(host) => "Scraped off by {lagoon.hosts[host].name}"
     :missed(host) => "Just missed {lagoon.hosts[host].name}"
-    :reached(host, ticks) => "Reached {lagoon.hosts[host].name} in {ticks / clock.ticks_per_second} s"
+    :reached(host, ticks) =>
+      "Reached {lagoon.hosts[host].name} in {ticks / clock.ticks_per_second} s"
     :gave_up(host) => "Gave up on {lagoon.hosts[host].name}"
   }
 }
@@ -96,3 +117,6 @@ expect [0, 2239, 2240, 10_000].map(energy => sprint_range(energy))
   == ["0.0 m sprint", "1.9 m sprint", "2.0 m sprint", "6.0 m sprint"]
 
 expect [59, 3599, 3600].map(time_ago) == ["0 s ago", "59 s ago", "1 min ago"]
+
+expect [3600, 3541, 3540, 1, 0].map(time_left)
+  == ["60 s left", "60 s left", "59 s left", "1 s left", "0 s left"]
