@@ -2,13 +2,16 @@ import shading { Rgb, Vec2, direction, vec2 }
 import test_tabs { TestColor, css, open_tab, role, wait }
 import ./life/host { Host }
 import ./life/lagoon { Lagoon }
+import ./life/lookout
 import ./life/places
+import ./life/remora
 import ./life/species { Species }
 import ./look/motes { Form, Mote }
 import ./look/reef
+import ./rules/manifest { Spot }
 import ./viewer {
-  color_at, colors_around, count_around, count_near, drag, draw, is_thread, lagoon_after,
-  open_lagoon, open_lagoon_at, point_at, shows_float, tap, time_when,
+  color_at, colors_around, count_around, count_near, drag, draw, is_lime, is_thread, lagoon_after,
+  open_lagoon, open_lagoon_at, point_at, press_times, shows_float, tap, time_when,
 }
 
 with test_tabs
@@ -266,4 +269,76 @@ test "two quick taps drop two lures" {
   tap(tab, vec2(-11, -2))
   draw(tab)
   expect shows_float(tab, vec2(9, 3)) and shows_float(tab, vec2(-11, -2))
+}
+
+// ## What the traced remora can catch
+
+test "a ring shows the card's sprint range, and just the spots that can be caught glow" {
+  set_time_limit(8m)
+  id = 12
+  (tab, twin) = (open_lagoon(), lagoon_after(1s))
+  wait(1s)
+  tab.press("p")
+  draw(tab)
+  at = twin.remoras[id].at
+  untraced = colors_around(tab, at, 4)
+  tap(tab, at)
+  draw(tab)
+  expect tab.has_text(css(".gauges"), "4.0 m sprint")
+
+  // The ring is two pixels wide, or an eighth of a meter. The thread and the glows cross it.
+  var paler = 0
+  for k, color in colors_around(tab, at, 4) {
+    if color.r > untraced[k].r + 15 { paler += 1 }
+  }
+
+  expect paler >= 36
+
+  glowing = lookout.catchable_spots(twin, id)
+  expect glowing.size == 6
+  for host_id, host in twin.hosts {
+    if (host.body.at - at).length() > 9 { continue }
+    for place in 0..host.capacity() {
+      spot = Spot { host: host_id, place }
+      expect is_lime(color_at(tab, remora.place_of(host, spot))) == glowing.has(spot)
+    }
+  }
+}
+
+fn is_white(color: TestColor) -> Bool { min(color.r, min(color.g, color.b)) > 235 }
+
+test "during a sprint, a mark shows where it will end" {
+  set_time_limit(8m)
+  time = time_when(
+    twin => lookout.meeting_place(twin, 0) is some(place)
+      and (place - twin.remoras[0].at).length() > 2
+  )
+  (tab, twin) = (open_lagoon(), lagoon_after(time))
+  wait(time)
+  tab.press("p")
+  draw(tab)
+  place = lookout.meeting_place(twin, 0) else panic("it's sprinting")
+  expect not is_white(color_at(tab, place))
+  tap(tab, twin.remoras[0].at)
+  draw(tab)
+  expect is_white(color_at(tab, place))
+}
+
+test "a destination is ringed by day and by night, for as long as the trip lasts" {
+  set_time_limit(8m)
+  time = each(1s, 55s)
+  tab = open_lagoon()
+  tab.press("f")
+  wait(time)
+  tab.press("p")
+  twin = lagoon_after(time * 3)
+  tap(tab, twin.remoras[twin.remoras_on(0)[0]].at)
+  press_times(tab, "h", 11)
+  tab.press("g")
+  draw(tab)
+  olive = twin.hosts[10].body.at
+  expect count_around(tab, olive, 2.16, is_lime) >= 36
+  tab.click("Cancel")
+  draw(tab)
+  expect count_around(tab, olive, 2.16, is_lime) <= 2
 }

@@ -124,4 +124,7 @@ pub fn shows_float(tab: BrowserTab, place: Vec2) -> Bool {
   color.r > 200 and color.g < 110
 }
 
+// The color of a spot that glows, a destination's ring, and the line that a drag draws.
+pub fn is_lime(color: TestColor) -> Bool { color.g > 200 and color.g > color.r + 20 > color.b + 40 }
+
 pub fn is_thread(color: TestColor) -> Bool { color.r > 200 and color.g < 170 and color.b > color.g }

@@ -8,6 +8,7 @@ import ./forage { Morsel, Patches }
 import ./motes { Mote }
 import ./reef { Coral }
 import ./seabed { Blade }
+import ./signs { Sign }
 import ./swimmers { Sucker }
 import ./thread
 import ./water { Water }
@@ -129,5 +130,14 @@ pub fn draw_thread(edit pass: RenderPass, lagoon: Lagoon, id: Size, water: Water
     :max,
     stitch => stitch.quad(water),
     (pixel, stitch) => stitch.color_at(pixel.position_2d(), water),
+  )
+}
+
+pub fn draw_signs(edit pass: RenderPass, all: [Sign], water: Water) {
+  pass.draw_quads(
+    gpu.Buffer.of(all),
+    :premultiplied,
+    sign => sign.quad(water),
+    (pixel, sign) => sign.color_at(pixel.position_2d(), water),
   )
 }

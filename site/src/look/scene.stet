@@ -6,6 +6,7 @@ import ../life/lagoon { Lagoon }
 import ./layers { Scenery }
 import ./motes
 import ./seabed
+import ./signs
 import ./sky { Sky }
 import ./water { Water, downsun }
 
@@ -54,8 +55,13 @@ pub fn draw(
       pass.fill_with_alpha(:premultiplied, pixel => picture.sample(pixel.uv))
     }
 
-    // The traced remora is drawn again, so that neither its thread nor a passing host hides it.
-    if traced is some(id) { layers.draw_remoras(edit pass, lagoon, [id], water) }
+    // The traced remora is drawn again, so that its thread, its signs and passing hosts can't hide
+    // it.
+    if traced is some(id) {
+      layers.draw_signs(edit pass, signs.of_remora(lagoon, id), water)
+      layers.draw_remoras(edit pass, lagoon, [id], water)
+    }
+
     layers.draw_floats(edit pass, lagoon, water)
   })
 }

@@ -78,9 +78,8 @@ pub fn outlook(lagoon: Lagoon, trip: Trip) -> Text {
 // It's rounded up, so that it only says 0 once the time has run out.
 pub fn time_left(ticks: Int) -> Text { "{ticks.ceil_div(clock.ticks_per_second)} s left" }
 
-// How far a remora could sprint, rounded down so that it never promises too much.
 pub fn sprint_range(energy: Energy) -> Text {
-  decimeters = sprint.affordable_ticks(energy) * sprint.speed / 100
+  decimeters = sprint.range_in_decimeters(energy)
   "{decimeters / 10}.{decimeters % 10} m sprint"
 }
 

@@ -60,6 +60,9 @@ pub fn affordable_ticks(energy: Energy) -> Int {
   (energy / cost_per_tick - spare_ticks).clamp(0, longest_ticks)
 }
 
+// How far a remora could sprint, rounded down so that it never promises too much.
+pub fn range_in_decimeters(energy: Energy) -> Int { affordable_ticks(energy) * speed / 100 }
+
 fn Sighting.is_in_reach_after(self, ticks: Ticks) -> Bool {
   (x, y) = (@x + @drift_x * ticks, @y + @drift_y * ticks)
   reach = speed * ticks
