@@ -71,6 +71,7 @@ canvas { position: fixed; inset: 0; width: 100%; height: 100%; touch-action: non
 .help p { color: inherit; }
 .help h2 { font: italic 600 1.45rem/1.25 Georgia, serif; outline: none; }
 .help .fed { color: var(--gold); }
+.help .go { color: var(--trip); }
 .help .thread { color: var(--thread); }
 
 /* In a small window the card can't grow, so a trip takes the place of its thought, and the button

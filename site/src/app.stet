@@ -59,7 +59,7 @@ task play {
     state.advance((now - last_frame) / 1000.0)
     last_frame = now
     graphics.resize_to_display(canvas, most_pixels: 3_000_000)
-    scene.draw(canvas, scenery, state.lagoon, state.camera.view(), state.traced)
+    scene.draw(canvas, scenery, state.lagoon, state.camera.view(), state.traced, pointer.aim)
   }
 }
 

@@ -6,7 +6,7 @@ import ../life/lagoon { Lagoon }
 import ./layers { Scenery }
 import ./motes
 import ./seabed
-import ./signs
+import ./signs { Aim }
 import ./sky { Sky }
 import ./water { Water, downsun }
 
@@ -14,13 +14,14 @@ import ./water { Water, downsun }
 const shadow_offset: F32 = 1.25
 const shadow_rows = 240
 
-// `traced` is the remora whose thread is shown.
+// `traced` is the remora whose thread is shown, and `aim` is the end of a drag from it.
 pub fn draw(
   canvas: HTMLCanvasElement,
   scenery: Scenery,
   lagoon: Lagoon,
   view: Camera2d,
   traced: Size?,
+  aim: Aim?,
 ) {
   var frame = Frame.new(canvas)
   time = lagoon.time()
@@ -59,6 +60,10 @@ pub fn draw(
     // it.
     if traced is some(id) {
       layers.draw_signs(edit pass, signs.of_remora(lagoon, id), water)
+      if aim is some(end) {
+        layers.draw_signs(edit pass, signs.of_drag(lagoon, id, end), water)
+      }
+
       layers.draw_remoras(edit pass, lagoon, [id], water)
     }
 

@@ -13,8 +13,11 @@ const go_color: Rgb = rgb(0.58, 1, 0.045)
 
 // `range` rings the remora, and `spot` is one that it could leap for. `meeting` is where it expects
 // its sprint to end. `destination` rings a host, and `bearing` leads to that ring, which may be out
-// of sight.
-pub type Form = range | spot | meeting | destination | bearing
+// of sight. `drag` is the viewer's line from the remora, and `choice` rings the host at its end.
+pub type Form = range | spot | meeting | destination | bearing | drag | choice
+
+// Where a drag from the traced remora has got to, and the host that letting go would send it to.
+pub data Aim { at: Vec2, host: Size? }
 
 // A line runs from `at` to `to`, and any other sign has both at its middle.
 pub data Sign { form: Form, at: Vec2, to: Vec2, radius: F32 }
@@ -27,7 +30,7 @@ pub fn of_remora(lagoon: Lagoon, id: Size) -> List<Sign> {
   var signs: List<Sign> = [circle(:range, at, F32(decimeters) / 10)]
 
   if lagoon.destination_of(id) is some(host) {
-    ring = ring_round(lagoon, host)
+    ring = ring_round(:destination, lagoon, host)
     if (at - ring.at).length() > ring.radius {
       edge = ring.at + (at - ring.at).normalize_or_zero() * ring.radius
       signs.push(Sign { form: :bearing, at: edge, to: at, radius: 0 })
@@ -44,9 +47,18 @@ pub fn of_remora(lagoon: Lagoon, id: Size) -> List<Sign> {
   signs
 }
 
-fn ring_round(lagoon: Lagoon, host: Size) -> Sign {
+pub fn of_drag(lagoon: Lagoon, id: Size, aim: Aim) -> List<Sign> {
+  line = Sign { form: :drag, at: lagoon.remoras[id].at, to: aim.at, radius: 0 }
+  if aim.host is some(host) and lagoon.host_of(id) != host {
+    [line, ring_round(:choice, lagoon, host)]
+  } else {
+    [line]
+  }
+}
+
+fn ring_round(form: Form, lagoon: Lagoon, host: Size) -> Sign {
   body = lagoon.hosts[host].body
-  circle(:destination, body.at, body.species.radius * 1.35)
+  circle(form, body.at, body.species.radius * 1.35)
 }
 
 // Half the width of a stroke. Like the thread's, it grows with the zoom, but slowly.
@@ -54,7 +66,7 @@ fn half_width(water: Water) -> F32 { 0.02 + water.pixel * 0.9 }
 
 pub fn Sign.quad(self, water: Water) -> Quad {
   reach = @radius + half_width(water) * 12
-  if @form is :bearing { Quad.stroke(@at, @to, reach) } else { Quad.square(@at, reach) }
+  if @form is :bearing | :drag { Quad.stroke(@at, @to, reach) } else { Quad.square(@at, reach) }
 }
 
 // The color is premultiplied.
@@ -84,6 +96,8 @@ pub fn Sign.color_at(self, at: Vec2, water: Water) -> Rgba {
       gap = abs(modulo(offset.length(), width * 12) - width * 6) - width * 3
       inked(max(limb(at, @at, @to, width, width) + width * 0.3, gap), go_color, water) * 0.8
     }
+    :drag => inked(limb(at, @at, @to, width, width * 1.6), go_color, water)
+    :choice => inked(to_ring - width * 0.8, go_color, water)
   }
 }
 

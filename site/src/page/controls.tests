@@ -29,7 +29,7 @@ test "the tally stands still in a pause, and runs three times as fast in fast fo
   expect tab.texts(css("[aria-pressed=true]")).size == 1
 }
 
-test "the hints lead from a lure to a thread, all by the keyboard" {
+test "the hints lead from a lure to a thread and then to a trip, all by the keyboard" {
   set_time_limit(8m)
   tab = open_lagoon()
   expect tab.texts(css(".hint")) == ["Tap the water to lure the big animals together."]
@@ -38,9 +38,13 @@ test "the hints lead from a lure to a thread, all by the keyboard" {
 
   tab.press("t")
   first = tab.texts(css(".passenger h2"))
-  expect first.size == 1 and tab.count(css(".hint")) == 0
+  expect first.size == 1
+  expect tab.texts(css(".hint")) == ["Drag from {first[0]} to a host to send it there."]
+  tab.press("h")
+  tab.press("g")
+  expect tab.count(css(".hint")) == 0
   tab.press("t")
-  expect tab.texts(css(".passenger h2")) != first
+  expect tab.texts(css(".passenger h2")) != first and tab.count(css(".hint")) == 0
   tab.press("escape")
   expect not tab.is_visible(css(".passenger"))
 }
@@ -57,6 +61,14 @@ test "the help opens and closes" {
     role(:dialog),
     "H pins it to each host in turn, and Escape or a tap unpins it.",
   )
+  for words in [
+    "glows green",
+    "Drag from the traced remora to a host",
+    "Send the traced remora to the pinned host",
+  ] {
+    expect tab.has_text(role(:dialog), words)
+  }
+
   tab.click("Dive in")
   expect not tab.is_visible(role(:dialog))
 }

@@ -9,7 +9,9 @@ pub view Masthead() {
   <header class="glass masthead">
     <h1>"Changing Turtles"</h1>
     <p class="tally">{wording.tally(state.lagoon)}</p>
-    if state.lagoon.lures_dropped == 0 {
+    if state.traced is some(id) and not state.has_sent {
+      <p class="hint">"Drag from {state.lagoon.remoras[id].name} to a host to send it there."</p>
+    } else if state.lagoon.lures_dropped == 0 {
       <p class="hint">"Tap the water to lure the big animals together."</p>
     } else if not state.has_traced {
       <p class="hint">"Now tap a remora to trace its journey."</p>
@@ -38,6 +40,15 @@ pub view Help() {
         " to trace it. Its "
         <b class="thread">"thread"</b>
         " is pink for a ride, bright for a sprint, and dotted for a swim."
+      </li>
+      <li>
+        "The faint ring round it shows how far it can sprint. A spot "
+        <b class="go">"glows green"</b>
+        " when it could leap for it now, and in a sprint a cross marks where it expects to land."
+      </li>
+      <li>
+        <b>"Drag from the traced remora to a host"</b>
+        " to send it there, or pin the host's label and press G or the card's button. It stays aboard until it can catch that host, so use lures to bring the two together. It gives up after a minute, and its card tells what it's waiting for."
       </li>
       <li>
         <b>"Hold a finger on a host"</b>

@@ -9,10 +9,13 @@ const fingertip: F32 = 20
 
 pub type Target = lure(id: Int) | remora(id: Size) | water
 
+// In meters.
+fn fingertip_reach(camera: Camera) -> F32 { max(fingertip / camera.pixels_per_meter(), 0.9) }
+
 // The nearest thing in reach. A float covers the remoras and any older float, so it wins a tie.
 pub fn target_at(lagoon: Lagoon, camera: Camera, pixel: Vec2) -> Target {
   at = camera.place_under(pixel)
-  reach = max(fingertip / camera.pixels_per_meter(), 0.9)
+  reach = fingertip_reach(camera)
   var nearest = Target.water, least = reach
   for id, remora in lagoon.remoras {
     distance = (remora.at - at).length()
@@ -33,12 +36,25 @@ pub fn host_at(lagoon: Lagoon, at: Vec2) -> Size? {
   lagoon.hosts.find_last_where(host => (host.body.at - at).length() < host.body.species.radius)
 }
 
-// The host that a held finger picks. A rider can stick out past its host, and stands for it there.
+// The host that a pointer means. A rider can stick out past its host, and stands for it there.
+pub fn host_under(lagoon: Lagoon, camera: Camera, pixel: Vec2) -> Size? {
+  if host_at(lagoon, camera.place_under(pixel)) is some(host) { return host }
+  :remora(id) = target_at(lagoon, camera, pixel) else return none
+  Size(try lagoon.host_of(id))
+}
+
+// The host that a held finger picks.
 pub fn host_to_pin(lagoon: Lagoon, camera: Camera, pixel: Vec2) -> Size? {
-  beneath = host_at(lagoon, camera.place_under(pixel))
-  match target_at(lagoon, camera, pixel) {
-    :lure(_) => none
-    :remora(id) if beneath is none => Size(try lagoon.host_of(id))
-    else => beneath
+  if target_at(lagoon, camera, pixel) is :lure(_) {
+    none
+  } else {
+    host_under(lagoon, camera, pixel)
   }
+}
+
+// Whether a drag from here is from this remora. Its neighbors may be nearer, but a lure comes
+// first.
+pub fn takes_hold_of(lagoon: Lagoon, camera: Camera, pixel: Vec2, id: Size) -> Bool {
+  (lagoon.remoras[id].at - camera.place_under(pixel)).length() < fingertip_reach(camera)
+    and target_at(lagoon, camera, pixel) is not :lure(_)
 }

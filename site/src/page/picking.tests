@@ -70,3 +70,23 @@ test "a finger on a rider that sticks out picks its host, and on a swimmer or op
   strand(edit lagoon, 35, vec2(0, 8))
   expect pin_at(lagoon, vec2(0, 8)) is none and pin_at(lagoon, vec2(0, -8)) is none
 }
+
+test "a drag is from the traced remora within a fingertip of it, among neighbors, but not on a lure" {
+  var lagoon = lone_rider(0)
+  crowd(edit lagoon, whale_shark, 9)
+  pixel = far_view.pixel_of(lagoon.remoras[0].at)
+  (near, far) = (pixel - vec2(19, 0), pixel - vec2(21, 0))
+  expect target_at(lagoon, far_view, near) is :remora(neighbor) and neighbor != 0
+  expect takes_hold_of(lagoon, far_view, near, 0) and not takes_hold_of(lagoon, far_view, far, 0)
+
+  lagoon.drop_lure(lagoon.remoras[0].at)
+  expect not takes_hold_of(lagoon, far_view, pixel, 0)
+}
+
+test "a drag ends on the topmost host, even under a lure" {
+  var lagoon = lone_rider(0)
+  for host in [7, 4] { bring_past(edit lagoon, host, 0.5, 0) }
+  lagoon.drop_lure(vec2(0, 0))
+  expect host_under(lagoon, near_view, near_view.pixel_of(vec2(0, 0))) == 7
+  expect host_under(lagoon, near_view, near_view.pixel_of(vec2(0, 5))) is none
+}

@@ -1,6 +1,7 @@
 // What the mouse and fingers do on the water.
 import shading { Vec2, vec2 }
 import extra/gestures
+import ../look/signs { Aim }
 import ./picking { Target }
 import ./state
 
@@ -17,11 +18,28 @@ var pressed: Target? = :water
 pub var resting_at: Vec2? = none
 pub live hovered = @resting_at.map(pixel => picking.target_at(state.lagoon, state.camera, pixel))
 
+// The traced remora, if the press was on it, and the pixel that the press has been dragged to.
+var gripped: Size? = none
+var dragged_to: Vec2? = none
+
+// If another remora is traced in the middle of the drag, the rest of it does nothing.
+pub live aim = if @gripped == state.traced { @dragged_to.map(aim_at) } else { none }
+
+fn aim_at(pixel: Vec2) -> Aim {
+  Aim {
+    at: state.camera.place_under(pixel),
+    host: picking.host_under(state.lagoon, state.camera, pixel),
+  }
+}
+
+fn let_go() { (@gripped, @dragged_to) = (none, none) }
+
 fn pixel_of(event: PointerEvent) -> Vec2 { vec2(F32(event.x), F32(event.y)) }
 
 pub fn press(event: PointerEvent) {
   if event.button != 0 { return }
   @pointers.press(event)
+  let_go()
 
   // A second finger makes it a pinch, which only moves the camera until every finger is lifted.
   if @pointers.count() > 1 {
@@ -32,6 +50,10 @@ pub fn press(event: PointerEvent) {
 
   pixel = pixel_of(event)
   @pressed = picking.target_at(state.lagoon, state.camera, pixel)
+  if state.traced is some(id) and picking.takes_hold_of(state.lagoon, state.camera, pixel, id) {
+    @gripped = id
+  }
+
   if event.touch and picking.host_to_pin(state.lagoon, state.camera, pixel) is some(host) {
     hold(host)
   }
@@ -52,6 +74,8 @@ pub fn move(event: PointerEvent) {
   hold.stop()
   if @pressed is some(:lure(id)) {
     state.tow_lure(id, state.camera.place_under(pixel_of(event)))
+  } else if @gripped is not none {
+    @dragged_to = pixel_of(event)
   } else {
     state.move_camera(motion)
   }
@@ -60,6 +84,8 @@ pub fn move(event: PointerEvent) {
 pub fn lift(event: PointerEvent) {
   is_tap = @pointers.lift(event)
   hold.stop()
+  if @aim?.host is some(host) { state.send_to(host) }
+  let_go()
   if not is_tap { return }
   target = @pressed else return
   state.pin(none)
@@ -72,6 +98,7 @@ pub fn lift(event: PointerEvent) {
 
 pub fn cancel(event: PointerEvent) {
   @pointers.cancel(event)
+  let_go()
   hold.stop()
 }
 

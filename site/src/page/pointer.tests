@@ -1,6 +1,7 @@
 import test_tabs { BrowserTab, css, wait }
 import ../viewer {
-  detailed_hosts, draw, lagoon_after, open_lagoon, opening_view, point_at, shows_float, tap, top_of,
+  color_at, detailed_hosts, drag, draw, is_lime, lagoon_after, landmark, open_lagoon,
+  open_still_lagoon, opening_view, point_at, shows_float, tap, top_of,
 }
 import ./camera { Camera }
 
@@ -201,4 +202,101 @@ test "a quick tap on a host, a long press on a lure or on water, and a held mous
   tab.pointer_up()
   draw(tab)
   expect detailed_hosts(tab).is_empty() and shows_float(tab, back)
+}
+
+// ## Sending a remora
+
+const open_water: Vec2 = vec2(-9, 3)
+
+// Fig is on Zephyr.
+fn fig() -> Vec2 { lagoon_after(0s).remoras[4].at }
+
+fn open_with_fig() -> BrowserTab {
+  tab = open_still_lagoon()
+  tap(tab, fig())
+  tab
+}
+
+fn slide(tab: BrowserTab, to: Vec2) {
+  pixel = opening_view.pixel_of(to)
+  tab.finger_move(canvas, F64(pixel.x), F64(pixel.y))
+}
+
+fn destination(tab: BrowserTab) -> Text? { tab.texts(css(".trip b")).first() }
+
+test "a drag from the traced remora draws a line, and sends it if it's let go on another host" {
+  set_time_limit(8m)
+  tab = open_with_fig()
+  expect picking.host_under(lagoon_after(0s), opening_view, opening_view.pixel_of(open_water))
+    is none
+  (before, halfway) = (landmark(tab), fig().mix(open_water, 0.5))
+  point_at(tab, fig())
+  tab.pointer_down()
+  point_at(tab, open_water)
+  draw(tab)
+  expect is_lime(color_at(tab, halfway))
+  tab.pointer_up()
+  draw(tab)
+  expect not is_lime(color_at(tab, halfway)) and not shows_float(tab, open_water)
+  expect destination(tab) is none and landmark(tab) == before
+
+  drag(tab, fig(), dominos_back())
+  expect destination(tab) == "Bound for Domino" and landmark(tab) == before
+  drag(tab, fig(), lagoon_after(0s).hosts[6].body.at)
+  expect destination(tab) == "Bound for Domino"
+}
+
+test "a finger sends it too, even after a pause, unless the drag is pinched, cut short or outlived" {
+  set_time_limit(8m)
+  tab = open_with_fig()
+  for upset in ["none", "pause", "interruption", "next remora", "pinch"] {
+    touch(tab, opening_view.pixel_of(fig()) + vec2(12, 12))
+    if upset == "pause" { wait(1s) }
+    slide(tab, dominos_back())
+    match upset {
+      "pinch" => {
+        tab.finger_down(canvas, 100, 250, finger: 2)
+        tab.finger_up(finger: 2)
+      }
+      "interruption" => tab.cancel_touch()
+      "next remora" => tab.press("t")
+      else => {}
+    }
+
+    if upset != "interruption" { tab.finger_up() }
+    expect destination(tab) == if upset is "none" | "pause" { "Bound for Domino" } else { none }
+    tab.press("escape")
+    tap(tab, fig())
+  }
+
+  tab.press("escape")
+  expect not has_dropped_a_lure(tab)
+}
+
+test "a drag from any other remora still pans, and one from a lure over the traced one tows it" {
+  set_time_limit(8m)
+  tab = open_lagoon()
+  tab.press("p")
+  tap(tab, open_water)
+  tap(tab, fig())
+  drag(tab, open_water, fig())
+  drag(tab, fig(), dominos_back())
+  draw(tab)
+  expect destination(tab) is none and shows_float(tab, dominos_back())
+
+  tab.press("x")
+  tab.press("n")
+  wait(1s)
+  (before, other) = (landmark(tab), lagoon_after(0s).remoras[0].at)
+  drag(tab, other, other + vec2(2, 0))
+  expect destination(tab) is none and landmark(tab).x > before.x + 20
+}
+
+test "sending a remora doesn't stop the camera from riding along" {
+  set_time_limit(8m)
+  tab = open_with_fig()
+  tab.click("Ride along")
+  drag(tab, fig(), dominos_back())
+  expect destination(tab) == "Bound for Domino"
+    and tab.attribute("Ride along", "aria-pressed") == "true"
 }
