@@ -56,7 +56,9 @@ task play {
   var last_frame = await Window.next_frame()
   loop {
     now = await Window.next_frame()
-    state.advance((now - last_frame) / 1000.0)
+    seconds = (now - last_frame) / 1000.0
+    tags.advance(seconds)
+    state.advance(seconds)
     last_frame = now
     graphics.resize_to_display(canvas, most_pixels: 3_000_000)
     scene.draw(canvas, scenery, state.lagoon, state.camera.view(), state.traced, pointer.aim)

@@ -6,7 +6,7 @@ import ../life/lagoon { Lagoon }
 import ./camera { Camera }
 
 // A slow or hidden tab doesn't try to catch up by more than this many seconds at once.
-const longest_frame = 0.1
+pub const longest_frame = 0.1
 
 // `rate` is the lagoon's seconds in each of the viewer's.
 pub table Pace | rate: F64 {

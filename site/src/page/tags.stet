@@ -1,57 +1,177 @@
 // Labels that float over the water and follow what they name.
+import page
 import shading { Vec2, vec2 }
 import ./picking
 import ./pointer
+import ./spacing { Area, Label, Shift }
 import ./state
 import ./wording
 
+// These are in tenths of a pixel, as in spacing.stet. The speeds are for each of the viewer's
+// seconds.
+const gap = 30
+const glide_speed = 600
+const slide_speed = 4000
+
+// How far the traced remora and its halo reach from its middle, in meters.
+const halo_radius: F32 = 0.85
+
+type Subject = host(id: Size) | lure(id: Int) | remora(id: Size)
+
+data Tag { key subject: Subject, name: Text = "", words: Text = "", details: Text = "" }
+
+// `given` is where a tag belongs, and `drawn` is how far it has got.
+data Placing { given: Shift, drawn: Shift }
+
+live hovered_host = if pointer.hovered is some(:water) and pointer.resting_at is some(pixel) {
+  picking.host_at(state.lagoon, state.camera.place_under(pixel))
+} else {
+  none
+}
+
+live tags = list_tags()
+
+// Each tag's width and height as it was last drawn, with the gap that it keeps.
+var sizes = Map<Subject, (Int, Int)>()
+
+// The tags move on from where the last frame left them, for as long as this frame took.
+var last_placings = Map<Subject, Placing>()
+var frame_seconds = 0.0
+live placings = place_tags()
+
+pub fn advance(seconds: F64) {
+  @last_placings = @placings
+  @frame_seconds = min(seconds, state.longest_frame)
+}
+
 // A host that's off to a ledge always says so, since that's the reason for what happens next.
-pub view Tags() {
-  live hovered_host = if pointer.hovered is some(:water) and pointer.resting_at is some(pixel) {
-    picking.host_at(state.lagoon, state.camera.place_under(pixel))
+fn list_tags() -> List<Tag> {
+  var all = List<Tag>()
+  for id, host in state.lagoon.hosts {
+    tag = Tag { subject: :host(id), name: host.name }
+    if @hovered_host == id or state.pinned == id {
+      details = "{host.body.species.label}, {wording.spots_taken(state.lagoon, id)}"
+      all.push(Tag { ..tag, words: " {wording.errand(host)}", details })
+    } else if host.is_fed_up() {
+      all.push(Tag { ..tag, words: " {wording.errand(host)}" })
+    } else if state.shows_names {
+      all.push(tag)
+    }
+  }
+
+  for lure in state.lagoon.lures {
+    if lure.changes == 0 { continue }
+    all.push(Tag { subject: :lure(lure.id), words: lure.changes.with_noun("change", "changes") })
+  }
+
+  if pointer.hovered is some(:remora(id)) and state.traced != id {
+    all.push(Tag { subject: :remora(id), words: "Trace {state.lagoon.remoras[id].name}" })
+  }
+
+  all
+}
+
+fn tenths(pixels: F64) -> Int {
+  (pixels * 10).round().to_int() else panic("it isn't a number")
+}
+
+// The point that a tag hangs from, when nothing is in its way.
+fn anchor_of(subject: Subject) -> (Int, Int) {
+  pixel = state.camera.pixel_of(match subject {
+    :host(id) => {
+      body = state.lagoon.hosts[id].body
+      body.at + vec2(0, 0.6 + body.species.radius * 0.6)
+    }
+    :lure(id) => {
+      lure =
+        state.lagoon.lures.first_where(lure => lure.id == id) else panic("its tag goes with it")
+      lure.at + vec2(0, 1.1)
+    }
+    :remora(id) => state.lagoon.remoras[id].at + vec2(0, 0.55)
+  })
+
+  (tenths(F64(pixel.x)), tenths(F64(pixel.y)))
+}
+
+fn label_of(subject: Subject) -> Label {
+  // A new tag is measured before the browser shows it.
+  ((x, y), (width, height)) = (anchor_of(subject), @sizes.get(subject) else (0, 0))
+  home = Area { left: x - width / 2, top: y, width, height }
+  Label { home, shift: @last_placings.get(subject)?.given else spacing.at_home }
+}
+
+fn area_round(at: Vec2) -> Area {
+  corner = state.camera.pixel_of(at - halo_radius)
+  side = tenths(F64(halo_radius * 2 * state.camera.pixels_per_meter()))
+  Area { left: tenths(F64(corner.x)), top: tenths(F64(corner.y)), width: side, height: side }
+}
+
+// The tags that come and go the most give way to the others.
+fn rank(subject: Subject) -> Int {
+  match subject {
+    :lure(_) => 0
+    :host(id) => if state.pinned == id { 1 } else { 2 }
+    :remora(_) => 3
+  }
+}
+
+fn distance_at(speed: Int) -> Size { (F64(speed) * @frame_seconds).to_int_clamped(0, speed) }
+
+fn place_tags() -> Map<Subject, Placing> {
+  subjects = @tags.map(tag => tag.subject).sorted_by(subject => rank(subject))
+  labels = subjects.map(subject => label_of(subject))
+  keep_clear: List<Area> = if state.traced is some(id) {
+    [area_round(state.lagoon.remoras[id].at)]
   } else {
-    none
+    []
+  }
+
+  var found = Map<Subject, Placing>()
+  for k, given in spacing.arrange(labels, keep_clear, distance_at(glide_speed)) {
+    // A pause doesn't catch a tag on its way.
+    drawn = if state.pace is not :paused and @last_placings.get(subjects[k]) is some(last) {
+      spacing.slide(labels[k].home, last.drawn, given, distance_at(slide_speed), keep_clear)
+    } else {
+      given
+    }
+
+    found[subjects[k]] = Placing { given, drawn }
+  }
+
+  found
+}
+
+fn measure_tags() {
+  @sizes = Map()
+  for k, tag in @tags {
+    box = page.rect(".tags p:nth-child({k + 1})") else continue
+    @sizes[tag.subject] = (tenths(box.width) + gap, tenths(box.height) + gap)
+  }
+}
+
+pub view Tags() {
+  task measure {
+    restart on @tags
+
+    await next_draw()
+    measure_tags()
   }
 
   <div class="tags">
-    for id, host in state.lagoon.hosts key id {
-      is_detailed = @hovered_host == id or state.pinned == id
-      if is_detailed or state.shows_names or host.is_fed_up() {
-        <HostTag id={id} is_detailed={is_detailed}/>
-      }
-    }
-    for lure in state.lagoon.lures {
-      if lure.changes > 0 {
-        <Tag at={lure.at + vec2(0, 1.1)} class="interchange">
-          {lure.changes.with_noun("change", "changes")}
-        </Tag>
-      }
-    }
-    if pointer.hovered is some(:remora(id)) and state.traced != id {
-      remora = state.lagoon.remoras[id]
-      <Tag at={remora.at + vec2(0, 0.55)} class="remora">"Trace {remora.name}"</Tag>
+    for tag in @tags {
+      (x, y) = anchor_of(tag.subject)
+      shift = @placings[tag.subject].drawn
+      <p
+        style.left="{F64(x + shift.x) / 10}px"
+        style.top="{F64(y + shift.y) / 10}px"
+        class.itchy={tag.subject is :host(id) and state.lagoon.hosts[id].is_fed_up()}
+        class.interchange={tag.subject is :lure(_)}
+        class.remora={tag.subject is :remora(_)}
+      >
+        if tag.name != "" { <b>{tag.name}</b> }
+        {tag.words}
+        if tag.details != "" { <small>{tag.details}</small> }
+      </p>
     }
   </div>
-}
-
-view HostTag(id: Size, is_detailed: Bool) {
-  live host = state.lagoon.hosts[id]
-
-  <Tag
-    at={@host.body.at + vec2(0, 0.6 + @host.body.species.radius * 0.6)}
-    class.itchy={@host.is_fed_up()}
-  >
-    <b>{@host.name}</b>
-    if is_detailed or @host.is_fed_up() { " {wording.errand(@host)}" }
-    if is_detailed {
-      <small>"{@host.body.species.label}, {wording.spots_taken(state.lagoon, id)}"</small>
-    }
-  </Tag>
-}
-
-// The tag hangs below the place.
-view Tag(at: Vec2, children: view(), ...p) {
-  live pixel = state.camera.pixel_of(at)
-
-  <p style.left="{@pixel.x.round_to(1)}px" style.top="{@pixel.y.round_to(1)}px" ...>children()</p>
 }

@@ -1,5 +1,6 @@
 import shading { vec2 }
-import test_tabs { css, wait }
+import test_tabs { BoundingBox, BrowserTab, css, wait }
+import ./camera { Camera }
 import ../viewer {
   detailed_hosts, drag, draw, lagoon_after, open_lagoon, opening_view, point_at, shows_float, tap,
 }
@@ -118,4 +119,54 @@ test "the mouse still shows a host's details while another's are pinned" {
   expect detailed_hosts(tab) == ["Domino", "Sickle"]
   point_at(tab, vec2(-20, 9))
   expect detailed_hosts(tab) == ["Sickle"]
+}
+
+// ## Keeping clear
+
+// The remora is a meter long, whichever way it's facing.
+fn expect_clear_labels(tab: BrowserTab, camera: Camera, remora: Vec2) {
+  (corner, side) = (camera.pixel_of(remora - 0.55), F64(camera.pixels_per_meter() * 1.1))
+  fish = BoundingBox { x: F64(corner.x), y: F64(corner.y), width: side, height: side }
+  boxes = tab.bounding_boxes(css(".tags p"))
+  for k, box in boxes {
+    expect not box.overlaps(fish) and not boxes[..k].any(other => other.overlaps(box))
+  }
+}
+
+test "no label covers another or the traced remora, in a small window or while riding along" {
+  set_time_limit(8m)
+  (width, height, is_riding_along) = each((800, 390, false), (1280, 800, true))
+  tab = open_lagoon()
+  tab.resize(width, height)
+  for key in ["l", "t", "n"] { tab.press(key) }
+  if is_riding_along { tab.click("Ride along") }
+  expect tab.texts(css(".passenger h2")) == ["Fig"]
+
+  var twin = lagoon_after(0s), camera = Camera { window: vec2(F32(width), F32(height)) }
+  twin.drop_lure(Vec2.zero())
+  for _ in 0..15 {
+    wait(2s)
+    for _ in 0..20 {
+      twin.run(6)
+      if is_riding_along { camera.follow(twin.remoras[4].at, 0.1) }
+    }
+
+    tab.press("p")
+    expect tab.count(css(".tags p")) >= 11
+    expect_clear_labels(tab, camera, twin.remoras[4].at)
+    tab.press("p")
+  }
+
+  // Tracing and riding along have left the lagoon as it would have been.
+  expect tab.texts(css(".tally")) == [wording.tally(twin)]
+  expect tab.texts(css(".interchange")) == ["{twin.lures[0].changes} changes"]
+
+  // The labels make room for one that grows, and then they keep still.
+  tab.press("p")
+  tab.press("h")
+  expect_clear_labels(tab, camera, twin.remoras[4].at)
+  wait(4s)
+  at_rest = tab.bounding_boxes(css(".tags p"))
+  wait(100ms)
+  expect tab.bounding_boxes(css(".tags p")) == at_rest
 }

@@ -1,0 +1,100 @@
+// Finds each label a place where it covers nothing that matters. Lengths are in tenths of a pixel,
+// and are whole numbers so that this can be proved.
+
+// A label that's stuck behind another only hops past it if that gets it this much nearer home, so
+// it doesn't flit between two places that are about as good.
+const worth_a_hop = 400
+
+pub data Area { left: Int, top: Int, width: Int, height: Int }
+
+pub data Shift { x: Int, y: Int }
+
+pub const at_home = Shift { x: 0, y: 0 }
+
+// `home` is where a label would be if it were alone, and `shift` is how far from home it last was.
+pub data Label { home: Area, shift: Shift }
+
+pub fn Area.shifted(self, shift: Shift) -> Area {
+  Area { ..self, left: @left + shift.x, top: @top + shift.y }
+}
+
+fn Area.is_clear_of(self, other: Area) -> Bool {
+  @left + @width <= other.left
+    or other.left + other.width <= @left
+    or @top + @height <= other.top
+    or other.top + other.height <= @top
+}
+
+fn Shift.distance_to(self, other: Shift) -> Int {
+  F64(squared_distance(self, other)).sqrt().to_int() else panic("a square is never negative")
+}
+
+fn squared_distance(a: Shift, b: Shift) -> Int {
+  (a.x - b.x) * (a.x - b.x) + (a.y - b.y) * (a.y - b.y)
+}
+
+fn Shift.toward(self, goal: Shift, most: Size) -> Shift {
+  distance = @distance_to(goal)
+  if distance <= most { return goal }
+  Shift { x: @x + (goal.x - @x) * most / distance, y: @y + (goal.y - @y) * most / distance }
+}
+
+// Gives each label its new shift. An earlier label pushes a later one aside, and a label that has
+// been pushed drifts back toward home by as much as `glide`.
+pub fn arrange(labels: [Label], keep_clear: [Area], glide: Size) -> List<Shift> {
+  var shifts = List<Shift>(), taken = List<Area>()
+  taken.extend(keep_clear)
+  for k, label in labels {
+    var shift = nearest_clear(label.home, label.shift.toward(at_home, glide), taken)
+    if shift.distance_to(at_home) > worth_a_hop {
+      // A hop keeps clear of the later labels too, or they'd have to hop in their turn.
+      var others = labels[k + 1..].map(other => other.home.shifted(other.shift))
+      others.extend(taken)
+      hop = nearest_clear(label.home, at_home, others)
+      if hop.distance_to(at_home) + worth_a_hop < shift.distance_to(at_home) { shift = hop }
+    }
+
+    shifts.push(shift)
+    taken.push(label.home.shifted(shift))
+  }
+
+  shifts
+}
+
+// A label is drawn sliding to its place, by no more than `most` in a frame, so that a hop doesn't
+// flicker. It may cross another on the way, but it skips whatever has to be kept clear.
+pub fn slide(home: Area, from: Shift, to: Shift, most: Size, keep_clear: [Area]) -> Shift {
+  next = from.toward(to, most)
+  if is_clear(home.shifted(next), keep_clear) { next } else { to }
+}
+
+// The shift nearest to `wanted` that clears everything. In each direction, that's either as wanted
+// or just touches something.
+fn nearest_clear(home: Area, wanted: Shift, taken: [Area]) -> Shift {
+  if is_clear(home.shifted(wanted), taken) { return wanted }
+
+  var xs: List<Int> = [wanted.x], ys: List<Int> = [wanted.y]
+  var best = wanted
+  for other in taken {
+    below = other.top + other.height - home.top
+    xs.extend([other.left - home.width - home.left, other.left + other.width - home.left])
+    ys.extend([other.top - home.height - home.top, below])
+
+    // There's always room below them all.
+    best.y = max(best.y, below)
+  }
+
+  for x in xs {
+    for y in ys {
+      shift = Shift { x, y }
+      if squared_distance(shift, wanted) < squared_distance(best, wanted)
+          and is_clear(home.shifted(shift), taken) {
+        best = shift
+      }
+    }
+  }
+
+  best
+}
+
+fn is_clear(area: Area, taken: [Area]) -> Bool { taken.all(other => area.is_clear_of(other)) }

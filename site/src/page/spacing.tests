@@ -1,0 +1,87 @@
+import shading { Vec2, vec2 }
+import ../life/lagoon { Lagoon }
+import ./camera { Camera }
+
+fn label_at(left: Int, top: Int, shift: Shift = at_home) -> Label {
+  Label { home: Area { left, top, width: 700, height: 200 }, shift }
+}
+
+test "a label stays at home if it can, and otherwise gives way by as little as it has to" {
+  expect arrange([], [], 10).is_empty()
+  expect arrange([label_at(0, 0), label_at(700, 0), label_at(0, 200)], [], 10)
+    == List.filled(3, at_home)
+  expect arrange([label_at(0, 0), label_at(100, -150)], [], 10) == [at_home, Shift { x: 0, y: -50 }]
+  expect arrange([label_at(0, 0), label_at(670, 20)], [], 10) == [at_home, Shift { x: 30, y: 0 }]
+
+  remora = Area { left: 200, top: -100, width: 300, height: 300 }
+  expect arrange([label_at(0, 0)], [remora], 10) == [Shift { x: 0, y: 200 }]
+}
+
+test "a label drifts home once the way is clear, and only hops past another for a real gain" {
+  expect arrange([label_at(0, 0, Shift { x: 0, y: 300 })], [], 10) == [Shift { x: 0, y: 290 }]
+
+  // The second was below the first, and its home has moved above.
+  expect arrange([label_at(0, 0), label_at(0, -150, Shift { x: 0, y: 350 })], [], 10)[1].y == 350
+  expect arrange([label_at(0, 0), label_at(0, -210, Shift { x: 0, y: 410 })], [], 10)[1] == at_home
+}
+
+test "a hop is drawn as a slide, but never across the remora" {
+  (home, below) = (label_at(0, 0).home, Shift { x: 0, y: 600 })
+  expect slide(home, below, at_home, 70, []) == Shift { x: 0, y: 530 }
+  expect slide(home, below, at_home, 70, [Area { left: 0, top: 300, width: 300, height: 300 }])
+    == at_home
+}
+
+fn placed(labels: [Label], shifts: [Shift]) -> List<Label> {
+  List.filled_by(labels.size, k => Label { ..labels[k], shift: shifts[k] })
+}
+
+test "any pile of labels comes to rest while the lagoon is paused" (homes: [(i8, i8); 8]) {
+  var labels = homes.map(((x, y)) => label_at(Int(x) * 8, Int(y) * 4))
+  for _ in 0..300 { labels = placed(labels, arrange(labels, [], 10)) }
+  expect placed(labels, arrange(labels, [], 10)) == labels
+}
+
+fn home_under(camera: Camera, at: Vec2, width: Int) -> Area {
+  tenths = camera.pixel_of(at) * 10
+  (x, y) = (tenths.x.to_int() else panic("NaN"), tenths.y.to_int() else panic("NaN"))
+  Area { left: x - width / 2, top: y, width, height: 230 }
+}
+
+test "in a small window, the labels of hosts that crowd round a lure keep near, and don't shake" {
+  set_time_limit(2m)
+  camera = Camera { window: vec2(800, 390) }
+  var lagoon = Lagoon.opening()
+  lagoon.drop_lure(Vec2.zero())
+  var shifts = List.filled(11, at_home), steps = copy shifts, last_turns = List.filled(11, -99)
+  var shakes = 0, hops = 0, strayed = 0
+  for frame in 0..3600 {
+    lagoon.step()
+    labels = List.filled_by(11, id => {
+      host = lagoon.hosts[id]
+      Label {
+        home: home_under(camera, host.body.at, if host.is_fed_up() { 1500 } else { 650 }),
+        shift: shifts[id],
+      }
+    })
+
+    for id, shift in arrange(labels, [home_under(camera, lagoon.remoras[4].at, 230)], 10) {
+      step = Shift { x: shift.x - shifts[id].x, y: shift.y - shifts[id].y }
+      is_hop = step.distance_to(at_home) > 100
+      if is_hop { hops += 1 }
+
+      // A shake is a hop or a turn of a pixel or so, within a sixth of a second of the last.
+      if is_hop or step.x * steps[id].x + step.y * steps[id].y < -50 {
+        if frame - last_turns[id] <= 10 { shakes += 1 }
+        last_turns[id] = frame
+      }
+
+      strayed += shift.distance_to(at_home)
+      (shifts[id], steps[id]) = (shift, if is_hop { at_home } else { step })
+    }
+  }
+
+
+  // That's over a minute, for all eleven labels together. On average they're within ten pixels.
+  expect shakes <= 8 and hops <= 110 and strayed / (3600 * 11) < 100
+}
