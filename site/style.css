@@ -104,6 +104,8 @@ canvas { position: fixed; inset: 0; width: 100%; height: 100%; touch-action: non
 @media (max-width: 700px) and (orientation: landscape) {
   .masthead { max-width: 50vw; }
   .passenger { max-width: calc(50vw - var(--edge) - 24px); padding-inline: 0.6rem; }
+  .trip { font-size: 0.8rem; }
+  .trip button { padding-inline: 0.4rem; }
 }
 @media (max-width: 340px) {
   .toolbar button { padding: 0 0.4rem; }

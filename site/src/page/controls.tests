@@ -110,6 +110,7 @@ fn expect_panels_to_fit(tab: BrowserTab) {
     (right, bottom) = (F64(width), F64(height))
     boxes = tab.bounding_boxes(css(".glass"))
     expect boxes.size == 3 and not tab.overflows_horizontally(css(".passenger"))
+    expect tab.count(css(".trip")) == 0 or not tab.overflows_horizontally(css(".trip"))
     for k, box in boxes {
       expect box.x >= 0 and box.y >= 0
       expect box.x + box.width <= right and box.y + box.height <= bottom
