@@ -44,6 +44,8 @@ pub type Lagoon {
   claim every method except [run] {
     every host: Int { has_cause_to_scrape(old self, self, host) }
   }
+  // Only the viewer begins a trip, and nothing else changes where it's bound or restarts its clock.
+  claim every method except [send] { @trip is none or @trip == old @trip }
 
 spec fn is_wanted(lagoon: Lagoon, host: Int) -> Bool {
   any passenger in lagoon.manifest.passengers {
@@ -124,6 +126,17 @@ pub fn Lagoon.step(edit self) {
 
   // A remora looks around after it has moved, so a leap gets no stride before it's charged for one.
   claim before Lagoon.look_around(_, id) { last Lagoon.move_remora(_, id) returned _ }
+
+  claim before Lagoon.look_for_destination(_, id) { last Lagoon.move_remora(_, id) returned _ }
+
+  // On a trip, a remora only chooses for itself in open water, or on a host that's off to a ledge.
+  claim before Lagoon.look_around(lagoon, id) {
+    if old @trip is some(trip)
+        and trip.remora == id
+        and lagoon.manifest.passengers.get(id)?.hold is some(:riding(spot)) {
+      lagoon.hosts.get(spot.host)?.errand is some(:seeking_ledge(_) | :scraping(_, _))
+    }
+  }
 
   @tick += 1
   @age_lures()
@@ -395,12 +408,41 @@ pub fn Lagoon.is_sitting_tight(self, id: Size) -> Bool {
 
 // A sent remora looks in every tick, settled in or not, and takes the nearest spot that glows.
 fn Lagoon.look_for_destination(edit self, id: Size) {
+  // It only leaps for its destination, at a spot that glows, and by its own sighting of that spot.
+  claim before Manifest.leap(_, leaper, spot, sighting) {
+    leaper == id
+      and old @trip is some(trip)
+      and trip.remora == id
+      and trip.host == spot.host
+      and (old @manifest.passengers).get(id) is some(own)
+      and lookout.could_leap(old self, id, spot, own.energy)
+      and (old @remoras).get(id) is some(seeker)
+      and (old @hosts).get(spot.host) is some(target)
+      and sighting == seeker.sight_of(target, spot)
+  }
+
+  // A spot that glows is never refused.
+  claim every Manifest.leap returned went { went }
+
+  // For any other remora, this changes nothing.
+  claim if (old @trip)?.remora != id { identical(self, old self) }
+
   host = @destination_of(id) else return
   spots = lookout.catchable_spots_on(self, id, host, @manifest.passengers[id].energy)
   if spots.first() is some(spot) { _ = @leap_for(id, spot) }
 }
 
 fn Lagoon.end_trip_if_over(edit self) {
+  // A trip ends just when the remora is aboard, or has had a minute and isn't sprinting.
+  claim if old @trip is some(trip) {
+    (old @manifest.passengers).get(trip.remora) is some(own)
+      and (@trip is none)
+        == (own.rides(trip.host)
+          or (old @tick - trip.began >= 3600 and own.hold is not :chasing(_)))
+  } else {
+    identical(self, old self)
+  }
+
   trip = @trip else return
   if @host_of(trip.remora) == trip.host {
     @journeys[trip.remora].reach(trip.host, @tick - trip.began)

@@ -56,20 +56,44 @@ fn rating_to_beat(lagoon: Lagoon, id: Size) -> F32 {
 
 // The spots that a remora could leap for now, better ride or not. Those are the ones that glow.
 pub fn catchable_spots(lagoon: Lagoon, id: Size) -> List<Spot> {
+  claim every spot in result {
+    lagoon.manifest.passengers.get(id) is some(own) and could_leap(lagoon, id, spot, own.energy)
+  }
+
   energy = lagoon.manifest.passengers[id].energy
   var found = List<Spot>()
-  for host in 0..lagoon.hosts.size { found.append(catchable_spots_on(lagoon, id, host, energy)) }
+  for host in 0..lagoon.hosts.size {
+    invariant every spot in found { could_leap(lagoon, id, spot, energy) }
+
+    found.append(catchable_spots_on(lagoon, id, host, energy))
+  }
+
   found
 }
 
 // The spots on one host that a remora could leap for now, if it had this much energy. The nearest
 // comes first.
 pub fn catchable_spots_on(lagoon: Lagoon, id: Size, host: Size, energy: Energy) -> List<Spot> {
+  claim every spot in result { spot.host == host and could_leap(lagoon, id, spot, energy) }
+
   (seeker, target) = (lagoon.remoras[id], lagoon.hosts[host])
   if seeker.is_dazed() or lagoon.is_sprinting(id) { return [] }
   if not seeker.would_board(host, target) or lagoon.host_of(id) == host { return [] }
   free_spots(lagoon, host, seeker.at)
     .filter(spot => sprint.forecast(seeker.sight_of(target, spot), energy) is not none)
+}
+
+// The manifest would let the leap go ahead, and the remora is fit and willing to make it.
+pub spec fn could_leap(lagoon: Lagoon, id: Int, spot: Spot, energy: Int) -> Bool {
+  lagoon.remoras.get(id) is some(seeker)
+    and lagoon.hosts.get(spot.host) is some(host)
+    and lagoon.manifest.passengers.get(id) is some(own)
+    and lagoon.manifest.is_free(spot)
+    and sprint.can_catch(seeker.sight_of(host, spot), energy)
+    and may_leap_for(lagoon, id, spot)
+    and not own.rides(spot.host)
+    and own.hold is not :chasing(_)
+    and not (seeker.thought is :dazed and seeker.pause > 0)
 }
 
 // How a trip stands.
@@ -107,7 +131,7 @@ pub fn meeting_place(lagoon: Lagoon, id: Size) -> Vec2? {
 
 // The nearest comes first.
 fn free_spots(lagoon: Lagoon, host: Size, from: Vec2) -> List<Spot> {
-  claim every spot in result { spot.host == host }
+  claim every spot in result { spot.host == host and lagoon.manifest.is_free(spot) }
 
   var found = List<(F32, Spot)>()
   for place in 0..lagoon.hosts[host].capacity() {

@@ -25,6 +25,11 @@ fn Area.is_clear_of(self, other: Area) -> Bool {
     or other.top + other.height <= @top
 }
 
+spec fn overlap(a: Area, b: Area) -> Bool {
+  max(a.left, b.left) < min(a.left + a.width, b.left + b.width)
+    and max(a.top, b.top) < min(a.top + a.height, b.top + b.height)
+}
+
 fn Shift.distance_to(self, other: Shift) -> Int {
   F64(squared_distance(self, other)).sqrt().to_int() else panic("a square is never negative")
 }
@@ -42,6 +47,14 @@ fn Shift.toward(self, goal: Shift, most: Size) -> Shift {
 // Gives each label its new shift. An earlier label pushes a later one aside, and a label that has
 // been pushed drifts back toward home by as much as `glide`.
 pub fn arrange(labels: [Label], keep_clear: [Area], glide: Size) -> List<Shift> {
+  claim result.size == labels.size
+  claim every k, shift in result {
+    (every area in keep_clear { not overlap(labels[k].home.shifted(shift), area) })
+      and every j in 0..k {
+        not overlap(labels[k].home.shifted(shift), labels[j].home.shifted(result[j]))
+      }
+  }
+
   var shifts = List<Shift>(), taken = List<Area>()
   taken.extend(keep_clear)
   for k, label in labels {
@@ -64,6 +77,8 @@ pub fn arrange(labels: [Label], keep_clear: [Area], glide: Size) -> List<Shift> 
 // A label is drawn sliding to its place, by no more than `most` in a frame, so that a hop doesn't
 // flicker. It may cross another on the way, but it skips whatever has to be kept clear.
 pub fn slide(home: Area, from: Shift, to: Shift, most: Size, keep_clear: [Area]) -> Shift {
+  claim result == to or every area in keep_clear { not overlap(home.shifted(result), area) }
+
   next = from.toward(to, most)
   if is_clear(home.shifted(next), keep_clear) { next } else { to }
 }
@@ -71,11 +86,15 @@ pub fn slide(home: Area, from: Shift, to: Shift, most: Size, keep_clear: [Area])
 // The shift nearest to `wanted` that clears everything. In each direction, that's either as wanted
 // or just touches something.
 fn nearest_clear(home: Area, wanted: Shift, taken: [Area]) -> Shift {
+  claim every area in taken { not overlap(home.shifted(result), area) }
+
   if is_clear(home.shifted(wanted), taken) { return wanted }
 
   var xs: List<Int> = [wanted.x], ys: List<Int> = [wanted.y]
   var best = wanted
-  for other in taken {
+  for k, other in taken {
+    invariant every area in taken[..k] { area.top + area.height <= home.top + best.y }
+
     below = other.top + other.height - home.top
     xs.extend([other.left - home.width - home.left, other.left + other.width - home.left])
     ys.extend([other.top - home.height - home.top, below])
@@ -85,7 +104,11 @@ fn nearest_clear(home: Area, wanted: Shift, taken: [Area]) -> Shift {
   }
 
   for x in xs {
+    invariant every area in taken { not overlap(home.shifted(best), area) }
+
     for y in ys {
+      invariant every area in taken { not overlap(home.shifted(best), area) }
+
       shift = Shift { x, y }
       if squared_distance(shift, wanted) < squared_distance(best, wanted)
           and is_clear(home.shifted(shift), taken) {

@@ -81,7 +81,6 @@ test "in a small window, the labels of hosts that crowd round a lure keep near, 
     }
   }
 
-
   // That's over a minute, for all eleven labels together. On average they're within ten pixels.
   expect shakes <= 8 and hops <= 110 and strayed / (3600 * 11) < 100
 }

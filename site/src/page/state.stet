@@ -71,6 +71,10 @@ pub fn lift_newest_lure() {
 }
 
 pub fn trace(id: Size?) {
+  // Tracing changes nothing in the lagoon, except that it ends the last remora's trip.
+  claim if old @lagoon.trip is none or id == old @traced { identical(@lagoon, old @lagoon) }
+  claim if id != old @traced { @lagoon.trip is none }
+
   if id != @traced { @lagoon.cancel_trip() }
   @traced = id
   if id is none { @is_riding_along = false } else { @has_traced = true }
