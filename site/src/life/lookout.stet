@@ -135,6 +135,8 @@ fn free_spots(lagoon: Lagoon, host: Size, from: Vec2) -> List<Spot> {
 
   var found = List<(F32, Spot)>()
   for place in 0..lagoon.hosts[host].capacity() {
+    invariant every entry in found { entry.1.host == host and lagoon.manifest.is_free(entry.1) }
+
     spot = Spot { host, place }
     distance = (remora.place_of(lagoon.hosts[host], spot) - from).length()
     if distance < remora.sight and lagoon.manifest.is_free(spot) { found.push((distance, spot)) }
