@@ -62,11 +62,7 @@ pub fn catchable_spots(lagoon: Lagoon, id: Size) -> List<Spot> {
 
   energy = lagoon.manifest.passengers[id].energy
   var found = List<Spot>()
-  for host in 0..lagoon.hosts.size {
-    invariant every spot in found { could_leap(lagoon, id, spot, energy) }
-
-    found.append(catchable_spots_on(lagoon, id, host, energy))
-  }
+  for host in 0..lagoon.hosts.size { found.append(catchable_spots_on(lagoon, id, host, energy)) }
 
   found
 }

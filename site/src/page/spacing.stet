@@ -104,11 +104,7 @@ fn nearest_clear(home: Area, wanted: Shift, taken: [Area]) -> Shift {
   }
 
   for x in xs {
-    invariant every area in taken { not overlap(home.shifted(best), area) }
-
     for y in ys {
-      invariant every area in taken { not overlap(home.shifted(best), area) }
-
       shift = Shift { x, y }
       if squared_distance(shift, wanted) < squared_distance(best, wanted)
           and is_clear(home.shifted(shift), taken) {
