@@ -3,7 +3,8 @@
 A blue lagoon seen from above, drawn in the browser by WebGPU. Thirty-six remoras hitch rides on turtles, manta rays, reef sharks and a whale shark, and live on their scraps. Each judges its ride by its recent meals and by the crowd, and sprints for a better host when one passes close enough. A well fed remora is gold, and a hungry one is silver. Riders slow a host down, and one that has carried too many for too long goes to a ledge and scrapes them off. A day lasts five minutes, and at night the wakes and the corals glow.
 
 - **Tap the water** to drop a lure. Hosts come to circle it in lanes, and it counts the remoras that change inside its dashed ring. Drag it to lead them about, or tap it to lift it out. A lure lasts a minute, and you can have three: a fourth replaces the oldest. **Shift with an arrow key** tows the newest lure a meter, and repeats while held. **X** lifts the newest out, one for each press.
-- **Tap a remora** to see its last two minutes as a bright thread. Its card tells what it's thinking, how far it could sprint and whom it has ridden, and the camera can ride along.
+- **Tap a remora** to see its last two minutes as a bright thread. Its card tells what it's thinking, how far it could sprint and whom it has ridden, and the camera can ride along. A faint ring shows its sprint range, and the spots that it could leap for glow green.
+- **Drag from the traced remora to a host** to send it there, and use lures to make the connection within a minute. **G**, or a button on the card, sends it to the host whose label is pinned.
 - **Hold a finger on a host** for half a second to pin a label with its kind, errand and riders, which a mouse shows by pointing. **H** pins it to the next host, and after the last to none. Escape or the next tap unpins it, as well as doing what it usually does.
 - **Drag, scroll or pinch** to look around. The toolbar names the hosts, pauses and fast-forwards, and `?` lists the keys.
 
@@ -52,6 +53,11 @@ Who rides where, and how much energy each remora has, are kept in whole numbers 
 - **A remora only leaves a host by a leap, or by being scraped off.** A host only knocks off its own riders, and only while it's scraping. That it's at a ledge by then is only tested.
 - **No host begins to scrape unless a remora is riding it or sprinting for it** when that tick begins. A host that's on its way to a ledge goes on while there's one, and otherwise roams with no itch from its next move. That one which has begun to scrape finishes is only tested.
 - **A remora never leaps for a host that's off to a ledge, or for the one that it shuns.** It starts to shun a host when that one scrapes it off. That this lasts until it has ridden another is only tested.
+- **No spot glows that the remora couldn't leap for.** Each spot in the list that's drawn is free, on another host that's neither shunned nor off to a ledge, and a catch on the energy that the remora has, and the remora is neither dazed nor sprinting. That each is within six meters, that no such spot is left out, and where the glow is drawn are only tested.
+- **A sent remora leaps by the same forecast as any other. On a trip, it never leaps from a host that isn't off to a ledge, except for a spot that glows on its destination.** That it takes its first chance, and the nearest spot, is only tested.
+- **Only sending begins a trip, changes its destination or restarts its clock.** The check that ends one does so just when the remora is aboard its destination, or has had 60 seconds and isn't sprinting. That it's made in every tick, and what the journey then says, are only tested.
+- **With no trip under way, tracing a remora changes nothing in the lagoon.** Tracing another, or none, ends a trip. That the lagoon otherwise runs as it did before there were trips is only tested, against figures that were taken then.
+- **The places that labels are given don't overlap each other, or the square that's kept clear.** That this square is round the traced remora, that labels are measured and drawn as they're placed, and that they keep near their hosts and don't shake, are only tested.
 - **There are never more than three lures.**
 - **When a remora lands from another host, each lure within 12 meters counts one change, and no other lure does.** That the ring is drawn at that distance, that the remora really left a host, and that nothing else changes a count are only tested.
 - **Pinning or unpinning a label changes nothing in the lagoon.** That H and a held finger do nothing besides is only tested.
@@ -67,6 +73,8 @@ The animals move and judge in floating point. life/watcher.tests checks each tic
 - that each rider slows its host on every kind of errand, and that an overloaded host gets to the nearest ledge and leaves it with nobody aboard;
 - that a lure lasts a minute, and in the middle at least doubles the changes;
 - that a lured host of any kind keeps inside the ring and feeds, if the lure is at most two fifths of the way to the reef. Further out the reef can block a lane, and a shark, a ray or the whale shark may then spend much of its time outside;
+- that the card says what's holding a trip up, and that with a lure in the middle at least three quarters of the remoras reach Olive from the opening. Today all 35 do, and 12 with no lure;
+- that a drag from the traced remora sends it and doesn't pan, and that a pinch sends nobody;
 - that a tap picks what's under it, that a pinch or a right click leaves the lures alone, that a held finger pins a label and no other gesture does, that the keys work wherever the focus is, and that the panels fit a phone either way up;
 - what the page shows. Tests open it on a software GPU, run a twin of its lagoon, and look for each kind of thing where the twin says that it is. They also read its labels and its card. It hasn't been timed on a real GPU, or touched on a real phone.
 
@@ -78,6 +86,13 @@ The animals move and judge in floating point. life/watcher.tests checks each tic
 - A lure's ring shows once its scent has spread that far, in under two seconds, and fades with the last of the bait. It counts all the while.
 - To a finger, as to the mouse, a host is a circle round its middle, which leaves out the tips of its snout and tail. A rider that sticks out past the circle stands for its host. A long press anywhere else is still a tap.
 - H goes on from whichever host is pinned, and doesn't move the camera to it. The mouse can show a second host's details meanwhile.
+- A drag that sends a remora ends on a host by that same circle, and the host is ringed before it's let go. "A lure comes first" means that any press which would tow a lure still does. If another remora is traced in the middle of the drag, it sends nobody.
+- A remora that lands on the way can leap again in the next tick, and not in that one. One that's sent to the host that it's already sprinting for has reached it when it lands.
+- "Ready" is about this instant. The hosts move before the remora's turn in the next tick, so about one time in 200 the chance has gone by then.
+- The seconds left are rounded up, and stay at 0 during a last sprint. A dashed line leads to the destination's ring, which may be out of sight.
+- The card has no button to send a remora to the host that it's riding. In a small window, a trip takes the place of the card's thought, and that button takes the place of its totals.
+- The hint about sending shows whenever a remora is traced, ahead of the one about lures, until one has been sent.
+- Labels push one another aside: a lure's first, then the pinned one, then the other hosts'. One that's stuck behind another slides past it once that gains 40 pixels. It may cross another label in that moment, but not the traced remora, and never in a pause. Labels can still go under the panels.
 - Food never runs out, and the sardines, plankton and seagrass that are drawn only mark where hosts feed.
 - The lagoon starts the same way at each visit, and goes its own way from the first lure.
 
@@ -92,4 +107,4 @@ It's all in site/src, and app.stet is the page.
 | look/ | The shaders, which cut every shape out of a quad. Start with scene.stet |
 | page/ | The camera, the pointer, and the panels and labels over the water |
 
-The page uses Stet's look, icons, gestures, shortcuts, tooltips and dialog. It leaves extra/zoomable, which scales a finished picture, since the lagoon is drawn afresh at each zoom and its camera has to follow a fish. It also leaves the tooltips' hover cards for the labels on the water, since those need an element to point at, and an animal is only pixels.
+The page uses Stet's look, icons, gestures, shortcuts, tooltips and dialog. It leaves extra/zoomable, which scales a finished picture, since the lagoon is drawn afresh at each zoom and its camera has to follow a fish. It also leaves the tooltips' hover cards for the labels on the water, since those need an element to point at, and an animal is only pixels. Nor are they floating panels, which keep inside the window but not clear of each other.
