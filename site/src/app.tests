@@ -336,9 +336,9 @@ test "a destination is ringed by day and by night, for as long as the trip lasts
   press_times(tab, "h", 11)
   tab.press("g")
   draw(tab)
-  olive = twin.hosts[10].body.at
-  expect count_around(tab, olive, 2.16, is_lime) >= 36
+  ring = List.filled_by(8, k => twin.hosts[10].body.at + direction(F32(k) * 0.785) * 2.16)
+  expect ring.all(place => is_lime(color_at(tab, place)))
   tab.click("Cancel")
   draw(tab)
-  expect count_around(tab, olive, 2.16, is_lime) <= 2
+  expect not ring.any(place => is_lime(color_at(tab, place)))
 }
