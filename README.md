@@ -23,7 +23,7 @@ To run it:
 - **The keys that tow and lift a lure leave the camera still,** and do nothing if there's no lure. A towed lure stops short of the reef, as a dragged one does.
 - **Looking at a host changes nothing in the lagoon.** One label is pinned at most, and it follows its host. A held finger pins the topmost host that was under it when it came down, even on a rider, and lifting it then drops no lure and traces nobody. A drag, a pinch or a press on a lure pins nothing.
 - **The reef can turn a lured host off its lane.**
-- **Labels keep clear of the traced remora and of each other,** without jitter.
+- **Labels keep clear of the traced remora and of each other,** without jitter. One that's sliding past another may cross it for a moment.
 
 ### What the traced remora can catch
 
@@ -34,10 +34,13 @@ A faint ring round it shows the card's sprint range. A spot glows when the remor
 - **Sending.** A drag from the traced remora sends it to the topmost host where it's let go. The drag may start within a fingertip of it, even among neighbors, but a lure comes first. It draws a line and doesn't pan, and letting go on water, or pinching, sends nobody. G or the card's button sends it to the host whose label is pinned. Sending it to the host that it's riding does nothing. All this works while paused.
 - **A sent remora leaps in the first tick in which it could leap for a spot on its destination,** and takes the nearest. It ignores meals and crowding, and doesn't wait to settle in.
 - **Until then it stays aboard,** however good a ride passes. In open water, or on a host that's off to a ledge, it otherwise chooses as any remora does, and the trip goes on. So it does after a miss or a scraping, and a sprint under way always carries on.
+- **A sent remora eats first** while it's riding and has less than its full 6.0 m sprint, as judged just before each bite, and its Meals gauge says "eats first". It takes 1,000 scraps from each bite of its host and the other riders split the rest evenly, rounded down, unless an even share would be 1,000 or more anyway.
+- **Each rider remembers its own helping as its meal.** What it has no room for sinks, and isn't passed on.
 - **Landing on the destination ends the trip,** and counts as any landing does. The journey says "Reached Olive in 18 s", rounded down, in place of "Boarded".
 - **After 60 seconds of lagoon time it gives up,** and the journey says so. If it's sprinting then, the trip lasts until that sprint ends.
 - **Cancel ends a trip with no line,** and so does tracing another remora, or none. Sending again replaces it, with a fresh minute. After a trip the remora chooses for itself again.
 - **The destination is marked on the water.** The card says "Bound for Olive", the seconds left, and the first of these that's true: "Sprinting", "Dazed", "Shuns Olive", "Olive is off to a ledge", "Olive is full" (counting spots that others are sprinting for), "Ready" (a spot on her glows), "Too tired" (one would at full energy), and "Out of reach".
+- **"Ready" is about this instant.** The hosts move before the remora's turn in the next tick, so about one time in 200 the chance has gone by then.
 - **Until a remora is sent, none of this changes how the lagoon runs.**
 
 ## The rules that it keeps
@@ -88,11 +91,11 @@ The animals move and judge in floating point. life/watcher.tests checks each tic
 - H goes on from whichever host is pinned, and doesn't move the camera to it. The mouse can show a second host's details meanwhile.
 - A drag that sends a remora ends on a host by that same circle, and the host is ringed before it's let go. "A lure comes first" means that any press which would tow a lure still does. If another remora is traced in the middle of the drag, it sends nobody.
 - A remora that lands on the way can leap again in the next tick, and not in that one. One that's sent to the host that it's already sprinting for has reached it when it lands.
-- "Ready" is about this instant. The hosts move before the remora's turn in the next tick, so about one time in 200 the chance has gone by then.
+- A turtle, a shark or a ray can drop fewer than 1,000 scraps. Riders never get more than was dropped, so a remora that eats first then takes the whole bite. The others get nothing, and no crumbs stream to them.
 - The seconds left are rounded up, and stay at 0 during a last sprint. A dashed line leads to the destination's ring, which may be out of sight.
 - The card has no button to send a remora to the host that it's riding. In a small window, a trip takes the place of the card's thought, and that button takes the place of its totals.
 - The hint about sending shows whenever a remora is traced, ahead of the one about lures, until one has been sent.
-- Labels push one another aside: a lure's first, then the pinned one, then the other hosts'. One that's stuck behind another slides past it once that gains 40 pixels. It may cross another label in that moment, but not the traced remora, and never in a pause. Labels can still go under the panels.
+- Labels push one another aside: a lure's first, then the pinned one, then the other hosts'. One that's stuck behind another slides past it once that gains 40 pixels. It never crosses the traced remora, nor another label in a pause. Labels can still go under the panels.
 - Food never runs out, and the sardines, plankton and seagrass that are drawn only mark where hosts feed.
 - The lagoon starts the same way at each visit, and goes its own way from the first lure.
 
