@@ -219,7 +219,7 @@ fn Lagoon.move_host(edit self, id: Size) {
     Manifest.share_scraps(host: id, dropped: scraps) called
   }
 
-  claim before Manifest.share_scraps(_, host, scraps) {
+  claim before Manifest.share_scraps(_, host, scraps, _) {
     host == id and last Host.step returned some(:dropped(scraps))
   }
 
@@ -272,9 +272,9 @@ fn Lagoon.nudge_for(self, id: Size) -> Vec2 {
 }
 
 fn Lagoon.feed_riders(edit self, host: Size, scraps: Size) {
-  share = @manifest.share_scraps(host, scraps)
-  riders = @remoras_on(host)
-  for id in riders { @remoras[id].eat(share) }
+  helpings = @manifest.share_scraps(host, scraps, none)
+  riders = @remoras_on(host).filter(id => helpings[id] > 0)
+  for id in riders { @remoras[id].eat(helpings[id]) }
   @report(:bite(host, riders), @hosts[host].body.mouth())
 }
 

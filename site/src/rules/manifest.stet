@@ -9,6 +9,9 @@ const upkeep = 1
 const foraged_per_tick = 6
 const most_by_foraging = 5000
 
+// What a rider that eats first takes from a bite. It buys about a meter of sprint.
+const first_helping = 1000
+
 // `place` numbers the attachment spots on one host.
 pub data Spot { host: Int, place: Int }
 
@@ -189,39 +192,57 @@ pub spec fn total_energy(passengers: [Passenger]) -> Int {
   passengers.sum(passenger => passenger.energy)
 }
 
-// Splits the scraps that a host has dropped evenly among its riders, and returns each one's share.
-// Scraps are measured in the energy that they give. What's left over, or isn't wanted, sinks.
-pub fn Manifest.share_scraps(edit self, host: Int, dropped: Size) -> Size {
-  spec riders = old @rider_count(host)
-
-  claim result == if riders == 0 { 0 } else { dropped / riders }
-  claim @passengers.size == old @passengers.size
+// Shares out the scraps that a host has dropped, and returns each remora's helping, by its id. The
+// shares are even, unless `first` is one of its riders and would do better by eating first. Scraps
+// are measured in the energy that they give. What's left over, or isn't wanted, sinks.
+pub fn Manifest.share_scraps(edit self, host: Int, dropped: Size, first: Size?) -> List<Size> {
+  claim @passengers.size == old @passengers.size, result.size == @passengers.size
   claim every id, before in old @passengers {
-    @passengers[id].hold == before.hold
-      and @passengers[id].energy
-        == if before.rides(host) { min(before.energy + result, full_energy) } else { before.energy }
+    result[id] == helping_due(old self, id, host, dropped, first)
+      and @passengers[id].hold == before.hold
+      and @passengers[id].energy == min(before.energy + result[id], full_energy)
   }
 
   // However the shares are worked out, all the remoras together gain no more than was dropped.
   claim total_energy(@passengers) - total_energy(old @passengers) <= dropped
 
+  helpings = @helpings(host, dropped, first)
+  for id, helping in helpings {
+    @passengers[id].energy = min(@passengers[id].energy + helping, full_energy)
+  }
+
+  helpings
+}
+
+// README.md's rule for a bite, with its own figures.
+pub spec fn helping_due(manifest: Manifest, id: Int, host: Int, dropped: Int, first: Size?) -> Int {
+  riders = manifest.rider_count(host)
+  is_pushed = first is some(eater) and manifest.passengers.get(eater)?.rides(host) == true
+  if manifest.passengers.get(id)?.rides(host) != true {
+    0
+  } else if not is_pushed or dropped / riders >= 1000 {
+    dropped / riders
+  } else if first == id {
+    min(dropped, 1000)
+  } else {
+    max(dropped - 1000, 0) / (riders - 1)
+  }
+}
+
+fn Manifest.helpings(self, host: Int, dropped: Size, first: Size?) -> List<Size> {
   mouths = @rider_count(host)
-  if mouths == 0 { return 0 }
-  share = dropped / mouths
-  proof gain_is_at_most_the_shares(@passengers, host, share)
-  @passengers = @passengers.map(passenger => passenger.after_meal(host, share))
-  share
+  if first is some(id) and @passengers[id].rides(host) and dropped / mouths < first_helping {
+    taken = min(dropped, first_helping)
+    var helpings = @even_helpings(host, dropped - taken, mouths - 1)
+    helpings[id] = taken
+    return helpings
+  }
+
+  @even_helpings(host, dropped, mouths)
 }
 
-fn Passenger.after_meal(self, host: Int, share: Size) -> Passenger {
-  if not @rides(host) { return self }
-  Passenger { ..self, energy: min(@energy + share, full_energy) }
-}
-
-proof fn gain_is_at_most_the_shares(passengers: [Passenger], host: Int, share: Size) {
-  spec fed = passengers.map(passenger => passenger.after_meal(host, share))
-  spec riders = passengers.count(passenger => passenger.rides(host))
-  claim total_energy(fed) <= total_energy(passengers) + riders * share
-
-  if passengers.size > 0 { gain_is_at_most_the_shares(passengers[1..], host, share) }
+// Gives each of a host's riders what one of this many mouths would get.
+fn Manifest.even_helpings(self, host: Int, scraps: Size, mouths: Size) -> List<Size> {
+  share = if mouths == 0 { 0 } else { scraps / mouths }
+  @passengers.map(passenger => if passenger.rides(host) { share } else { 0 })
 }
