@@ -2,6 +2,7 @@
 import random { Rng }
 import shading { Vec2, direction, smoothstep }
 import ../rules/manifest { Manifest, Spot, total_energy }
+import ../rules/sprint
 import ./cast
 import ./clock
 import ./event { Event }
@@ -272,7 +273,7 @@ fn Lagoon.nudge_for(self, id: Size) -> Vec2 {
 }
 
 fn Lagoon.feed_riders(edit self, host: Size, scraps: Size) {
-  helpings = @manifest.share_scraps(host, scraps, none)
+  helpings = @manifest.share_scraps(host, scraps, @first_to_eat())
   riders = @remoras_on(host).filter(id => helpings[id] > 0)
   for id in riders { @remoras[id].eat(helpings[id]) }
   @report(:bite(host, riders), @hosts[host].body.mouth())
@@ -404,6 +405,13 @@ pub fn Lagoon.destination_of(self, id: Size) -> Size? {
 // On a trip, a remora only chooses for itself in open water, or on a host that's off to a ledge.
 pub fn Lagoon.is_sitting_tight(self, id: Size) -> Bool {
   @destination_of(id) is not none and @host_of(id) is some(host) and not @hosts[host].is_fed_up()
+}
+
+// A sent remora eats first while it's riding and has less than its full sprint.
+pub fn Lagoon.first_to_eat(self) -> Size? {
+  id = (try @trip).remora
+  is_tired = not sprint.has_full_sprint(@manifest.passengers[id].energy)
+  if is_tired and @host_of(id) is not none { id } else { none }
 }
 
 // A sent remora looks in every tick, settled in or not, and takes the nearest spot that glows.

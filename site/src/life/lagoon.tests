@@ -1,4 +1,3 @@
-import ../rules/sprint
 import ./watcher { watch }
 import ./species
 
@@ -454,6 +453,43 @@ pub fn set_sprinting(edit lagoon: Lagoon, id: Size, spot: manifest.Spot) {
 // Has a remora come aboard a second ago.
 pub fn unsettle(edit lagoon: Lagoon, id: Size) {
   (lagoon.remoras[id].thought, lagoon.remoras[id].pause) = (:settling, 360)
+}
+
+// ## A place at the table
+
+pub const fig = 4
+pub const kite = 4
+
+// Fig has this much energy, and shares a host with some others, who have the same.
+pub fn fig_riding(host: Size, others: Int, energy: sprint.Energy = 2300) -> Lagoon {
+  var lagoon = lone_rider(0)
+  lagoon.hosts[whale_shark].body.at = shading.vec2(-18, 0)
+  bring_past(edit lagoon, host, 0, 0)
+  lagoon.manifest = Manifest(lagoon.remoras.size, energy)
+  seat(edit lagoon, fig, manifest.Spot { host, place: 0 })
+  crowd(edit lagoon, host, others)
+  lagoon
+}
+
+// Has a host drop a bite, and returns what each of its riders gained. Fig's gain comes first.
+pub fn gains_from(edit lagoon: Lagoon, host: Size, scraps: Size) -> List<Int> {
+  before = copy lagoon.manifest.passengers
+  lagoon.feed_riders(host, scraps)
+  lagoon.remoras_on(host)
+    .sorted_by(id => id != fig)
+    .map(id => Int(lagoon.manifest.passengers[id].energy) - before[id].energy)
+}
+
+// Has a remora eat by itself, on a host that has no riders, and then go back to its spot.
+pub fn top_up(edit lagoon: Lagoon, id: Size, energy: sprint.Energy) {
+  spot = lagoon.manifest.passengers[id].hold.spot() else panic("it's riding")
+  seat(edit lagoon, id, manifest.Spot { host: 1, place: 0 })
+  _ = lagoon.manifest.share_scraps(1, energy - lagoon.manifest.passengers[id].energy, none)
+  seat(edit lagoon, id, spot)
+}
+
+pub fn scrape_off_everyone(edit lagoon: Lagoon, host: Size) {
+  for _ in lagoon.remoras_on(host) { lagoon.scrape_rider(host) }
 }
 
 // ## Before anyone is sent

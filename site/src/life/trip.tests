@@ -1,16 +1,16 @@
 import random
 import shading { Vec2, vec2 }
 import ../rules/manifest { Spot }
+import ../rules/sprint { Energy }
+import ./host { memory }
 import ./journey { Happening }
 import ./lagoon {
   Lagoon, backdate_trip, bring_past, choice_of, lone_rider, mark_time, meeting_olive, olive,
   olives_spot, honu, scraped_off_olive, send_roaming, strand, send_to_a_ledge, unsettle,
-  whale_shark,
+  whale_shark, crowd, fig, fig_riding, gains_from, kite, scrape_off_everyone, set_sprinting, top_up,
 }
 import ./lookout
 import ./watcher { Census, watch }
-
-const kite = 4
 
 fn story(lagoon: Lagoon) -> List<Happening> { lagoon.journeys[0].legs.map(leg => leg.happening) }
 
@@ -190,6 +190,8 @@ test "the rules hold through one trip after another, with and without lures" {
 
   expect seen.sum(census => census.arrivals) > 10 and seen.sum(census => census.detours) > 3
   expect seen.sum(census => census.trips_given_up) > 3
+  expect seen.sum(census => census.first_helpings) > 50
+  expect seen.sum(census => census.bites_taken_whole) > 3
 }
 
 fn arrivals_at_olive(has_lure: Bool) -> (Int, Int) {
@@ -212,4 +214,96 @@ test "with a lure in the middle, three quarters of the remoras reach Olive, and 
   set_time_limit(3m)
   ((lured, sent), (unaided, _)) = (arrivals_at_olive(true), arrivals_at_olive(false))
   expect lured * 4 >= sent * 3 and unaided * 4 < sent * 3 and sent > 30
+}
+
+// ## Eating first
+
+const mantilla = 5
+
+fn fig_bound_for_olive(host: Size, others: Int, energy: Energy = 2300) -> Lagoon {
+  var lagoon = fig_riding(host, others, energy: energy)
+  lagoon.send(fig, olive)
+  lagoon
+}
+
+// The scraps that a remora remembers, if it has had no time to forget any.
+fn meal_of(lagoon: Lagoon, id: Size) -> F32 { (lagoon.remoras[id].meals * memory).round() }
+
+test "a tired remora on a trip takes 1,000 from a bite, and each rider remembers its own helping" {
+  var lagoon = fig_bound_for_olive(kite, 3)
+  expect gains_from(edit lagoon, kite, 1900) == [1000, 300, 300, 300]
+  expect [fig, 0, 1, 2, 3].map(id => meal_of(lagoon, id)) == [1000, 300, 300, 300, 0]
+}
+
+test "what a rider has no room for sinks, and isn't passed on" {
+  var lagoon = fig_bound_for_olive(kite, 3)
+  top_up(edit lagoon, 0, 9900)
+  expect gains_from(edit lagoon, kite, 1900) == [1000, 100, 300, 300]
+  expect meal_of(lagoon, 0) == 300
+}
+
+test "the others split the rest, unless an even share would be 1,000 or more" {
+  (host, others, scraps, own, theirs) = each(
+    (whale_shark, 9, 2000, 1000, 111),
+    (whale_shark, 2, 4400, 1466, 1466),
+    (honu, 1, 1500, 1000, 500),
+    (honu, 0, 1500, 1500, 0),
+  )
+  var lagoon = fig_bound_for_olive(host, others)
+  expect gains_from(edit lagoon, host, scraps) == [own] + List.filled(others, theirs)
+}
+
+test "a bite of less than 1,000 goes to it whole, and so do the crumbs" {
+  var lagoon = fig_bound_for_olive(honu, 2)
+  expect gains_from(edit lagoon, honu, 650) == [650, 0, 0]
+  expect [fig, 0, 1].map(id => meal_of(lagoon, id)) == [650, 0, 0]
+  expect lagoon.events.last()?.kind == :bite(honu, [fig])
+}
+
+test "it eats first until it has its full sprint, which is judged before each bite" {
+  var rested = fig_bound_for_olive(kite, 3, energy: 6240)
+  expect gains_from(edit rested, kite, 1900) == [475, 475, 475, 475]
+
+  var tired = fig_bound_for_olive(kite, 3, energy: 6239)
+  expect gains_from(edit tired, kite, 1900) == [1000, 300, 300, 300]
+  expect gains_from(edit tired, kite, 1900) == [475, 475, 475, 475]
+}
+
+test "it gets nothing from another host, whose own riders share evenly" {
+  var lagoon = fig_bound_for_olive(kite, 3)
+  crowd(edit lagoon, mantilla, 4)
+  expect gains_from(edit lagoon, mantilla, 1900) == [475, 475, 475, 475]
+  expect lagoon.manifest.passengers[fig].energy == 2300 and meal_of(lagoon, fig) == 0
+}
+
+test "in open water or in a sprint, it gets no part of any bite" {
+  var lagoon = fig_bound_for_olive(kite, 0)
+  scrape_off_everyone(edit lagoon, kite)
+  crowd(edit lagoon, kite, 4)
+  if each(false, true) {
+    set_sprinting(edit lagoon, fig, Spot { host: kite, place: 0 })
+  }
+
+  expect gains_from(edit lagoon, kite, 1900) == [475, 475, 475, 475]
+  expect lagoon.manifest.passengers[fig].energy == 2300 and meal_of(lagoon, fig) == 0
+}
+
+test "bites are even again once its trip is canceled or given up" {
+  var lagoon = fig_bound_for_olive(kite, 3)
+  if each(false, true) { lagoon.cancel_trip() } else { backdate_trip(edit lagoon, 3599) }
+  mark_time(edit lagoon, 1)
+  expect lagoon.trip is none and gains_from(edit lagoon, kite, 1900) == [475, 475, 475, 475]
+}
+
+test "they're even on its destination too, from the moment that it has reached her" {
+  var lagoon = fig_bound_for_olive(kite, 3)
+  bring_past(edit lagoon, olive, 1, 0)
+  crowd(edit lagoon, olive, 3)
+  for id in lagoon.remoras_on(olive) { unsettle(edit lagoon, id) }
+  while lagoon.host_of(fig) != olive {
+    mark_time(edit lagoon, 1)
+    expect lagoon.tick < 60
+  }
+
+  expect gains_from(edit lagoon, olive, 1900) == [475, 475, 475, 475]
 }

@@ -17,6 +17,8 @@ pub data Census {
   misses: Int = 0,
   scrapes: Int = 0,
   shared_bites: Int = 0,
+  first_helpings: Int = 0,
+  bites_taken_whole: Int = 0,
   arrivals: Int = 0,
   detours: Int = 0,
   trips_given_up: Int = 0,
@@ -82,7 +84,8 @@ pub fn watch(edit lagoon: Lagoon, ticks: Int) -> Census {
 // The scraps that a memory of meals has taken in over one tick, while it faded.
 fn scraps_added(before: F32, after: F32) -> F32 { (after - before) * memory + before / 60 }
 
-// Each rider gets an even share of what its host was seen to drop, in energy and in its memory.
+// Each rider gets an even share of what its host was seen to drop, in energy and in its memory,
+// unless one of them is on a trip and short of the 6,240 energy that six meters take.
 fn check_scraps(was: Snapshot, now: Snapshot, edit census: Census) {
   var shares = List.filled(was.passengers.size, 0)
   for host_id, host in now.hosts {
@@ -92,6 +95,14 @@ fn check_scraps(was: Snapshot, now: Snapshot, edit census: Census) {
     riders = riders_of(was, host_id)
     for id in riders { shares[id] = dropped / riders.size }
     if riders.size > 1 { census.shared_bites += 1 }
+
+    sent = was.trip?.remora else continue
+    if not riders.has(sent) or was.passengers[sent].energy >= 6240 { continue }
+    if shares[sent] >= 1000 or riders.size == 1 { continue }
+    for id in riders { shares[id] = max(dropped - 1000, 0) / (riders.size - 1) }
+    shares[sent] = min(dropped, 1000)
+    census.first_helpings += 1
+    if dropped < 1000 { census.bites_taken_whole += 1 }
   }
 
   for id, share in shares {

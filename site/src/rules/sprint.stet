@@ -60,6 +60,8 @@ pub fn affordable_ticks(energy: Energy) -> Int {
   (energy / cost_per_tick - spare_ticks).clamp(0, longest_ticks)
 }
 
+pub fn has_full_sprint(energy: Energy) -> Bool { affordable_ticks(energy) == longest_ticks }
+
 // How far a remora could sprint, rounded down so that it never promises too much.
 pub fn range_in_decimeters(energy: Energy) -> Int { affordable_ticks(energy) * speed / 100 }
 
