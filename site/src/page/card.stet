@@ -60,7 +60,11 @@ view Gauges(id: Size) {
       share={F32(@energy) / F32(sprint.full_energy)}
       reading={wording.sprint_range(@energy)}
     />
-    <Gauge label="Meals" share={judgment.fullness(@meals)} reading={wording.meals(@meals)}/>
+    <Gauge
+      label="Meals"
+      share={judgment.fullness(@meals)}
+      reading={wording.meals(state.lagoon, id)}
+    />
     if state.lagoon.host_of(id) is some(host) {
       load = state.lagoon.hosts[host].load(state.lagoon.manifest.rider_count(host))
       <Gauge label="Crowd" share={load} reading={wording.spots_taken(state.lagoon, host)}/>

@@ -150,3 +150,37 @@ test "in fast forward, a remora gives up after twenty of the viewer's seconds" {
   tab.resize(375, 553)
   expect tab.is_visible("Gave up on Olive")
 }
+
+// ## Eating first
+
+test "Meals reads eats first as soon as Fig is sent, with the same bar, and as before on Cancel" {
+  set_time_limit(8m)
+  tab = open_with_fig()
+  (meals, bar) = (css(".gauges div:nth-child(2)"), css(".gauges div:nth-child(2) span"))
+  width = tab.bounding_box(bar).width
+  expect tab.texts(meals) == ["Meals some"] and width > 0
+
+  press_times(tab, "h", 11)
+  tab.press("g")
+  expect tab.texts(meals) == ["Meals eats first"] and tab.bounding_box(bar).width == width
+  tab.click("Cancel")
+  expect tab.texts(meals) == ["Meals some"]
+}
+
+test "on a phone either way up, the card fits with eats first on one line" {
+  set_time_limit(8m)
+  tab = open_with_fig()
+  press_times(tab, "h", 11)
+  tab.press("g")
+  for (width, height) in [(390, 800), (800, 390)] {
+    tab.resize(width, height)
+    card = tab.bounding_box(css(".passenger"))
+    expect card.x >= 0 and card.x + card.width <= F64(width)
+    expect card.y >= 0 and card.y + card.height <= F64(height)
+    expect not tab.overflows_horizontally(css(".passenger"))
+
+    reading = css(".gauges dd", text: "eats first")
+    one_line = tab.bounding_box(css(".gauges dt", text: "Meals")).height
+    expect tab.bounding_box(reading).height == one_line and not tab.overflows_horizontally(reading)
+  }
+}

@@ -83,8 +83,9 @@ pub fn sprint_range(energy: Energy) -> Text {
   "{decimeters / 10}.{decimeters % 10} m sprint"
 }
 
-pub fn meals(scraps_a_second: F32) -> Str {
-  fullness = judgment.fullness(scraps_a_second)
+pub fn meals(lagoon: Lagoon, id: Size) -> Str {
+  if lagoon.first_to_eat() == id { return "eats first" }
+  fullness = judgment.fullness(lagoon.remoras[id].meals)
   if fullness > 0.6 { "plenty" } else if fullness > 0.25 { "some" } else { "few" }
 }
 

@@ -1,6 +1,6 @@
 import ../life/lagoon {
   crowd, honu, mark_time, meeting_olive, olive, olives_spot, scraped_off_olive, send_to_a_ledge,
-  set_sprinting,
+  set_sprinting, fig, fig_riding, gains_from, kite, scrape_off_everyone,
 }
 
 // What the card says once remora 0 has been sent to Olive.
@@ -52,4 +52,31 @@ test "the journey gives a trip's time in whole seconds, rounded down" {
   expect leg(lagoon, :reached(olive, 1139)) == "Reached Olive in 18 s"
   expect leg(lagoon, :reached(olive, 3624)) == "Reached Olive in 60 s"
   expect leg(lagoon, :boarded(olive)) == "Boarded Olive the green turtle"
+}
+
+fn gauges_of_fig(lagoon: Lagoon) -> (Text, Text) {
+  (sprint_range(lagoon.manifest.passengers[fig].energy), meals(lagoon, fig))
+}
+
+test "Meals reads eats first for a sent remora that's short of six meters, and for no other" {
+  (energy, before, after) = each(
+    (2300, ("2.0 m sprint", "eats first"), ("3.0 m sprint", "eats first")),
+    (6239, ("5.9 m sprint", "eats first"), ("6.0 m sprint", "some")),
+    (6240, ("6.0 m sprint", "few"), ("6.0 m sprint", "few")),
+  )
+  var lagoon = fig_riding(kite, 3, energy: energy)
+  expect meals(lagoon, fig) == "few"
+  lagoon.send(fig, olive)
+  expect gauges_of_fig(lagoon) == before and meals(lagoon, 0) == "few"
+  _ = gains_from(edit lagoon, kite, 1900)
+  expect gauges_of_fig(lagoon) == after
+}
+
+test "it doesn't in open water, or in a sprint" {
+  var lagoon = fig_riding(kite, 3)
+  lagoon.send(fig, olive)
+  scrape_off_everyone(edit lagoon, kite)
+  expect meals(lagoon, fig) == "few"
+  set_sprinting(edit lagoon, fig, olives_spot)
+  expect meals(lagoon, fig) == "few"
 }
