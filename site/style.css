@@ -73,6 +73,16 @@ canvas { position: fixed; inset: 0; width: 100%; height: 100%; touch-action: non
 .help .fed { color: var(--gold); }
 .help .go { color: var(--trip); }
 .help .thread { color: var(--thread); }
+.help .about > * { margin-block: 0 1rem; }
+.help .about > :last-child { margin-bottom: 0; }
+
+/* In a wide window the keys go beside the text, so that a laptop shows it all at once. */
+@media (min-width: 900px) {
+  .help { width: 62rem; max-width: calc(100vw - 2rem); }
+  .help[open] { display: grid; grid-template-columns: minmax(0, 1fr) 21rem; column-gap: 2.5rem; align-items: start; }
+  .help :is(h2, footer) { grid-column: 1 / -1; }
+  .help .keys { margin: 0; }
+}
 
 /* In a small window the card can't grow, so a trip takes the place of its thought, and the button
    that sends it takes that of its totals. */

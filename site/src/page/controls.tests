@@ -64,6 +64,7 @@ test "the help opens and closes" {
   for words in [
     "glows green",
     "Drag from the traced remora to a host",
+    "On the way it eats first",
     "Send the traced remora to the pinned host",
   ] {
     expect tab.has_text(role(:dialog), words)
@@ -202,6 +203,25 @@ test "the help opens at its top, even where it has to scroll" {
     expect tab.bounding_box(css(".help h2")).y > tab.bounding_box(role(:dialog)).y
     tab.press("escape")
     expect not tab.is_visible(role(:dialog))
+  }
+}
+
+test "at 1280 by 800, the help shows all of its text, its keys and its button without scrolling" {
+  set_time_limit(8m)
+  tab = open_lagoon()
+  tab.resize(1280, 800)
+  tab.press("?")
+  wait(500ms)
+  help = tab.bounding_box(role(:dialog))
+  expect help.x >= 0 and help.x + help.width <= 1280 and help.y >= 0 and help.y + help.height <= 800
+
+  // A heading, two paragraphs, seven tips, thirteen keys with their labels, and the button.
+  parts = tab.bounding_boxes(css(".help :is(h2, p, li, dt, dd, button)"))
+  expect parts.size == 37
+  for k, part in parts {
+    expect part.x >= help.x and part.x + part.width <= help.x + help.width
+    expect part.y >= help.y and part.y + part.height <= help.y + help.height
+    expect not parts[..k].any(other => other.overlaps(part))
   }
 }
 
