@@ -226,6 +226,21 @@ fn Lagoon.move_host(edit self, id: Size) {
 
   claim Manifest.share_scraps.calls.size <= 1
 
+  // A remora eats first just when it's on a trip, riding and tired, as things are before the bite.
+  claim before Manifest.share_scraps(_, _, _, first) {
+    every eater: Int { (first == eater) == eats_first(old self, eater) }
+  }
+
+  // A host that isn't carrying a remora on a trip feeds all its riders alike.
+  claim every Host.step returned deed {
+    if deed is some(:dropped(scraps)) and not carries_a_sent_remora(old self, id) {
+      every k, before in old @manifest.passengers {
+        share = if before.rides(id) { scraps / old @manifest.rider_count(id) } else { 0 }
+        @manifest.passengers[k].energy == min(before.energy + share, sprint.full_energy)
+      }
+    }
+  }
+
   // However that's done, all the remoras together gain no more than it dropped.
   claim every Host.step returned deed {
     total_energy(@manifest.passengers) - total_energy(old @manifest.passengers)
@@ -409,9 +424,23 @@ pub fn Lagoon.is_sitting_tight(self, id: Size) -> Bool {
 
 // A sent remora eats first while it's riding and has less than its full sprint.
 pub fn Lagoon.first_to_eat(self) -> Size? {
+  claim every id: Int { (result == id) == eats_first(self, id) }
+
   id = (try @trip).remora
   is_tired = not sprint.has_full_sprint(@manifest.passengers[id].energy)
   if is_tired and @host_of(id) is not none { id } else { none }
+}
+
+// Six meters take 6,240 energy, with three ticks to spare.
+spec fn eats_first(lagoon: Lagoon, id: Int) -> Bool {
+  lagoon.trip?.remora == id
+    and lagoon.manifest.passengers.get(id) is some(own)
+    and own.hold is :riding(_)
+    and own.energy < 6240
+}
+
+spec fn carries_a_sent_remora(lagoon: Lagoon, host: Int) -> Bool {
+  lagoon.trip is some(trip) and lagoon.manifest.passengers.get(trip.remora)?.rides(host) == true
 }
 
 // A sent remora looks in every tick, settled in or not, and takes the nearest spot that glows.

@@ -206,8 +206,16 @@ pub fn Manifest.share_scraps(edit self, host: Int, dropped: Size, first: Size?) 
   // However the shares are worked out, all the remoras together gain no more than was dropped.
   claim total_energy(@passengers) - total_energy(old @passengers) <= dropped
 
+  // Nor are they served more than that, and eating first never costs a rider anything.
+  claim result.sum() <= dropped
+  claim if first is some(id) and (old @passengers).get(id)?.rides(host) == true {
+    result[id] >= dropped / old @rider_count(host)
+  }
+
   helpings = @helpings(host, dropped, first)
   for id, helping in helpings {
+    invariant total_energy(@passengers) - total_energy(old @passengers) <= helpings[..id].sum()
+
     @passengers[id].energy = min(@passengers[id].energy + helping, full_energy)
   }
 
