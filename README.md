@@ -4,7 +4,7 @@ A blue lagoon seen from above, drawn in the browser by WebGPU. Thirty-six remora
 
 - **Tap the water** to drop a lure. Hosts come to circle it in lanes, and it counts the remoras that change inside its dashed ring. Drag it to lead them about, or tap it to lift it out. A lure lasts a minute, and you can have three: a fourth replaces the oldest. **Shift with an arrow key** tows the newest lure a meter, and repeats while held. **X** lifts the newest out, one for each press.
 - **Tap a remora** to see its last two minutes as a bright thread. Its card tells what it's thinking, how far it could sprint and whom it has ridden, and the camera can ride along. A faint ring shows its sprint range, and the spots that it could leap for glow green.
-- **Drag from the traced remora to a host** to send it there, and use lures to make the connection within a minute. **G**, or a button on the card, sends it to the host whose label is pinned.
+- **Drag from the traced remora to a host** to send it there, and use lures to make the connection within a minute. **G**, or a button on the card, sends it to the host whose label is pinned. On the way it eats first whenever it's tired.
 - **Hold a finger on a host** for half a second to pin a label with its kind, errand and riders, which a mouse shows by pointing. **H** pins it to the next host, and after the last to none. Escape or the next tap unpins it, as well as doing what it usually does.
 - **Drag, scroll or pinch** to look around. The toolbar names the hosts, pauses and fast-forwards, and `?` lists the keys.
 
@@ -52,7 +52,8 @@ Who rides where, and how much energy each remora has, are kept in whole numbers 
 - **Each spot holds one passenger.** No two remoras have the same spot, or are even sprinting for the same one. To the proof a spot is a number. That a rider is really at its spot, and that a host's spots are far enough apart, is only tested.
 - **A remora leaps only if it predicts a catch.** A leap that it asks for goes ahead exactly when the spot is free, and a sprint of at most six meters, which its energy pays for with three ticks to spare, would meet the spot if the host held its course and speed. The forecast is made from that remora's own sighting of that spot. That a sighting has the true distance and speed is only tested, as is that the remora then catches a host that does hold its course and speed.
 - **A sprint is paid for.** Each tick of it costs the same and buys at most one stride, and a sprint that can't be paid for ends in open water. So a remora can still miss a host that turns or speeds up. It lands only on the spot that it leapt for, and only from within 80 mm. That it moves just 80 mm in each tick before that, and where on the body a spot is, are only tested.
-- **Riders never get more scraps than their host dropped.** Each bite that a host drops is shared once, among its own riders. Each gets an even share, rounded down, or as much of it as it has room for, and no other remora gets any. Nothing else feeds a rider. The proof is about energy. That the meals which riders remember, and the scraps that other remoras see a host drop, match the same bites is only tested.
+- **Riders never get more scraps than their host dropped.** Each bite that a host drops is shared once, among its own riders. Each gains its helping, or as much of it as it has room for, and no other remora gets any. Nothing else feeds a rider. The proof is about energy. That the meals which riders remember, and the scraps that other remoras see a host drop, match the same bites is only tested.
+- **A remora eats first just when it's on a trip, riding, and short of the 6,240 energy that six meters take.** If an even share would be under 1,000, its helping is then 1,000, or the whole of a smaller bite, and the others split the rest evenly, rounded down. So it never gets less than an even share. Every other bite is shared evenly, rounded down. What the card says about it is only tested.
 - **A remora only leaves a host by a leap, or by being scraped off.** A host only knocks off its own riders, and only while it's scraping. That it's at a ledge by then is only tested.
 - **No host begins to scrape unless a remora is riding it or sprinting for it** when that tick begins. A host that's on its way to a ledge goes on while there's one, and otherwise roams with no itch from its next move. That one which has begun to scrape finishes is only tested.
 - **A remora never leaps for a host that's off to a ledge, or for the one that it shuns.** It starts to shun a host when that one scrapes it off. That this lasts until it has ridden another is only tested.
@@ -76,9 +77,9 @@ The animals move and judge in floating point. life/watcher.tests checks each tic
 - that each rider slows its host on every kind of errand, and that an overloaded host gets to the nearest ledge and leaves it with nobody aboard;
 - that a lure lasts a minute, and in the middle at least doubles the changes;
 - that a lured host of any kind keeps inside the ring and feeds, if the lure is at most two fifths of the way to the reef. Further out the reef can block a lane, and a shark, a ray or the whale shark may then spend much of its time outside;
-- that the card says what's holding a trip up, and that with a lure in the middle at least three quarters of the remoras reach Olive from the opening. Today all 35 do, and 12 with no lure;
+- that the card says what's holding a trip up, and that with a lure in the middle at least three quarters of the remoras reach Olive from the opening. Today 34 of the 35 do, and 13 with no lure;
 - that a drag from the traced remora sends it and doesn't pan, and that a pinch sends nobody;
-- that a tap picks what's under it, that a pinch or a right click leaves the lures alone, that a held finger pins a label and no other gesture does, that the keys work wherever the focus is, and that the panels fit a phone either way up;
+- that a tap picks what's under it, that a pinch or a right click leaves the lures alone, that a held finger pins a label and no other gesture does, that the keys work wherever the focus is, that the panels fit a phone either way up, and that the help needs no scrolling at 1280 by 800;
 - what the page shows. Tests open it on a software GPU, run a twin of its lagoon, and look for each kind of thing where the twin says that it is. They also read its labels and its card. It hasn't been timed on a real GPU, or touched on a real phone.
 
 ## Where the brief was silent
@@ -94,6 +95,8 @@ The animals move and judge in floating point. life/watcher.tests checks each tic
 - A turtle, a shark or a ray can drop fewer than 1,000 scraps. Riders never get more than was dropped, so a remora that eats first then takes the whole bite. The others get nothing, and no crumbs stream to them.
 - The seconds left are rounded up, and stay at 0 during a last sprint. A dashed line leads to the destination's ring, which may be out of sight.
 - The card has no button to send a remora to the host that it's riding. In a small window, a trip takes the place of the card's thought, and that button takes the place of its totals.
+- The card says "eats first" even on a host whose bites are so large, or whose riders so few, that the shares come out even.
+- The help puts its keys beside its text in a window that's at least 900 pixels wide. In a narrower or a short one it may still have to scroll.
 - The hint about sending shows whenever a remora is traced, ahead of the one about lures, until one has been sent.
 - Labels push one another aside: a lure's first, then the pinned one, then the other hosts'. One that's stuck behind another slides past it once that gains 40 pixels. It never crosses the traced remora, nor another label in a pause. Labels can still go under the panels.
 - Food never runs out, and the sardines, plankton and seagrass that are drawn only mark where hosts feed.
