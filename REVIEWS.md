@@ -1,0 +1,43 @@
+# Reviews
+
+## 2027-01-09, at 52f667e
+
+One bug, which is on phones. None in the rules of the lagoon.
+
+### Bug: on a phone, Ride along loses the remora behind its own card
+
+**Input.** Open the page at 390 by 800. Before the lagoon has moved (press P at once), tap the water at pixel (195, 700), press Trace, which picks Fig, and press Ride along. Then unpause, and watch from 60 to 70 seconds. This was at 10 frames a second.
+
+**The right answer.** Fig stays in sight. README.md says that "the camera can ride along", and seeing the remora is all that the button is for. The tests and style.css both take it that riding along keeps the remora in the middle, clear of the panels.
+
+**What it did.** Fig is behind the card for about ten seconds, with Ride along still on. At 65 seconds nearly all of Domino, whom it's riding, is hidden too, and the middle of the window shows a ledge and other hosts. The hint still says "Drag from Fig to a host", but the card is in the way.
+
+It was also seen in these, set up in the same way:
+
+- At 800 by 390, tap (700, 195), press T 17 times for Wick, and ride along. Wick is hidden from about 30 to 40 seconds.
+- At 375 by 553 with no lure, press T twice for Nib, and ride along. Nib is hidden from about 103 to 112 seconds.
+
+To see how common it is, the page's camera was run after each of the 36 remoras for ten minutes, with a lure kept near the reef on the card's side:
+
+| Window | Time spent behind the panels | Longest at a stretch |
+|-|-|-|
+| 390 by 800 | 11% | 16 s |
+| 800 by 390 | 17% | 21 s |
+| 667 by 375 | 28% | 35 s |
+| 375 by 553 | 37% | 28 s |
+| 1280 by 800 | none | none |
+
+With no lure, or one in the middle, it's under 1% at normal speed. In fast forward it's 10% at 667 by 375, even with no lure.
+
+### For the owner to decide
+
+- **Should a pinned label keep out from under the card?** README.md says that labels can go under the panels. At 568 by 320, press L, T and N, wait 8 seconds, and press H 11 times. A second later the card covers most of Olive's label, with her errand and riders, though she's near the middle of the lagoon. At 800 by 390 it covers her riders. A phone has no other way to show those.
+- **How short a window should the panels fit?** The shortest that's tested is 320 pixels, but a phone that's held sideways with its browser's bars showing can have less. At 740 by 280, with a trip on the card, the toolbar covers the card's corner and the bottom 7 pixels of "Send to Olive". The words can still be read.
+
+### What was tried, and held
+
+- **The rules,** checked in each tick by life/watcher.tests, over 28 hours of lagoon time and some 4,400 random trips. The lures were absent, in the middle, on a ledge, against the reef, three at a time, and replaced twice a second. No host left a ledge with a rider, none took over 16 seconds to get to one, and no remora was off a host for more than 46 seconds. "Ready" came to nothing 2 times in 475, as README.md says. In 12 more hours, with lures all round the reef, no remora jumped.
+- **The page,** in Chromium: Escape and other keys while the help is open during a trip, a double click on Cancel, a drag that's let go on the card, a lure that runs out while it's being towed, a pinch from one point, three fingers, huge turns of the wheel, a window of one pixel, a lost GPU and a hidden tab during a trip, 150 random steps, and 24 minutes of lagoon time in fast forward.
+- **The layout:** the fullest card in 18 windows, the help at 1280 by 800, and the labels round a lure at 60 frames a second. Two labels never crossed for more than 11 frames.
+
+It wasn't tried on a real phone or GPU.
