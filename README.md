@@ -45,32 +45,46 @@ A faint ring round it shows the card's sprint range. A spot glows when the remor
 
 ## The rules that it keeps
 
-Who rides where, and how much energy each remora has, are kept in whole numbers in a `Manifest`, which can only be changed through its methods. The claims in rules/ are about those methods, including any that's added later. Those in life/ are about how the running lagoon calls them, and those in app.stet say that nothing goes around it.
+The proofs are about the lagoon's records: who rides where, how much energy each remora has, and which trip is under way. They don't reach the screen. **What's drawn, what the card says, and what a tap or a key does are only tested,** for every rule below. So is where each animal really is, which is worked out in floating point.
 
 ### Proved, and where each proof stops
 
-- **Each spot holds one passenger.** No two remoras have the same spot, or are even sprinting for the same one. To the proof a spot is a number. That a rider is really at its spot, and that a host's spots are far enough apart, is only tested.
-- **A remora leaps only if it predicts a catch.** A leap that it asks for goes ahead exactly when the spot is free, and a sprint of at most six meters, which its energy pays for with three ticks to spare, would meet the spot if the host held its course and speed. The forecast is made from that remora's own sighting of that spot. That a sighting has the true distance and speed is only tested, as is that the remora then catches a host that does hold its course and speed.
-- **A sprint is paid for.** Each tick of it costs the same and buys at most one stride, and a sprint that can't be paid for ends in open water. So a remora can still miss a host that turns or speeds up. It lands only on the spot that it leapt for, and only from within 80 mm. That it moves just 80 mm in each tick before that, and where on the body a spot is, are only tested.
-- **Riders never get more scraps than their host dropped.** Each bite that a host drops is shared once, among its own riders. Each gains its helping, or as much of it as it has room for, and no other remora gets any. Nothing else feeds a rider. The proof is about energy. That the meals which riders remember, and the scraps that other remoras see a host drop, match the same bites is only tested.
-- **A remora eats first just when it's on a trip, riding, and short of the 6,240 energy that six meters take.** If an even share would be under 1,000, its helping is then 1,000, or the whole of a smaller bite, and the others split the rest evenly, rounded down. So it never gets less than an even share. Every other bite is shared evenly, rounded down. What the card says about it is only tested.
+Riding and leaping:
+
+- **Each spot holds one passenger.** No two remoras have the same spot, or are even sprinting for the same one. That a host's spots are far enough apart is only tested.
+- **A remora leaps only if it predicts a catch.** When it tries for a spot, it goes if the spot is free and it predicts a catch, and not otherwise. A catch is a sprint of at most six meters that would meet the spot if the host held its course and speed, and that leaves three ticks' worth of energy to spare. (A tick is a sixtieth of a second.) That it sees the spot's true distance and speed, and then does catch a steady host, is only tested.
+- **A sprint is paid for.** Each tick of it costs the same energy and buys at most one stride. If the energy runs out, the remora ends up in open water. It lands only on the spot that it leapt for, and only from within 80 mm. That a stride is 80 mm is only tested.
+- **A remora never leaps for a host that's off to a ledge, or for the one that it shuns.** It shuns a host as soon as that one scrapes it off. That this lasts until it has ridden another is only tested.
 - **A remora only leaves a host by a leap, or by being scraped off.** A host only knocks off its own riders, and only while it's scraping. That it's at a ledge by then is only tested.
-- **No host begins to scrape unless a remora is riding it or sprinting for it** when that tick begins. A host that's on its way to a ledge goes on while there's one, and otherwise roams with no itch from its next move. That one which has begun to scrape finishes is only tested.
-- **A remora never leaps for a host that's off to a ledge, or for the one that it shuns.** It starts to shun a host when that one scrapes it off. That this lasts until it has ridden another is only tested.
-- **No spot glows that the remora couldn't leap for.** Each spot in the list that's drawn is free, on another host that's neither shunned nor off to a ledge, and a catch on the energy that the remora has, and the remora is neither dazed nor sprinting. That each is within six meters, that no such spot is left out, and where the glow is drawn are only tested.
-- **A sent remora leaps by the same forecast as any other. On a trip, it never leaps from a host that isn't off to a ledge, except for a spot that glows on its destination.** That it takes its first chance, and the nearest spot, is only tested.
-- **Only sending begins a trip, changes its destination or restarts its clock.** The check that ends one does so just when the remora is aboard its destination, or has had 60 seconds and isn't sprinting. That it's made in every tick, and what the journey then says, are only tested.
-- **With no trip under way, tracing a remora changes nothing in the lagoon.** Tracing another, or none, ends a trip. That the lagoon otherwise runs as it did before there were trips is only tested, against figures that were taken then.
-- **The places that labels are given don't overlap each other, or the square that's kept clear.** That this square is round the traced remora, that labels are measured and drawn as they're placed, and that they keep near their hosts and don't shake, are only tested.
+- **No host begins to scrape unless a remora is riding it or sprinting for it.** One that's on its way to a ledge chooses to go on for as long as that's so, and otherwise roams and loses its itch. That nothing else turns it back, and that it finishes once it has begun, are only tested.
+
+Food:
+
+- **Riders never get more scraps than their host dropped.** Each bite is shared once, among that host's own riders. Each gains its helping as energy, or as much as it has room for, and nothing else feeds a rider. That the meals which remoras remember, or see on other hosts, match those bites is only tested.
+- **A remora eats first exactly when it's on a trip, riding, and short of its full six-meter sprint,** which takes 6,240 energy. If an even share of its host's bite would be under 1,000 scraps, it takes 1,000, or the whole of a smaller bite, and the other riders split the rest evenly. Every other bite is shared evenly. Shares are rounded down.
+
+Tracing and trips:
+
+- **A spot is only picked to glow if the remora could leap for it.** The spot is free, on another host that's neither shunned nor off to a ledge, and a catch on the energy that the remora has. The remora is neither dazed nor sprinting. That the spot is within six meters, and that none is left out, are only tested.
+- **A sent remora only leaps from its host for a spot that it can catch on its destination,** unless that host is off to a ledge. That it takes its first chance, and the nearest spot, is only tested.
+- **Only sending begins a trip, changes its destination or restarts its clock.** That the trip is to the chosen host, with a full minute, is only tested.
+- **A trip is judged to be over exactly when the remora is aboard its destination, or has had 60 seconds and isn't sprinting.** That this is judged in every tick, and that only the viewer can end a trip sooner, are only tested.
+- **Tracing another remora, or none, ends a trip. With no trip under way, tracing changes nothing in the lagoon.** That the lagoon runs as it did before there were trips is only tested, against figures that were taken then.
+
+Lures and labels:
+
 - **There are never more than three lures.**
-- **When a remora lands from another host, each lure within 12 meters counts one change, and no other lure does.** That the ring is drawn at that distance, that the remora really left a host, and that nothing else changes a count are only tested.
-- **Pinning or unpinning a label changes nothing in the lagoon.** That H and a held finger do nothing besides is only tested.
+- **When a change of hosts is counted, each lure within 12 meters of the landing counts it once, and no other lure does.** That every change is counted, and that nothing else is, are only tested.
+- **Pinning or unpinning a label changes nothing in the lagoon.**
+- **Labels are given places that don't overlap each other, or a square that's kept clear.** One may still cross another as it slides to its place. That the square is round the traced remora, and that labels are measured rightly, keep near their hosts and don't shake, are only tested.
 
 That an animal's id or a spot's number is in range isn't proved. It's **checked at run time**.
 
+The claims in rules/ are about the `Manifest`, which keeps the spots and the energy. Those in life/ are about how the lagoon uses it in each tick, and those in app.stet say that no other code starts a leap, lands a remora, shares a bite or scrapes off a rider.
+
 ### Only tested
 
-The animals move and judge in floating point. life/watcher.tests checks each tick of long runs, with and without lures, against figures of its own. Other tests stage a meeting, or compare each remora's choice with a plain model's. Besides what's named above, they cover:
+life/watcher.tests checks each tick of long runs, with and without lures, against figures of its own. Other tests stage a meeting, or compare each remora's choice with a plain model's. Besides what's named above, they cover:
 
 - that no remora jumps from place to place, or is left in open water for long;
 - that a remora takes the best ride that it can catch at any free spot within six meters, by its meals and by the crowd on both hosts, and stays if it's fed or tired. The model shares the formula for a rating, which has tests of its own;
