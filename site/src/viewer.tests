@@ -1,16 +1,25 @@
 // What the page's tests share: ways to open the lagoon, touch it and look at it.
 import shading { Vec2, direction, vec2 }
-import test_tabs { BrowserTab, TestColor, css, open_blank_tab, wait }
+import test_tabs { BoundingBox, BrowserTab, TestColor, css, open_blank_tab, wait }
 import ./life/lagoon { Lagoon }
 import ./page/camera { Camera }
 
 // The GPU is drawn in software, so the window is small, and is only drawn just before a look.
 pub const opening_view = Camera { window: vec2(800, 500) }
 
-pub fn open_lagoon() -> BrowserTab {
+pub fn open_lagoon() -> BrowserTab { open_in(open_blank_tab(), 800, 500) }
+
+pub fn open_on_a_phone(width: Int, height: Int) -> BrowserTab {
   tab = open_blank_tab()
+  tab.add_touch_screen()
+  open_in(tab, width, height)
+}
+
+pub fn open_on_a_laptop() -> BrowserTab { open_in(open_blank_tab(), 1280, 800) }
+
+fn open_in(tab: BrowserTab, width: Int, height: Int) -> BrowserTab {
   tab.add_gpu()
-  tab.resize(800, 500)
+  tab.resize(width, height)
   tab.set_frame_rate(10)
   tab.set_gpu_drawing(false)
   tab.visit("/")
@@ -33,6 +42,48 @@ pub fn top_of(tab: BrowserTab, label: Str) -> Vec2 {
   box = tab.bounding_box(label)
   vec2(F32(box.x + box.width / 2), F32(box.y))
 }
+
+// Reads the page's camera back from where the hosts' labels are, so they have to be named. Some
+// have been pushed aside, and this is the camera that the most of them agree on.
+pub fn camera_of(tab: BrowserTab, twin: Lagoon) -> Camera {
+  canvas = tab.bounding_box(css("canvas"))
+  unmoved = Camera { window: vec2(F32(canvas.width), F32(canvas.height)) }
+  tops = tab.bounding_boxes(css(".tags p:has(b)"))
+    .map(box => vec2(F32(box.x + box.width / 2), F32(box.y)))
+  anchors = twin.hosts.map(host => host.body.at + vec2(0, 0.6 + host.body.species.radius * 0.6))
+  var best = unmoved, most = 0
+  for j, first in anchors {
+    for k, second in anchors[..j] {
+      scale = (tops[j] - tops[k]).length() / (first - second).length()
+      center = first - (tops[j] - unmoved.window / 2) / scale
+      camera = Camera { ..unmoved, center, zoom: scale / unmoved.pixels_per_meter() }
+      var agreeing = 0
+      for id, top in tops {
+        if (camera.pixel_of(anchors[id]) - top).length() < 0.3 { agreeing += 1 }
+      }
+
+      if agreeing > most { (best, most) = (camera, agreeing) }
+    }
+  }
+
+  expect most >= 3
+  best
+}
+
+// The square round a remora and its halo.
+pub fn halo_of(camera: Camera, remora: Vec2) -> BoundingBox {
+  (corner, side) = (camera.pixel_of(remora - 0.85), F64(camera.pixels_per_meter() * 1.7))
+  BoundingBox { x: F64(corner.x), y: F64(corner.y), width: side, height: side }
+}
+
+// Whether all of a box is in the window, and clear of these panels.
+pub fn is_in_sight(box: BoundingBox, window: Vec2, panels: [BoundingBox]) -> Bool {
+  box.x >= 0 and box.x + box.width <= F64(window.x)
+    and box.y >= 0 and box.y + box.height <= F64(window.y)
+    and not panels.any(panel => panel.overlaps(box))
+}
+
+pub fn panels_of(tab: BrowserTab) -> List<BoundingBox> { tab.bounding_boxes(css(".glass")) }
 
 // The names on the labels that give a host's details.
 pub fn detailed_hosts(tab: BrowserTab) -> List<Text> { tab.texts(css(".tags p:has(small) b")) }
@@ -110,6 +161,11 @@ pub fn tap(tab: BrowserTab, place: Vec2) {
   point_at(tab, place)
   tab.pointer_down()
   tab.pointer_up()
+}
+
+pub fn tap_with_a_finger(tab: BrowserTab, x: F64, y: F64) {
+  tab.finger_down(css("canvas"), x, y)
+  tab.finger_up()
 }
 
 pub fn drag(tab: BrowserTab, from: Vec2, to: Vec2) {
