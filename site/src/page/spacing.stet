@@ -1,48 +1,15 @@
 // Finds each label a place where it covers nothing that matters. Lengths are in tenths of a pixel,
-// and are whole numbers so that this can be proved.
+// as in area.stet.
+import ./area { Area, Shift, overlap, squared_distance }
 
 // A label that's stuck behind another only hops past it if that gets it this much nearer home, so
 // it doesn't flit between two places that are about as good.
 const worth_a_hop = 400
 
-pub data Area { left: Int, top: Int, width: Int, height: Int }
-
-pub data Shift { x: Int, y: Int }
-
 pub const at_home = Shift { x: 0, y: 0 }
 
 // `home` is where a label would be if it were alone, and `shift` is how far from home it last was.
 pub data Label { home: Area, shift: Shift }
-
-pub fn Area.shifted(self, shift: Shift) -> Area {
-  Area { ..self, left: @left + shift.x, top: @top + shift.y }
-}
-
-fn Area.is_clear_of(self, other: Area) -> Bool {
-  @left + @width <= other.left
-    or other.left + other.width <= @left
-    or @top + @height <= other.top
-    or other.top + other.height <= @top
-}
-
-spec fn overlap(a: Area, b: Area) -> Bool {
-  max(a.left, b.left) < min(a.left + a.width, b.left + b.width)
-    and max(a.top, b.top) < min(a.top + a.height, b.top + b.height)
-}
-
-fn Shift.distance_to(self, other: Shift) -> Int {
-  F64(squared_distance(self, other)).sqrt().to_int() else panic("a square is never negative")
-}
-
-fn squared_distance(a: Shift, b: Shift) -> Int {
-  (a.x - b.x) * (a.x - b.x) + (a.y - b.y) * (a.y - b.y)
-}
-
-fn Shift.toward(self, goal: Shift, most: Size) -> Shift {
-  distance = @distance_to(goal)
-  if distance <= most { return goal }
-  Shift { x: @x + (goal.x - @x) * most / distance, y: @y + (goal.y - @y) * most / distance }
-}
 
 // Gives each label its new shift. An earlier label pushes a later one aside, and a label that has
 // been pushed drifts back toward home by as much as `glide`.

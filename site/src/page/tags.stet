@@ -1,13 +1,14 @@
 // Labels that float over the water and follow what they name.
 import page
 import shading { Vec2, vec2 }
+import ./area { Area, Shift, tenths }
 import ./picking
 import ./pointer
-import ./spacing { Area, Label, Shift }
+import ./spacing { Label }
 import ./state
 import ./wording
 
-// These are in tenths of a pixel, as in spacing.stet. The speeds are for each of the viewer's
+// These are in tenths of a pixel, as in area.stet. The speeds are for each of the viewer's
 // seconds.
 const gap = 30
 const glide_speed = 600
@@ -69,10 +70,6 @@ fn list_tags() -> List<Tag> {
   }
 
   all
-}
-
-fn tenths(pixels: F64) -> Int {
-  (pixels * 10).round().to_int() else panic("it isn't a number")
 }
 
 // The point that a tag hangs from, when nothing is in its way.
