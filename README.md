@@ -25,6 +25,12 @@ To run it:
 - **The reef can turn a lured host off its lane.**
 - **Labels keep clear of the traced remora and of each other,** without jitter. One that's sliding past another may cross it for a moment.
 
+### Seeing and touching
+
+"The panels" are the title, the card and the toolbar.
+
+- **While you ride along, the remora and its halo stay in the window and clear of the panels,** anywhere in the lagoon, at any speed, and however the card grows. The camera may take two seconds to get there when the ride starts, another remora is traced or the window changes, and may show more ocean to do so. It moves smoothly, and doesn't jump when the ride ends or at the next drag.
+
 ### What the traced remora can catch
 
 A faint ring round it shows the card's sprint range. A spot glows when the remora could leap for it now, better ride or not: it's free, within six meters, on another host that's neither shunned nor off to a ledge, and the forecast is a catch. So a spot that's coming can glow outside the ring, and one that's going may not glow inside it. Nothing glows while the remora is dazed or sprinting. During a sprint, a mark shows where it expects to meet the spot.
@@ -113,6 +119,8 @@ life/watcher.tests checks each tick of long runs, with and without lures, agains
 - The help puts its keys beside its text in a window that's at least 900 pixels wide. In a narrower or a short one it may still have to scroll.
 - The hint about sending shows whenever a remora is traced, ahead of the one about lures, until one has been sent.
 - Labels push one another aside: a lure's first, then the pinned one, then the other hosts'. One that's stuck behind another slides past it once that gains 40 pixels. It never crosses the traced remora, nor another label in a pause. Labels can still go under the panels.
+- A ride keeps the remora in the middle of the window, unless that's too near a panel or would show more ocean than a drag can. Zooming in during a ride is about the remora, and stops while its halo still fits well between the panels. If a panel grows right over the halo, as it can in a very small window, staying in sight comes before moving smoothly.
+- When a ride ends out past the reef, the view stays there. A drag can bring it back but can't take it further out, and zooming out brings it back little by little.
 - Food never runs out, and the sardines, plankton and seagrass that are drawn only mark where hosts feed.
 - The lagoon starts the same way at each visit, and goes its own way from the first lure.
 

@@ -11,6 +11,7 @@ import ./look/scene
 import ./page/card { Card }
 import ./page/controls { Toolbar }
 import ./page/guide { Help, Masthead }
+import ./page/panels
 import ./page/pointer
 import ./page/state
 import ./page/tags { Tags }
@@ -60,6 +61,10 @@ task play {
     tags.advance(seconds)
     state.advance(seconds)
     last_frame = now
+
+    // The card may just have grown. The browser shows nothing during this wait.
+    await next_draw()
+    state.frame_view(panels.measure(), seconds)
     graphics.resize_to_display(canvas, most_pixels: 3_000_000)
     scene.draw(canvas, scenery, state.lagoon, state.camera.view(), state.traced, pointer.aim)
   }

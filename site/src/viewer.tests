@@ -78,8 +78,10 @@ pub fn halo_of(camera: Camera, remora: Vec2) -> BoundingBox {
 
 // Whether all of a box is in the window, and clear of these panels.
 pub fn is_in_sight(box: BoundingBox, window: Vec2, panels: [BoundingBox]) -> Bool {
-  box.x >= 0 and box.x + box.width <= F64(window.x)
-    and box.y >= 0 and box.y + box.height <= F64(window.y)
+  box.x >= 0
+    and box.x + box.width <= F64(window.x)
+    and box.y >= 0
+    and box.y + box.height <= F64(window.y)
     and not panels.any(panel => panel.overlaps(box))
 }
 

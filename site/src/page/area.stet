@@ -31,6 +31,10 @@ pub fn Area.shifted(self, shift: Shift) -> Area {
   Area { ..self, left: @left + shift.x, top: @top + shift.y }
 }
 
+pub fn Area.grown(self, by: Int) -> Area {
+  Area { left: @left - by, top: @top - by, width: @width + by * 2, height: @height + by * 2 }
+}
+
 pub fn Shift.distance_to(self, other: Shift) -> Int {
   F64(squared_distance(self, other)).sqrt().to_int() else panic("a square is never negative")
 }

@@ -3,7 +3,6 @@ import shading { Camera2d, Vec2, vec2 }
 import ../life/places
 
 const closest_zoom: F32 = 5
-const following_zoom: F32 = 2
 
 // The reef, and a little of the ocean beyond it.
 const bounds: Vec2 = places.half_size * 1.28
@@ -31,23 +30,39 @@ pub fn Camera.pixel_of(self, place: Vec2) -> Vec2 {
   (place - @center) * @pixels_per_meter() + @window / 2
 }
 
-pub fn Camera.pan(edit self, pixels: Vec2) { @look_at(@center - pixels / @pixels_per_meter()) }
+pub fn Camera.pan(edit self, pixels: Vec2) {
+  @look_at(@center - pixels / @pixels_per_meter(), @overhang())
+}
 
 pub fn Camera.zoom_about(edit self, pixel: Vec2, factor: F32) {
-  anchor = @place_under(pixel)
-  widest_zoom = @zoom / (bounds * 2 / @view().size).max_abs_component()
-  @zoom = min(max(@zoom * factor, widest_zoom), closest_zoom)
-  @look_at(@center + anchor - @place_under(pixel))
+  (anchor, before, widest) = (@place_under(pixel), @zoom, @widest_zoom())
+  var overhang = @overhang()
+  @zoom_to(@zoom * factor)
+
+  // Zooming out takes up the overhang little by little, so it always ends on the same view.
+  if @zoom < before and widest < before { overhang *= (@zoom - widest) / (before - widest) }
+  @look_at(@center + anchor - @place_under(pixel), overhang)
 }
 
-// Closes in on a moving place, over a second or two.
-pub fn Camera.follow(edit self, place: Vec2, seconds: F32) {
-  pull = min(seconds * 3.5, 1)
-  @zoom += max(following_zoom - @zoom, 0) * pull
-  @look_at(@center.mix(place, pull))
+pub fn Camera.zoom_to(edit self, zoom: F32) { @zoom = min(max(zoom, @widest_zoom()), closest_zoom) }
+
+// As near to that as the bounds allow.
+pub fn Camera.centered_on(self, place: Vec2) -> Camera {
+  Camera { ..self, center: place.min(@slack()).max(-@slack()) }
 }
 
-fn Camera.look_at(edit self, place: Vec2) {
-  slack = (bounds - @view().size / 2).max(Vec2.zero())
-  @center = place.min(slack).max(-slack)
+// Shows a place at a pixel, even if that takes the view out of bounds.
+pub fn Camera.put(edit self, place: Vec2, pixel: Vec2) { @center += place - @place_under(pixel) }
+
+fn Camera.widest_zoom(self) -> F32 { @zoom / (bounds * 2 / @view().size).max_abs_component() }
+
+// How far the center can be from the middle of the lagoon, with the view in bounds.
+fn Camera.slack(self) -> Vec2 { (bounds - @view().size / 2).max(Vec2.zero()) }
+
+// How far a ride has left the view out of bounds. It can stay there, but can't go further.
+fn Camera.overhang(self) -> Vec2 { @center - @centered_on(@center).center }
+
+fn Camera.look_at(edit self, place: Vec2, overhang: Vec2) {
+  @center =
+    place.min(@slack() + overhang.max(Vec2.zero())).max(overhang.min(Vec2.zero()) - @slack())
 }

@@ -30,3 +30,27 @@ test "the lagoon can't be lost" (moves: List<(i16, i16, u8)>) {
 test "a phone opens on the lagoon, and not on the ocean round it" {
   expect Camera { window: vec2(390, 800) }.view().size.y < places.half_size.y * 2.4
 }
+
+test "out of bounds, a drag moves the water no further than the finger, and zooming out comes back" (
+  start: (i8, i8),
+  drags: List<(i8, i8)>,
+) {
+  var camera = Camera { window: vec2(390, 800), zoom: 2 }
+  camera.put(vec2(F32(start.0), F32(start.1)) / 4, vec2(195, 200))
+  for (x, y) in drags {
+    (before, drag) = (copy camera, vec2(F32(x), F32(y)))
+    camera.pan(drag)
+    camera.zoom_about(vec2(100, 100), 1)
+    moved = camera.pixel_of(before.center) - camera.window / 2
+    expect moved.length() < drag.length() + 0.01
+    expect camera.overhang().length() < before.overhang().length() + 0.001
+  }
+
+  while camera.zoom > camera.widest_zoom() * 1.001 {
+    before = copy camera
+    camera.zoom_about(camera.window / 2, 0.99)
+    expect (camera.pixel_of(before.center) - camera.window / 2).length() < 20
+  }
+
+  expect camera.center.length() < 0.1
+}

@@ -117,7 +117,7 @@ fn expect_panels_to_fit(tab: BrowserTab) {
       expect box.x + box.width <= right and box.y + box.height <= bottom
       expect not boxes[..k].any(other => other.overlaps(box))
 
-      // Riding along keeps the remora in the middle, and it needs this much room to be seen.
+      // The toolbar drops a lure in the middle, and it needs this much room to be seen.
       across = max(box.x - right / 2, right / 2 - box.x - box.width)
       down = max(box.y - bottom / 2, bottom / 2 - box.y - box.height)
       expect max(across, down) >= 20

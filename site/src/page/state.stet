@@ -4,6 +4,8 @@ import extra/gestures { Motion }
 import ../life/clock
 import ../life/lagoon { Lagoon }
 import ./camera { Camera }
+import ./panels { Layout }
+import ./ride { Ride, zoom_in }
 
 // A slow or hidden tab doesn't try to catch up by more than this many seconds at once.
 pub const longest_frame = 0.1
@@ -20,10 +22,12 @@ pub var shows_names = false
 pub var shows_help = false
 pub var lagoon = Lagoon.opening()
 pub var camera = Camera { window: vec2(1280, 800) }
+pub var layout = Layout.of(1280, 800, [])
 
 // The remora whose thread is shown, and whether the camera follows it.
 pub var traced: Size? = none
-pub var is_riding_along = false
+var ride: Ride? = none
+pub live is_riding_along = @ride is not none
 pub var has_traced = false
 pub var has_sent = false
 
@@ -35,25 +39,40 @@ pub var pinned: Size? = none
 var owed_ticks = 0.5
 
 pub fn advance(seconds: F64) {
-  (width, height) = Window.size()
-  @camera.window = vec2(F32(max(width, 1)), F32(max(height, 1)))
-
   @owed_ticks += min(seconds, longest_frame) * @pace.rate * F64(clock.ticks_per_second)
   while @owed_ticks >= 1 {
     @lagoon.step()
     @owed_ticks -= 1
   }
+}
 
-  if @is_riding_along and @traced is some(id) {
-    @camera.follow(@lagoon.remoras[id].at, F32(seconds))
+// Fits the view to the window and its panels, as they are in the frame that's about to be drawn.
+pub fn frame_view(measured: Layout, seconds: F64) {
+  @layout = measured
+  window = vec2(F32(@layout.window.width), F32(@layout.window.height)) / 10
+  if window != @camera.window {
+    @camera.window = window
+    restart_ride()
   }
+
+  if edit @ride is some(ride) and @traced is some(id) {
+    ride.follow(edit @camera, @lagoon.remoras[id].at, @layout, F32(seconds))
+  }
+}
+
+fn restart_ride() {
+  if @is_riding_along { @ride = Ride {} }
 }
 
 pub fn move_camera(motion: Motion) {
   // A drag or a zoom out would fight with a camera that's following.
-  if motion.pointer_count > 0 or motion.scale <= 1 { @is_riding_along = false }
-  @camera.pan(vec2(F32(motion.dx), F32(motion.dy)))
-  @camera.zoom_about(vec2(F32(motion.x), F32(motion.y)), F32(motion.scale))
+  if motion.pointer_count > 0 or motion.scale <= 1 { @ride = none }
+  if @is_riding_along and @traced is some(id) {
+    zoom_in(edit @camera, @lagoon.remoras[id].at, @layout, F32(motion.scale))
+  } else {
+    @camera.pan(vec2(F32(motion.dx), F32(motion.dy)))
+    @camera.zoom_about(vec2(F32(motion.x), F32(motion.y)), F32(motion.scale))
+  }
 }
 
 pub fn drop_lure(at: Vec2) { @lagoon.drop_lure(at) }
@@ -75,9 +94,13 @@ pub fn trace(id: Size?) {
   claim if old @lagoon.trip is none or id == old @traced { identical(@lagoon, old @lagoon) }
   claim if id != old @traced { @lagoon.trip is none }
 
-  if id != @traced { @lagoon.cancel_trip() }
+  if id != @traced {
+    @lagoon.cancel_trip()
+    restart_ride()
+  }
+
   @traced = id
-  if id is none { @is_riding_along = false } else { @has_traced = true }
+  if id is none { @ride = none } else { @has_traced = true }
 }
 
 // Starts with the remora that has had the most rides, and then goes through them all in turn.
@@ -118,7 +141,9 @@ pub fn pin_next() {
   pin(if next < @lagoon.hosts.size { next } else { none })
 }
 
-pub fn toggle_riding_along() { @is_riding_along = not @is_riding_along }
+pub fn toggle_riding_along() {
+  @ride = if @is_riding_along { none } else { Ride {} }
+}
 
 pub fn toggle_pace(pace: Pace) {
   @pace = if @pace == pace { :normal } else { pace }

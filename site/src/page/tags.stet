@@ -4,6 +4,7 @@ import shading { Vec2, vec2 }
 import ./area { Area, Shift, tenths }
 import ./picking
 import ./pointer
+import ./ride { halo_radius }
 import ./spacing { Label }
 import ./state
 import ./wording
@@ -13,9 +14,6 @@ import ./wording
 const gap = 30
 const glide_speed = 600
 const slide_speed = 4000
-
-// How far the traced remora and its halo reach from its middle, in meters.
-const halo_radius: F32 = 0.85
 
 type Subject = host(id: Size) | lure(id: Int) | remora(id: Size)
 

@@ -2,7 +2,8 @@ import shading { vec2 }
 import test_tabs { BoundingBox, BrowserTab, css, wait }
 import ./camera { Camera }
 import ../viewer {
-  detailed_hosts, drag, draw, lagoon_after, open_lagoon, opening_view, point_at, shows_float, tap,
+  camera_of, detailed_hosts, drag, draw, lagoon_after, open_lagoon, opening_view, point_at,
+  shows_float, tap,
 }
 
 with test_tabs
@@ -142,18 +143,14 @@ test "no label covers another or the traced remora, in a small window or while r
   if is_riding_along { tab.click("Ride along") }
   expect tab.texts(css(".passenger h2")) == ["Fig"]
 
-  var twin = lagoon_after(0s), camera = Camera { window: vec2(F32(width), F32(height)) }
+  var twin = lagoon_after(0s)
   twin.drop_lure(Vec2.zero())
   for _ in 0..15 {
     wait(2s)
-    for _ in 0..20 {
-      twin.run(6)
-      if is_riding_along { camera.follow(twin.remoras[4].at, 0.1) }
-    }
-
+    twin.run(120)
     tab.press("p")
     expect tab.count(css(".tags p")) >= 11
-    expect_clear_labels(tab, camera, twin.remoras[4].at)
+    expect_clear_labels(tab, camera_of(tab, twin), twin.remoras[4].at)
     tab.press("p")
   }
 
@@ -164,7 +161,7 @@ test "no label covers another or the traced remora, in a small window or while r
   // The labels make room for one that grows, and then they keep still.
   tab.press("p")
   tab.press("h")
-  expect_clear_labels(tab, camera, twin.remoras[4].at)
+  expect_clear_labels(tab, camera_of(tab, twin), twin.remoras[4].at)
   wait(4s)
   at_rest = tab.bounding_boxes(css(".tags p"))
   wait(100ms)

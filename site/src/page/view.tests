@@ -1,0 +1,132 @@
+// What the page's camera shows, read back from its labels.
+import shading { Vec2, vec2 }
+import test_tabs { BrowserTab, css, wait }
+import ../life/lagoon { Lagoon }
+import ../viewer {
+  camera_of, draw, halo_of, is_in_sight, lagoon_after, open_on_a_phone, panels_of, press_times,
+  tap_with_a_finger,
+}
+import ./camera { Camera }
+import ./state { Pace }
+
+with test_tabs
+
+// ## Riding along
+
+// A page that's riding along with a remora, and a twin of its lagoon.
+data Outing { tab: BrowserTab, twin: Lagoon, id: Size }
+
+// It's left paused at the opening. T goes through the remoras from Fig, whose id is 4.
+fn set_out(width: Int, height: Int, lure: Vec2?, id: Size) -> Outing {
+  tab = open_on_a_phone(width, height)
+  var twin = lagoon_after(0s)
+  for key in ["p", "n"] { tab.press(key) }
+  if lure is some(pixel) {
+    tap_with_a_finger(tab, F64(pixel.x), F64(pixel.y))
+    twin.drop_lure(Camera { window: vec2(F32(width), F32(height)) }.place_under(pixel))
+  }
+
+  press_times(tab, "t", id - 3)
+  tab.tap("Ride along")
+  Outing { tab, twin, id }
+}
+
+fn Outing.pass(edit self, time: Duration, pace: Pace) {
+  wait(time)
+  @twin.run(time.ms() / 100 * 6 * (pace.rate.to_int() else panic("it's whole")))
+}
+
+fn Outing.camera(self) -> Camera { camera_of(@tab, @twin) }
+
+fn Outing.shows_remora(self) -> Bool {
+  camera = @camera()
+  is_in_sight(halo_of(camera, @twin.remoras[@id].at), camera.window, panels_of(@tab))
+}
+
+// Looks once a second, from two seconds on.
+fn Outing.expect_in_sight_for(edit self, time: Duration, pace: Pace) {
+  @pass(1s, pace)
+  for _ in 1..time.ms() / 1000 {
+    @pass(1s, pace)
+    expect @shows_remora()
+  }
+}
+
+test "on an upright phone Fig stays in sight by the reef, and the view doesn't jump afterward" {
+  set_time_limit(8m)
+  var outing = set_out(390, 800, vec2(195, 700), 4)
+  tab = outing.tab
+  tab.press("p")
+  outing.expect_in_sight_for(70s, :normal)
+
+  tab.press("p")
+  (fig, riding) = (outing.twin.remoras[4].at, outing.camera())
+  tab.tap("Ride along")
+  wait(1s)
+  expect outing.camera() == riding and tab.attribute("Ride along", "aria-pressed") == "false"
+
+  // Fig is drawn where the labels put it.
+  draw(tab)
+  pixel = riding.pixel_of(fig)
+  expect tab.color_at(css("canvas"), F64(pixel.x), F64(pixel.y)).r > 170
+
+  // The first drag is toward the ocean, and the second is back toward the lagoon.
+  for (to, moved) in [(130.0, F32(0)), (170.0, F32(20))] {
+    tab.finger_down(css("canvas"), 60, 150)
+    tab.finger_move(css("canvas"), 60, to)
+    tab.finger_up()
+    wait(1s)
+    expect (outing.camera().pixel_of(fig) - pixel - vec2(0, moved)).length() < 0.5
+  }
+}
+
+// The ride lasts for this much of the lagoon's time.
+fn Outing.expect_in_sight_at_any_pace(edit self, time: Duration) {
+  (pace, is_sent) = each((Pace.normal, false), (Pace.fast, false), (Pace.fast, true))
+  if is_sent {
+    press_times(@tab, "h", 11)
+    @tab.press("g")
+    @twin.send(@id, 10)
+    expect @tab.is_visible("Bound for Olive")
+  }
+
+  @tab.press(if pace is :fast { "f" } else { "p" })
+  @expect_in_sight_for(if pace is :fast { time / 3 } else { time }, pace)
+}
+
+test "on a sideways phone Wick stays in sight by the reef, in fast forward and on a trip too" {
+  set_time_limit(8m)
+  var outing = set_out(800, 390, vec2(700, 195), 20)
+  expect outing.tab.texts(css(".passenger h2")) == ["Wick"]
+  outing.expect_in_sight_at_any_pace(42s)
+}
+
+test "on a short phone Nib stays in sight with no lure, in fast forward and on a trip too" {
+  set_time_limit(8m)
+  var outing = set_out(375, 553, none, 5)
+  expect outing.tab.texts(css(".passenger h2")) == ["Nib"]
+  outing.expect_in_sight_at_any_pace(114s)
+}
+
+test "a ride eases over to another remora, and outlasts the wheel and a turn of the phone" {
+  set_time_limit(8m)
+  var outing = set_out(390, 800, none, 4)
+  tab = outing.tab
+  wait(3s)
+  before = outing.camera()
+  tab.press("t")
+  outing.id = 5
+  wait(100ms)
+  on_the_way = outing.camera()
+  wait(1900ms)
+  whole_way = (outing.camera().center - before.center).length()
+  expect outing.shows_remora() and (on_the_way.center - before.center).length() < whole_way / 2
+
+  tab.point_at(css("canvas"), 380, 120)
+  tab.scroll_by(css("canvas"), 0, -500)
+  expect outing.shows_remora() and outing.camera().zoom > 2.1
+
+  tab.resize(568, 320)
+  wait(2s)
+  expect outing.shows_remora() and tab.attribute("Ride along", "aria-pressed") == "true"
+}
