@@ -49,3 +49,65 @@ test "a tap traces Wick from where Ride along appears, and only the next tap rid
   tab.tap("Ride along")
   expect tab.attribute("Ride along", "aria-pressed") == "true"
 }
+
+// Fig's card gets every button that it can have. It's bound for Domino, and Sickle is pinned.
+fn fill_card(tab: BrowserTab) {
+  if traced(tab).is_empty() { tab.press("t") }
+  for key in ["h", "g", "h"] { tab.press(key) }
+}
+
+fn start_over(tab: BrowserTab) {
+  for key in ["escape", "x"] { tab.press(key) }
+}
+
+fn card_of(tab: BrowserTab) -> (List<Text>, Int) {
+  (tab.texts(css(".passenger")), tab.count(css("[aria-pressed=true]")))
+}
+
+// A mouse only ever presses what it came down on, so it's the model.
+test "whichever button comes under a finger that's down, on the water or the card, it acts as a mouse" {
+  set_time_limit(8m)
+  (width, height) = each((390, 800), (800, 390))
+  tab = paused_at(width, height, 0s)
+  fill_card(tab)
+  buttons = tab.bounding_boxes(css(".passenger button"))
+  expect buttons.size == 4
+  for button in buttons {
+    (x, y) = (button.x + button.width / 2, button.y + button.height / 2)
+    for has_card in [false, true] {
+      outcomes = [false, true].map(is_finger => {
+        start_over(tab)
+        if has_card { tab.press("t") }
+        if is_finger {
+          tab.finger_down(css("html"), x, y)
+        } else {
+          tab.point_at(css("html"), x, y)
+          tab.pointer_down()
+        }
+
+        fill_card(tab)
+        if is_finger { tab.finger_up() } else { tab.pointer_up() }
+        card_of(tab)
+      })
+
+      expect outcomes[1] == outcomes[0]
+    }
+  }
+}
+
+test "after a touch on the water, a finger, the mouse and a key each press a button at once" {
+  set_time_limit(8m)
+  tab = paused_at(390, 800, 0s)
+  tab.press("t")
+  for (way, is_on) in [("finger", true), ("mouse", false), ("key", true)] {
+    tab.finger_down(css("canvas"), 30, 300)
+    tab.cancel_touch()
+    match way {
+      "finger" => tab.tap(css(".passenger footer svg"))
+      "mouse" => tab.click("Ride along")
+      else => tab.press_in("Ride along", "enter")
+    }
+
+    expect tab.attribute("Ride along", "aria-pressed") == "{is_on}"
+  }
+}
