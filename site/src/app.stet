@@ -15,6 +15,7 @@ import ./page/panels
 import ./page/pointer
 import ./page/state
 import ./page/tags { Tags }
+import ./page/touch
 import ./rules/manifest { Manifest }
 
 // What's claimed of the lagoon's tick holds for the whole page, since nothing goes around it.
@@ -71,7 +72,7 @@ task play {
 }
 
 view Page() {
-  <main class="dark" on.keydown={controls.press_key(event)}>
+  <main class="dark" on.mount={touch.guard_buttons(element)} on.keydown={controls.press_key(event)}>
     <canvas
       role="img"
       aria-label="A blue lagoon from above, where remoras ride on turtles, rays and sharks."

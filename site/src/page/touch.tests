@@ -73,7 +73,8 @@ test "whichever button comes under a finger that's down, on the water or the car
   buttons = tab.bounding_boxes(css(".passenger button"))
   expect buttons.size == 4
   for button in buttons {
-    (x, y) = (button.x + button.width / 2, button.y + button.height / 2)
+    // The middle of Ride along is just at its edge on the barer card, where a fingertip covers it.
+    (x, y) = (button.x + button.width / 2, button.y + button.height - 3)
     for has_card in [false, true] {
       outcomes = [false, true].map(is_finger => {
         start_over(tab)
