@@ -2,8 +2,8 @@ import shading { vec2 }
 import test_tabs { BoundingBox, BrowserTab, css, wait }
 import ./camera { Camera }
 import ../viewer {
-  camera_of, detailed_hosts, drag, draw, lagoon_after, open_lagoon, opening_view, point_at,
-  shows_float, tap,
+  camera_of, detailed_hosts, drag, draw, lagoon_after, open_lagoon, open_on_a_laptop, opening_view,
+  point_at, shows_float, tap,
 }
 
 with test_tabs
@@ -120,6 +120,23 @@ test "the mouse still shows a host's details while another's are pinned" {
   expect detailed_hosts(tab) == ["Domino", "Sickle"]
   point_at(tab, vec2(-20, 9))
   expect detailed_hosts(tab) == ["Sickle"]
+}
+
+test "pointing at Barnaby's rider shows both of their labels, and a click traces the rider" {
+  set_time_limit(8m)
+  tab = open_on_a_laptop()
+  tab.press("p")
+  tab.point_at(css("canvas"), 745, 400)
+  (host, rider) = (css(".tags p:has(small)"), css(".tags .remora"))
+  expect tab.texts(host) == ["Barnaby is after seagrass green turtle, 2 of 4 spots"]
+  expect tab.texts(rider) == ["Trace Tag"]
+  expect not tab.bounding_box(host).overlaps(tab.bounding_box(rider))
+
+  tab.pointer_down()
+  tab.pointer_up()
+  expect tab.texts(css(".passenger h2")) == ["Tag"]
+  tab.point_at(css("canvas"), 100, 650)
+  expect tab.count(host) == 0 and tab.count(rider) == 0
 }
 
 // ## Keeping clear
