@@ -2,8 +2,8 @@ import shading { vec2 }
 import test_tabs { BoundingBox, BrowserTab, css, wait }
 import ./camera { Camera }
 import ../viewer {
-  camera_of, detailed_hosts, drag, draw, lagoon_after, open_lagoon, open_on_a_laptop, opening_view,
-  point_at, shows_float, tap,
+  camera_of, detailed_hosts, drag, draw, halo_of, is_in_sight, lagoon_after, panels_of, open_lagoon,
+  open_on_a_laptop, opening_view, point_at, shows_float, tap,
 }
 
 with test_tabs
@@ -137,6 +137,31 @@ test "pointing at Barnaby's rider shows both of their labels, and a click traces
   expect tab.texts(css(".passenger h2")) == ["Tag"]
   tab.point_at(css("canvas"), 100, 650)
   expect tab.count(host) == 0 and tab.count(rider) == 0
+}
+
+test "wherever the mouse points, it shows the host that a held finger would pin, and pins none" {
+  set_time_limit(8m)
+  tab = open_lagoon()
+  tab.press("p")
+  var twin = lagoon_after(0s)
+  lure = twin.hosts[0].body.place_of(vec2(-2.4, 0))
+  tap(tab, lure)
+  twin.drop_lure(lure)
+
+  // That's every animal, a lure on a host, and a place where a rider can stick out past its host.
+  panels = panels_of(tab)
+  snout = twin.hosts[0].body.place_of(vec2(3.45, 0.5))
+  animals = twin.hosts.map(host => host.body.at) + twin.remoras.map(fish => fish.at)
+  for place in animals + [lure, snout] {
+    pixel = opening_view.pixel_of(place)
+    if not is_in_sight(halo_of(opening_view, place), opening_view.window, panels) { continue }
+    point_at(tab, place)
+    held = picking.host_to_pin(twin, opening_view, pixel)
+    expect detailed_hosts(tab) == if held is some(id) { [twin.hosts[id].name] } else { [] }
+  }
+
+  tab.hover("Pause")
+  expect detailed_hosts(tab).is_empty()
 }
 
 // ## Keeping clear
