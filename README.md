@@ -31,6 +31,7 @@ To run it:
 
 - **While you ride along, the remora and its halo stay in the window and clear of the panels,** anywhere in the lagoon, at any speed, and however the card grows. The camera may take two seconds to get there when the ride starts, another remora is traced or the window changes, and may show more ocean to do so. It moves smoothly, and doesn't jump when the ride ends or at the next drag.
 - **A touch acts only on what was under the finger when it came down.** It doesn't press a button that appears or moves there meanwhile, and the next tap on a button works at once.
+- **Pointing shows the detailed label of the host that a finger held there would pin,** even on a rider. The rider's own label shows too, clear of it, and a click traces the rider. Pointing pins nothing.
 
 ### What the traced remora can catch
 

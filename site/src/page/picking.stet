@@ -43,7 +43,7 @@ pub fn host_under(lagoon: Lagoon, camera: Camera, pixel: Vec2) -> Size? {
   Size(try lagoon.host_of(id))
 }
 
-// The host that a held finger picks.
+// The host that a held finger picks, and that the mouse shows the details of.
 pub fn host_to_pin(lagoon: Lagoon, camera: Camera, pixel: Vec2) -> Size? {
   if target_at(lagoon, camera, pixel) is :lure(_) {
     none

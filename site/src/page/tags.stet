@@ -22,8 +22,8 @@ data Tag { key subject: Subject, name: Text = "", words: Text = "", details: Tex
 // `given` is where a tag belongs, and `drawn` is how far it has got.
 data Placing { given: Shift, drawn: Shift }
 
-live hovered_host = if pointer.hovered is some(:water) and pointer.resting_at is some(pixel) {
-  picking.host_at(state.lagoon, state.camera.place_under(pixel))
+live hovered_host = if pointer.resting_at is some(pixel) {
+  picking.host_to_pin(state.lagoon, state.camera, pixel)
 } else {
   none
 }

@@ -89,6 +89,8 @@ test "Escape and any tap unpin a label and do what they always did, and a drag l
   tab.press("p")
   tab.press("h")
   tap(tab, lagoon_after(0s).remoras[4].at)
+  expect detailed_hosts(tab) == ["Zephyr"]
+  point_at(tab, vec2(-20, 9))
   expect detailed_hosts(tab).is_empty() and tab.is_visible(css(".passenger"))
 
   // The button's tooltip is up, which Escape also closes.
