@@ -3,7 +3,7 @@ import test_tabs { BoundingBox, BrowserTab, css, wait }
 import ./camera { Camera }
 import ../viewer {
   camera_of, detailed_hosts, drag, draw, halo_of, is_in_sight, lagoon_after, panels_of, open_lagoon,
-  open_on_a_laptop, opening_view, point_at, shows_float, tap,
+  open_on_a_laptop, open_on_a_phone, press_times, opening_view, point_at, shows_float, tap,
 }
 
 with test_tabs
@@ -210,4 +210,28 @@ test "no label covers another or the traced remora, in a small window or while r
   at_rest = tab.bounding_boxes(css(".tags p"))
   wait(100ms)
   expect tab.bounding_boxes(css(".tags p")) == at_rest
+}
+
+// ## The pinned label and the panels
+
+const pinned_label = css(".tags p:has(small)")
+
+test "on a sideways phone, Olive's pinned label is clear of the panels, Fig and the lure's label" {
+  set_time_limit(8m)
+  (width, height) = each((800, 390), (568, 320))
+  tab = open_on_a_phone(width, height)
+  for key in ["l", "t", "n"] { tab.press(key) }
+  wait(8s)
+  press_times(tab, "h", 11)
+  wait(1s)
+  var twin = lagoon_after(0s)
+  twin.drop_lure(vec2(0, 0))
+  twin.run(9 * 60)
+
+  (camera, label) =
+    (Camera { window: vec2(F32(width), F32(height)) }, tab.bounding_box(pinned_label))
+  expect tab.texts(pinned_label) == ["Olive smells bait green turtle, 1 of 4 spots"]
+  expect is_in_sight(label, camera.window, panels_of(tab))
+  expect not label.overlaps(halo_of(camera, twin.remoras[4].at))
+  expect not label.overlaps(tab.bounding_box(css(".interchange")))
 }
