@@ -1,6 +1,6 @@
 // Finds each label a place where it covers nothing that matters. Lengths are in tenths of a pixel,
 // as in area.stet.
-import ./area { Area, Shift, overlap, squared_distance }
+import ./area { Area, Shift, is_free, overlap, squared_distance }
 
 // A label that's stuck behind another only hops past it if that gets it this much nearer home, so
 // it doesn't flit between two places that are about as good.
@@ -9,7 +9,8 @@ const worth_a_hop = 400
 pub const at_home = Shift { x: 0, y: 0 }
 
 // `home` is where a label would be if it were alone, and `shift` is how far from home it last was.
-pub data Label { home: Area, shift: Shift }
+// If it has to be seen, `rooms` are where it can be.
+pub data Label { home: Area, shift: Shift, rooms: List<Area> = [] }
 
 // Gives each label its new shift. An earlier label pushes a later one aside, and a label that has
 // been pushed drifts back toward home by as much as `glide`.
@@ -20,6 +21,19 @@ pub fn arrange(labels: [Label], keep_clear: [Area], glide: Size) -> List<Shift> 
       and every j in 0..k {
         not overlap(labels[k].home.shifted(shift), labels[j].home.shifted(result[j]))
       }
+  }
+
+  // A label is in one of its rooms, unless every place there covers something that comes first.
+  claim every k, label in labels {
+    if label.home.width > 0 and label.home.height > 0 {
+      is_free(label.home.shifted(result[k]), label.rooms, [])
+        or every place: Area {
+          if place.width == label.home.width and place.height == label.home.height {
+            not is_free(place, label.rooms, keep_clear)
+              or any j in 0..k { overlap(place, labels[j].home.shifted(result[j])) }
+          }
+        }
+    }
   }
 
   var shifts = List<Shift>(), taken = List<Area>()

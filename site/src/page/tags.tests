@@ -3,7 +3,7 @@ import test_tabs { BoundingBox, BrowserTab, css, wait }
 import ./camera { Camera }
 import ../viewer {
   camera_of, detailed_hosts, drag, draw, halo_of, is_in_sight, lagoon_after, panels_of, open_lagoon,
-  open_on_a_laptop, open_on_a_phone, press_times, opening_view, point_at, shows_float, tap,
+  open_on_a_laptop, open_on_a_phone, press_times, opening_view, point_at, shows_float, tap, top_of,
 }
 
 with test_tabs
@@ -234,4 +234,54 @@ test "on a sideways phone, Olive's pinned label is clear of the panels, Fig and 
   expect is_in_sight(label, camera.window, panels_of(tab))
   expect not label.overlaps(halo_of(camera, twin.remoras[4].at))
   expect not label.overlaps(tab.bounding_box(css(".interchange")))
+}
+
+test "whichever host is pinned, under a panel or at an edge, its label can be read and is near it" {
+  set_time_limit(8m)
+  (width, height) = each((568, 320), (375, 553))
+  tab = open_on_a_phone(width, height)
+  for key in ["p", "t"] { tab.press(key) }
+  (twin, camera) = (lagoon_after(0s), Camera { window: vec2(F32(width), F32(height)) })
+  var covered = 0
+  for host in twin.hosts {
+    tab.press("h")
+    wait(200ms)
+    (middle, label, panels) =
+      (camera.pixel_of(host.body.at), tab.bounding_box(pinned_label), panels_of(tab))
+    dot = BoundingBox { x: F64(middle.x), y: F64(middle.y), width: 0.1, height: 0.1 }
+    if is_in_sight(dot, camera.window, []) {
+      expect is_in_sight(label, camera.window, panels)
+      expect (top_of(tab, pinned_label) - middle).length() < 240
+      if not is_in_sight(dot, camera.window, panels) { covered += 1 }
+    } else {
+      expect not is_in_sight(label, camera.window, [])
+    }
+  }
+
+  expect covered > 0
+}
+
+test "the pinned label stays in the window as a quick pan takes its host under the card and back" {
+  set_time_limit(8m)
+  tab = open_on_a_phone(800, 390)
+  for key in ["t", "n", "+", "+"] { tab.press(key) }
+  press_times(tab, "h", 10)
+  var twin = lagoon_after(0s), off_screen = 0
+
+  // Each key moves the water by 80 pixels, which is twice what a label slides in a frame.
+  for (key, times) in [("left", 4), ("right", 10)] {
+    for _ in 0..times {
+      tab.press(key)
+      wait(100ms)
+      twin.run(6)
+      barnaby = camera_of(tab, twin).pixel_of(twin.hosts[9].body.at)
+      if 0 < barnaby.x < 800 {
+        expect is_in_sight(tab.bounding_box(pinned_label), vec2(800, 390), [])
+      } else {
+        off_screen += 1
+      }
+    }
+  }
+
+  expect 0 < off_screen < 6
 }
