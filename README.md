@@ -32,6 +32,7 @@ To run it:
 - **While you ride along, the remora and its halo stay in the window and clear of the panels,** anywhere in the lagoon, at any speed, and however the card grows. The camera may take two seconds to get there when the ride starts, another remora is traced or the window changes, and may show more ocean to do so. It moves smoothly, and doesn't jump when the ride ends or at the next drag.
 - **A touch acts only on what was under the finger when it came down.** It doesn't press a button that appears or moves there meanwhile, and the next tap on a button works at once.
 - **Pointing shows the detailed label of the host that a finger held there would pin,** even on a rider. The rider's own label shows too, clear of it, and a click traces the rider. Pointing pins nothing.
+- **While the pinned host's middle is in the window, even under a panel, its label is wholly in the window and clear of the panels,** and near its host as far as there's room. It may cross a panel for a moment as it slides. If there's no room at all, keeping clear of the traced remora and the lures' labels comes first. Other labels may still go under the panels.
 
 ### What the traced remora can catch
 
@@ -120,7 +121,7 @@ life/watcher.tests checks each tick of long runs, with and without lures, agains
 - The card says "eats first" even on a host whose bites are so large, or whose riders so few, that the shares come out even.
 - The help puts its keys beside its text in a window that's at least 900 pixels wide. In a narrower or a short one it may still have to scroll.
 - The hint about sending shows whenever a remora is traced, ahead of the one about lures, until one has been sent.
-- Labels push one another aside: a lure's first, then the pinned one, then the other hosts'. One that's stuck behind another slides past it once that gains 40 pixels. It never crosses the traced remora, nor another label in a pause. Labels can still go under the panels.
+- Labels push one another aside: a lure's first, then the pinned one, then the other hosts'. One that's stuck behind another slides past it once that gains 40 pixels. It never crosses the traced remora, nor another label in a pause.
 - A ride keeps the remora in the middle of the window, unless that's too near a panel or would show more ocean than a drag can. Zooming in during a ride is about the remora, and stops while its halo still fits well between the panels. If a panel grows right over the halo, as it can in a very small window, staying in sight comes before moving smoothly.
 - When a ride ends out past the reef, the view stays there. A drag can bring it back but can't take it further out, and zooming out brings it back little by little.
 - Food never runs out, and the sardines, plankton and seagrass that are drawn only mark where hosts feed.

@@ -1,6 +1,6 @@
 // Finds each label a place where it covers nothing that matters. Lengths are in tenths of a pixel,
 // as in area.stet.
-import ./area { Area, Shift, is_free, overlap, squared_distance }
+import ./area { Area, Shift, is_free, is_inside, overlap, room_left, squared_distance }
 
 // A label that's stuck behind another only hops past it if that gets it this much nearer home, so
 // it doesn't flit between two places that are about as good.
@@ -26,25 +26,26 @@ pub fn arrange(labels: [Label], keep_clear: [Area], glide: Size) -> List<Shift> 
   // A label is in one of its rooms, unless every place there covers something that comes first.
   claim every k, label in labels {
     if label.home.width > 0 and label.home.height > 0 {
-      is_free(label.home.shifted(result[k]), label.rooms, [])
-        or every place: Area {
-          if place.width == label.home.width and place.height == label.home.height {
-            not is_free(place, label.rooms, keep_clear)
-              or any j in 0..k { overlap(place, labels[j].home.shifted(result[j])) }
-          }
+      is_free(label.home.shifted(result[k]), label.rooms, []) or every place: Area {
+        if place.width == label.home.width and place.height == label.home.height {
+          not is_free(place, label.rooms, keep_clear)
+            or any j in 0..k { overlap(place, labels[j].home.shifted(result[j])) }
         }
+      }
     }
   }
 
   var shifts = List<Shift>(), taken = List<Area>()
   taken.extend(keep_clear)
   for k, label in labels {
-    var shift = nearest_clear(label.home, label.shift.toward(at_home, glide), taken)
+    var shift = nearest_place(label, label.shift.toward(at_home, glide), taken)
     if shift.distance_to(at_home) > worth_a_hop {
-      // A hop keeps clear of the later labels too, or they'd have to hop in their turn.
-      var others = labels[k + 1..].map(other => other.home.shifted(other.shift))
+      // A hop keeps clear of the later labels too, or they'd have to hop in their turn. A label
+      // that has to be seen has too little room for such manners.
+      later = if label.rooms.is_empty() { labels[k + 1..] } else { labels[..0] }
+      var others = later.map(other => other.home.shifted(other.shift))
       others.extend(taken)
-      hop = nearest_clear(label.home, at_home, others)
+      hop = nearest_place(label, at_home, others)
       if hop.distance_to(at_home) + worth_a_hop < shift.distance_to(at_home) { shift = hop }
     }
 
@@ -56,12 +57,40 @@ pub fn arrange(labels: [Label], keep_clear: [Area], glide: Size) -> List<Shift> 
 }
 
 // A label is drawn sliding to its place, by no more than `most` in a frame, so that a hop doesn't
-// flicker. It may cross another on the way, but it skips whatever has to be kept clear.
-pub fn slide(home: Area, from: Shift, to: Shift, most: Size, keep_clear: [Area]) -> Shift {
+// flicker. It may cross another on the way, but it skips whatever has to be kept clear, and
+// whatever isn't `within` its bounds.
+pub fn slide(
+  home: Area,
+  from: Shift,
+  to: Shift,
+  most: Size,
+  keep_clear: [Area],
+  within: Area? = none,
+) -> Shift {
   claim result == to or every area in keep_clear { not overlap(home.shifted(result), area) }
+  claim result == to or if within is some(bounds) { is_inside(home.shifted(result), bounds) }
 
   next = from.toward(to, most)
+  if within is some(bounds) and shift_into(bounds, home, next) != next { return to }
   if is_clear(home.shifted(next), keep_clear) { next } else { to }
+}
+
+// The shift nearest to `wanted` that clears everything, and is in the label's rooms if any is.
+fn nearest_place(label: Label, wanted: Shift, taken: [Area]) -> Shift {
+  room_left(label.rooms, taken)
+      .filter_map(room => shift_into(room, label.home, wanted))
+      .min_by(shift => squared_distance(shift, wanted))
+    else nearest_clear(label.home, wanted, taken)
+}
+
+// The shift nearest to `wanted` that puts a label in a room, if it fits there.
+fn shift_into(room: Area, home: Area, wanted: Shift) -> Shift? {
+  if home.width > room.width or home.height > room.height { return none }
+  (left, top) = (room.left - home.left, room.top - home.top)
+  Shift {
+    x: wanted.x.clamp(left, left + room.width - home.width),
+    y: wanted.y.clamp(top, top + room.height - home.height),
+  }
 }
 
 // The shift nearest to `wanted` that clears everything. In each direction, that's either as wanted

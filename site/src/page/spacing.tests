@@ -32,6 +32,44 @@ test "a hop is drawn as a slide, but never across the remora" {
     == at_home
 }
 
+const window = Area { left: 0, top: 0, width: 2000, height: 1000 }
+
+test "a label with rooms moves into the nearest, and with no room at all only keeps clear" {
+  (card, remora) =
+    (Area { ..window, left: 1200, height: 700 }, Area { left: 0, top: 0, width: 1200, height: 900 })
+  label = Label { ..label_at(900, 100), rooms: room_left([window], [card]) }
+  expect arrange([label], [], 10) == [Shift { x: -400, y: 0 }]
+  expect arrange([label], [remora], 10) == [Shift { x: 300, y: 600 }]
+  expect arrange([label], [Area { left: 0, top: -900, width: 1600, height: 2000 }], 10) == [Shift { x: 700, y: 0 }]
+}
+
+test "a label with rooms ends up within 40 pixels of as near as it could be, wherever it was" (
+  home: (i8, i8),
+  shift: (i8, i8),
+  panels: [(u8, u8); 3],
+  later: [(i8, i8); 4],
+) {
+  covered =
+    panels.map(((x, y)) => Area { left: Int(x) * 8, top: Int(y) * 4, width: 600, height: 400 })
+  label = Label {
+    ..label_at(Int(home.0) * 10, Int(home.1) * 5, Shift {
+      x: Int(shift.0) * 9,
+      y: Int(shift.1) * 9,
+    }),
+    rooms: room_left([window], covered),
+  }
+
+  given = arrange([label] + later.map(((x, y)) => label_at(Int(x) * 10, Int(y) * 5)), [], 10)[0]
+  for left in 0..=1300 by 50 {
+    for top in 0..=800 by 50 {
+      other = Shift { x: left - label.home.left, y: top - label.home.top }
+      if is_clear(label.home.shifted(other), covered) {
+        expect given.distance_to(at_home) <= other.distance_to(at_home) + 400
+      }
+    }
+  }
+}
+
 fn placed(labels: [Label], shifts: [Shift]) -> List<Label> {
   List.filled_by(labels.size, k => Label { ..labels[k], shift: shifts[k] })
 }

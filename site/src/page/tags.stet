@@ -19,8 +19,8 @@ type Subject = host(id: Size) | lure(id: Int) | remora(id: Size)
 
 data Tag { key subject: Subject, name: Text = "", words: Text = "", details: Text = "" }
 
-// `given` is where a tag belongs, and `drawn` is how far it has got.
-data Placing { given: Shift, drawn: Shift }
+// `given` is where a tag belongs, and `drawn` is how far it has got. Both are shifts from `home`.
+data Placing { home: Area, given: Shift, drawn: Shift }
 
 live hovered_host = if pointer.resting_at is some(pixel) {
   picking.host_to_pin(state.lagoon, state.camera, pixel)
@@ -92,7 +92,18 @@ fn label_of(subject: Subject) -> Label {
   // A new tag is measured before the browser shows it.
   ((x, y), (width, height)) = (anchor_of(subject), @sizes.get(subject) else (0, 0))
   home = Area { left: x - width / 2, top: y, width, height }
-  Label { home, shift: @last_placings.get(subject)?.given else spacing.at_home }
+  Label {
+    home,
+    shift: @last_placings.get(subject)?.given else spacing.at_home,
+    rooms: if has_to_be_seen(subject) { state.layout.rooms } else { [] },
+  }
+}
+
+// That's the pinned host's tag, while the host's middle is in the window.
+fn has_to_be_seen(subject: Subject) -> Bool {
+  :host(id) = subject else return false
+  (pixel, window) = (state.camera.pixel_of(state.lagoon.hosts[id].body.at), state.camera.window)
+  state.pinned == id and 0 <= pixel.x <= window.x and 0 <= pixel.y <= window.y
 }
 
 fn area_round(at: Vec2) -> Area {
@@ -112,6 +123,17 @@ fn rank(subject: Subject) -> Int {
 
 fn distance_at(speed: Int) -> Size { (F64(speed) * @frame_seconds).to_int_clamped(0, speed) }
 
+fn slide_on(label: Label, last: Placing, given: Shift, keep_clear: [Area]) -> Shift {
+  (home, most) = (label.home, distance_at(slide_speed))
+  if label.rooms.is_empty() {
+    return spacing.slide(home, last.drawn, given, most, keep_clear)
+  }
+
+  // However fast its host goes under a panel, this tag can slide out again as fast.
+  carried = (home.left - last.home.left).abs() + (home.top - last.home.top).abs()
+  spacing.slide(home, last.drawn, given, most + carried, keep_clear, within: state.layout.window)
+}
+
 fn place_tags() -> Map<Subject, Placing> {
   subjects = @tags.map(tag => tag.subject).sorted_by(subject => rank(subject))
   labels = subjects.map(subject => label_of(subject))
@@ -125,12 +147,12 @@ fn place_tags() -> Map<Subject, Placing> {
   for k, given in spacing.arrange(labels, keep_clear, distance_at(glide_speed)) {
     // A pause doesn't catch a tag on its way.
     drawn = if state.pace is not :paused and @last_placings.get(subjects[k]) is some(last) {
-      spacing.slide(labels[k].home, last.drawn, given, distance_at(slide_speed), keep_clear)
+      slide_on(labels[k], last, given, keep_clear)
     } else {
       given
     }
 
-    found[subjects[k]] = Placing { given, drawn }
+    found[subjects[k]] = Placing { home: labels[k].home, given, drawn }
   }
 
   found
