@@ -4,7 +4,7 @@ import test_tabs { BrowserTab, css, wait }
 import ../life/lagoon { Lagoon }
 import ../viewer {
   camera_of, draw, halo_of, is_in_sight, lagoon_after, open_on_a_phone, panels_of, press_times,
-  tap_with_a_finger,
+  tap_with_a_finger, top_of,
 }
 import ./camera { Camera }
 import ./state { Pace }
@@ -129,4 +129,38 @@ test "a ride eases over to another remora, and outlasts the wheel and a turn of 
   tab.resize(568, 320)
   wait(2s)
   expect outing.shows_remora() and tab.attribute("Ride along", "aria-pressed") == "true"
+}
+
+// ## Turning the phone
+
+// The pixels across the 64 meters that a drag can show, going by Mabel's label in a centered view.
+fn width_of_lagoon(tab: BrowserTab) -> F32 {
+  (top_of(tab, css(".tags p", showing: "Mabel")).x - 400) / lagoon_after(0s).hosts[7].body.at.x * 64
+}
+
+test "a phone that's zoomed out and then turned shows the lagoon as large as it can be zoomed out to" {
+  set_time_limit(8m)
+  tab = open_on_a_phone(390, 800)
+  for key in ["p", "0"] { tab.press(key) }
+  press_times(tab, "h", 8)
+  tab.resize(800, 390)
+  wait(100ms)
+  expect width_of_lagoon(tab).is_near(629, 1)
+
+  tab.finger_down(css("canvas"), 60, 200)
+  tab.finger_move(css("canvas"), 100, 220)
+  tab.finger_up()
+  expect width_of_lagoon(tab).is_near(629, 1)
+  tab.press("0")
+  expect width_of_lagoon(tab).is_near(629, 1)
+}
+
+test "a fresh page that's turned has the view that it would have opened with" {
+  set_time_limit(8m)
+  tab = open_on_a_phone(390, 800)
+  for key in ["p", "n"] { tab.press(key) }
+  tab.resize(800, 390)
+  wait(100ms)
+  camera = camera_of(tab, lagoon_after(0s))
+  expect camera.zoom.is_near(1, 0.005) and camera.center.length() < 0.05
 }
