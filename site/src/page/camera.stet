@@ -30,6 +30,8 @@ pub fn Camera.pixel_of(self, place: Vec2) -> Vec2 {
   (place - @center) * @pixels_per_meter() + @window / 2
 }
 
+pub fn Camera.resize(edit self, window: Vec2) { @window = window }
+
 pub fn Camera.pan(edit self, pixels: Vec2) {
   @look_at(@center - pixels / @pixels_per_meter(), @overhang())
 }

@@ -1,3 +1,5 @@
+import shading { abs }
+
 test "zooming keeps the place that's under the pointer" {
   var camera = Camera { window: vec2(800, 500) }
   pixel = vec2(500, 200)
@@ -53,4 +55,36 @@ test "out of bounds, a drag moves the water no further than the finger, and zoom
   }
 
   expect camera.center.length() < 0.1
+}
+
+// One way or both, the view is within 32 by 19.84 meters of the middle. A way in which it can't be
+// is centered. `give` is how many meters it may be out by.
+fn is_within_limits(camera: Camera, give: F32) -> Bool {
+  (half, off) = (camera.view().size / 2, camera.center.abs())
+  (fits_x, fits_y) = (off.x + half.x < 32 + give, off.y + half.y < 19.84 + give)
+  (fits_x or fits_y) and (fits_x or off.x <= abs(give)) and (fits_y or off.y <= abs(give))
+}
+
+type Side = Int where 200 <= it <= 3000
+type Change = drag(i16, i16) | pinch(u8) | resize(Side, Side) | ride_to(i8, i8)
+
+test "after any change of window the view is within its limits, and stays as it was if it can" (
+  changes: List<Change>,
+) {
+  var camera = Camera { window: vec2(390, 800) }
+  for change in changes {
+    match change {
+      :drag(x, y) => camera.pan(vec2(F32(x), F32(y)))
+      :pinch(scale) => camera.zoom_about(vec2(50, 50), F32(scale) / 64)
+      :ride_to(x, y) => camera.put(vec2(F32(x), F32(y)) / 5, vec2(100, 100))
+      :resize(width, height) => {
+        unmoved = Camera { ..camera, window: vec2(F32(width), F32(height)) }
+        camera.resize(unmoved.window)
+        expect is_within_limits(camera, 0.01)
+        if is_within_limits(unmoved, -0.01) {
+          expect camera.zoom == unmoved.zoom and (camera.center - unmoved.center).length() < 0.02
+        }
+      }
+    }
+  }
 }

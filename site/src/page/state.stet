@@ -51,7 +51,7 @@ pub fn frame_view(measured: Layout, seconds: F64) {
   @layout = measured
   window = vec2(F32(@layout.window.width), F32(@layout.window.height)) / 10
   if window != @camera.window {
-    @camera.window = window
+    @camera.resize(window)
     restart_ride()
   }
 
