@@ -33,6 +33,7 @@ To run it:
 - **A touch acts only on what was under the finger when it came down.** It doesn't press a button that appears or moves there meanwhile, and the next tap on a button works at once.
 - **Pointing shows the detailed label of the host that a finger held there would pin,** even on a rider. The rider's own label shows too, clear of it, and a click traces the rider. Pointing pins nothing.
 - **While the pinned host's middle is in the window, even under a panel, its label is wholly in the window and clear of the panels,** and near its host as far as there's room. It may cross a panel for a moment as it slides. If there's no room at all, keeping clear of the traced remora and the lures' labels comes first. Other labels may still go under the panels.
+- **After any change in the window's size, the view is at once one that a pinch and a drag could reach,** even in a pause. One that's already so stays as it is. Riding along keeps to its own rule instead.
 
 ### What the traced remora can catch
 

@@ -30,7 +30,12 @@ pub fn Camera.pixel_of(self, place: Vec2) -> Vec2 {
   (place - @center) * @pixels_per_meter() + @window / 2
 }
 
-pub fn Camera.resize(edit self, window: Vec2) { @window = window }
+// The limits depend on the window. This leaves a view that a pinch and a drag could reach.
+pub fn Camera.resize(edit self, window: Vec2) {
+  @window = window
+  @zoom_to(@zoom)
+  @look_at(@center, Vec2.zero())
+}
 
 pub fn Camera.pan(edit self, pixels: Vec2) {
   @look_at(@center - pixels / @pixels_per_meter(), @overhang())

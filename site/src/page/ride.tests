@@ -68,7 +68,7 @@ test "wherever a remora goes and whatever the panels do, a ride keeps it in sigh
         zoom_in(edit camera, remora, layout, 1 + F32(tenths) / 10)
       }
       :trace_another(x, y) => (remora, goal) = (place_at(x, y), place_at(x, y))
-      :resize(choice) => camera.resize(window_of(choice))
+      :resize(choice) => camera.window = window_of(choice)
     }
 
     if k == 0 or turn is :trace_another(_, _) | :resize(_) {

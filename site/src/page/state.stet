@@ -51,7 +51,8 @@ pub fn frame_view(measured: Layout, seconds: F64) {
   @layout = measured
   window = vec2(F32(@layout.window.width), F32(@layout.window.height)) / 10
   if window != @camera.window {
-    @camera.resize(window)
+    // A ride may need to stay out of bounds, and finds its own way from here.
+    if @is_riding_along { @camera.window = window } else { @camera.resize(window) }
     restart_ride()
   }
 
