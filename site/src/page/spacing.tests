@@ -40,7 +40,8 @@ test "a label with rooms moves into the nearest, and with no room at all only ke
   label = Label { ..label_at(900, 100), rooms: room_left([window], [card]) }
   expect arrange([label], [], 10) == [Shift { x: -400, y: 0 }]
   expect arrange([label], [remora], 10) == [Shift { x: 300, y: 600 }]
-  expect arrange([label], [Area { left: 0, top: -900, width: 1600, height: 2000 }], 10) == [Shift { x: 700, y: 0 }]
+  expect arrange([label], [Area { left: 0, top: -900, width: 1600, height: 2000 }], 10)
+    == [Shift { x: 700, y: 0 }]
 }
 
 test "a label with rooms ends up within 40 pixels of as near as it could be, wherever it was" (
@@ -121,4 +122,36 @@ test "in a small window, the labels of hosts that crowd round a lure keep near, 
 
   // That's over a minute, for all eleven labels together. On average they're within ten pixels.
   expect shakes <= 8 and hops <= 110 and strayed / (3600 * 11) < 100
+}
+
+test "on a small phone, a pinned label that circles a lure under the card doesn't flit" {
+  set_time_limit(2m)
+  camera = Camera { window: vec2(568, 320) }
+  panels = [(80, 80, 2690, 860), (3080, 80, 2520, 2230), (1140, 2580, 3400, 540)].map(
+    ((left, top, width, height)) => Area { left, top, width, height }
+  )
+  rooms = room_left([Area { left: 0, top: 0, width: 5680, height: 3200 }], panels)
+  var lagoon = Lagoon.opening()
+  lagoon.drop_lure(Vec2.zero())
+  lure = Label { home: home_under(camera, vec2(0, 1.1), 850), shift: at_home }
+
+  // Each host is taken in turn to be the pinned one.
+  var shifts = List.filled(11, at_home), last_hops = List.filled(11, -99), flits = 0
+  for frame in 0..3600 {
+    lagoon.step()
+    remora = home_under(camera, lagoon.remoras[4].at, 230)
+    for id, host in lagoon.hosts {
+      home = Area { ..home_under(camera, host.body.at, 1600), height: 375 }
+      shift = arrange([lure, Label { home, shift: shifts[id], rooms }], [remora], 10)[1]
+      if shift.distance_to(shifts[id]) > 100 {
+        if frame - last_hops[id] <= 10 { flits += 1 }
+        last_hops[id] = frame
+      }
+
+      shifts[id] = shift
+    }
+  }
+
+  // That's over a minute for all eleven together, and is what other labels are allowed above.
+  expect flits <= 8
 }
