@@ -41,10 +41,12 @@ pub fn arrange(labels: [Label], keep_clear: [Area], glide: Size) -> List<Shift> 
     var shift = nearest_place(label, label.shift.toward(at_home, glide), taken)
     if shift.distance_to(at_home) > worth_a_hop {
       // A hop keeps clear of the later labels too, or they'd have to hop in their turn. A label
-      // that has to be seen has too little room for such manners.
-      later = if label.rooms.is_empty() { labels[k + 1..] } else { labels[..0] }
-      var others = later.map(other => other.home.shifted(other.shift))
-      others.extend(taken)
+      // that has to be seen may have nowhere else to go, so it pushes them aside.
+      var others = copy taken
+      if label.rooms.is_empty() {
+        others = labels[k + 1..].map(other => other.home.shifted(other.shift)) + others
+      }
+
       hop = nearest_place(label, at_home, others)
       if hop.distance_to(at_home) + worth_a_hop < shift.distance_to(at_home) { shift = hop }
     }
