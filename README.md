@@ -35,6 +35,11 @@ To run it:
 - **While the pinned host's middle is in the window, even under a panel, its label is wholly in the window and clear of the panels,** and near its host as far as there's room. It may cross a panel for a moment as it slides. If there's no room at all, keeping clear of the traced remora and the lures' labels comes first. Other labels may still go under the panels.
 - **After any change in the window's size, the view is at once one that a pinch and a drag could reach,** even in a pause. One that's already so stays as it is. Riding along keeps to its own rule instead.
 
+Two limits are accepted:
+
+- **The panels need a window that's at least 320 pixels tall,** and so do the rules above for riding along and for the pinned label.
+- **A held Escape closes the help, and then stops the tracing.**
+
 ### What the traced remora can catch
 
 A faint ring round it shows the card's sprint range. A spot glows when the remora could leap for it now, better ride or not: it's free, within six meters, on another host that's neither shunned nor off to a ledge, and the forecast is a catch. So a spot that's coming can glow outside the ring, and one that's going may not glow inside it. Nothing glows while the remora is dazed or sprinting. During a sprint, a mark shows where it expects to meet the spot.
@@ -87,6 +92,7 @@ Lures and labels:
 - **When a change of hosts is counted, each lure within 12 meters of the landing counts it once, and no other lure does.** That every change is counted, and that nothing else is, are only tested.
 - **Pinning or unpinning a label changes nothing in the lagoon.**
 - **Labels are given places that don't overlap each other, or a square that's kept clear.** One may still cross another as it slides to its place. That the square is round the traced remora, and that labels are measured rightly, keep near their hosts and don't shake, are only tested.
+- **The room that's worked out round the panels is just the space that they leave clear.** A label that has to be seen is given a place wholly in that room, unless every such place would cover the square or a label that comes before it. That this label is the pinned one, that only the lures' come before it, that the panels are measured rightly and given a margin of two pixels, and that it gets to its place without leaving the window, are only tested.
 
 That an animal's id or a spot's number is in range isn't proved. It's **checked at run time**.
 
@@ -104,6 +110,8 @@ life/watcher.tests checks each tick of long runs, with and without lures, agains
 - that the card says what's holding a trip up, and that with a lure in the middle at least three quarters of the remoras reach Olive from the opening. Today 34 of the 35 do, and 13 with no lure;
 - that a drag from the traced remora sends it and doesn't pan, and that a pinch sends nobody;
 - that a tap picks what's under it, that a pinch or a right click leaves the lures alone, that a held finger pins a label and no other gesture does, that the keys work wherever the focus is, that the panels fit a phone either way up, and that the help needs no scrolling at 1280 by 800;
+- that a ride keeps the remora in sight and never lurches, on generated courses in eleven windows as the card grows, and on the page itself on three phones; that a drag afterward doesn't jump; and that a change of window leaves the view within its limits;
+- that a finger presses no button that a mouse wouldn't, and that the mouse shows the host that a finger would pin;
 - what the page shows. Tests open it on a software GPU, run a twin of its lagoon, and look for each kind of thing where the twin says that it is. They also read its labels and its card. It hasn't been timed on a real GPU, or touched on a real phone.
 
 ## Where the brief was silent
@@ -122,9 +130,10 @@ life/watcher.tests checks each tick of long runs, with and without lures, agains
 - The card says "eats first" even on a host whose bites are so large, or whose riders so few, that the shares come out even.
 - The help puts its keys beside its text in a window that's at least 900 pixels wide. In a narrower or a short one it may still have to scroll.
 - The hint about sending shows whenever a remora is traced, ahead of the one about lures, until one has been sent.
-- Labels push one another aside: a lure's first, then the pinned one, then the other hosts'. One that's stuck behind another slides past it once that gains 40 pixels. It never crosses the traced remora, nor another label in a pause.
-- A ride keeps the remora in the middle of the window, unless that's too near a panel or would show more ocean than a drag can. Zooming in during a ride is about the remora, and stops while its halo still fits well between the panels. If a panel grows right over the halo, as it can in a very small window, staying in sight comes before moving smoothly.
+- Labels push one another aside: a lure's first, then the pinned one, then the other hosts', and last the one that offers to trace a remora. One that's stuck behind another slides past it once that gains 40 pixels. It never crosses the traced remora, nor another label in a pause.
+- A ride keeps the remora in the middle of the window, unless that's too near a panel or would show more ocean than a drag can. Zooming in during a ride is about the remora, and stops while its halo still fits well between the panels. If a panel grows right over the halo, as it can in a very small window, staying in sight comes before moving smoothly. In a window of about 320 by 320 the panels can leave no room for it at all.
 - When a ride ends out past the reef, the view stays there. A drag can bring it back but can't take it further out, and zooming out brings it back little by little.
+- The pinned label goes as near its host as it can, give or take those 40 pixels. Once the host's middle has left the window, the label follows it out.
 - Food never runs out, and the sardines, plankton and seagrass that are drawn only mark where hosts feed.
 - The lagoon starts the same way at each visit, and goes its own way from the first lure.
 
@@ -137,6 +146,6 @@ It's all in site/src, and app.stet is the page.
 | rules/ | The manifest and the sprint forecast, with their claims |
 | life/ | The simulation. Start with lagoon.stet |
 | look/ | The shaders, which cut every shape out of a quad. Start with scene.stet |
-| page/ | The camera, the pointer, and the panels and labels over the water |
+| page/ | The camera and how it rides along, the pointer, and the panels and labels over the water |
 
 The page uses Stet's look, icons, gestures, shortcuts, tooltips and dialog. It leaves extra/zoomable, which scales a finished picture, since the lagoon is drawn afresh at each zoom and its camera has to follow a fish. It also leaves the tooltips' hover cards for the labels on the water, since those need an element to point at, and an animal is only pixels. Nor are they floating panels, which keep inside the window but not clear of each other.

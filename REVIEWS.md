@@ -1,5 +1,7 @@
 # Reviews
 
+Both bugs below have since been fixed, and the owner has settled the five questions. README.md gives the rules, under "Seeing and touching".
+
 ## 2027-01-09, at 52f667e
 
 One bug, which is on phones. None in the rules of the lagoon.

@@ -91,7 +91,7 @@ canvas { position: fixed; inset: 0; width: 100%; height: 100%; touch-action: non
 }
 
 /* On a phone, the card tells only the latest of the journey. It lies along the bottom, or at one
-   side if the phone is held sideways, and leaves the middle clear for riding along. */
+   side if the phone is held sideways, and leaves the middle clear. */
 @media (max-width: 700px), (max-height: 480px) {
   :root { --edge: 8px; }
   .masthead h1, .passenger h2 { font-size: 1.15rem; }
