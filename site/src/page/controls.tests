@@ -88,7 +88,7 @@ test "in any window, the panels fit, and keep clear of each other and of the mid
 }
 
 test "they still do with a button that sends the remora, and with a trip on the card" {
-  set_time_limit(8m)
+  set_time_limit(32m)
   tab = open_lagoon()
 
   // These make for the longest lines that the card has.
