@@ -1,5 +1,6 @@
 import shading { Rgb, Vec2, direction, vec2 }
 import test_tabs { TestColor, css, open_tab, role, wait }
+import ./life/cast { domino, fig, odo, olive, pip }
 import ./life/host { Host }
 import ./life/lagoon { Lagoon }
 import ./life/lookout
@@ -185,19 +186,18 @@ test "the wheel zooms, and a drag on open water moves the view and drops nothing
 
 test "a tap on a remora shows where it has ridden, and another puts the thread away" {
   set_time_limit(8m)
-  id = 4
   tab = open_lagoon()
   wait(1s)
-  tap(tab, lagoon_after(1s).remoras[id].at)
+  tap(tab, lagoon_after(1s).remoras[fig].at)
   draw(tab)
 
   twin = lagoon_after(1200ms)
-  rides = twin.journeys[id].trail.filter(mark => mark.stage is :riding(_) and mark.tick % 60 == 0)
+  rides = twin.journeys[fig].trail.filter(mark => mark.stage is :riding(_) and mark.tick % 60 == 0)
   expect rides.count(mark => is_thread(color_at(tab, mark.at))) * 4 > rides.size * 3 > 30
-  sprints = twin.journeys[id].trail.filter(mark => mark.stage is :sprinting)
+  sprints = twin.journeys[fig].trail.filter(mark => mark.stage is :sprinting)
   expect sprints.count(mark => color_at(tab, mark.at).r > 230) == sprints.size > 3
 
-  tap(tab, twin.remoras[id].at)
+  tap(tab, twin.remoras[fig].at)
   draw(tab)
   expect not rides.any(mark => is_thread(color_at(tab, mark.at)))
 }
@@ -252,7 +252,7 @@ test "remoras in open water are drawn, and a host casts a shadow that moves on w
   }
 
   // The shadow shows beside the flank that's away from the sun.
-  (whale_shark, fall) = (twin.hosts[0].body, vec2(0.75, 1))
+  (whale_shark, fall) = (twin.hosts[domino].body, vec2(0.75, 1))
   flank = whale_shark.point_under(whale_shark.at + fall).y
   shaded = whale_shark.place_of(vec2(-0.6, if flank < 0 { -0.45 } else { 0.45 })) + fall
   in_shadow = color_at(tab, shaded)
@@ -275,12 +275,11 @@ test "two quick taps drop two lures" {
 
 test "a ring shows the card's sprint range, and just the spots that can be caught glow" {
   set_time_limit(8m)
-  id = 12
   (tab, twin) = (open_lagoon(), lagoon_after(1s))
   wait(1s)
   tab.press("p")
   draw(tab)
-  at = twin.remoras[id].at
+  at = twin.remoras[odo].at
   untraced = colors_around(tab, at, 4)
   tap(tab, at)
   draw(tab)
@@ -294,7 +293,7 @@ test "a ring shows the card's sprint range, and just the spots that can be caugh
 
   expect paler >= 36
 
-  glowing = lookout.catchable_spots(twin, id)
+  glowing = lookout.catchable_spots(twin, odo)
   expect glowing.size == 6
   for host_id, host in twin.hosts {
     if (host.body.at - at).length() > 9 { continue }
@@ -310,16 +309,16 @@ fn is_white(color: TestColor) -> Bool { min(color.r, min(color.g, color.b)) > 23
 test "during a sprint, a mark shows where it will end" {
   set_time_limit(8m)
   time = time_when(
-    twin => lookout.meeting_place(twin, 0) is some(place)
-      and (place - twin.remoras[0].at).length() > 2
+    twin => lookout.meeting_place(twin, pip) is some(place)
+      and (place - twin.remoras[pip].at).length() > 2
   )
   (tab, twin) = (open_lagoon(), lagoon_after(time))
   wait(time)
   tab.press("p")
   draw(tab)
-  place = lookout.meeting_place(twin, 0) else panic("it's sprinting")
+  place = lookout.meeting_place(twin, pip) else panic("it's sprinting")
   expect not is_white(color_at(tab, place))
-  tap(tab, twin.remoras[0].at)
+  tap(tab, twin.remoras[pip].at)
   draw(tab)
   expect is_white(color_at(tab, place))
 }
@@ -332,11 +331,11 @@ test "a destination is ringed by day and by night, for as long as the trip lasts
   wait(time)
   tab.press("p")
   twin = lagoon_after(time * 3)
-  tap(tab, twin.remoras[twin.remoras_on(0)[0]].at)
+  tap(tab, twin.remoras[twin.remoras_on(domino)[0]].at)
   press_times(tab, "h", 11)
   tab.press("g")
   draw(tab)
-  ring = List.filled_by(8, k => twin.hosts[10].body.at + direction(F32(k) * 0.785) * 2.16)
+  ring = List.filled_by(8, k => twin.hosts[olive].body.at + direction(F32(k) * 0.785) * 2.16)
   expect ring.all(place => is_lime(color_at(tab, place)))
   tab.click("Cancel")
   draw(tab)

@@ -1,13 +1,8 @@
 // Helpers that stage a lagoon for any test, which imports them from ./lagoon. They're in this file
 // since it may change the lagoon's private fields, and no build includes it.
 import shading { vec2 }
+import ./cast { domino, fig, honu, olive, sickle }
 import ./species
-
-pub const whale_shark = 0
-pub const kite = 4
-pub const honu = 8
-pub const olive = 10
-pub const fig = 4
 
 pub const olives_spot = Spot { host: olive, place: 0 }
 
@@ -21,9 +16,9 @@ pub fn lone_rider(meals: F32, energy: sprint.Energy = 9000) -> Lagoon {
   }
 
   for edit other in lagoon.remoras { other.at = vec2(18, 0) }
-  lagoon.hosts[whale_shark].body.at = vec2(-2.2, 0)
+  lagoon.hosts[domino].body.at = vec2(-2.2, 0)
   lagoon.manifest = Manifest(lagoon.remoras.size, energy)
-  seat(edit lagoon, 0, Spot { host: whale_shark, place: 2 })
+  seat(edit lagoon, 0, Spot { host: domino, place: 2 })
   (lagoon.remoras[0].meals, lagoon.remoras[0].fussiness) = (meals, 0.5)
   lagoon
 }
@@ -31,7 +26,7 @@ pub fn lone_rider(meals: F32, energy: sprint.Energy = 9000) -> Lagoon {
 // Fig has this much energy, and shares a host with some others, who have the same.
 pub fn fig_riding(host: Size, others: Int, energy: sprint.Energy = 2300) -> Lagoon {
   var lagoon = lone_rider(0)
-  lagoon.hosts[whale_shark].body.at = vec2(-18, 0)
+  lagoon.hosts[domino].body.at = vec2(-18, 0)
   bring_past(edit lagoon, host, 0, 0)
   lagoon.manifest = Manifest(lagoon.remoras.size, energy)
   seat(edit lagoon, fig, Spot { host, place: 0 })
@@ -57,7 +52,7 @@ pub fn meeting_olive(meters: F32, is_coming: Bool) -> Lagoon {
 // Olive has just scraped remora 0 off, in the middle, and Honu is the only other host in sight.
 pub fn scraped_off_olive() -> Lagoon {
   var lagoon = lone_rider(0)
-  lagoon.hosts[whale_shark].body.at = vec2(-18, 0)
+  lagoon.hosts[domino].body.at = vec2(-18, 0)
   bring_past(edit lagoon, olive, 0, 0)
   bring_past(edit lagoon, honu, 2, 0)
   seat(edit lagoon, 0, olives_spot)
@@ -118,8 +113,8 @@ pub fn unsettle(edit lagoon: Lagoon, id: Size) {
 // Has a remora eat by itself, on a host that has no riders, and then go back to its spot.
 pub fn top_up(edit lagoon: Lagoon, id: Size, energy: sprint.Energy) {
   spot = lagoon.manifest.passengers[id].hold.spot() else panic("it's riding")
-  seat(edit lagoon, id, Spot { host: 1, place: 0 })
-  _ = lagoon.manifest.share_scraps(1, energy - lagoon.manifest.passengers[id].energy, none)
+  seat(edit lagoon, id, Spot { host: sickle, place: 0 })
+  _ = lagoon.manifest.share_scraps(sickle, energy - lagoon.manifest.passengers[id].energy, none)
   seat(edit lagoon, id, spot)
 }
 

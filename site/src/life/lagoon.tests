@@ -1,3 +1,4 @@
+import ./cast { domino, kite, mabel, sickle }
 import ./watcher { watch }
 
 test "left alone, remoras change hosts, seldom miss, and get scraped off" {
@@ -57,16 +58,16 @@ test "each remora's thread covers its own last two minutes" {
 
 test "a bite's crumbs go to that host's riders" {
   var lagoon = lone_rider(0)
-  crowd(edit lagoon, 1, 2)
-  lagoon.feed_riders(1, 1000)
-  expect lagoon.events.last()?.kind == :bite(1, [1, 2])
+  crowd(edit lagoon, sickle, 2)
+  lagoon.feed_riders(sickle, 1000)
+  expect lagoon.events.last()?.kind == :bite(sickle, [1, 2])
 }
 
 test "riders remember no more of a meal than was dropped" {
   var lagoon = Lagoon(1)
   lagoon.run(180)
   for edit remora in lagoon.remoras { remora.meals = 0 }
-  lagoon.feed_riders(0, 1000)
+  lagoon.feed_riders(domino, 1000)
   expect 990 <= lagoon.remoras.sum(remora => remora.meals) * host.memory <= 1000.01
 }
 
@@ -157,54 +158,56 @@ test "with a lure kept in the middle, no host begins to scrape with nobody aboar
 // One remora on the whale shark, with a well fed shark going by three meters away.
 fn passing_shark(meals: F32, energy: sprint.Energy) -> Lagoon {
   var lagoon = lone_rider(meals, energy: energy)
-  bring_past(edit lagoon, 1, 3, 300)
+  bring_past(edit lagoon, sickle, 3, 300)
   lagoon.look_around(0)
   lagoon
 }
 
 test "a hungry remora leaps for a richer host, unless it's too tired, and a well fed one stays" {
-  expect passing_shark(0, 9000).manifest.passengers[0].hold is :chasing(spot) and spot.host == 1
+  expect passing_shark(0, 9000).manifest.passengers[0].hold is :chasing(spot)
+    and spot.host == sickle
 
   tired = passing_shark(0, 1000)
-  expect tired.host_of(0) == 0 and tired.remoras[0].thought == :cannot_catch(1)
+  expect tired.host_of(0) == domino and tired.remoras[0].thought == :cannot_catch(sickle)
 
   fed = passing_shark(300, 9000)
-  expect fed.host_of(0) == 0 and fed.remoras[0].thought == :staying
+  expect fed.host_of(0) == domino and fed.remoras[0].thought == :staying
 }
 
 test "a remora doesn't leap for a host that's off to a ledge, however rich it is" {
   var lagoon = lone_rider(0)
-  bring_past(edit lagoon, 1, 3, 5000)
+  bring_past(edit lagoon, sickle, 3, 5000)
   ledge = places.ledges[0]
-  lagoon.hosts[1].errand = each(host.Errand.seeking_ledge(ledge), host.Errand.scraping(ledge, 3))
+  lagoon.hosts[sickle].errand =
+    each(host.Errand.seeking_ledge(ledge), host.Errand.scraping(ledge, 3))
   lagoon.look_around(0)
-  expect lagoon.host_of(0) == whale_shark and lagoon.remoras[0].thought == :staying
+  expect lagoon.host_of(0) == domino and lagoon.remoras[0].thought == :staying
 
   // Nor does one that has no ride at all.
   strand(edit lagoon, 1, Vec2.zero())
-  lagoon.remoras[1].shunned = whale_shark
+  lagoon.remoras[1].shunned = domino
   lagoon.look_around(1)
   expect lagoon.manifest.passengers[1].hold is :adrift and lagoon.remoras[1].thought == :searching
 }
 
 test "a remora forgives the host that scraped it off, once it has ridden another" {
   var lagoon = lone_rider(0)
-  bring_past(edit lagoon, 1, 3, 0)
-  lagoon.hosts[whale_shark].bounty = 5000
-  lagoon.scrape_rider(whale_shark)
+  bring_past(edit lagoon, sickle, 3, 0)
+  lagoon.hosts[domino].bounty = 5000
+  lagoon.scrape_rider(domino)
   lagoon.remoras[0].pause = 0
-  expect choice_of(edit lagoon, 0)?.host == 1
+  expect choice_of(edit lagoon, 0)?.host == sickle
 
   _ = watch(edit lagoon, 75)
-  expect lagoon.host_of(0) == 1
-  expect lookout.better_spots(lagoon, 0).any(spot => spot.host == whale_shark)
+  expect lagoon.host_of(0) == sickle
+  expect lookout.better_spots(lagoon, 0).any(spot => spot.host == domino)
 }
 
 test "a remora that's already sprinting still lands, when its host sets off for a ledge" {
   var lagoon = passing_shark(0, 9000)
-  send_to_a_ledge(edit lagoon, 1)
+  send_to_a_ledge(edit lagoon, sickle)
   _ = watch(edit lagoon, 75)
-  expect lagoon.host_of(0) == 1 and lagoon.hosts[1].is_fed_up()
+  expect lagoon.host_of(0) == sickle and lagoon.hosts[sickle].is_fed_up()
 }
 
 test "a lure counts a change that lands 11.5 meters from it, and not one at 12.5" {
@@ -217,20 +220,20 @@ test "a lure counts a change that lands 11.5 meters from it, and not one at 12.5
   // The remora lands before the scent has reached its new host.
   lagoon.drop_lure(landing + shading.vec2(F32(distance), 0))
   _ = watch(edit lagoon, rehearsal.tick)
-  expect lagoon.host_of(0) == 1 and lagoon.remoras[0].at == landing
+  expect lagoon.host_of(0) == sickle and lagoon.remoras[0].at == landing
   expect lagoon.changes == 1 and lagoon.lures[0].changes == counted
 }
 
 // How long a remora that has just landed on a poor host takes to leave it for a rich one alongside.
 fn ticks_before_leaving(has_lure: Bool) -> Int {
   var lagoon = lone_rider(0), ticks = 0
-  spot = manifest.Spot { host: whale_shark, place: 2 }
-  expect lagoon.remoras[0].chase(lagoon.hosts[whale_shark], spot)
+  spot = manifest.Spot { host: domino, place: 2 }
+  expect lagoon.remoras[0].chase(lagoon.hosts[domino], spot)
   if has_lure { lagoon.drop_lure(Vec2.zero()) }
-  while lagoon.host_of(0) == whale_shark and ticks < 1000 {
+  while lagoon.host_of(0) == domino and ticks < 1000 {
     // Both hosts are held where they are, and kept from their food.
-    lagoon.hosts[whale_shark].body.at = shading.vec2(-2.2, 0)
-    bring_past(edit lagoon, 1, 2, 600)
+    lagoon.hosts[domino].body.at = shading.vec2(-2.2, 0)
+    bring_past(edit lagoon, sickle, 2, 600)
     for edit host in lagoon.hosts { (host.body.heading, host.rest) = (0, 9) }
     lagoon.step()
     ticks += 1
@@ -246,8 +249,8 @@ test "a remora gives a new ride a few seconds, and looks around sooner near a lu
 
 test "a full host is scraped clean at a ledge, even with a lure beside it" {
   var lagoon = lone_rider(0), ticks = 0
-  id = each(0, 1, 4, 7)
-  if id != whale_shark { bring_past(edit lagoon, id, 3, 0) }
+  id = each(domino, sickle, kite, mabel)
+  if id != domino { bring_past(edit lagoon, id, 3, 0) }
   crowd(edit lagoon, id, lagoon.hosts[id].capacity())
   if each(false, true) { lagoon.drop_lure(Vec2.zero()) }
 
@@ -266,24 +269,22 @@ test "a full host is scraped clean at a ledge, even with a lure beside it" {
 
 // ## Turning back
 
-const turtle = 7
-
-// The turtle is ten meters from the ledge that it's making for, with remora 1 as its only rider,
-// and a well fed whale shark is alongside. If it `is_chased`, remora 0 is sprinting for it.
-fn turtle_on_its_way(is_chased: Bool) -> Lagoon {
+// Mabel is ten meters from the ledge that she's making for, with remora 1 as her only rider,
+// and a well fed whale shark is alongside. If she `is_chased`, remora 0 is sprinting for her.
+fn mabel_on_her_way(is_chased: Bool) -> Lagoon {
   var lagoon = lone_rider(0)
-  bring_past(edit lagoon, turtle, -2.9, 600)
-  crowd(edit lagoon, turtle, 1)
-  if is_chased { expect choice_of(edit lagoon, 0)?.host == turtle }
-  send_to_a_ledge(edit lagoon, turtle)
-  (lagoon.hosts[turtle].itch, lagoon.hosts[whale_shark].bounty) = (1, 5000)
-  expect (places.ledges[1].at - lagoon.hosts[turtle].body.at).length().is_near(10, 0.05)
+  bring_past(edit lagoon, mabel, -2.9, 600)
+  crowd(edit lagoon, mabel, 1)
+  if is_chased { expect choice_of(edit lagoon, 0)?.host == mabel }
+  send_to_a_ledge(edit lagoon, mabel)
+  (lagoon.hosts[mabel].itch, lagoon.hosts[domino].bounty) = (1, 5000)
+  expect (places.ledges[1].at - lagoon.hosts[mabel].body.at).length().is_near(10, 0.05)
   lagoon
 }
 
-// Runs until the turtle is done with the ledge. No remora looks around meanwhile.
+// Runs until Mabel is done with the ledge. No remora looks around meanwhile.
 fn finish_the_trip(edit lagoon: Lagoon) {
-  while lagoon.hosts[turtle].is_fed_up() {
+  while lagoon.hosts[mabel].is_fed_up() {
     for edit remora in lagoon.remoras { remora.pause = 9 }
     _ = watch(edit lagoon, 1)
     expect lagoon.tick < minutes(1)
@@ -291,46 +292,45 @@ fn finish_the_trip(edit lagoon: Lagoon) {
 }
 
 test "a host turns back in the tick after its last rider leaps, and can be boarded and lured" {
-  var lagoon = turtle_on_its_way(false)
-  expect choice_of(edit lagoon, 1)?.host == whale_shark
+  var lagoon = mabel_on_her_way(false)
+  expect choice_of(edit lagoon, 1)?.host == domino
   lagoon.step()
-  expect lagoon.hosts[turtle].errand is :roaming(_, _) and lagoon.hosts[turtle].itch == 0
-  expect lookout.better_spots(lagoon, 0).any(spot => spot.host == turtle)
+  expect lagoon.hosts[mabel].errand is :roaming(_, _) and lagoon.hosts[mabel].itch == 0
+  expect lookout.better_spots(lagoon, 0).any(spot => spot.host == mabel)
 
   lagoon.drop_lure(Vec2.zero())
   _ = watch(edit lagoon, 120)
-  expect lagoon.hosts[turtle].errand is :lured(_)
+  expect lagoon.hosts[mabel].errand is :lured(_)
   expect not lagoon.events.any(event => event.kind is :rub) and lagoon.remoras[1].shunned is none
 }
 
 test "a host goes on to the ledge with just one rider, and scrapes it off" {
-  var lagoon = turtle_on_its_way(false)
+  var lagoon = mabel_on_her_way(false)
   finish_the_trip(edit lagoon)
-  expect lagoon.journeys[1].legs.last()?.happening == :scraped_off(turtle)
+  expect lagoon.journeys[1].legs.last()?.happening == :scraped_off(mabel)
 }
 
 test "a host with no rider goes on for a sprinter, and scrapes it off once it has landed" {
-  var lagoon = turtle_on_its_way(true)
-  expect choice_of(edit lagoon, 1)?.host == whale_shark
+  var lagoon = mabel_on_her_way(true)
+  expect choice_of(edit lagoon, 1)?.host == domino
   finish_the_trip(edit lagoon)
-  expect lagoon.journeys[0].legs.map(leg => leg.happening)
-    == [:boarded(turtle), :scraped_off(turtle)]
+  expect lagoon.journeys[0].legs.map(leg => leg.happening) == [:boarded(mabel), :scraped_off(mabel)]
 }
 
 test "a host with no rider turns back in the tick after its sprinter misses" {
-  var lagoon = turtle_on_its_way(true)
-  expect choice_of(edit lagoon, 1)?.host == whale_shark
+  var lagoon = mabel_on_her_way(true)
+  expect choice_of(edit lagoon, 1)?.host == domino
   lagoon.remoras[0].at = shading.vec2(-10, 8)  // That's further than its energy will take it.
   finish_the_trip(edit lagoon)
   expect lagoon.journeys[0].legs.map(leg => (leg.happening, leg.tick))
-    == [(:missed(turtle), lagoon.tick - 1)]
+    == [(:missed(mabel), lagoon.tick - 1)]
   expect not lagoon.events.any(event => event.kind is :rub)
 }
 
 test "a host that has begun to scrape finishes, though its last rider leaps off" {
-  var lagoon = turtle_on_its_way(false)
-  lagoon.hosts[turtle].errand = :scraping(places.ledges[1], 6)
-  expect choice_of(edit lagoon, 1)?.host == whale_shark
+  var lagoon = mabel_on_her_way(false)
+  lagoon.hosts[mabel].errand = :scraping(places.ledges[1], 6)
+  expect choice_of(edit lagoon, 1)?.host == domino
   finish_the_trip(edit lagoon)
   expect lagoon.events.count(event => event.kind is :rub) == 6
 }

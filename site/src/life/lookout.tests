@@ -1,31 +1,31 @@
 import shading { vec2 }
 import ../rules/manifest { Passenger }
+import ./cast { domino, flint, olive, sickle, vesper }
 import ./lagoon {
-  bring_past, choice_of, crowd, lone_rider, meeting_olive, olive, olives_spot, send_to_a_ledge,
-  strand, whale_shark,
+  bring_past, choice_of, crowd, lone_rider, meeting_olive, olives_spot, send_to_a_ledge, strand,
 }
 
 // The reef sharks are alike but for their names.
-const sharks = [1, 2, 3]
+const sharks = [sickle, flint, vesper]
 
 test "a remora leaves a crowded host for the same meals, and stays on an empty one" {
   var quiet = lone_rider(150)
-  bring_past(edit quiet, 1, 3, 150)
+  bring_past(edit quiet, sickle, 3, 150)
   var crowded = copy quiet
-  crowd(edit crowded, whale_shark, 9)
+  crowd(edit crowded, domino, 9)
 
   expect choice_of(edit quiet, 0) is none
-  expect choice_of(edit crowded, 0)?.host == 1
+  expect choice_of(edit crowded, 0)?.host == sickle
 }
 
 test "each new neighbor lowers a remora's opinion of its ride, and another host's riders don't" {
   var lagoon = lone_rider(150)
   var last = rating(lagoon, 0) else panic("it has a ride")
-  crowd(edit lagoon, 1, 5)
+  crowd(edit lagoon, sickle, 5)
   expect rating(lagoon, 0) == last
 
   for _ in 0..9 {
-    crowd(edit lagoon, whale_shark, 1)
+    crowd(edit lagoon, domino, 1)
     now = rating(lagoon, 0) else panic("it has a ride")
     expect now < last
     last = now
@@ -47,7 +47,7 @@ test "of several better hosts it takes the richest, though that's the furthest" 
 
 test "of two hosts that are as rich, it takes the one with fewer mouths" {
   var lagoon = lone_rider(0)
-  (busy, empty) = each((1, 2), (2, 1))
+  (busy, empty) = each((sickle, flint), (flint, sickle))
   bring_past(edit lagoon, busy, 2, 600)
   bring_past(edit lagoon, empty, -3, 600)
   crowd(edit lagoon, busy, 2)
@@ -56,47 +56,47 @@ test "of two hosts that are as rich, it takes the one with fewer mouths" {
 
 test "it settles for the second best if it can't catch the best, or that one is full" {
   var lagoon = lone_rider(0, energy: 2500)
-  bring_past(edit lagoon, 2, -1.5, 300)
+  bring_past(edit lagoon, flint, -1.5, 300)
   if each(false, true) {
-    bring_past(edit lagoon, 1, 4, 5000)
+    bring_past(edit lagoon, sickle, 4, 5000)
   } else {
-    bring_past(edit lagoon, 1, 1, 5000)
-    crowd(edit lagoon, 1, 5)
+    bring_past(edit lagoon, sickle, 1, 5000)
+    crowd(edit lagoon, sickle, 5)
   }
 
-  expect choice_of(edit lagoon, 0)?.host == 2
+  expect choice_of(edit lagoon, 0)?.host == flint
 }
 
 test "it leaps for the tail of a passing shark, if the nearer spots would outrun it" {
   // The spot alongside takes 45 ticks to catch, and the one at the tail only 40.
   var lagoon = lone_rider(0, energy: 3600)
-  bring_past(edit lagoon, 1, 3, 300, speed: 3)
-  expect choice_of(edit lagoon, 0) == Spot { host: 1, place: 4 }
+  bring_past(edit lagoon, sickle, 3, 300, speed: 3)
+  expect choice_of(edit lagoon, 0) == Spot { host: sickle, place: 4 }
 }
 
 test "a small gain is worth a leap near a lure, and nowhere else" {
   var lagoon = lone_rider(150)
-  bring_past(edit lagoon, 1, 3, 190)
+  bring_past(edit lagoon, sickle, 3, 190)
   expect choice_of(edit lagoon, 0) is none
   lagoon.drop_lure(vec2(12.5, 0))
   expect choice_of(edit lagoon, 0) is none
   lagoon.drop_lure(vec2(11.5, 0))
-  expect choice_of(edit lagoon, 0)?.host == 1
+  expect choice_of(edit lagoon, 0)?.host == sickle
 }
 
 test "even at a lure, a remora doesn't leap for a ride that's no better" {
   var lagoon = lone_rider(150)
-  bring_past(edit lagoon, 1, 3, 150)
+  bring_past(edit lagoon, sickle, 3, 150)
   lagoon.drop_lure(Vec2.zero())
   expect choice_of(edit lagoon, 0) is none
 }
 
 test "a remora in open water takes even a poor and crowded ride" {
   var lagoon = lone_rider(0)
-  crowd(edit lagoon, whale_shark, 8)
+  crowd(edit lagoon, domino, 8)
   swimmer = lagoon.remoras_on(none)[0]
   strand(edit lagoon, swimmer, vec2(0, 2))
-  expect choice_of(edit lagoon, swimmer)?.host == whale_shark
+  expect choice_of(edit lagoon, swimmer)?.host == domino
 }
 
 test "a remora in open water makes for the nearest host that it could board" {
@@ -104,11 +104,11 @@ test "a remora in open water makes for the nearest host that it could board" {
   for k, shark in sharks { bring_past(edit lagoon, shark, 6 - F32(k) * 1.5, 0) }
   strand(edit lagoon, 35, vec2(0, 7))
   ahead_of = lagoon.hosts.map(host => host.body.at + host.velocity() * 2)
-  expect where_to_wait(lagoon, 35) == ahead_of[1]
-  crowd(edit lagoon, 1, 5)
-  expect where_to_wait(lagoon, 35) == ahead_of[2]
-  send_to_a_ledge(edit lagoon, 2)
-  expect where_to_wait(lagoon, 35) == ahead_of[3]
+  expect where_to_wait(lagoon, 35) == ahead_of[sickle]
+  crowd(edit lagoon, sickle, 5)
+  expect where_to_wait(lagoon, 35) == ahead_of[flint]
+  send_to_a_ledge(edit lagoon, flint)
+  expect where_to_wait(lagoon, 35) == ahead_of[vesper]
 }
 
 // ## What it can catch

@@ -1,5 +1,6 @@
 import shading { vec2 }
-import ./lagoon { Lagoon, bring_past, lone_rider, whale_shark }
+import ./cast { domino, sickle }
+import ./lagoon { Lagoon, bring_past, lone_rider }
 import ./places
 
 fn places_of(lagoon: Lagoon) -> List<Vec2> { lagoon.lures.map(lure => lure.at) }
@@ -39,13 +40,13 @@ test "a lure stays inside the reef, wherever it's dropped or towed" (x: i8, y: i
 
 test "a host goes to the nearest lure, once its scent has come" {
   var lagoon = lone_rider(0)
-  bring_past(edit lagoon, 1, 0, 0)
+  bring_past(edit lagoon, sickle, 0, 0)
   (near, far) = (vec2(8, 0), vec2(0, 11))
   for at in each([near, far], [far, near]) { lagoon.drop_lure(at) }
   lagoon.run(20)
-  expect lagoon.hosts[1].errand is not :lured(_)
+  expect lagoon.hosts[sickle].errand is not :lured(_)
   lagoon.run(160)
-  expect lagoon.hosts[1].errand == :lured(near)
+  expect lagoon.hosts[sickle].errand == :lured(near)
 }
 
 test "Domino spends the second half of a lure inside its ring, and feeds there" {
@@ -58,12 +59,12 @@ test "Domino spends the second half of a lure inside its ring, and feeds there" 
     lagoon.run(30 * 60 - 1)
     for _ in 0..30 * 60 {
       lagoon.step()
-      domino = lagoon.hosts[whale_shark]
-      if domino.errand is not :lured(_) { continue }
+      shark = lagoon.hosts[domino]
+      if shark.errand is not :lured(_) { continue }
       lured += 1
-      if lagoon.lures[0].is_near(domino.body.at) { inside += 1 }
+      if lagoon.lures[0].is_near(shark.body.at) { inside += 1 }
       bites += lagoon.events.count(
-        event => event.tick == lagoon.tick and event.kind is :bite(host, _) and host == whale_shark
+        event => event.tick == lagoon.tick and event.kind is :bite(host, _) and host == domino
       )
     }
   }

@@ -2,12 +2,13 @@ import random
 import shading { Vec2, vec2 }
 import ../rules/manifest { Spot }
 import ../rules/sprint { Energy }
+import ./cast { domino, fig, honu, kite, mantilla, olive, sickle }
 import ./host { memory }
 import ./journey { Happening }
 import ./lagoon {
-  Lagoon, backdate_trip, bring_past, choice_of, lone_rider, mark_time, meeting_olive, olive,
-  olives_spot, honu, scraped_off_olive, send_roaming, strand, send_to_a_ledge, unsettle,
-  whale_shark, crowd, fig, fig_riding, gains_from, kite, scrape_off_everyone, set_sprinting, top_up,
+  Lagoon, backdate_trip, bring_past, choice_of, lone_rider, mark_time, meeting_olive, olives_spot,
+  scraped_off_olive, send_roaming, strand, send_to_a_ledge, unsettle, crowd, fig_riding, gains_from,
+  scrape_off_everyone, set_sprinting, top_up,
 }
 import ./lookout
 import ./watcher { Census, watch }
@@ -37,17 +38,17 @@ test "a sent remora leaps in the next tick, though it has just boarded and the r
 test "it takes the nearest spot that it can catch, which needn't be the nearest of all" {
   (energy, speed, place) = each((9000, 1, 3), (3700, 3, 4))
   var lagoon = lone_rider(300, energy: energy)
-  bring_past(edit lagoon, 1, -3, 0, speed: F32(speed))
-  lagoon.send(0, 1)
+  bring_past(edit lagoon, sickle, -3, 0, speed: F32(speed))
+  lagoon.send(0, sickle)
   lagoon.step()
-  expect lagoon.manifest.passengers[0].hold == :chasing(Spot { host: 1, place })
+  expect lagoon.manifest.passengers[0].hold == :chasing(Spot { host: sickle, place })
 }
 
 test "it stays aboard while its destination is getting away" {
   var lagoon = meeting_olive(3, false)
   lagoon.send(0, olive)
   _ = watch(edit lagoon, 60)
-  expect lagoon.host_of(0) == whale_shark and lagoon.destination_of(0) == olive
+  expect lagoon.host_of(0) == domino and lagoon.destination_of(0) == olive
 }
 
 // Remora 0 is hungry and bound for Olive, who is far off, and Kite is alongside with plenty.
@@ -61,10 +62,10 @@ fn tempted_by_kite() -> Lagoon {
 test "it lets a better ride pass until its host is off to a ledge, and gives up after a minute" {
   var lagoon = tempted_by_kite()
   mark_time(edit lagoon, 300)
-  expect lagoon.host_of(0) == whale_shark
+  expect lagoon.host_of(0) == domino
   expect lookout.catchable_spots(lagoon, 0).count(spot => spot.host == kite) == 6
 
-  send_to_a_ledge(edit lagoon, whale_shark)
+  send_to_a_ledge(edit lagoon, domino)
   var unsent = copy lagoon
   unsent.cancel_trip()
   while lagoon.host_of(0) != kite {
@@ -91,7 +92,7 @@ test "once a trip is canceled or given up, the remora chooses for itself again" 
 test "sending it again gives it a fresh minute, but sending it to its own host does nothing" {
   var lagoon = tempted_by_kite()
   lagoon.run(5)
-  lagoon.send(0, whale_shark)
+  lagoon.send(0, domino)
   expect lagoon.trip == Trip { remora: 0, host: olive, began: 0 }
   host = each(olive, kite)
   lagoon.send(0, host)
@@ -126,8 +127,8 @@ fn sent_in_mid_sprint() -> Lagoon {
   var lagoon = lone_rider(0)
   bring_past(edit lagoon, kite, 2, 5000)
   expect choice_of(edit lagoon, 0)?.host == kite
-  bring_past(edit lagoon, 1, 3.5, 0)
-  lagoon.send(0, 1)
+  bring_past(edit lagoon, sickle, 3.5, 0)
+  lagoon.send(0, sickle)
   lagoon
 }
 
@@ -137,14 +138,14 @@ test "a sprint for another host carries on, and the remora goes on from there in
   expect lagoon.host_of(0) == kite
   _ = watch(edit lagoon, 1)
   finish_sprint(edit lagoon)
-  expect story(lagoon) == [:boarded(kite), :reached(1, lagoon.tick)] and lagoon.changes == 2
+  expect story(lagoon) == [:boarded(kite), :reached(sickle, lagoon.tick)] and lagoon.changes == 2
 }
 
 test "if the minute runs out in a sprint for another host, the trip ends as that sprint does" {
   var lagoon = sent_in_mid_sprint()
   backdate_trip(edit lagoon, 3599)
   finish_sprint(edit lagoon)
-  expect lagoon.trip is none and story(lagoon) == [:boarded(kite), :gave_up(1)]
+  expect lagoon.trip is none and story(lagoon) == [:boarded(kite), :gave_up(sickle)]
 }
 
 test "a remora that's sent back to the host that scraped it off goes by way of another" {
@@ -218,8 +219,6 @@ test "with a lure in the middle, three quarters of the remoras reach Olive, and 
 
 // ## Eating first
 
-const mantilla = 5
-
 fn fig_bound_for_olive(host: Size, others: Int, energy: Energy = 2300) -> Lagoon {
   var lagoon = fig_riding(host, others, energy: energy)
   lagoon.send(fig, olive)
@@ -244,8 +243,8 @@ test "what a rider has no room for sinks, and isn't passed on" {
 
 test "the others split the rest, unless an even share would be 1,000 or more" {
   (host, others, scraps, own, theirs) = each(
-    (whale_shark, 9, 2000, 1000, 111),
-    (whale_shark, 2, 4400, 1466, 1466),
+    (domino, 9, 2000, 1000, 111),
+    (domino, 2, 4400, 1466, 1466),
     (honu, 1, 1500, 1000, 500),
     (honu, 0, 1500, 1500, 0),
   )

@@ -1,4 +1,5 @@
-import ../life/lagoon { meeting_olive, olive, olives_spot }
+import ../life/cast { olive }
+import ../life/lagoon { meeting_olive, olives_spot }
 
 fn find(lagoon: Lagoon, form: Form) -> List<Sign> {
   of_remora(lagoon, 0).filter(sign => sign.form == form)

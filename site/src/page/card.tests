@@ -1,5 +1,6 @@
 import shading { vec2 }
 import test_tabs { BrowserTab, css, wait }
+import ../life/cast { fig, olive, pip }
 import ../viewer { count_near, drag, draw, lagoon_after, open_lagoon, press_times, tap }
 
 with test_tabs
@@ -8,7 +9,7 @@ test "the card tells the traced remora's story" {
   set_time_limit(8m)
   tab = open_lagoon()
   wait(1s)
-  tap(tab, lagoon_after(1s).remoras[4].at)
+  tap(tab, lagoon_after(1s).remoras[fig].at)
   expect tab.texts(css(".passenger h2, .whereabouts")) == ["Fig", "Riding Zephyr the manta ray"]
   expect tab.texts(css(".thought")) == ["“Not the ledge! Anyone passing?”"]
   expect tab.texts(css(".gauges div"))
@@ -29,7 +30,7 @@ test "the card tells the traced remora's story" {
 test "riding along keeps the remora near the middle of the window, until a drag" {
   set_time_limit(8m)
   tab = open_lagoon()
-  tap(tab, lagoon_after(0s).remoras[0].at)
+  tap(tab, lagoon_after(0s).remoras[pip].at)
   tab.click("Ride along")
   wait(4s)
   draw(tab)
@@ -41,9 +42,6 @@ test "riding along keeps the remora near the middle of the window, until a drag"
 }
 
 // ## Trips
-
-const fig = 4
-const olive = 10
 
 fn trip_of(tab: BrowserTab) -> List<Text> { tab.texts(css(".trip :is(b, small, p)")) }
 

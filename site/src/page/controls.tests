@@ -1,5 +1,6 @@
 import shading { Vec2, round, vec2 }
 import test_tabs { BrowserTab, css, role, wait }
+import ../life/cast { mantilla, pip }
 import ../life/lagoon { Lagoon }
 import ../viewer {
   draw, lagoon_after, landmark, open_lagoon, open_still_lagoon, opening_view, press_times,
@@ -93,10 +94,10 @@ test "they still do with a button that sends the remora, and with a trip on the 
 
   // These make for the longest lines that the card has.
   time =
-    time_when(twin => twin.hosts[5].is_fed_up() and twin.host_of(0) is some(host) and host != 5)
+    time_when(twin => twin.hosts[mantilla].is_fed_up() and twin.host_of(pip) is some(host) and host != mantilla)
   wait(time)
   tab.press("p")
-  tap(tab, lagoon_after(time).remoras[0].at)
+  tap(tab, lagoon_after(time).remoras[pip].at)
   press_times(tab, "h", 6)
   expect tab.is_visible("Send to Mantilla")
   expect_panels_to_fit(tab)

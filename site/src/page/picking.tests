@@ -1,5 +1,6 @@
 import shading { vec2 }
-import ../life/lagoon { bring_past, crowd, lone_rider, strand, whale_shark }
+import ../life/cast { domino, kite, mabel }
+import ../life/lagoon { bring_past, crowd, lone_rider, strand }
 import ../life/lure { Lure }
 
 // A phone, zoomed out to the whole lagoon.
@@ -54,18 +55,18 @@ fn pin_at(lagoon: Lagoon, at: Vec2) -> Size? {
 test "a held finger picks the topmost host, even on a lower one's rider, but not through a lure" {
   var lagoon = lone_rider(0)
   at = lagoon.remoras[0].at
-  expect pin_at(lagoon, at) == whale_shark
-  for host in [7, 4] { bring_past(edit lagoon, host, 0.5, 0) }
-  expect pin_at(lagoon, at) == 7
+  expect pin_at(lagoon, at) == domino
+  for host in [mabel, kite] { bring_past(edit lagoon, host, 0.5, 0) }
+  expect pin_at(lagoon, at) == mabel
   lagoon.drop_lure(at)
   expect pin_at(lagoon, at) is none
 }
 
 test "a finger on a rider that sticks out picks its host, and on a swimmer or open water, none" {
   var lagoon = lone_rider(0)
-  crowd(edit lagoon, whale_shark, 9)
-  snout = lagoon.hosts[whale_shark].body.place_of(vec2(3.45, 0.5))
-  expect host_at(lagoon, snout) is none and pin_at(lagoon, snout) == whale_shark
+  crowd(edit lagoon, domino, 9)
+  snout = lagoon.hosts[domino].body.place_of(vec2(3.45, 0.5))
+  expect host_at(lagoon, snout) is none and pin_at(lagoon, snout) == domino
 
   strand(edit lagoon, 35, vec2(0, 8))
   expect pin_at(lagoon, vec2(0, 8)) is none and pin_at(lagoon, vec2(0, -8)) is none
@@ -73,7 +74,7 @@ test "a finger on a rider that sticks out picks its host, and on a swimmer or op
 
 test "a drag is from the traced remora within a fingertip of it, among neighbors, but not on a lure" {
   var lagoon = lone_rider(0)
-  crowd(edit lagoon, whale_shark, 9)
+  crowd(edit lagoon, domino, 9)
   pixel = far_view.pixel_of(lagoon.remoras[0].at)
   (near, far) = (pixel - vec2(19, 0), pixel - vec2(21, 0))
   expect target_at(lagoon, far_view, near) is :remora(neighbor) and neighbor != 0
@@ -85,8 +86,8 @@ test "a drag is from the traced remora within a fingertip of it, among neighbors
 
 test "a drag ends on the topmost host, even under a lure" {
   var lagoon = lone_rider(0)
-  for host in [7, 4] { bring_past(edit lagoon, host, 0.5, 0) }
+  for host in [mabel, kite] { bring_past(edit lagoon, host, 0.5, 0) }
   lagoon.drop_lure(vec2(0, 0))
-  expect host_under(lagoon, near_view, near_view.pixel_of(vec2(0, 0))) == 7
+  expect host_under(lagoon, near_view, near_view.pixel_of(vec2(0, 0))) == mabel
   expect host_under(lagoon, near_view, near_view.pixel_of(vec2(0, 5))) is none
 }

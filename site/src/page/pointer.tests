@@ -1,4 +1,5 @@
 import test_tabs { BrowserTab, css, wait }
+import ../life/cast { domino, fig, mantilla, pip, zephyr }
 import ../viewer {
   color_at, detailed_hosts, drag, draw, is_lime, lagoon_after, landmark, open_lagoon,
   open_still_lagoon, opening_view, point_at, shows_float, tap, top_of,
@@ -80,9 +81,9 @@ test "a right click changes nothing, whatever it's on" {
   twin.run(8 * 60)
 
   // There are three lures, so dropping one would take a label away, just as lifting one would.
-  places = [vec2(20, 9), Vec2.zero(), twin.remoras[0].at]
+  places = [vec2(20, 9), Vec2.zero(), twin.remoras[pip].at]
   expect places.map(at => picking.target_at(twin, opening_view, opening_view.pixel_of(at)))
-    == [:water, :lure(2), :remora(0)]
+    == [:water, :lure(2), :remora(pip)]
 
   for place in places {
     point_at(tab, place)
@@ -95,8 +96,6 @@ test "a right click changes nothing, whatever it's on" {
 }
 
 // ## A held finger
-
-const mantilla = 5
 
 // The hint shows until the first lure is dropped.
 fn has_dropped_a_lure(tab: BrowserTab) -> Bool {
@@ -112,7 +111,7 @@ fn hold_for(tab: BrowserTab, pixel: Vec2, time: Duration) {
 }
 
 // A patch of the whale shark, in the opening lagoon, that's clear of its riders.
-fn dominos_back() -> Vec2 { lagoon_after(0s).hosts[0].body.place_of(vec2(-2.4, 0)) }
+fn dominos_back() -> Vec2 { lagoon_after(0s).hosts[domino].body.place_of(vec2(-2.4, 0)) }
 
 test "on a phone, a finger held on a manta's rider pins the manta's label, until the next tap" {
   set_time_limit(8m)
@@ -141,7 +140,7 @@ test "it takes half of the viewer's second at any pace, and pins the host that w
   tab = open_lagoon()
   tab.press(each("p", "f"))
   for _ in 0..3 { tab.press("h") }
-  expect picking.host_at(lagoon_after(1500ms), dominos_back()) != 0
+  expect picking.host_at(lagoon_after(1500ms), dominos_back()) != domino
 
   touch(tab, opening_view.pixel_of(dominos_back()))
   wait(490ms)
@@ -209,11 +208,11 @@ test "a quick tap on a host, a long press on a lure or on water, and a held mous
 const open_water: Vec2 = vec2(-9, 3)
 
 // Fig is on Zephyr.
-fn fig() -> Vec2 { lagoon_after(0s).remoras[4].at }
+fn figs_place() -> Vec2 { lagoon_after(0s).remoras[fig].at }
 
 fn open_with_fig() -> BrowserTab {
   tab = open_still_lagoon()
-  tap(tab, fig())
+  tap(tab, figs_place())
   tab
 }
 
@@ -229,8 +228,8 @@ test "a drag from the traced remora draws a line, and sends it if it's let go on
   tab = open_with_fig()
   expect picking.host_under(lagoon_after(0s), opening_view, opening_view.pixel_of(open_water))
     is none
-  (before, halfway) = (landmark(tab), fig().mix(open_water, 0.5))
-  point_at(tab, fig())
+  (before, halfway) = (landmark(tab), figs_place().mix(open_water, 0.5))
+  point_at(tab, figs_place())
   tab.pointer_down()
   point_at(tab, open_water)
   draw(tab)
@@ -240,9 +239,9 @@ test "a drag from the traced remora draws a line, and sends it if it's let go on
   expect not is_lime(color_at(tab, halfway)) and not shows_float(tab, open_water)
   expect destination(tab) is none and landmark(tab) == before
 
-  drag(tab, fig(), dominos_back())
+  drag(tab, figs_place(), dominos_back())
   expect destination(tab) == "Bound for Domino" and landmark(tab) == before
-  drag(tab, fig(), lagoon_after(0s).hosts[6].body.at)
+  drag(tab, figs_place(), lagoon_after(0s).hosts[zephyr].body.at)
   expect destination(tab) == "Bound for Domino"
 }
 
@@ -250,7 +249,7 @@ test "a finger sends it too, even after a pause, unless the drag is pinched, cut
   set_time_limit(8m)
   tab = open_with_fig()
   for upset in ["none", "pause", "interruption", "next remora", "pinch"] {
-    touch(tab, opening_view.pixel_of(fig()) + vec2(12, 12))
+    touch(tab, opening_view.pixel_of(figs_place()) + vec2(12, 12))
     if upset == "pause" { wait(1s) }
     slide(tab, dominos_back())
     match upset {
@@ -266,7 +265,7 @@ test "a finger sends it too, even after a pause, unless the drag is pinched, cut
     if upset != "interruption" { tab.finger_up() }
     expect destination(tab) == if upset is "none" | "pause" { "Bound for Domino" } else { none }
     tab.press("escape")
-    tap(tab, fig())
+    tap(tab, figs_place())
   }
 
   tab.press("escape")
@@ -278,16 +277,16 @@ test "a drag from any other remora still pans, and one from a lure over the trac
   tab = open_lagoon()
   tab.press("p")
   tap(tab, open_water)
-  tap(tab, fig())
-  drag(tab, open_water, fig())
-  drag(tab, fig(), dominos_back())
+  tap(tab, figs_place())
+  drag(tab, open_water, figs_place())
+  drag(tab, figs_place(), dominos_back())
   draw(tab)
   expect destination(tab) is none and shows_float(tab, dominos_back())
 
   tab.press("x")
   tab.press("n")
   wait(1s)
-  (before, other) = (landmark(tab), lagoon_after(0s).remoras[0].at)
+  (before, other) = (landmark(tab), lagoon_after(0s).remoras[pip].at)
   drag(tab, other, other + vec2(2, 0))
   expect destination(tab) is none and landmark(tab).x > before.x + 20
 }
@@ -296,7 +295,7 @@ test "sending a remora doesn't stop the camera from riding along" {
   set_time_limit(8m)
   tab = open_with_fig()
   tab.click("Ride along")
-  drag(tab, fig(), dominos_back())
+  drag(tab, figs_place(), dominos_back())
   expect destination(tab) == "Bound for Domino"
     and tab.attribute("Ride along", "aria-pressed") == "true"
 }

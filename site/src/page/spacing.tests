@@ -1,4 +1,5 @@
 import shading { Vec2, vec2 }
+import ../life/cast { fig }
 import ../life/lagoon { Lagoon }
 import ./camera { Camera }
 
@@ -104,7 +105,7 @@ test "in a small window, the labels of hosts that crowd round a lure keep near, 
       }
     })
 
-    for id, shift in arrange(labels, [home_under(camera, lagoon.remoras[4].at, 230)], 10) {
+    for id, shift in arrange(labels, [home_under(camera, lagoon.remoras[fig].at, 230)], 10) {
       step = Shift { x: shift.x - shifts[id].x, y: shift.y - shifts[id].y }
       is_hop = step.distance_to(at_home) > 100
       if is_hop { hops += 1 }
@@ -139,7 +140,7 @@ test "on a small phone, a pinned label that circles a lure under the card doesn'
   var shifts = List.filled(11, at_home), last_hops = List.filled(11, -99), flits = 0
   for frame in 0..3600 {
     lagoon.step()
-    remora = home_under(camera, lagoon.remoras[4].at, 230)
+    remora = home_under(camera, lagoon.remoras[fig].at, 230)
     for id, host in lagoon.hosts {
       home = Area { ..home_under(camera, host.body.at, 1600), height: 375 }
       shift = arrange([lure, Label { home, shift: shifts[id], rooms }], [remora], 10)[1]

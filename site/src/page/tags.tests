@@ -1,5 +1,6 @@
 import shading { vec2 }
 import test_tabs { BoundingBox, BrowserTab, css, wait }
+import ../life/cast { barnaby, domino, fig, zephyr }
 import ./camera { Camera }
 import ../viewer {
   camera_of, detailed_hosts, drag, draw, halo_of, is_in_sight, lagoon_after, panels_of, open_lagoon,
@@ -17,13 +18,13 @@ test "a host is named under the mouse, on request, and when it needs a scratch" 
     == twin.hosts.filter(host => host.is_fed_up()).map(host => "{host.name} needs a scratch")
   expect tab.is_visible(css(".tags p", text: "Zephyr needs a scratch"))
 
-  whale_shark = twin.hosts[0].body
+  whale_shark = twin.hosts[domino].body
   point_at(tab, whale_shark.place_of(vec2(-2.4, 0)))
-  expect tab.texts(css(".tags small")) == ["whale shark, {twin.remoras_on(0).size} of 10 spots"]
+  expect tab.texts(css(".tags small")) == ["whale shark, {twin.remoras_on(domino).size} of 10 spots"]
   box = tab.bounding_box(css(".tags p", showing: "Domino"))
   expect (box.x + box.width / 2).is_near(F64(opening_view.pixel_of(whale_shark.at).x), 1)
 
-  point_at(tab, twin.remoras[4].at)
+  point_at(tab, twin.remoras[fig].at)
   expect tab.texts(css(".tags .remora")) == ["Trace Fig"]
 
   tab.click("Name the hosts")
@@ -79,7 +80,7 @@ test "a pinned label keeps up with its host's errand and riders" {
   label = css(".tags p:has(small)")
   expect tab.texts(label) == ["Zephyr needs a scratch manta ray, 6 of 6 spots"]
   wait(11s)
-  expect lagoon_after(12s).remoras_on(6).size == 1
+  expect lagoon_after(12s).remoras_on(zephyr).size == 1
   expect tab.texts(label) == ["Zephyr is roaming manta ray, 1 of 6 spots"]
 }
 
@@ -88,7 +89,7 @@ test "Escape and any tap unpin a label and do what they always did, and a drag l
   tab = open_lagoon()
   tab.press("p")
   tab.press("h")
-  tap(tab, lagoon_after(0s).remoras[4].at)
+  tap(tab, lagoon_after(0s).remoras[fig].at)
   expect detailed_hosts(tab) == ["Zephyr"]
   point_at(tab, vec2(-20, 9))
   expect detailed_hosts(tab).is_empty() and tab.is_visible(css(".passenger"))
@@ -118,7 +119,7 @@ test "the mouse still shows a host's details while another's are pinned" {
   set_time_limit(8m)
   tab = open_lagoon()
   for _ in 0..2 { tab.press("h") }
-  point_at(tab, lagoon_after(0s).hosts[0].body.place_of(vec2(-2.4, 0)))
+  point_at(tab, lagoon_after(0s).hosts[domino].body.place_of(vec2(-2.4, 0)))
   expect detailed_hosts(tab) == ["Domino", "Sickle"]
   point_at(tab, vec2(-20, 9))
   expect detailed_hosts(tab) == ["Sickle"]
@@ -146,13 +147,13 @@ test "wherever the mouse points, it shows the host that a held finger would pin,
   tab = open_lagoon()
   tab.press("p")
   var twin = lagoon_after(0s)
-  lure = twin.hosts[0].body.place_of(vec2(-2.4, 0))
+  lure = twin.hosts[domino].body.place_of(vec2(-2.4, 0))
   tap(tab, lure)
   twin.drop_lure(lure)
 
   // That's every animal, a lure on a host, and a place where a rider can stick out past its host.
   panels = panels_of(tab)
-  snout = twin.hosts[0].body.place_of(vec2(3.45, 0.5))
+  snout = twin.hosts[domino].body.place_of(vec2(3.45, 0.5))
   animals = twin.hosts.map(host => host.body.at) + twin.remoras.map(fish => fish.at)
   for place in animals + [lure, snout] {
     pixel = opening_view.pixel_of(place)
@@ -194,7 +195,7 @@ test "no label covers another or the traced remora, in a small window or while r
     twin.run(120)
     tab.press("p")
     expect tab.count(css(".tags p")) >= 11
-    expect_clear_labels(tab, camera_of(tab, twin), twin.remoras[4].at)
+    expect_clear_labels(tab, camera_of(tab, twin), twin.remoras[fig].at)
     tab.press("p")
   }
 
@@ -205,7 +206,7 @@ test "no label covers another or the traced remora, in a small window or while r
   // The labels make room for one that grows, and then they keep still.
   tab.press("p")
   tab.press("h")
-  expect_clear_labels(tab, camera_of(tab, twin), twin.remoras[4].at)
+  expect_clear_labels(tab, camera_of(tab, twin), twin.remoras[fig].at)
   wait(4s)
   at_rest = tab.bounding_boxes(css(".tags p"))
   wait(100ms)
@@ -232,7 +233,7 @@ test "on a sideways phone, Olive's pinned label is clear of the panels, Fig and 
     (Camera { window: vec2(F32(width), F32(height)) }, tab.bounding_box(pinned_label))
   expect tab.texts(pinned_label) == ["Olive smells bait green turtle, 1 of 4 spots"]
   expect is_in_sight(label, camera.window, panels_of(tab))
-  expect not label.overlaps(halo_of(camera, twin.remoras[4].at))
+  expect not label.overlaps(halo_of(camera, twin.remoras[fig].at))
   expect not label.overlaps(tab.bounding_box(css(".interchange")))
 }
 
@@ -274,8 +275,8 @@ test "the pinned label stays in the window as a quick pan takes its host under t
       tab.press(key)
       wait(100ms)
       twin.run(6)
-      barnaby = camera_of(tab, twin).pixel_of(twin.hosts[9].body.at)
-      if 0 < barnaby.x < 800 {
+      middle = camera_of(tab, twin).pixel_of(twin.hosts[barnaby].body.at)
+      if 0 < middle.x < 800 {
         expect is_in_sight(tab.bounding_box(pinned_label), vec2(800, 390), [])
       } else {
         off_screen += 1

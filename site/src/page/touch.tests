@@ -1,5 +1,6 @@
 import shading { vec2 }
 import test_tabs { BrowserTab, css, wait }
+import ../life/cast { burr }
 import ../viewer { draw, is_thread, lagoon_after, open_on_a_phone, tap_with_a_finger }
 import ./camera { Camera }
 
@@ -22,7 +23,6 @@ test "a tap traces Burr from where Stop tracing appears, and the next tap there 
 
   draw(tab)
   (twin, phone) = (lagoon_after(89s), Camera { window: vec2(390, 800) })
-  burr = twin.remoras.find_where(remora => remora.name == "Burr") else panic("it's in the cast")
   thread = twin.journeys[burr].trail
     .map(mark => phone.pixel_of(mark.at))
     .filter(pixel => 0 < pixel.x < 390)

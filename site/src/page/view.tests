@@ -1,6 +1,7 @@
 // What the page's camera shows, read back from its labels.
 import shading { Vec2, vec2 }
 import test_tabs { BrowserTab, css, wait }
+import ../life/cast { fig, mabel, nib, olive, wick }
 import ../life/lagoon { Lagoon }
 import ../viewer {
   camera_of, draw, halo_of, is_in_sight, lagoon_after, open_on_a_phone, panels_of, press_times,
@@ -54,20 +55,20 @@ fn Outing.expect_in_sight_for(edit self, time: Duration, pace: Pace) {
 
 test "on an upright phone Fig stays in sight by the reef, and the view doesn't jump afterward" {
   set_time_limit(8m)
-  var outing = set_out(390, 800, vec2(195, 700), 4)
+  var outing = set_out(390, 800, vec2(195, 700), fig)
   tab = outing.tab
   tab.press("p")
   outing.expect_in_sight_for(70s, :normal)
 
   tab.press("p")
-  (fig, riding) = (outing.twin.remoras[4].at, outing.camera())
+  (place, riding) = (outing.twin.remoras[fig].at, outing.camera())
   tab.tap("Ride along")
   wait(1s)
   expect outing.camera() == riding and tab.attribute("Ride along", "aria-pressed") == "false"
 
   // Fig is drawn where the labels put it.
   draw(tab)
-  pixel = riding.pixel_of(fig)
+  pixel = riding.pixel_of(place)
   expect tab.color_at(css("canvas"), F64(pixel.x), F64(pixel.y)).r > 170
 
   // The first drag is toward the ocean, and the second is back toward the lagoon.
@@ -76,7 +77,7 @@ test "on an upright phone Fig stays in sight by the reef, and the view doesn't j
     tab.finger_move(css("canvas"), 60, to)
     tab.finger_up()
     wait(1s)
-    expect (outing.camera().pixel_of(fig) - pixel - vec2(0, moved)).length() < 0.5
+    expect (outing.camera().pixel_of(place) - pixel - vec2(0, moved)).length() < 0.5
   }
 }
 
@@ -86,7 +87,7 @@ fn Outing.expect_in_sight_at_any_pace(edit self, time: Duration) {
   if is_sent {
     press_times(@tab, "h", 11)
     @tab.press("g")
-    @twin.send(@id, 10)
+    @twin.send(@id, olive)
     expect @tab.is_visible("Bound for Olive")
   }
 
@@ -96,26 +97,26 @@ fn Outing.expect_in_sight_at_any_pace(edit self, time: Duration) {
 
 test "on a sideways phone Wick stays in sight by the reef, in fast forward and on a trip too" {
   set_time_limit(8m)
-  var outing = set_out(800, 390, vec2(700, 195), 20)
+  var outing = set_out(800, 390, vec2(700, 195), wick)
   expect outing.tab.texts(css(".passenger h2")) == ["Wick"]
   outing.expect_in_sight_at_any_pace(42s)
 }
 
 test "on a short phone Nib stays in sight with no lure, in fast forward and on a trip too" {
   set_time_limit(8m)
-  var outing = set_out(375, 553, none, 5)
+  var outing = set_out(375, 553, none, nib)
   expect outing.tab.texts(css(".passenger h2")) == ["Nib"]
   outing.expect_in_sight_at_any_pace(114s)
 }
 
 test "a ride eases over to another remora, and outlasts the wheel and a turn of the phone" {
   set_time_limit(8m)
-  var outing = set_out(390, 800, none, 4)
+  var outing = set_out(390, 800, none, fig)
   tab = outing.tab
   wait(3s)
   before = outing.camera()
   tab.press("t")
-  outing.id = 5
+  outing.id = nib
   wait(100ms)
   on_the_way = outing.camera()
   wait(1900ms)
@@ -135,7 +136,7 @@ test "a ride eases over to another remora, and outlasts the wheel and a turn of 
 
 // The pixels across the 64 meters that a drag can show, going by Mabel's label in a centered view.
 fn width_of_lagoon(tab: BrowserTab) -> F32 {
-  (top_of(tab, css(".tags p", showing: "Mabel")).x - 400) / lagoon_after(0s).hosts[7].body.at.x * 64
+  (top_of(tab, css(".tags p", showing: "Mabel")).x - 400) / lagoon_after(0s).hosts[mabel].body.at.x * 64
 }
 
 test "a phone that's zoomed out and then turned shows the lagoon as large as it can be zoomed out to" {

@@ -1,6 +1,7 @@
+import ../life/cast { fig, honu, kite, olive }
 import ../life/lagoon {
-  crowd, honu, mark_time, meeting_olive, olive, olives_spot, scraped_off_olive, send_to_a_ledge,
-  set_sprinting, fig, fig_riding, gains_from, kite, scrape_off_everyone,
+  crowd, mark_time, meeting_olive, olives_spot, scraped_off_olive, send_to_a_ledge, set_sprinting,
+  fig_riding, gains_from, scrape_off_everyone,
 }
 
 // What the card says once remora 0 has been sent to Olive.
