@@ -9,11 +9,11 @@ import ./life/remora
 import ./life/species { Species }
 import ./look/motes { Form, Mote }
 import ./look/reef
-import ./rules/manifest { Spot }
-import ./viewer {
+import ./page/helpers {
   color_at, colors_around, count_around, count_near, drag, draw, is_lime, is_thread, lagoon_after,
-  open_lagoon, open_lagoon_at, point_at, press_times, shows_float, tap, time_when,
+  open_lagoon, open_lagoon_at, pin_by_key, point_at, shows_float, tap, time_when,
 }
+import ./rules/manifest { Spot }
 
 with test_tabs
 
@@ -332,7 +332,7 @@ test "a destination is ringed by day and by night, for as long as the trip lasts
   tab.press("p")
   twin = lagoon_after(time * 3)
   tap(tab, twin.remoras[twin.remoras_on(domino)[0]].at)
-  press_times(tab, "h", 11)
+  pin_by_key(tab, olive)
   tab.press("g")
   draw(tab)
   ring = List.filled_by(8, k => twin.hosts[olive].body.at + direction(F32(k) * 0.785) * 2.16)

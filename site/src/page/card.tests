@@ -1,7 +1,9 @@
 import shading { vec2 }
 import test_tabs { BrowserTab, css, wait }
-import ../life/cast { fig, olive, pip }
-import ../viewer { count_near, drag, draw, lagoon_after, open_lagoon, press_times, tap }
+import ../life/cast { domino, fig, olive, pip, zephyr }
+import ./helpers {
+  count_near, drag, draw, figs_place, lagoon_after, open_lagoon, open_with_fig, pin_by_key, tap,
+}
 
 with test_tabs
 
@@ -45,14 +47,6 @@ test "riding along keeps the remora near the middle of the window, until a drag"
 
 fn trip_of(tab: BrowserTab) -> List<Text> { tab.texts(css(".trip :is(b, small, p)")) }
 
-// The lagoon is paused at its opening, with Fig traced. Fig is riding Zephyr.
-fn open_with_fig() -> BrowserTab {
-  tab = open_lagoon()
-  tab.press("p")
-  tap(tab, lagoon_after(0s).remoras[fig].at)
-  tab
-}
-
 test "G or the card's button sends the traced remora to the pinned host, unless it's riding it" {
   set_time_limit(8m)
   tab = open_with_fig()
@@ -70,11 +64,11 @@ test "G or the card's button sends the traced remora to the pinned host, unless 
   tab.press("p")
   expect trip_of(tab)[..2] == ["Bound for Domino", "57 s left"]
 
-  press_times(tab, "h", 6)
+  pin_by_key(tab, zephyr, from: domino)
   tab.press("g")
   expect trip_of(tab)[..2] == ["Bound for Domino", "57 s left"] and not tab.is_visible(css(".send"))
 
-  press_times(tab, "h", 4)
+  pin_by_key(tab, olive, from: zephyr)
   tab.press("g")
   expect trip_of(tab)[..2] == ["Bound for Olive", "60 s left"]
 }
@@ -100,7 +94,7 @@ test "Cancel, or tracing another remora or none, ends a trip and leaves no line"
     tab.press("escape")
     tab.press("h")
     tab.press("g")
-    tap(tab, lagoon_after(0s).remoras[fig].at)
+    tap(tab, figs_place())
     expect trip_of(tab).is_empty() and tab.texts(css(".legs li")) == legs
   }
 
@@ -113,7 +107,7 @@ test "the card follows a trip to its end, and the journey tells how long it took
   set_time_limit(8m)
   tab = open_with_fig()
   tab.press("l")
-  press_times(tab, "h", 11)
+  pin_by_key(tab, olive)
   tab.press("g")
   tab.press("p")
   var twin = lagoon_after(0s), outlooks = Set<Text>()
@@ -136,7 +130,7 @@ test "the card follows a trip to its end, and the journey tells how long it took
 test "in fast forward, a remora gives up after twenty of the viewer's seconds" {
   set_time_limit(8m)
   tab = open_with_fig()
-  press_times(tab, "h", 11)
+  pin_by_key(tab, olive)
   tab.press("g")
   tab.press("f")
   wait(19_900ms)
@@ -158,7 +152,7 @@ test "Meals reads eats first as soon as Fig is sent, with the same bar, and as b
   width = tab.bounding_box(bar).width
   expect tab.texts(meals) == ["Meals some"] and width > 0
 
-  press_times(tab, "h", 11)
+  pin_by_key(tab, olive)
   tab.press("g")
   expect tab.texts(meals) == ["Meals eats first"] and tab.bounding_box(bar).width == width
   tab.click("Cancel")
@@ -168,7 +162,7 @@ test "Meals reads eats first as soon as Fig is sent, with the same bar, and as b
 test "on a phone either way up, the card fits with eats first on one line" {
   set_time_limit(8m)
   tab = open_with_fig()
-  press_times(tab, "h", 11)
+  pin_by_key(tab, olive)
   tab.press("g")
   for (width, height) in [(390, 800), (800, 390)] {
     tab.resize(width, height)

@@ -2,9 +2,9 @@ import shading { Vec2, round, vec2 }
 import test_tabs { BrowserTab, css, role, wait }
 import ../life/cast { mantilla, pip }
 import ../life/lagoon { Lagoon }
-import ../viewer {
-  draw, lagoon_after, landmark, open_lagoon, open_still_lagoon, opening_view, press_times,
-  shows_float, tap, time_when, top_of,
+import ./helpers {
+  draw, lagoon_after, landmark, open_lagoon, open_still_lagoon, opening_view, panels_of, pin_by_key,
+  press_times, shows_float, tap, time_when, top_of, traced_names,
 }
 
 with test_tabs
@@ -38,14 +38,14 @@ test "the hints lead from a lure to a thread and then to a trip, all by the keyb
   expect tab.texts(css(".hint")) == ["Now tap a remora to trace its journey."]
 
   tab.press("t")
-  first = tab.texts(css(".passenger h2"))
+  first = traced_names(tab)
   expect first.size == 1
   expect tab.texts(css(".hint")) == ["Drag from {first[0]} to a host to send it there."]
   tab.press("h")
   tab.press("g")
   expect tab.count(css(".hint")) == 0
   tab.press("t")
-  expect tab.texts(css(".passenger h2")) != first and tab.count(css(".hint")) == 0
+  expect traced_names(tab) != first and tab.count(css(".hint")) == 0
   tab.press("escape")
   expect not tab.is_visible(css(".passenger"))
 }
@@ -93,12 +93,15 @@ test "they still do with a button that sends the remora, and with a trip on the 
   tab = open_lagoon()
 
   // These make for the longest lines that the card has.
-  time =
-    time_when(twin => twin.hosts[mantilla].is_fed_up() and twin.host_of(pip) is some(host) and host != mantilla)
+  time = time_when(
+    twin => twin.hosts[mantilla].is_fed_up()
+      and twin.host_of(pip) is some(host)
+      and host != mantilla
+  )
   wait(time)
   tab.press("p")
   tap(tab, lagoon_after(time).remoras[pip].at)
-  press_times(tab, "h", 6)
+  pin_by_key(tab, mantilla)
   expect tab.is_visible("Send to Mantilla")
   expect_panels_to_fit(tab)
   tab.press("g")
@@ -110,7 +113,7 @@ fn expect_panels_to_fit(tab: BrowserTab) {
   for (width, height) in windows {
     tab.resize(width, height)
     (right, bottom) = (F64(width), F64(height))
-    boxes = tab.bounding_boxes(css(".glass"))
+    boxes = panels_of(tab)
     expect boxes.size == 3 and not tab.overflows_horizontally(css(".passenger"))
     expect tab.count(css(".trip")) == 0 or not tab.overflows_horizontally(css(".trip"))
     for k, box in boxes {

@@ -2,6 +2,7 @@ import shading { vec2 }
 import ../life/cast { domino, kite, mabel }
 import ../life/lagoon { bring_past, crowd, lone_rider, strand }
 import ../life/lure { Lure }
+import ./helpers { dominos_snout }
 
 // A phone, zoomed out to the whole lagoon.
 const far_view = Camera { window: vec2(390, 800), zoom: 0.28 }
@@ -65,7 +66,7 @@ test "a held finger picks the topmost host, even on a lower one's rider, but not
 test "a finger on a rider that sticks out picks its host, and on a swimmer or open water, none" {
   var lagoon = lone_rider(0)
   crowd(edit lagoon, domino, 9)
-  snout = lagoon.hosts[domino].body.place_of(vec2(3.45, 0.5))
+  snout = dominos_snout(lagoon)
   expect host_at(lagoon, snout) is none and pin_at(lagoon, snout) == domino
 
   strand(edit lagoon, 35, vec2(0, 8))

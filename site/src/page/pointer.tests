@@ -1,10 +1,11 @@
 import test_tabs { BrowserTab, css, wait }
-import ../life/cast { domino, fig, mantilla, pip, zephyr }
-import ../viewer {
-  color_at, detailed_hosts, drag, draw, is_lime, lagoon_after, landmark, open_lagoon,
-  open_still_lagoon, opening_view, point_at, shows_float, tap, top_of,
-}
+import ../life/cast { domino, flint, mantilla, pip, zephyr }
 import ./camera { Camera }
+import ./helpers {
+  color_at, detailed_hosts, dominos_back, drag, draw, figs_place, is_lime, lagoon_after, landmark,
+  open_lagoon, open_with_fig, opening_view, pin_by_key, point_at, press_times, shows_float, tap,
+  top_of,
+}
 
 with test_tabs
 
@@ -73,7 +74,7 @@ test "a right click drops no lure" {
 test "a right click changes nothing, whatever it's on" {
   set_time_limit(8m)
   tab = open_lagoon()
-  for _ in 0..3 { tab.press("l") }
+  press_times(tab, "l", 3)
   wait(8s)
   tab.press("p")
   var twin = lagoon_after(0s)
@@ -110,9 +111,6 @@ fn hold_for(tab: BrowserTab, pixel: Vec2, time: Duration) {
   tab.finger_up()
 }
 
-// A patch of the whale shark, in the opening lagoon, that's clear of its riders.
-fn dominos_back() -> Vec2 { lagoon_after(0s).hosts[domino].body.place_of(vec2(-2.4, 0)) }
-
 test "on a phone, a finger held on a manta's rider pins the manta's label, until the next tap" {
   set_time_limit(8m)
   tab = open_lagoon()
@@ -139,7 +137,7 @@ test "it takes half of the viewer's second at any pace, and pins the host that w
   set_time_limit(8m)
   tab = open_lagoon()
   tab.press(each("p", "f"))
-  for _ in 0..3 { tab.press("h") }
+  pin_by_key(tab, flint)
   expect picking.host_at(lagoon_after(1500ms), dominos_back()) != domino
 
   touch(tab, opening_view.pixel_of(dominos_back()))
@@ -206,15 +204,6 @@ test "a quick tap on a host, a long press on a lure or on water, and a held mous
 // ## Sending a remora
 
 const open_water: Vec2 = vec2(-9, 3)
-
-// Fig is on Zephyr.
-fn figs_place() -> Vec2 { lagoon_after(0s).remoras[fig].at }
-
-fn open_with_fig() -> BrowserTab {
-  tab = open_still_lagoon()
-  tap(tab, figs_place())
-  tab
-}
 
 fn slide(tab: BrowserTab, to: Vec2) {
   pixel = opening_view.pixel_of(to)

@@ -1,7 +1,7 @@
 import page { Rect }
 import test_tabs { BoundingBox }
 import ../life/places
-import ../viewer { halo_of, is_in_sight }
+import ./helpers { halo_of, is_in_sight }
 
 const windows = [
   (390, 800), (375, 553), (320, 480), (400, 400), (568, 320), (667, 375), (800, 390), (701, 481),

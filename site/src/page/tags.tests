@@ -1,10 +1,11 @@
 import shading { vec2 }
 import test_tabs { BoundingBox, BrowserTab, css, wait }
-import ../life/cast { barnaby, domino, fig, zephyr }
+import ../life/cast { barnaby, domino, fig, olive, sickle, zephyr }
 import ./camera { Camera }
-import ../viewer {
-  camera_of, detailed_hosts, drag, draw, halo_of, is_in_sight, lagoon_after, panels_of, open_lagoon,
-  open_on_a_laptop, open_on_a_phone, press_times, opening_view, point_at, shows_float, tap, top_of,
+import ./helpers {
+  camera_of, detailed_hosts, dominos_back, dominos_snout, drag, draw, figs_place, halo_of,
+  is_in_sight, lagoon_after, open_lagoon, open_on_a_laptop, open_on_a_phone, opening_view,
+  panels_of, pin_by_key, point_at, shows_float, tap, top_of, traced_names,
 }
 
 with test_tabs
@@ -18,11 +19,12 @@ test "a host is named under the mouse, on request, and when it needs a scratch" 
     == twin.hosts.filter(host => host.is_fed_up()).map(host => "{host.name} needs a scratch")
   expect tab.is_visible(css(".tags p", text: "Zephyr needs a scratch"))
 
-  whale_shark = twin.hosts[domino].body
-  point_at(tab, whale_shark.place_of(vec2(-2.4, 0)))
-  expect tab.texts(css(".tags small")) == ["whale shark, {twin.remoras_on(domino).size} of 10 spots"]
+  point_at(tab, dominos_back(time: 1s))
+  expect tab.texts(css(".tags small"))
+    == ["whale shark, {twin.remoras_on(domino).size} of 10 spots"]
   box = tab.bounding_box(css(".tags p", showing: "Domino"))
-  expect (box.x + box.width / 2).is_near(F64(opening_view.pixel_of(whale_shark.at).x), 1)
+  middle = opening_view.pixel_of(twin.hosts[domino].body.at)
+  expect (box.x + box.width / 2).is_near(F64(middle.x), 1)
 
   point_at(tab, twin.remoras[fig].at)
   expect tab.texts(css(".tags .remora")) == ["Trace Fig"]
@@ -75,7 +77,7 @@ test "H pins the details to each host in turn and then to none, and the lagoon r
 test "a pinned label keeps up with its host's errand and riders" {
   set_time_limit(8m)
   tab = open_lagoon()
-  for _ in 0..7 { tab.press("h") }
+  pin_by_key(tab, zephyr)
   wait(1s)
   label = css(".tags p:has(small)")
   expect tab.texts(label) == ["Zephyr needs a scratch manta ray, 6 of 6 spots"]
@@ -89,7 +91,7 @@ test "Escape and any tap unpin a label and do what they always did, and a drag l
   tab = open_lagoon()
   tab.press("p")
   tab.press("h")
-  tap(tab, lagoon_after(0s).remoras[fig].at)
+  tap(tab, figs_place())
   expect detailed_hosts(tab) == ["Zephyr"]
   point_at(tab, vec2(-20, 9))
   expect detailed_hosts(tab).is_empty() and tab.is_visible(css(".passenger"))
@@ -118,8 +120,8 @@ test "Escape and any tap unpin a label and do what they always did, and a drag l
 test "the mouse still shows a host's details while another's are pinned" {
   set_time_limit(8m)
   tab = open_lagoon()
-  for _ in 0..2 { tab.press("h") }
-  point_at(tab, lagoon_after(0s).hosts[domino].body.place_of(vec2(-2.4, 0)))
+  pin_by_key(tab, sickle)
+  point_at(tab, dominos_back())
   expect detailed_hosts(tab) == ["Domino", "Sickle"]
   point_at(tab, vec2(-20, 9))
   expect detailed_hosts(tab) == ["Sickle"]
@@ -137,7 +139,7 @@ test "pointing at Barnaby's rider shows both of their labels, and a click traces
 
   tab.pointer_down()
   tab.pointer_up()
-  expect tab.texts(css(".passenger h2")) == ["Tag"]
+  expect traced_names(tab) == ["Tag"]
   tab.point_at(css("canvas"), 100, 650)
   expect tab.count(host) == 0 and tab.count(rider) == 0
 }
@@ -147,15 +149,14 @@ test "wherever the mouse points, it shows the host that a held finger would pin,
   tab = open_lagoon()
   tab.press("p")
   var twin = lagoon_after(0s)
-  lure = twin.hosts[domino].body.place_of(vec2(-2.4, 0))
+  lure = dominos_back()
   tap(tab, lure)
   twin.drop_lure(lure)
 
   // That's every animal, a lure on a host, and a place where a rider can stick out past its host.
   panels = panels_of(tab)
-  snout = twin.hosts[domino].body.place_of(vec2(3.45, 0.5))
   animals = twin.hosts.map(host => host.body.at) + twin.remoras.map(fish => fish.at)
-  for place in animals + [lure, snout] {
+  for place in animals + [lure, dominos_snout(twin)] {
     pixel = opening_view.pixel_of(place)
     if not is_in_sight(halo_of(opening_view, place), opening_view.window, panels) { continue }
     point_at(tab, place)
@@ -186,7 +187,7 @@ test "no label covers another or the traced remora, in a small window or while r
   tab.resize(width, height)
   for key in ["l", "t", "n"] { tab.press(key) }
   if is_riding_along { tab.click("Ride along") }
-  expect tab.texts(css(".passenger h2")) == ["Fig"]
+  expect traced_names(tab) == ["Fig"]
 
   var twin = lagoon_after(0s)
   twin.drop_lure(Vec2.zero())
@@ -223,7 +224,7 @@ test "on a sideways phone, Olive's pinned label is clear of the panels, Fig and 
   tab = open_on_a_phone(width, height)
   for key in ["l", "t", "n"] { tab.press(key) }
   wait(8s)
-  press_times(tab, "h", 11)
+  pin_by_key(tab, olive)
   wait(1s)
   var twin = lagoon_after(0s)
   twin.drop_lure(vec2(0, 0))
@@ -266,7 +267,7 @@ test "the pinned label stays in the window as a quick pan takes its host under t
   set_time_limit(8m)
   tab = open_on_a_phone(800, 390)
   for key in ["t", "n", "+", "+"] { tab.press(key) }
-  press_times(tab, "h", 10)
+  pin_by_key(tab, barnaby)
   var twin = lagoon_after(0s), off_screen = 0
 
   // Each key moves the water by 80 pixels, which is twice what a label slides in a frame.

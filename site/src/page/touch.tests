@@ -1,8 +1,8 @@
 import shading { vec2 }
 import test_tabs { BrowserTab, css, wait }
 import ../life/cast { burr }
-import ../viewer { draw, is_thread, lagoon_after, open_on_a_phone, tap_with_a_finger }
 import ./camera { Camera }
+import ./helpers { draw, is_thread, lagoon_after, open_on_a_phone, tap_with_a_finger, traced_names }
 
 with test_tabs
 
@@ -13,13 +13,11 @@ fn paused_at(width: Int, height: Int, time: Duration) -> BrowserTab {
   tab
 }
 
-fn traced(tab: BrowserTab) -> List<Text> { tab.texts(css(".passenger h2")) }
-
 test "a tap traces Burr from where Stop tracing appears, and the next tap there stops it" {
   set_time_limit(8m)
   tab = paused_at(390, 800, 89s)
   tap_with_a_finger(tab, 337, 532)
-  expect traced(tab) == ["Burr"]
+  expect traced_names(tab) == ["Burr"]
 
   draw(tab)
   (twin, phone) = (lagoon_after(89s), Camera { window: vec2(390, 800) })
@@ -31,28 +29,28 @@ test "a tap traces Burr from where Stop tracing appears, and the next tap there 
   button = tab.bounding_box("Stop tracing")
   tab.finger_down("Stop tracing", 337 - button.x, 532 - button.y)
   tab.finger_up()
-  expect traced(tab).is_empty()
+  expect traced_names(tab).is_empty()
 }
 
 test "on a short phone, a tap traces Wick from where Stop tracing appears" {
   set_time_limit(8m)
   tab = paused_at(375, 553, 28s)
   tap_with_a_finger(tab, 326, 340)
-  expect traced(tab) == ["Wick"]
+  expect traced_names(tab) == ["Wick"]
 }
 
 test "a tap traces Wick from where Ride along appears, and only the next tap rides along" {
   set_time_limit(8m)
   tab = paused_at(667, 375, 20s)
   tap_with_a_finger(tab, 548, 203)
-  expect traced(tab) == ["Wick"] and tab.attribute("Ride along", "aria-pressed") == "false"
+  expect traced_names(tab) == ["Wick"] and tab.attribute("Ride along", "aria-pressed") == "false"
   tab.tap("Ride along")
   expect tab.attribute("Ride along", "aria-pressed") == "true"
 }
 
 // Fig's card gets every button that it can have. It's bound for Domino, and Sickle is pinned.
 fn fill_card(tab: BrowserTab) {
-  if traced(tab).is_empty() { tab.press("t") }
+  if traced_names(tab).is_empty() { tab.press("t") }
   for key in ["h", "g", "h"] { tab.press(key) }
 }
 

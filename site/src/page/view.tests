@@ -3,11 +3,11 @@ import shading { Vec2, vec2 }
 import test_tabs { BrowserTab, css, wait }
 import ../life/cast { fig, mabel, nib, olive, wick }
 import ../life/lagoon { Lagoon }
-import ../viewer {
-  camera_of, draw, halo_of, is_in_sight, lagoon_after, open_on_a_phone, panels_of, press_times,
-  tap_with_a_finger, top_of,
-}
 import ./camera { Camera }
+import ./helpers {
+  camera_of, draw, halo_of, is_in_sight, lagoon_after, open_on_a_phone, panels_of, pin_by_key,
+  tap_with_a_finger, top_of, trace_by_key, traced_names,
+}
 import ./state { Pace }
 
 with test_tabs
@@ -17,7 +17,7 @@ with test_tabs
 // A page that's riding along with a remora, and a twin of its lagoon.
 data Outing { tab: BrowserTab, twin: Lagoon, id: Size }
 
-// It's left paused at the opening. T goes through the remoras from Fig, whose id is 4.
+// It's left paused at the opening.
 fn set_out(width: Int, height: Int, lure: Vec2?, id: Size) -> Outing {
   tab = open_on_a_phone(width, height)
   var twin = lagoon_after(0s)
@@ -27,7 +27,7 @@ fn set_out(width: Int, height: Int, lure: Vec2?, id: Size) -> Outing {
     twin.drop_lure(Camera { window: vec2(F32(width), F32(height)) }.place_under(pixel))
   }
 
-  press_times(tab, "t", id - 3)
+  trace_by_key(tab, id)
   tab.tap("Ride along")
   Outing { tab, twin, id }
 }
@@ -85,7 +85,7 @@ test "on an upright phone Fig stays in sight by the reef, and the view doesn't j
 fn Outing.expect_in_sight_at_any_pace(edit self, time: Duration) {
   (pace, is_sent) = each((Pace.normal, false), (Pace.fast, false), (Pace.fast, true))
   if is_sent {
-    press_times(@tab, "h", 11)
+    pin_by_key(@tab, olive)
     @tab.press("g")
     @twin.send(@id, olive)
     expect @tab.is_visible("Bound for Olive")
@@ -98,14 +98,14 @@ fn Outing.expect_in_sight_at_any_pace(edit self, time: Duration) {
 test "on a sideways phone Wick stays in sight by the reef, in fast forward and on a trip too" {
   set_time_limit(8m)
   var outing = set_out(800, 390, vec2(700, 195), wick)
-  expect outing.tab.texts(css(".passenger h2")) == ["Wick"]
+  expect traced_names(outing.tab) == ["Wick"]
   outing.expect_in_sight_at_any_pace(42s)
 }
 
 test "on a short phone Nib stays in sight with no lure, in fast forward and on a trip too" {
   set_time_limit(8m)
   var outing = set_out(375, 553, none, nib)
-  expect outing.tab.texts(css(".passenger h2")) == ["Nib"]
+  expect traced_names(outing.tab) == ["Nib"]
   outing.expect_in_sight_at_any_pace(114s)
 }
 
@@ -136,14 +136,15 @@ test "a ride eases over to another remora, and outlasts the wheel and a turn of 
 
 // The pixels across the 64 meters that a drag can show, going by Mabel's label in a centered view.
 fn width_of_lagoon(tab: BrowserTab) -> F32 {
-  (top_of(tab, css(".tags p", showing: "Mabel")).x - 400) / lagoon_after(0s).hosts[mabel].body.at.x * 64
+  (top_of(tab, css(".tags p", showing: "Mabel")).x - 400) / lagoon_after(0s).hosts[mabel].body.at.x
+    * 64
 }
 
 test "a phone that's zoomed out and then turned shows the lagoon as large as it can be zoomed out to" {
   set_time_limit(8m)
   tab = open_on_a_phone(390, 800)
   for key in ["p", "0"] { tab.press(key) }
-  press_times(tab, "h", 8)
+  pin_by_key(tab, mabel)
   tab.resize(800, 390)
   wait(100ms)
   expect width_of_lagoon(tab).is_near(629, 1)

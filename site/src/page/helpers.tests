@@ -1,11 +1,14 @@
 // What the page's tests share: ways to open the lagoon, touch it and look at it.
 import shading { Vec2, direction, vec2 }
 import test_tabs { BoundingBox, BrowserTab, TestColor, css, open_blank_tab, wait }
-import ./life/lagoon { Lagoon }
-import ./page/camera { Camera }
+import ../life/cast { domino, fig }
+import ../life/lagoon { Lagoon }
+import ./camera { Camera }
 
 // The GPU is drawn in software, so the window is small, and is only drawn just before a look.
 pub const opening_view = Camera { window: vec2(800, 500) }
+
+// ## Opening the page
 
 pub fn open_lagoon() -> BrowserTab { open_in(open_blank_tab(), 800, 500) }
 
@@ -34,6 +37,96 @@ pub fn open_still_lagoon() -> BrowserTab {
   wait(100ms)
   tab
 }
+
+// It's paused at the opening, with Fig traced. Fig is riding Zephyr.
+pub fn open_with_fig() -> BrowserTab {
+  tab = open_still_lagoon()
+  tap(tab, figs_place())
+  tab
+}
+
+pub fn open_lagoon_at(time: Duration) -> BrowserTab {
+  tab = open_lagoon()
+  wait(time - 200ms)
+  draw(tab)
+  tab
+}
+
+// ## A twin of the page's lagoon
+
+// The page's lagoon, worked out again, once this much time has passed.
+pub fn lagoon_after(time: Duration) -> Lagoon {
+  var twin = Lagoon.opening()
+  twin.run(time.ms() / 100 * 6)
+  twin
+}
+
+// The first time, in whole tenths of a second, at which something is true of the page's lagoon.
+pub fn time_when(is_true: fn(Lagoon) -> Bool) -> Duration {
+  var time = 300ms, twin = lagoon_after(300ms)
+  while not is_true(twin) {
+    twin.run(6)
+    time += 100ms
+  }
+
+  time
+}
+
+// Where Fig is at the opening.
+pub fn figs_place() -> Vec2 { lagoon_after(0s).remoras[fig].at }
+
+// A patch of the whale shark that's clear of its riders, this long after the opening.
+pub fn dominos_back(time: Duration = 0s) -> Vec2 {
+  lagoon_after(time).hosts[domino].body.place_of(vec2(-2.4, 0))
+}
+
+// A place where a rider sticks out past the whale shark's circle.
+pub fn dominos_snout(lagoon: Lagoon) -> Vec2 { lagoon.hosts[domino].body.place_of(vec2(3.45, 0.5)) }
+
+// ## Keys, the mouse and fingers
+
+pub fn press_times(tab: BrowserTab, key: Str, times: Int) {
+  for _ in 0..times { tab.press(key) }
+}
+
+// H goes through the hosts in order. `from` is the one that's pinned already.
+pub fn pin_by_key(tab: BrowserTab, host: Size, from: Size? = none) {
+  press_times(tab, "h", if from is some(pinned) { host - pinned } else { host + 1 })
+}
+
+// At the opening, T begins with Fig and goes on through the remoras in order.
+pub fn trace_by_key(tab: BrowserTab, id: Size) { press_times(tab, "t", id - fig + 1) }
+
+pub fn point_at(tab: BrowserTab, place: Vec2) {
+  pixel = opening_view.pixel_of(place)
+  tab.point_at(css("canvas"), F64(pixel.x), F64(pixel.y))
+}
+
+pub fn tap(tab: BrowserTab, place: Vec2) {
+  point_at(tab, place)
+  tab.pointer_down()
+  tab.pointer_up()
+}
+
+pub fn tap_with_a_finger(tab: BrowserTab, x: F64, y: F64) {
+  tab.finger_down(css("canvas"), x, y)
+  tab.finger_up()
+}
+
+pub fn drag(tab: BrowserTab, from: Vec2, to: Vec2) {
+  point_at(tab, from)
+  tab.pointer_down()
+  point_at(tab, to)
+  tab.pointer_up()
+}
+
+// ## Reading the labels and the panels
+
+// The name on the card, if there's a card.
+pub fn traced_names(tab: BrowserTab) -> List<Text> { tab.texts(css(".passenger h2")) }
+
+// The names on the labels that give a host's details.
+pub fn detailed_hosts(tab: BrowserTab) -> List<Text> { tab.texts(css(".tags p:has(small) b")) }
 
 // The pixel that the whale shark's label hangs from.
 pub fn landmark(tab: BrowserTab) -> Vec2 { top_of(tab, css(".tags p", showing: "Domino")) }
@@ -70,6 +163,8 @@ pub fn camera_of(tab: BrowserTab, twin: Lagoon) -> Camera {
   best
 }
 
+pub fn panels_of(tab: BrowserTab) -> List<BoundingBox> { tab.bounding_boxes(css(".glass")) }
+
 // The square round a remora and its halo.
 pub fn halo_of(camera: Camera, remora: Vec2) -> BoundingBox {
   (corner, side) = (camera.pixel_of(remora - 0.85), F64(camera.pixels_per_meter() * 1.7))
@@ -85,22 +180,12 @@ pub fn is_in_sight(box: BoundingBox, window: Vec2, panels: [BoundingBox]) -> Boo
     and not panels.any(panel => panel.overlaps(box))
 }
 
-pub fn panels_of(tab: BrowserTab) -> List<BoundingBox> { tab.bounding_boxes(css(".glass")) }
-
-// The names on the labels that give a host's details.
-pub fn detailed_hosts(tab: BrowserTab) -> List<Text> { tab.texts(css(".tags p:has(small) b")) }
+// ## Looking at the picture
 
 pub fn draw(tab: BrowserTab) {
   tab.set_gpu_drawing(true)
   wait(200ms)
   tab.set_gpu_drawing(false)
-}
-
-// The page's lagoon, worked out again, once this much time has passed.
-pub fn lagoon_after(time: Duration) -> Lagoon {
-  var twin = Lagoon.opening()
-  twin.run(time.ms() / 100 * 6)
-  twin
 }
 
 pub fn color_at(tab: BrowserTab, place: Vec2) -> TestColor {
@@ -118,24 +203,6 @@ pub fn count_near(tab: BrowserTab, place: Vec2, gap: F32, has_look: fn(TestColor
   count
 }
 
-// The first time, in whole tenths of a second, at which something is true of the page's lagoon.
-pub fn time_when(is_true: fn(Lagoon) -> Bool) -> Duration {
-  var time = 300ms, twin = lagoon_after(300ms)
-  while not is_true(twin) {
-    twin.run(6)
-    time += 100ms
-  }
-
-  time
-}
-
-pub fn open_lagoon_at(time: Duration) -> BrowserTab {
-  tab = open_lagoon()
-  wait(time - 200ms)
-  draw(tab)
-  tab
-}
-
 pub fn colors_around(tab: BrowserTab, center: Vec2, radius: F32) -> List<TestColor> {
   List.filled_by(40, k => color_at(tab, center + direction(F32(k) * 0.157) * radius))
 }
@@ -148,33 +215,6 @@ pub fn count_around(
   has_look: fn(TestColor) -> Bool,
 ) -> Int {
   colors_around(tab, center, radius).count(color => has_look(color))
-}
-
-pub fn press_times(tab: BrowserTab, key: Str, times: Int) {
-  for _ in 0..times { tab.press(key) }
-}
-
-pub fn point_at(tab: BrowserTab, place: Vec2) {
-  pixel = opening_view.pixel_of(place)
-  tab.point_at(css("canvas"), F64(pixel.x), F64(pixel.y))
-}
-
-pub fn tap(tab: BrowserTab, place: Vec2) {
-  point_at(tab, place)
-  tab.pointer_down()
-  tab.pointer_up()
-}
-
-pub fn tap_with_a_finger(tab: BrowserTab, x: F64, y: F64) {
-  tab.finger_down(css("canvas"), x, y)
-  tab.finger_up()
-}
-
-pub fn drag(tab: BrowserTab, from: Vec2, to: Vec2) {
-  point_at(tab, from)
-  tab.pointer_down()
-  point_at(tab, to)
-  tab.pointer_up()
 }
 
 pub fn shows_float(tab: BrowserTab, place: Vec2) -> Bool {
