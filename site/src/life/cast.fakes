@@ -18,6 +18,7 @@ pub const fig = remora_named("Fig")
 pub const nib = remora_named("Nib")
 pub const odo = remora_named("Odo")
 pub const wick = remora_named("Wick")
+pub const ivy = remora_named("Ivy")
 
 fn host_named(name: Str) -> Size {
   hosts.find_where(host => host.0 == name) else panic("it isn't in the cast")

@@ -1,11 +1,14 @@
 import shading { vec2 }
 import test_tabs { BrowserTab, css, wait }
-import ../life/cast { domino, fig, olive, pip, zephyr }
+import ../life/cast { domino, fig, ivy, olive, pip, zephyr }
 import ./helpers {
-  count_near, drag, draw, figs_place, lagoon_after, open_lagoon, open_with_fig, pin_by_key, tap,
+  count_near, drag, draw, figs_place, lagoon_after, open_lagoon, open_on_a_laptop, open_with_fig,
+  pin_by_key, tap, trace_by_key, traced_names, trip_of,
 }
 
 with test_tabs
+
+fn state_of_mind(tab: BrowserTab) -> List<Text> { tab.texts(css(".whereabouts, .thought")) }
 
 test "the card tells the traced remora's story" {
   set_time_limit(8m)
@@ -22,11 +25,43 @@ test "the card tells the traced remora's story" {
 
   // Its host takes it to a ledge, and scrapes it off.
   wait(7s)
-  expect tab.texts(css(".whereabouts, .thought")) == ["In open water", "“Ow. Give me a moment.”"]
+  expect state_of_mind(tab) == ["In open water", "“Ow. Give me a moment.”"]
   expect tab.texts(css(".legs span"))[0] == "Scraped off by Zephyr"
 
   tab.click("Stop tracing")
   expect not tab.is_visible(css(".passenger"))
+}
+
+test "the card follows Fig from open water to a poor ride, and on to a good one" {
+  set_time_limit(8m)
+  tab = open_on_a_laptop()
+  trace_by_key(tab, fig)
+  (meals, crowd) = (css(".gauges div:nth-child(2)"), css(".gauges div:nth-child(3)"))
+  wait(10_500ms)
+  expect state_of_mind(tab)
+    == ["In open water", "“I like the look of Domino, but I'd never catch up.”"]
+  expect tab.texts(crowd) == ["Crowd no ride"]
+
+  wait(11_300ms - 10_500ms)
+  expect state_of_mind(tab) == ["Sprinting for Domino the whale shark", "“I can make it!”"]
+
+  wait(22s - 11_300ms)
+  expect state_of_mind(tab)[1] == "“A poor ride, and nothing better in sight.”"
+  expect tab.texts(meals) == ["Meals few"]
+
+  wait(70s - 22s)
+  expect state_of_mind(tab) == ["Riding Flint the reef shark", "“This is the life.”"]
+  expect tab.texts(meals) == ["Meals plenty"]
+}
+
+test "the card tells of a miss" {
+  set_time_limit(8m)
+  tab = open_on_a_laptop()
+  trace_by_key(tab, ivy)
+  wait(12s)
+  expect traced_names(tab) == ["Ivy"]
+  expect state_of_mind(tab) == ["In open water", "“Ow. Give me a moment.”"]
+  expect tab.texts(css(".legs span"))[0] == "Just missed Zephyr"
 }
 
 test "riding along keeps the remora near the middle of the window, until a drag" {
@@ -43,9 +78,28 @@ test "riding along keeps the remora near the middle of the window, until a drag"
   expect tab.attribute("Ride along", "aria-pressed") == "false"
 }
 
-// ## Trips
+test "riding along outlasts a zoom in, but not a zoom out, a pan or the end of the tracing" {
+  set_time_limit(8m)
+  tab = open_on_a_laptop()
+  tab.press("t")
+  tab.click("Ride along")
+  wait(2s)
+  tab.press("+")
+  expect tab.attribute("Ride along", "aria-pressed") == "true"
 
-fn trip_of(tab: BrowserTab) -> List<Text> { tab.texts(css(".trip :is(b, small, p)")) }
+  for key in ["-", "left"] {
+    tab.press(key)
+    expect tab.attribute("Ride along", "aria-pressed") == "false"
+    tab.click("Ride along")
+    expect tab.attribute("Ride along", "aria-pressed") == "true"
+  }
+
+  tab.click("Stop tracing")
+  tab.press("t")
+  expect tab.attribute("Ride along", "aria-pressed") == "false"
+}
+
+// ## Trips
 
 test "G or the card's button sends the traced remora to the pinned host, unless it's riding it" {
   set_time_limit(8m)

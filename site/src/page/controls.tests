@@ -1,10 +1,11 @@
 import shading { Vec2, round, vec2 }
-import test_tabs { BrowserTab, css, role, wait }
+import test_tabs { BrowserTab, becomes_true, css, role, wait }
 import ../life/cast { mantilla, pip }
 import ../life/lagoon { Lagoon }
 import ./helpers {
-  draw, lagoon_after, landmark, open_lagoon, open_still_lagoon, opening_view, panels_of, pin_by_key,
-  press_times, shows_float, tap, time_when, top_of, traced_names,
+  detailed_hosts, draw, lagoon_after, landmark, open_lagoon, open_on_a_laptop, open_still_lagoon,
+  opening_view, panels_of, pin_by_key, press_times, shows_float, tap, time_when, top_of,
+  traced_names, trip_of,
 }
 
 with test_tabs
@@ -30,6 +31,55 @@ test "the tally stands still in a pause, and runs three times as fast in fast fo
   expect tab.texts(css("[aria-pressed=true]")).size == 1
 }
 
+const tally_at_twenty_seconds = "31 riding · 5 swimming · 21 changes"
+
+test "a pause in fast forward ends at the normal pace" {
+  set_time_limit(8m)
+  tab = open_on_a_laptop()
+  tab.press("f")
+  for _ in 0..2 {
+    wait(2s)
+    tab.press("p")
+  }
+
+  for button in ["Pause", "Fast forward"] {
+    expect tab.attribute(button, "aria-pressed") == "false"
+  }
+
+  wait(14s)
+  expect tab.texts(css(".tally")) == [tally_at_twenty_seconds]
+}
+
+test "the lagoon keeps up with ten frames a second, but a slower frame only gains it a tenth" {
+  set_time_limit(8m)
+  (frame_rate, time) = each((10, 20s), (2, 100s))
+  tab = open_on_a_laptop(frame_rate: frame_rate)
+  wait(time)
+  expect tab.texts(css(".tally")) == [tally_at_twenty_seconds]
+}
+
+test "T goes on through the cast, and from the last remora to the first" {
+  set_time_limit(8m)
+  tab = open_on_a_laptop()
+  tab.press("p")
+  press_times(tab, "t", 32)
+  expect traced_names(tab) == ["Tag"]
+  tab.press("t")
+  expect traced_names(tab) == ["Pip"]
+}
+
+test "T begins with the remora that has had the most rides, or the first of several" {
+  set_time_limit(8m)
+  (time, name, leaders) = each((40s, "Limpet", 1), (50s, "Nib", 3))
+  rides = lagoon_after(time).journeys.map(journey => journey.rides)
+  expect rides.max() == 4 and rides.count(count => count == 4) == leaders
+
+  tab = open_on_a_laptop()
+  wait(time)
+  for key in ["p", "t"] { tab.press(key) }
+  expect traced_names(tab) == [name]
+}
+
 test "the hints lead from a lure to a thread and then to a trip, all by the keyboard" {
   set_time_limit(8m)
   tab = open_lagoon()
@@ -48,6 +98,46 @@ test "the hints lead from a lure to a thread and then to a trip, all by the keyb
   expect traced_names(tab) != first and tab.count(css(".hint")) == 0
   tab.press("escape")
   expect not tab.is_visible(css(".passenger"))
+}
+
+test "the hint about sending comes ahead of the one about lures, whenever a remora is traced" {
+  set_time_limit(8m)
+  tab = open_on_a_laptop()
+  about_fig = "Drag from Fig to a host to send it there."
+  tab.press("t")
+  expect tab.texts(css(".hint")) == [about_fig]
+  tab.press("escape")
+  expect tab.texts(css(".hint")) == ["Tap the water to lure the big animals together."]
+  tab.press("l")
+  expect tab.count(css(".hint")) == 0
+  tab.press("t")
+  expect tab.texts(css(".hint")) == [about_fig]
+}
+
+test "a held Escape closes the help, and its first repeat stops the tracing and unpins the label" {
+  set_time_limit(8m)
+  tab = open_on_a_laptop()
+  for key in ["t", "h", "g", "?"] { tab.press(key) }
+  expect tab.is_visible(role(:dialog))
+  tab.key_down("escape")
+  expect not tab.is_visible(role(:dialog))
+  expect traced_names(tab) == ["Fig"] and trip_of(tab)[0] == "Bound for Domino"
+  expect detailed_hosts(tab) == ["Domino"]
+
+  tab.key_repeat("escape")
+  expect not tab.is_visible(css(".passenger")) and detailed_hosts(tab).is_empty()
+}
+
+test "README.md's example sends a remora, however soon it's begun" {
+  set_time_limit(8m)
+  tab = open_on_a_laptop()
+  wait(each(0s, 8s))
+  for key in ["p", "l", "t", "h", "h", "g"] { tab.press(key) }
+  expect trip_of(tab)[..2] == ["Bound for Sickle", "60 s left"]
+  tab.press("p")
+  expect becomes_true(62s, () => trip_of(tab).is_empty())
+  ending = tab.texts(css(".legs span"))[0]
+  expect ending.starts_with("Reached Sickle in") or ending == "Gave up on Sickle"
 }
 
 test "the help opens and closes" {

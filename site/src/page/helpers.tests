@@ -18,12 +18,14 @@ pub fn open_on_a_phone(width: Int, height: Int) -> BrowserTab {
   open_in(tab, width, height)
 }
 
-pub fn open_on_a_laptop() -> BrowserTab { open_in(open_blank_tab(), 1280, 800) }
+pub fn open_on_a_laptop(frame_rate: Int = 10) -> BrowserTab {
+  open_in(open_blank_tab(), 1280, 800, frame_rate: frame_rate)
+}
 
-fn open_in(tab: BrowserTab, width: Int, height: Int) -> BrowserTab {
+fn open_in(tab: BrowserTab, width: Int, height: Int, frame_rate: Int = 10) -> BrowserTab {
   tab.add_gpu()
   tab.resize(width, height)
-  tab.set_frame_rate(10)
+  tab.set_frame_rate(frame_rate)
   tab.set_gpu_drawing(false)
   tab.visit("/")
   tab
@@ -124,6 +126,9 @@ pub fn drag(tab: BrowserTab, from: Vec2, to: Vec2) {
 
 // The name on the card, if there's a card.
 pub fn traced_names(tab: BrowserTab) -> List<Text> { tab.texts(css(".passenger h2")) }
+
+// The destination, the time left and the outlook, if the card has a trip on it.
+pub fn trip_of(tab: BrowserTab) -> List<Text> { tab.texts(css(".trip :is(b, small, p)")) }
 
 // The names on the labels that give a host's details.
 pub fn detailed_hosts(tab: BrowserTab) -> List<Text> { tab.texts(css(".tags p:has(small) b")) }
