@@ -18,22 +18,29 @@ import ./page/tags { Tags }
 import ./page/touch
 import ./rules/manifest { Manifest }
 
-// What's claimed of the lagoon's tick holds for the whole page, since nothing goes around it.
-claim never uses Manifest.share_scraps except [Lagoon.move_host]
-claim never uses Manifest.scrape except [Lagoon.move_host]
-claim never uses Manifest.scrape except [Lagoon.scrape_rider]
-claim never uses Manifest.leap except [Lagoon.look_around, Lagoon.look_for_destination]
-claim never uses Manifest.land except [Lagoon.move_remora]
-claim never uses Remora.chase except [Lagoon.move_remora]
-claim never uses Lagoon.move_remora except [Lagoon.step]
-claim never uses Remora.cling except [Lagoon.move_remora]
-claim never uses Remora.wander except [Lagoon.move_remora]
-claim never uses Host.step except [Lagoon.move_host]
-claim never uses Manifest.pass_tick except [Lagoon.step]
-claim never uses Lagoon.move_host except [Lagoon.step]
-claim never uses Lagoon.look_around except [Lagoon.step]
-claim never uses Lagoon.look_for_destination except [Lagoon.step]
+// What's claimed of the lagoon's tick holds for the whole page, since nothing goes around it. These
+// follow the tick's calls, from the top down.
 claim never uses Manifest.new except [Lagoon.new]
+claim never uses Lagoon.move_host except [Lagoon.step]
+claim never uses Manifest.pass_tick except [Lagoon.step]
+claim never uses Lagoon.move_remora except [Lagoon.step]
+claim never uses Lagoon.look_for_destination except [Lagoon.step]
+claim never uses Lagoon.look_around except [Lagoon.step]
+
+// A host only swims, feeds its riders and scrapes them off in its own turn.
+claim never uses Host.step except [Lagoon.move_host]
+claim never uses Manifest.share_scraps except [Lagoon.move_host]
+claim never uses Lagoon.scrape_rider except [Lagoon.move_host]
+
+// Every scrape goes through the method that has the remora shun its host.
+claim never uses Manifest.scrape except [Lagoon.scrape_rider]
+
+// A remora only moves and lands in its own turn, and only leaps when it has looked.
+claim never uses Remora.cling except [Lagoon.move_remora]
+claim never uses Remora.chase except [Lagoon.move_remora]
+claim never uses Remora.wander except [Lagoon.move_remora]
+claim never uses Manifest.land except [Lagoon.move_remora]
+claim never uses Manifest.leap except [Lagoon.look_around, Lagoon.look_for_destination]
 
 var screen: HTMLCanvasElement? = none
 var has_gpu: Bool? = none

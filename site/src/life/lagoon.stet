@@ -1,18 +1,20 @@
 // All the animals together, and what passes between them in each tick.
 import random { Rng }
 import shading { Vec2, direction, smoothstep }
-import ../rules/manifest { Manifest, Spot, total_energy }
+import ../rules/manifest { Manifest, Spot, helping_due, total_energy }
 import ../rules/sprint
 import ./cast
 import ./clock
 import ./event { Event }
-import ./host { Host }
+import ./host { Deed, Host }
 import ./journey { Journey }
 import ./lookout
 import ./lure { Lure }
 import ./places
 import ./remora { Remora }
 import ./trip { Trip }
+
+part claims
 
 // How often a remora looks around, and a host marks its wake. They take turns, by their ids.
 const ticks_between_looks = 20
@@ -47,24 +49,6 @@ pub type Lagoon {
   }
   // Only the viewer begins a trip, and nothing else changes where it's bound or restarts its clock.
   claim every method except [send] { @trip is none or @trip == old @trip }
-
-spec fn is_wanted(lagoon: Lagoon, host: Int) -> Bool {
-  any passenger in lagoon.manifest.passengers {
-    passenger.hold is :riding(spot) | :chasing(spot) and spot.host == host
-  }
-}
-
-spec fn has_cause_to_scrape(before: Lagoon, after: Lagoon, host: Int) -> Bool {
-  after.hosts.get(host)?.errand is not some(:scraping(_, _))
-    or before.hosts.get(host)?.errand is some(:scraping(_, _))
-    or is_wanted(before, host)
-}
-
-spec fn has_no_new_holds(before: Manifest, after: Manifest) -> Bool {
-  every id, passenger in after.passengers {
-    passenger.hold is :adrift or before.passengers.get(id)?.hold == passenger.hold
-  }
-}
 
 // Each remora starts in the water beside a host, and finds its own way aboard.
 pub fn Lagoon.new(seed: Int) -> Lagoon {
@@ -113,30 +97,17 @@ pub fn Lagoon.run(edit self, ticks: Int) {
 }
 
 pub fn Lagoon.step(edit self) {
-  // Each host has one turn.
+  // The animals move in order, and the tick is charged for before any remora does.
+  claim has_one_turn_each_and_one_charge(old self)
   claim before Lagoon.move_host(_, id) { id == Lagoon.move_host.calls.size }
-  claim Lagoon.move_host.calls.size == old @hosts.size
-
-  // The tick is charged for once, and then each remora moves once.
-  claim Manifest.pass_tick.calls.size == 1
   claim before Lagoon.move_remora(_, id) {
     Manifest.pass_tick returned _ and id == Lagoon.move_remora.calls.size
   }
 
-  claim Lagoon.move_remora.calls.size == old @manifest.passengers.size
-
   // A remora looks around after it has moved, so a leap gets no stride before it's charged for one.
-  claim before Lagoon.look_around(_, id) { last Lagoon.move_remora(_, id) returned _ }
-
   claim before Lagoon.look_for_destination(_, id) { last Lagoon.move_remora(_, id) returned _ }
-
-  // On a trip, a remora only chooses for itself in open water, or on a host that's off to a ledge.
   claim before Lagoon.look_around(lagoon, id) {
-    if old @trip is some(trip)
-        and trip.remora == id
-        and lagoon.manifest.passengers.get(id)?.hold is some(:riding(spot)) {
-      lagoon.hosts.get(spot.host)?.errand is some(:seeking_ledge(_) | :scraping(_, _))
-    }
+    last Lagoon.move_remora(_, id) returned _ and may_choose_for_itself(old self, lagoon, id)
   }
 
   @tick += 1
@@ -200,65 +171,20 @@ fn Lagoon.bait_smelled_from(self, at: Vec2) -> Vec2? {
 // ## Hosts
 
 fn Lagoon.move_host(edit self, id: Size) {
-  // No remora comes or goes, which `step` relies on to count their moves.
-  claim @manifest.passengers.size == old @manifest.passengers.size
-
-  // Nor does one land or leap, so the later hosts see nothing that wasn't so when the tick began.
   claim has_no_new_holds(old @manifest, @manifest)
-
-  // It's this host that swims, and just once.
   claim Host.step.calls.size == 1
-  claim before Host.step(swimmer, _, _, _, _, _) {
-    (old @hosts).get(id) is some(own) and identical(swimmer.body, own.body)
+  claim before Host.step(host, riders, _, _, _, _) {
+    is_host_with_riders(old self, id, host, riders)
   }
 
-  // It's told how many riders it really has, which sets its drag and its itch.
-  claim before Host.step(_, riders, _, _, _, _) { riders == old @manifest.rider_count(id) }
-
-  // Whatever it drops is shared among its own riders, whole and once.
-  claim after Host.step returned some(:dropped(scraps)) {
-    Manifest.share_scraps(host: id, dropped: scraps) called
+  claim shares_out_its_bite(old self, self, id)
+  claim remoras_gain_no_more_than_it_dropped(old self, self)
+  claim before Manifest.share_scraps(_, host, scraps, first) {
+    is_its_bite(old self, id, host, scraps, first)
   }
 
-  claim before Manifest.share_scraps(_, host, scraps, _) {
-    host == id and last Host.step returned some(:dropped(scraps))
-  }
-
-  claim Manifest.share_scraps.calls.size <= 1
-
-  // A remora eats first just when it's on a trip, riding and tired, as things are before the bite.
-  claim before Manifest.share_scraps(_, _, _, first) {
-    every eater: Int { (first == eater) == eats_first(old self, eater) }
-  }
-
-  // A host that isn't carrying a remora on a trip feeds all its riders alike.
-  claim every Host.step returned deed {
-    if deed is some(:dropped(scraps)) and not carries_a_sent_remora(old self, id) {
-      every k, before in old @manifest.passengers {
-        share = if before.rides(id) { scraps / old @manifest.rider_count(id) } else { 0 }
-        @manifest.passengers[k].energy == min(before.energy + share, sprint.full_energy)
-      }
-    }
-  }
-
-  // However that's done, all the remoras together gain no more than it dropped.
-  claim every Host.step returned deed {
-    total_energy(@manifest.passengers) - total_energy(old @manifest.passengers)
-      <= if deed is some(:dropped(scraps)) { scraps } else { 0 }
-  }
-
-  // It only knocks off a rider of its own, and only as it rubs on a ledge.
+  claim makes_for_its_ledge_while_wanted(old self, self, id)
   claim before Manifest.scrape(_, host) { host == id and last Host.step returned some(:rubbed) }
-
-  // On its way to a ledge, it goes on while it's wanted. Otherwise it roams, and its itch is gone.
-  claim if (old @hosts).get(id)?.errand is some(:seeking_ledge(ledge)) {
-    @hosts.get(id) is some(host)
-      and if is_wanted(old self, id) {
-        host.errand is :seeking_ledge(goal) | :scraping(goal, _) and identical(goal, ledge)
-      } else {
-        host.errand is :roaming(_, _) and host.itch == 0
-      }
-  }
 
   @hosts[id].smell(@bait_smelled_from(@hosts[id].body.at), edit @rng)
   (riders, nudge, time) = (@manifest.rider_count(id), @nudge_for(id), @time())
@@ -309,15 +235,9 @@ fn Lagoon.scrape_rider(edit self, host: Size) {
 // ## Remoras
 
 fn Lagoon.move_remora(edit self, id: Size) {
-  // Only a sprinter sprints: one stride, for the spot that the manifest is keeping for it.
+  // Only a sprinter sprints: one stride, for its own spot.
   claim Remora.chase.calls.size <= 1
-  claim before Remora.chase(chaser, host, spot) {
-    (old @manifest.passengers).get(id)?.hold == :chasing(spot)
-      and (old @remoras).get(id) is some(own)
-      and identical(chaser.at, own.at)
-      and (old @hosts).get(spot.host) is some(chased)
-      and identical(host, chased)
-  }
+  claim before Remora.chase(chaser, host, spot) { is_its_sprint(old self, id, chaser, host, spot) }
 
   // A sprinter gets no free meters by clinging or wandering as well.
   claim before Remora.cling(_, _, spot) {
@@ -360,24 +280,10 @@ fn Lagoon.miss(edit self, id: Size) { @remoras[id].tumble(@remoras[id].velocity 
 
 // The remora tries the better rides that it can see, best first. The manifest has the last word.
 fn Lagoon.look_around(edit self, id: Size) {
-  // The forecast is made from what this remora sees of the spot that it would leap for.
   claim before Manifest.leap(_, leaper, spot, sighting) {
     leaper == id
-      and (old @remoras).get(id) is some(seeker)
-      and (old @hosts).get(spot.host) is some(target)
-      and sighting == seeker.sight_of(target, spot)
-  }
-
-  // It never leaps for a host that's off to a ledge, or for the one that it shuns.
-  claim before Manifest.leap(_, _, spot, _) {
-    (old @hosts).get(spot.host) is some(target)
-      and target.errand is not :seeking_ledge(_) | :scraping(_, _)
-      and (old @remoras).get(id)?.shunned != spot.host
-  }
-
-  // It doesn't change its mind in the middle of a sprint.
-  claim before Manifest.leap(_, _, _, _) {
-    (old @manifest.passengers).get(id) is some(own) and own.hold is not :chasing(_)
+      and may_choose_spot(old self, id, spot)
+      and is_its_sighting(old self, id, spot, sighting)
   }
 
   hold = @manifest.passengers[id].hold
@@ -424,38 +330,19 @@ pub fn Lagoon.is_sitting_tight(self, id: Size) -> Bool {
 
 // A sent remora eats first while it's riding and has less than its full sprint.
 pub fn Lagoon.first_to_eat(self) -> Size? {
-  claim every id: Int { (result == id) == eats_first(self, id) }
+  claim result == who_eats_first(self)
 
   id = (try @trip).remora
   is_tired = not sprint.has_full_sprint(@manifest.passengers[id].energy)
   if is_tired and @host_of(id) is not none { id } else { none }
 }
 
-// Six meters take 6,240 energy, with three ticks to spare.
-spec fn eats_first(lagoon: Lagoon, id: Int) -> Bool {
-  lagoon.trip?.remora == id
-    and lagoon.manifest.passengers.get(id) is some(own)
-    and own.hold is :riding(_)
-    and own.energy < 6240
-}
-
-spec fn carries_a_sent_remora(lagoon: Lagoon, host: Int) -> Bool {
-  lagoon.trip is some(trip) and lagoon.manifest.passengers.get(trip.remora)?.rides(host) == true
-}
-
 // A sent remora looks in every tick, settled in or not, and takes the nearest spot that glows.
 fn Lagoon.look_for_destination(edit self, id: Size) {
-  // It only leaps for its destination, at a spot that glows, and by its own sighting of that spot.
   claim before Manifest.leap(_, leaper, spot, sighting) {
     leaper == id
-      and old @trip is some(trip)
-      and trip.remora == id
-      and trip.host == spot.host
-      and (old @manifest.passengers).get(id) is some(own)
-      and lookout.could_leap(old self, id, spot, own.energy)
-      and (old @remoras).get(id) is some(seeker)
-      and (old @hosts).get(spot.host) is some(target)
-      and sighting == seeker.sight_of(target, spot)
+      and glows_on_its_destination(old self, id, spot)
+      and is_its_sighting(old self, id, spot, sighting)
   }
 
   // A spot that glows is never refused.
