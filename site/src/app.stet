@@ -72,7 +72,8 @@ task play {
 
     // The card may just have grown. The browser shows nothing during this wait.
     await next_draw()
-    state.frame_view(panels.measure(), seconds)
+    window = panels.measure_window()
+    state.frame_view(window, panels.measure_rooms(window), seconds)
     graphics.resize_to_display(canvas, most_pixels: 3_000_000)
     scene.draw(canvas, scenery, state.lagoon, state.camera.view(), state.traced, pointer.aim)
   }

@@ -7,6 +7,14 @@ import ./water { Water }
 const thread_color: Rgb = rgb(1, 0.06, 0.36)
 const sprint_color: Rgb = rgb(1, 0.95, 0.55)
 
+// The halo is a ring of this radius, in meters, which swells and shrinks a little.
+const halo_ring: F32 = 0.72
+const halo_swell: F32 = 0.04
+
+// How far the halo reaches, allowing for the width of its line. The camera keeps this much in
+// sight, and the labels keep it clear.
+pub const halo_radius: F32 = halo_ring + halo_swell + 0.09
+
 // A ride is a solid line, a sprint is a bright one, and a swim is dotted. A stop is where the
 // remora came aboard, and the halo rings the remora itself.
 pub type Form = ride | sprint | swim | stop | halo
@@ -41,7 +49,7 @@ fn age_of(mark: Mark, now: Int) -> F32 { F32(now - mark.tick) / F32(journey.trai
 fn half_width(water: Water) -> F32 { 0.025 + water.pixel * 1.1 }
 
 pub fn Stitch.quad(self, water: Water) -> Quad {
-  reach = half_width(water) * 9 + (if @form is :halo { 0.8 } else { 0 })
+  reach = half_width(water) * 9 + (if @form is :halo { halo_ring + halo_swell * 2 } else { 0 })
   Quad.square(@from.mix(@to, 0.5), (@to - @from).length() / 2 + reach)
 }
 
@@ -54,7 +62,7 @@ pub fn Stitch.color_at(self, at: Vec2, water: Water) -> Rgba {
     :sprint => to_line - width * 1.15
     :swim => to_line - width * 0.65
     :stop => abs(to_line - width * 2.9) - width * 0.7
-    :halo => abs(to_line - 0.72 - sin(water.time * 4) * 0.04) - width * 0.6
+    :halo => abs(to_line - halo_ring - sin(water.time * 4) * halo_swell) - width * 0.6
   }
 
   color = match @form {

@@ -1,13 +1,11 @@
 // Rectangles of the window, and the room that's left between them. Lengths are in tenths of a
-// pixel, and are whole numbers so that this can be proved.
+// pixel, and are whole numbers so that this can be proved. Only this file converts them.
+import page
+import shading { Vec2, vec2 }
 
 pub data Area { left: Int, top: Int, width: Int, height: Int }
 
 pub data Shift { x: Int, y: Int }
-
-pub fn tenths(pixels: F64) -> Int {
-  (pixels * 10).round().to_int() else panic("it isn't a number")
-}
 
 pub spec fn overlap(a: Area, b: Area) -> Bool {
   max(a.left, b.left) < min(a.left + a.width, b.left + b.width)
@@ -83,4 +81,51 @@ fn Area.without(self, obstacle: Area) -> List<Area> {
     Area { ..self, height: obstacle.top - @top },
     Area { ..self, top: below, height: @top + @height - below },
   ].filter(part => not part.is_empty())
+}
+
+// ## To and from pixels
+
+pub fn tenths(pixels: F64) -> Int {
+  (pixels * 10).round().to_int() else panic("it isn't a number")
+}
+
+pub fn to_pixels(length: Int) -> F64 { F64(length) / 10 }
+
+pub fn Area.of_rect(rect: page.Rect) -> Area {
+  Area {
+    left: tenths(rect.x),
+    top: tenths(rect.y),
+    width: tenths(rect.width),
+    height: tenths(rect.height),
+  }
+}
+
+pub fn Area.of_pixels(corner: Vec2, size: Vec2) -> Area {
+  Area.of_rect(page.Rect {
+    x: F64(corner.x),
+    y: F64(corner.y),
+    width: F64(size.x),
+    height: F64(size.y),
+  })
+}
+
+pub fn Area.of_window(size: Vec2) -> Area { Area.of_pixels(Vec2.zero(), size) }
+
+// The top left and the bottom right.
+fn Area.corner_pixels(self) -> (Vec2, Vec2) {
+  low = vec2(F32(@left), F32(@top)) / 10
+  (low, low + vec2(F32(@width), F32(@height)) / 10)
+}
+
+pub fn Area.size_in_pixels(self) -> Vec2 {
+  (low, high) = @corner_pixels()
+  high - low
+}
+
+// The nearest pixel that's `margin` pixels in from the edges, or on the middle line if there's no
+// room for that.
+pub fn Area.nearest_pixel(self, pixel: Vec2, margin: Vec2) -> Vec2 {
+  (low, high) = @corner_pixels()
+  middle = low.mix(high, 0.5)
+  pixel.max((low + margin).min(middle)).min((high - margin).max(middle))
 }

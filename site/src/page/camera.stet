@@ -30,9 +30,11 @@ pub fn Camera.pixel_of(self, place: Vec2) -> Vec2 {
   (place - @center) * @pixels_per_meter() + @window / 2
 }
 
-// The limits depend on the window. This leaves a view that a pinch and a drag could reach.
-pub fn Camera.resize(edit self, window: Vec2) {
+// The limits depend on the window, so this leaves a view that a pinch and a drag could reach. But a
+// camera that's following a remora may need to stay out of bounds, and finds its own way from here.
+pub fn Camera.resize(edit self, window: Vec2, is_following: Bool = false) {
   @window = window
+  if is_following { return }
   @zoom_to(@zoom)
   @look_at(@center, Vec2.zero())
 }
@@ -66,7 +68,8 @@ fn Camera.widest_zoom(self) -> F32 { @zoom / (bounds * 2 / @view().size).max_abs
 // How far the center can be from the middle of the lagoon, with the view in bounds.
 fn Camera.slack(self) -> Vec2 { (bounds - @view().size / 2).max(Vec2.zero()) }
 
-// How far a ride has left the view out of bounds. It can stay there, but can't go further.
+// How far following a remora has left the view out of bounds. It can stay there, but can't go
+// further.
 fn Camera.overhang(self) -> Vec2 { @center - @centered_on(@center).center }
 
 fn Camera.look_at(edit self, place: Vec2, overhang: Vec2) {

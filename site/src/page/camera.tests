@@ -66,7 +66,7 @@ fn is_within_limits(camera: Camera, give: F32) -> Bool {
 }
 
 type Side = Int where 200 <= it <= 3000
-type Change = drag(i16, i16) | pinch(u8) | resize(Side, Side) | ride_to(i8, i8)
+type Change = drag(i16, i16) | pinch(u8) | resize(Side, Side) | follow_to(i8, i8)
 
 test "after any change of window the view is within its limits, and stays as it was if it can" (
   changes: List<Change>,
@@ -76,7 +76,7 @@ test "after any change of window the view is within its limits, and stays as it 
     match change {
       :drag(x, y) => camera.pan(vec2(F32(x), F32(y)))
       :pinch(scale) => camera.zoom_about(vec2(50, 50), F32(scale) / 64)
-      :ride_to(x, y) => camera.put(vec2(F32(x), F32(y)) / 5, vec2(100, 100))
+      :follow_to(x, y) => camera.put(vec2(F32(x), F32(y)) / 5, vec2(100, 100))
       :resize(width, height) => {
         unmoved = Camera { ..camera, window: vec2(F32(width), F32(height)) }
         camera.resize(unmoved.window)

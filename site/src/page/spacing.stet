@@ -1,10 +1,10 @@
 // Finds each label a place where it covers nothing that matters. Lengths are in tenths of a pixel,
 // as in area.stet.
-import ./area { Area, Shift, is_free, is_inside, overlap, room_left, squared_distance }
+import ./area { Area, Shift, is_free, is_inside, overlap, room_left, squared_distance, tenths }
 
 // A label that's stuck behind another only hops past it if that gets it this much nearer home, so
 // it doesn't flit between two places that are about as good.
-const worth_a_hop = 400
+const worth_a_hop = tenths(40)
 
 pub const at_home = Shift { x: 0, y: 0 }
 

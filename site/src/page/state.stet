@@ -3,9 +3,10 @@ import shading { Vec2, vec2 }
 import extra/gestures { Motion }
 import ../life/clock
 import ../life/lagoon { Lagoon }
+import ./area { Area }
 import ./camera { Camera }
-import ./panels { Layout }
-import ./ride { Ride, zoom_in }
+import ./follow { Follower, zoom_in }
+import ./panels
 
 // A slow or hidden tab doesn't try to catch up by more than this many seconds at once.
 pub const longest_frame = 0.1
@@ -22,12 +23,14 @@ pub var shows_names = false
 pub var shows_help = false
 pub var lagoon = Lagoon.opening()
 pub var camera = Camera { window: vec2(1280, 800) }
-pub var layout = Layout.of(1280, 800, [])
+
+// The parts of the window that the panels leave clear.
+pub var rooms = panels.rooms_between([], @camera.window)
 
 // The remora whose thread is shown, and whether the camera follows it.
 pub var traced: Size? = none
-var ride: Ride? = none
-pub live is_riding_along = @ride is not none
+var follower: Follower? = none
+pub live is_riding_along = @follower is not none
 pub var has_traced = false
 pub var has_sent = false
 
@@ -47,29 +50,27 @@ pub fn advance(seconds: F64) {
 }
 
 // Fits the view to the window and its panels, as they are in the frame that's about to be drawn.
-pub fn frame_view(measured: Layout, seconds: F64) {
-  @layout = measured
-  window = vec2(F32(@layout.window.width), F32(@layout.window.height)) / 10
+pub fn frame_view(window: Vec2, take rooms: List<Area>, seconds: F64) {
+  @rooms = rooms
   if window != @camera.window {
-    // A ride may need to stay out of bounds, and finds its own way from here.
-    if @is_riding_along { @camera.window = window } else { @camera.resize(window) }
-    restart_ride()
+    @camera.resize(window, is_following: @is_riding_along)
+    follow_afresh()
   }
 
-  if edit @ride is some(ride) and @traced is some(id) {
-    ride.follow(edit @camera, @lagoon.remoras[id].at, @layout, F32(seconds))
+  if edit @follower is some(follower) and @traced is some(id) {
+    follower.follow(edit @camera, @lagoon.remoras[id].at, @rooms, F32(seconds))
   }
 }
 
-fn restart_ride() {
-  if @is_riding_along { @ride = Ride {} }
+fn follow_afresh() {
+  if @is_riding_along { @follower = Follower {} }
 }
 
 pub fn move_camera(motion: Motion) {
   // A drag or a zoom out would fight with a camera that's following.
-  if motion.pointer_count > 0 or motion.scale <= 1 { @ride = none }
+  if motion.pointer_count > 0 or motion.scale <= 1 { @follower = none }
   if @is_riding_along and @traced is some(id) {
-    zoom_in(edit @camera, @lagoon.remoras[id].at, @layout, F32(motion.scale))
+    zoom_in(edit @camera, @lagoon.remoras[id].at, @rooms, F32(motion.scale))
   } else {
     @camera.pan(vec2(F32(motion.dx), F32(motion.dy)))
     @camera.zoom_about(vec2(F32(motion.x), F32(motion.y)), F32(motion.scale))
@@ -97,11 +98,11 @@ pub fn trace(id: Size?) {
 
   if id != @traced {
     @lagoon.cancel_trip()
-    restart_ride()
+    follow_afresh()
   }
 
   @traced = id
-  if id is none { @ride = none } else { @has_traced = true }
+  if id is none { @follower = none } else { @has_traced = true }
 }
 
 // Starts with the remora that has had the most rides, and then goes through them all in turn.
@@ -143,7 +144,7 @@ pub fn pin_next() {
 }
 
 pub fn toggle_riding_along() {
-  @ride = if @is_riding_along { none } else { Ride {} }
+  @follower = if @is_riding_along { none } else { Follower {} }
 }
 
 pub fn toggle_pace(pace: Pace) {

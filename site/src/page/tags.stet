@@ -1,19 +1,19 @@
 // Labels that float over the water and follow what they name.
 import page
 import shading { Vec2, vec2 }
-import ./area { Area, Shift, tenths }
+import ../look/thread { halo_radius }
+import ./area { Area, Shift, tenths, to_pixels }
 import ./picking
 import ./pointer
-import ./ride { halo_radius }
 import ./spacing { Label }
 import ./state
 import ./wording
 
-// These are in tenths of a pixel, as in area.stet. The speeds are for each of the viewer's
-// seconds.
-const gap = 30
-const glide_speed = 600
-const slide_speed = 4000
+const gap = tenths(3)
+
+// These are for each of the viewer's seconds.
+const glide_speed = tenths(60)
+const slide_speed = tenths(400)
 
 type Subject = host(id: Size) | lure(id: Int) | remora(id: Size)
 
@@ -95,7 +95,7 @@ fn label_of(subject: Subject) -> Label {
   Label {
     home,
     shift: @last_placings.get(subject)?.given else spacing.at_home,
-    rooms: if has_to_be_seen(subject) { state.layout.rooms } else { [] },
+    rooms: if has_to_be_seen(subject) { state.rooms } else { [] },
   }
 }
 
@@ -107,9 +107,8 @@ fn has_to_be_seen(subject: Subject) -> Bool {
 }
 
 fn area_round(at: Vec2) -> Area {
-  corner = state.camera.pixel_of(at - halo_radius)
-  side = tenths(F64(halo_radius * 2 * state.camera.pixels_per_meter()))
-  Area { left: tenths(F64(corner.x)), top: tenths(F64(corner.y)), width: side, height: side }
+  side = halo_radius * 2 * state.camera.pixels_per_meter()
+  Area.of_pixels(state.camera.pixel_of(at - halo_radius), vec2(side, side))
 }
 
 // The tags that come and go the most give way to the others.
@@ -131,7 +130,14 @@ fn slide_on(label: Label, last: Placing, given: Shift, keep_clear: [Area]) -> Sh
 
   // However fast its host goes under a panel, this tag can slide out again as fast.
   carried = (home.left - last.home.left).abs() + (home.top - last.home.top).abs()
-  spacing.slide(home, last.drawn, given, most + carried, keep_clear, within: state.layout.window)
+  spacing.slide(
+    home,
+    last.drawn,
+    given,
+    most + carried,
+    keep_clear,
+    within: Area.of_window(state.camera.window),
+  )
 }
 
 fn place_tags() -> Map<Subject, Placing> {
@@ -179,8 +185,8 @@ pub view Tags() {
       (x, y) = anchor_of(tag.subject)
       shift = @placings[tag.subject].drawn
       <p
-        style.left="{F64(x + shift.x) / 10}px"
-        style.top="{F64(y + shift.y) / 10}px"
+        style.left="{to_pixels(x + shift.x)}px"
+        style.top="{to_pixels(y + shift.y)}px"
         class.itchy={tag.subject is :host(id) and state.lagoon.hosts[id].is_fed_up()}
         class.interchange={tag.subject is :lure(_)}
         class.remora={tag.subject is :remora(_)}

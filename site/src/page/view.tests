@@ -81,7 +81,7 @@ test "on an upright phone Fig stays in sight by the reef, and the view doesn't j
   }
 }
 
-// The ride lasts for this much of the lagoon's time.
+// It rides along for this much of the lagoon's time.
 fn Outing.expect_in_sight_at_any_pace(edit self, time: Duration) {
   (pace, is_sent) = each((Pace.normal, false), (Pace.fast, false), (Pace.fast, true))
   if is_sent {
@@ -109,7 +109,7 @@ test "on a short phone Nib stays in sight with no lure, in fast forward and on a
   outing.expect_in_sight_at_any_pace(114s)
 }
 
-test "a ride eases over to another remora, and outlasts the wheel and a turn of the phone" {
+test "riding along eases over to another remora, and outlasts the wheel and a turn of the phone" {
   set_time_limit(8m)
   var outing = set_out(390, 800, none, fig)
   tab = outing.tab

@@ -2,6 +2,7 @@ import page { Rect }
 import test_tabs { BoundingBox }
 import ../life/places
 import ./helpers { halo_of, is_in_sight }
+import ./panels { rooms_between }
 
 const windows = [
   (390, 800), (375, 553), (320, 480), (400, 400), (568, 320), (667, 375), (800, 390), (701, 481),
@@ -24,9 +25,9 @@ fn panels_in(window: Vec2, growth: F64) -> List<BoundingBox> {
   [title, card, BoundingBox { x: right / 2 - 170, y: bottom - 62, width: 340, height: 54 }]
 }
 
-fn layout_of(window: Vec2, panels: [BoundingBox]) -> Layout {
+fn rooms_in(window: Vec2, panels: [BoundingBox]) -> List<Area> {
   rects = panels.map(box => Rect { x: box.x, y: box.y, width: box.width, height: box.height })
-  Layout.of(window.x.to_int_clamped(1, 9999), window.y.to_int_clamped(1, 9999), rects)
+  rooms_between(rects, window)
 }
 
 // Each lasts a second. A remora that's bound for a place goes at up to a sprint in fast forward.
@@ -50,13 +51,13 @@ fn may_shove(growth: F64, window: Vec2) -> Bool {
   growth > if max(window.x, window.y) <= 480 { 0.0 } else { 40.0 }
 }
 
-test "wherever a remora goes and whatever the panels do, a ride keeps it in sight and never lurches" (
+test "wherever a remora goes and whatever the panels do, the camera keeps it in sight and never lurches" (
   first_window: u8,
   turns: [Turn; 24],
 ) {
   frames = each(10, 60)
   seconds = 1 / F32(frames)
-  var camera = Camera { window: window_of(first_window) }, ride = Ride {}
+  var camera = Camera { window: window_of(first_window) }, follower = Follower {}
   var remora = Vec2.zero(), goal = Vec2.zero(), speed: F32 = 0, growth = 0.0, frames_to_arrive = 0
   for k, turn in turns {
     last_growth = growth
@@ -64,23 +65,23 @@ test "wherever a remora goes and whatever the panels do, a ride keeps it in sigh
       :swim(x, y, share) => (goal, speed) = (place_at(x, y), 14.4 - F32(share) / 18)
       :grow_card(pixels) => growth = F64(pixels % 80)
       :zoom_in(tenths) => {
-        layout = layout_of(camera.window, panels_in(camera.window, growth))
-        zoom_in(edit camera, remora, layout, 1 + F32(tenths) / 10)
+        rooms = rooms_in(camera.window, panels_in(camera.window, growth))
+        zoom_in(edit camera, remora, rooms, 1 + F32(tenths) / 10)
       }
       :trace_another(x, y) => (remora, goal) = (place_at(x, y), place_at(x, y))
-      :resize(choice) => camera.window = window_of(choice)
+      :resize(choice) => camera.resize(window_of(choice), is_following: true)
     }
 
     if k == 0 or turn is :trace_another(_, _) | :resize(_) {
-      (ride, frames_to_arrive) = (Ride {}, frames * 2)
+      (follower, frames_to_arrive) = (Follower {}, frames * 2)
     }
 
     panels = panels_in(camera.window, growth)
-    layout = layout_of(camera.window, panels)
+    rooms = rooms_in(camera.window, panels)
     for frame in 0..frames {
       (before, stride) = (copy camera, min(speed * seconds, (goal - remora).length()))
       remora += (goal - remora).normalize_or_zero() * stride
-      ride.follow(edit camera, remora, layout, seconds)
+      follower.follow(edit camera, remora, rooms, seconds)
       frames_to_arrive -= 1
       if frames_to_arrive > 0 { continue }
       expect is_in_sight(halo_of(camera, remora), camera.window, panels)
