@@ -31,24 +31,24 @@ pub fn target_at(lagoon: Lagoon, camera: Camera, pixel: Vec2) -> Target {
   nearest
 }
 
-// The topmost host at a place.
-pub fn host_at(lagoon: Lagoon, at: Vec2) -> Size? {
+// To a pointer, a host is a circle round its middle. This is the topmost one at a place.
+pub fn host_by_circle(lagoon: Lagoon, at: Vec2) -> Size? {
   lagoon.hosts.find_last_where(host => (host.body.at - at).length() < host.body.species.radius)
 }
 
-// The host that a pointer means. A rider can stick out past its host, and stands for it there.
-pub fn host_under(lagoon: Lagoon, camera: Camera, pixel: Vec2) -> Size? {
-  if host_at(lagoon, camera.place_under(pixel)) is some(host) { return host }
+// A rider can stick out past its host's circle, and stands for it there.
+pub fn host_by_circle_or_rider(lagoon: Lagoon, camera: Camera, pixel: Vec2) -> Size? {
+  if host_by_circle(lagoon, camera.place_under(pixel)) is some(host) { return host }
   :remora(id) = target_at(lagoon, camera, pixel) else return none
   Size(try lagoon.host_of(id))
 }
 
-// The host that a held finger picks, and that the mouse shows the details of.
-pub fn host_to_pin(lagoon: Lagoon, camera: Camera, pixel: Vec2) -> Size? {
+// The same, except that a lure hides any host that's under it.
+pub fn host_unless_on_a_lure(lagoon: Lagoon, camera: Camera, pixel: Vec2) -> Size? {
   if target_at(lagoon, camera, pixel) is :lure(_) {
     none
   } else {
-    host_under(lagoon, camera, pixel)
+    host_by_circle_or_rider(lagoon, camera, pixel)
   }
 }
 

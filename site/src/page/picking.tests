@@ -50,7 +50,7 @@ test "a fingertip that just misses a lure or a remora still picks it, but one fu
 const near_view = Camera { window: vec2(800, 500), zoom: 2 }
 
 fn pin_at(lagoon: Lagoon, at: Vec2) -> Size? {
-  host_to_pin(lagoon, near_view, near_view.pixel_of(at))
+  host_unless_on_a_lure(lagoon, near_view, near_view.pixel_of(at))
 }
 
 test "a held finger picks the topmost host, even on a lower one's rider, but not through a lure" {
@@ -67,7 +67,7 @@ test "a finger on a rider that sticks out picks its host, and on a swimmer or op
   var lagoon = lone_rider(0)
   crowd(edit lagoon, domino, 9)
   snout = dominos_snout(lagoon)
-  expect host_at(lagoon, snout) is none and pin_at(lagoon, snout) == domino
+  expect host_by_circle(lagoon, snout) is none and pin_at(lagoon, snout) == domino
 
   strand(edit lagoon, 35, vec2(0, 8))
   expect pin_at(lagoon, vec2(0, 8)) is none and pin_at(lagoon, vec2(0, -8)) is none
@@ -89,6 +89,6 @@ test "a drag ends on the topmost host, even under a lure" {
   var lagoon = lone_rider(0)
   for host in [mabel, kite] { bring_past(edit lagoon, host, 0.5, 0) }
   lagoon.drop_lure(vec2(0, 0))
-  expect host_under(lagoon, near_view, near_view.pixel_of(vec2(0, 0))) == mabel
-  expect host_under(lagoon, near_view, near_view.pixel_of(vec2(0, 5))) is none
+  expect host_by_circle_or_rider(lagoon, near_view, near_view.pixel_of(vec2(0, 0))) == mabel
+  expect host_by_circle_or_rider(lagoon, near_view, near_view.pixel_of(vec2(0, 5))) is none
 }

@@ -8,55 +8,71 @@ import ./state
 // How long a finger has to be held still on a host to pin its details.
 const hold_time = 500ms
 
+// How far a press has got. Lifting one that's `still` taps what it came down on, though that may
+// have swum on. One that's `held` has pinned a label, and is no tap. One that's `pinched` has had a
+// second finger, and only moves the camera until every finger is lifted.
+type Stage = still(on: Target) | held | dragged(to: Vec2) | pinched
+
+// What a press does if it moves, which depends on where it came down.
+type Drag = tow(lure: Int) | send(remora: Size) | look_around
+
+data Press { stage: Stage, drag: Drag }
+
 var pointers = gestures.Pointers.new()
 
-// What was under the pointer when it went down. An animal may have swum on by the time it's lifted.
-// It's none once the press has pinned a label, which is then all that it does.
-var pressed: Target? = :water
-
-// Where a mouse is, while it's over the water with no button down.
-pub var resting_at: Vec2? = none
-pub live hovered = @resting_at.map(pixel => picking.target_at(state.lagoon, state.camera, pixel))
-
-// The traced remora, if the press was on it, and the pixel that the press has been dragged to.
-var gripped: Size? = none
-var dragged_to: Vec2? = none
+// It's none while no finger or button is down.
+var pressing: Press? = none
 
 // If another remora is traced in the middle of the drag, the rest of it does nothing.
-pub live aim = if @gripped == state.traced { @dragged_to.map(aim_at) } else { none }
+pub live aim = if @pressing is some(Press { stage: :dragged(pixel), drag: :send(id) })
+    and state.traced == id {
+  some(aim_at(pixel))
+} else {
+  none
+}
+
+// Where a mouse is, while it's over the water with no button down.
+var resting_at: Vec2? = none
+
+// What a click there would pick, and the host that a finger held there would pin.
+pub live hovered = @resting_at.map(pixel => picking.target_at(state.lagoon, state.camera, pixel))
+pub live hovered_host = if @resting_at is some(pixel) { host_to_describe(pixel) } else { none }
+
+fn host_to_describe(pixel: Vec2) -> Size? {
+  picking.host_unless_on_a_lure(state.lagoon, state.camera, pixel)
+}
 
 fn aim_at(pixel: Vec2) -> Aim {
   Aim {
     at: state.camera.place_under(pixel),
-    host: picking.host_under(state.lagoon, state.camera, pixel),
+    host: picking.host_by_circle_or_rider(state.lagoon, state.camera, pixel),
   }
 }
-
-fn let_go() { (@gripped, @dragged_to) = (none, none) }
 
 fn pixel_of(event: PointerEvent) -> Vec2 { vec2(F32(event.x), F32(event.y)) }
 
 pub fn press(event: PointerEvent) {
   if event.button != 0 { return }
   @pointers.press(event)
-  let_go()
-
-  // A second finger makes it a pinch, which only moves the camera until every finger is lifted.
   if @pointers.count() > 1 {
-    @pressed = :water
+    @pressing = Press { stage: :pinched, drag: :look_around }
     hold.stop()
     return
   }
 
   pixel = pixel_of(event)
-  @pressed = picking.target_at(state.lagoon, state.camera, pixel)
+  target = picking.target_at(state.lagoon, state.camera, pixel)
+  @pressing = Press { stage: :still(target), drag: drag_from(pixel, target) }
+  if event.touch and host_to_describe(pixel) is some(host) { hold(host) }
+}
+
+fn drag_from(pixel: Vec2, target: Target) -> Drag {
+  if target is :lure(id) { return :tow(id) }
   if state.traced is some(id) and picking.takes_hold_of(state.lagoon, state.camera, pixel, id) {
-    @gripped = id
+    return :send(id)
   }
 
-  if event.touch and picking.host_to_pin(state.lagoon, state.camera, pixel) is some(host) {
-    hold(host)
-  }
+  :look_around
 }
 
 // Whatever moves or ends the press stops this.
@@ -64,42 +80,50 @@ action hold(host: Size) {
   restart if running
 
   await sleep(hold_time)
-  @pressed = none
+  if edit @pressing is some(held) { held.stage = :held }
   state.pin(host)
 }
 
 pub fn move(event: PointerEvent) {
-  @resting_at = if event.touch or @pointers.count() > 0 { none } else { pixel_of(event) }
+  pixel = pixel_of(event)
+  @resting_at = if event.touch or @pointers.count() > 0 { none } else { pixel }
   motion = @pointers.move(event) else return
+  Press { stage, drag } = @pressing else return
   hold.stop()
-  if @pressed is some(:lure(id)) {
-    state.tow_lure(id, state.camera.place_under(pixel_of(event)))
-  } else if @gripped is not none {
-    @dragged_to = pixel_of(event)
-  } else {
-    state.move_camera(motion)
+  if stage is not :pinched { @pressing = Press { stage: :dragged(pixel), drag } }
+  match drag {
+    :tow(id) => state.tow_lure(id, state.camera.place_under(pixel))
+    :send(_) => {}
+    :look_around => state.move_camera(motion)
   }
 }
 
 pub fn lift(event: PointerEvent) {
   is_tap = @pointers.lift(event)
-  hold.stop()
   if @aim?.host is some(host) { state.send_to(host) }
+  if is_tap and @pressing?.stage is some(:still(target)) { act_on_tap(target, pixel_of(event)) }
   let_go()
-  if not is_tap { return }
-  target = @pressed else return
+}
+
+fn act_on_tap(target: Target, pixel: Vec2) {
   state.pin(none)
   match target {
     :lure(id) => state.lift_lure(id)
     :remora(id) => state.trace(if state.traced == id { none } else { id })
-    :water => state.drop_lure(state.camera.place_under(pixel_of(event)))
+    :water => state.drop_lure(state.camera.place_under(pixel))
   }
 }
 
 pub fn cancel(event: PointerEvent) {
   @pointers.cancel(event)
   let_go()
+}
+
+// The press goes on if another pointer is still down, but it can no longer pin or send.
+fn let_go() {
   hold.stop()
+  if @pointers.count() == 0 { @pressing = none }
+  if edit @pressing is some(rest) and rest.drag is :send(_) { rest.drag = :look_around }
 }
 
 // Some browsers answer a held finger with their own menu, which would cancel the press.

@@ -138,7 +138,7 @@ test "it takes half of the viewer's second at any pace, and pins the host that w
   tab = open_lagoon()
   tab.press(each("p", "f"))
   pin_by_key(tab, flint)
-  expect picking.host_at(lagoon_after(1500ms), dominos_back()) != domino
+  expect picking.host_by_circle(lagoon_after(1500ms), dominos_back()) != domino
 
   touch(tab, opening_view.pixel_of(dominos_back()))
   wait(490ms)
@@ -215,8 +215,11 @@ fn destination(tab: BrowserTab) -> Text? { tab.texts(css(".trip b")).first() }
 test "a drag from the traced remora draws a line, and sends it if it's let go on another host" {
   set_time_limit(8m)
   tab = open_with_fig()
-  expect picking.host_under(lagoon_after(0s), opening_view, opening_view.pixel_of(open_water))
-    is none
+  expect picking.host_by_circle_or_rider(
+    lagoon_after(0s),
+    opening_view,
+    opening_view.pixel_of(open_water),
+  ) is none
   (before, halfway) = (landmark(tab), figs_place().mix(open_water, 0.5))
   point_at(tab, figs_place())
   tab.pointer_down()

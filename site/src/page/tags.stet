@@ -3,7 +3,6 @@ import page
 import shading { Vec2, vec2 }
 import ../look/thread { halo_radius }
 import ./area { Area, Shift, tenths, to_pixels }
-import ./picking
 import ./pointer
 import ./spacing { Label }
 import ./state
@@ -21,12 +20,6 @@ data Tag { key subject: Subject, name: Text = "", words: Text = "", details: Tex
 
 // `given` is where a tag belongs, and `drawn` is how far it has got. Both are shifts from `home`.
 data Placing { home: Area, given: Shift, drawn: Shift }
-
-live hovered_host = if pointer.resting_at is some(pixel) {
-  picking.host_to_pin(state.lagoon, state.camera, pixel)
-} else {
-  none
-}
 
 live tags = list_tags()
 
@@ -48,7 +41,7 @@ fn list_tags() -> List<Tag> {
   var all = List<Tag>()
   for id, host in state.lagoon.hosts {
     tag = Tag { subject: :host(id), name: host.name }
-    if @hovered_host == id or state.pinned == id {
+    if pointer.hovered_host == id or state.pinned == id {
       details = "{host.body.species.label}, {wording.spots_taken(state.lagoon, id)}"
       all.push(Tag { ..tag, words: " {wording.errand(host)}", details })
     } else if host.is_fed_up() {

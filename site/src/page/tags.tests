@@ -7,6 +7,7 @@ import ./helpers {
   is_in_sight, lagoon_after, open_lagoon, open_on_a_laptop, open_on_a_phone, opening_view,
   panels_of, pin_by_key, point_at, shows_float, tap, top_of, traced_names,
 }
+import ./picking
 
 with test_tabs
 
@@ -160,7 +161,7 @@ test "wherever the mouse points, it shows the host that a held finger would pin,
     pixel = opening_view.pixel_of(place)
     if not is_in_sight(halo_of(opening_view, place), opening_view.window, panels) { continue }
     point_at(tab, place)
-    held = picking.host_to_pin(twin, opening_view, pixel)
+    held = picking.host_unless_on_a_lure(twin, opening_view, pixel)
     expect detailed_hosts(tab) == if held is some(id) { [twin.hosts[id].name] } else { [] }
   }
 
