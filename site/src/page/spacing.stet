@@ -9,8 +9,14 @@ const worth_a_hop = tenths(40)
 pub const at_home = Shift { x: 0, y: 0 }
 
 // `home` is where a label would be if it were alone, and `shift` is how far from home it last was.
-// If it has to be seen, `rooms` are where it can be.
-pub data Label { home: Area, shift: Shift, rooms: List<Area> = [] }
+pub data Label { home: Area, shift: Shift, bounds: Bounds = :anywhere }
+
+// Most labels can go anywhere, even under a panel or out of the window. One that has to be seen is
+// given a place in one of the rooms, and stays in the window on its way there.
+pub type Bounds = anywhere | in_sight(window: Area, rooms: List<Area>)
+
+// `given` is where a label belongs, and `drawn` is how far it has got. Both are shifts from `home`.
+pub data Placing { home: Area, given: Shift, drawn: Shift }
 
 // Gives each label its new shift. An earlier label pushes a later one aside, and a label that has
 // been pushed drifts back toward home by as much as `glide`.
@@ -25,10 +31,10 @@ pub fn arrange(labels: [Label], keep_clear: [Area], glide: Size) -> List<Shift> 
 
   // A label is in one of its rooms, unless every place there covers something that comes first.
   claim every k, label in labels {
-    if label.home.width > 0 and label.home.height > 0 {
-      is_free(label.home.shifted(result[k]), label.rooms, []) or every place: Area {
+    if label.bounds is :in_sight(_, rooms) and label.home.width > 0 and label.home.height > 0 {
+      is_free(label.home.shifted(result[k]), rooms, []) or every place: Area {
         if place.width == label.home.width and place.height == label.home.height {
-          not is_free(place, label.rooms, keep_clear)
+          not is_free(place, rooms, keep_clear)
             or any j in 0..k { overlap(place, labels[j].home.shifted(result[j])) }
         }
       }
@@ -38,16 +44,11 @@ pub fn arrange(labels: [Label], keep_clear: [Area], glide: Size) -> List<Shift> 
   var shifts = List<Shift>(), taken = List<Area>()
   taken.extend(keep_clear)
   for k, label in labels {
-    var shift = nearest_place(label, label.shift.toward(at_home, glide), taken)
+    var shift = label.nearest_place(label.shift.toward(at_home, glide), taken)
     if shift.distance_to(at_home) > worth_a_hop {
-      // A hop keeps clear of the later labels too, or they'd have to hop in their turn. A label
-      // that has to be seen may have nowhere else to go, so it pushes them aside.
-      var others = copy taken
-      if label.rooms.is_empty() {
-        others = labels[k + 1..].map(other => other.home.shifted(other.shift)) + others
-      }
-
-      hop = nearest_place(label, at_home, others)
+      var avoided = label.hop_avoids(labels[k + 1..])
+      avoided.extend(taken)
+      hop = label.nearest_place(at_home, avoided)
       if hop.distance_to(at_home) + worth_a_hop < shift.distance_to(at_home) { shift = hop }
     }
 
@@ -58,31 +59,60 @@ pub fn arrange(labels: [Label], keep_clear: [Area], glide: Size) -> List<Shift> 
   shifts
 }
 
-// A label is drawn sliding to its place, by no more than `most` in a frame, so that a hop doesn't
-// flicker. It may cross another on the way, but it skips whatever has to be kept clear, and
-// whatever isn't `within` its bounds.
-pub fn slide(
-  home: Area,
-  from: Shift,
-  to: Shift,
-  most: Size,
-  keep_clear: [Area],
-  within: Area? = none,
-) -> Shift {
-  claim result == to or every area in keep_clear { not overlap(home.shifted(result), area) }
-  claim result == to or if within is some(bounds) { is_inside(home.shifted(result), bounds) }
+// A label is drawn sliding to its place, by `most` in a frame, so that a hop doesn't flicker. It
+// may cross another on the way, but it skips whatever has to be kept clear, or is out of its
+// bounds.
+pub fn slide(label: Label, last: Placing, to: Shift, most: Size, keep_clear: [Area]) -> Shift {
+  claim result == to or every area in keep_clear { not overlap(label.home.shifted(result), area) }
+  claim result == to
+    or if label.bounds is :in_sight(window, _) { is_inside(label.home.shifted(result), window) }
 
-  next = from.toward(to, most)
-  if within is some(bounds) and shift_into(bounds, home, next) != next { return to }
-  if is_clear(home.shifted(next), keep_clear) { next } else { to }
+  next = last.drawn.toward(to, most + label.head_start(last.home))
+  if label.may_pass(next) and is_clear(label.home.shifted(next), keep_clear) { next } else { to }
 }
 
-// The shift nearest to `wanted` that clears everything, and is in the label's rooms if any is.
-fn nearest_place(label: Label, wanted: Shift, taken: [Area]) -> Shift {
-  room_left(label.rooms, taken)
-      .filter_map(room => shift_into(room, label.home, wanted))
-      .min_by(shift => squared_distance(shift, wanted))
-    else nearest_clear(label.home, wanted, taken)
+// ## What its bounds mean for a label
+
+// The shift nearest to `wanted` that clears everything, and is in the label's bounds if any is.
+fn Label.nearest_place(self, wanted: Shift, taken: [Area]) -> Shift {
+  match @bounds {
+    :anywhere => nearest_clear(@home, wanted, taken)
+    :in_sight(_, rooms) =>
+      nearest_in(rooms, @home, wanted, taken) else nearest_clear(@home, wanted, taken)
+  }
+}
+
+// A hop keeps clear of the later labels, or they'd have to hop in their turn. But a label that has
+// to be seen may have nowhere else to go, so it pushes them aside.
+fn Label.hop_avoids(self, later: [Label]) -> List<Area> {
+  match @bounds {
+    :anywhere => later.map(other => other.home.shifted(other.shift))
+    :in_sight(_, _) => []
+  }
+}
+
+// However fast a label that has to be seen is carried under a panel, it can slide out as fast.
+fn Label.head_start(self, last_home: Area) -> Size {
+  match @bounds {
+    :anywhere => 0
+    :in_sight(_, _) => (@home.left - last_home.left).abs() + (@home.top - last_home.top).abs()
+  }
+}
+
+fn Label.may_pass(self, shift: Shift) -> Bool {
+  match @bounds {
+    :anywhere => true
+    :in_sight(window, _) => shift_into(window, @home, shift) == shift
+  }
+}
+
+// ## Finding the nearest place
+
+// The shift nearest to `wanted` that clears everything and is in one of the rooms.
+fn nearest_in(rooms: [Area], home: Area, wanted: Shift, taken: [Area]) -> Shift? {
+  room_left(rooms, taken)
+    .filter_map(room => shift_into(room, home, wanted))
+    .min_by(shift => squared_distance(shift, wanted))
 }
 
 // The shift nearest to `wanted` that puts a label in a room, if it fits there.

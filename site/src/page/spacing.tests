@@ -26,26 +26,47 @@ test "a label drifts home once the way is clear, and only hops past another for 
   expect arrange([label_at(0, 0), label_at(0, -210, Shift { x: 0, y: 410 })], [], 10)[1] == at_home
 }
 
+fn drawn_at(label: Label, drawn: Shift) -> Placing {
+  Placing { home: label.home, given: drawn, drawn }
+}
+
 test "a hop is drawn as a slide, but never across the remora" {
-  (home, below) = (label_at(0, 0).home, Shift { x: 0, y: 600 })
-  expect slide(home, below, at_home, 70, []) == Shift { x: 0, y: 530 }
-  expect slide(home, below, at_home, 70, [Area { left: 0, top: 300, width: 300, height: 300 }])
+  label = label_at(0, 0)
+  below = drawn_at(label, Shift { x: 0, y: 600 })
+  expect slide(label, below, at_home, 70, []) == Shift { x: 0, y: 530 }
+  expect slide(label, below, at_home, 70, [Area { left: 0, top: 300, width: 300, height: 300 }])
     == at_home
 }
 
+// ## A label that has to be seen
+
 const window = Area { left: 0, top: 0, width: 2000, height: 1000 }
 
-test "a label with rooms moves into the nearest, and with no room at all only keeps clear" {
+fn clear_of(panels: [Area]) -> Bounds { :in_sight(window, room_left([window], panels)) }
+
+test "it slides as much further as it was carried, and skips what's out of the window" {
+  (loose, to) = (label_at(1000, 500), Shift { x: -900, y: 0 })
+  pinned = Label { ..loose, bounds: clear_of([]) }
+  carried = drawn_at(label_at(800, 400), at_home)
+  expect slide(loose, carried, to, 70, []) == Shift { x: -70, y: 0 }
+  expect slide(pinned, carried, to, 70, []) == Shift { x: -370, y: 0 }
+
+  outside = drawn_at(loose, Shift { x: 400, y: 0 })
+  expect slide(loose, outside, to, 70, []) == Shift { x: 330, y: 0 }
+  expect slide(pinned, outside, to, 70, []) == to
+}
+
+test "it moves into the nearest room, and if every room is taken it only keeps clear" {
   (card, remora) =
     (Area { ..window, left: 1200, height: 700 }, Area { left: 0, top: 0, width: 1200, height: 900 })
-  label = Label { ..label_at(900, 100), rooms: room_left([window], [card]) }
+  label = Label { ..label_at(900, 100), bounds: clear_of([card]) }
   expect arrange([label], [], 10) == [Shift { x: -400, y: 0 }]
   expect arrange([label], [remora], 10) == [Shift { x: 300, y: 600 }]
   expect arrange([label], [Area { left: 0, top: -900, width: 1600, height: 2000 }], 10)
     == [Shift { x: 700, y: 0 }]
 }
 
-test "a label with rooms ends up within 40 pixels of as near as it could be, wherever it was" (
+test "it ends up within 40 pixels of as near as it could be, wherever it was" (
   home: (i8, i8),
   shift: (i8, i8),
   panels: [(u8, u8); 3],
@@ -58,7 +79,7 @@ test "a label with rooms ends up within 40 pixels of as near as it could be, whe
       x: Int(shift.0) * 9,
       y: Int(shift.1) * 9,
     }),
-    rooms: room_left([window], covered),
+    bounds: clear_of(covered),
   }
 
   given = arrange([label] + later.map(((x, y)) => label_at(Int(x) * 10, Int(y) * 5)), [], 10)[0]
@@ -71,6 +92,8 @@ test "a label with rooms ends up within 40 pixels of as near as it could be, whe
     }
   }
 }
+
+// ## From frame to frame
 
 fn placed(labels: [Label], shifts: [Shift]) -> List<Label> {
   List.filled_by(labels.size, k => Label { ..labels[k], shift: shifts[k] })
@@ -131,7 +154,8 @@ test "on a small phone, a pinned label that circles a lure under the card doesn'
   panels = [(80, 80, 2690, 860), (3080, 80, 2520, 2230), (1140, 2580, 3400, 540)].map(
     ((left, top, width, height)) => Area { left, top, width, height }
   )
-  rooms = room_left([Area { left: 0, top: 0, width: 5680, height: 3200 }], panels)
+  screen = Area { left: 0, top: 0, width: 5680, height: 3200 }
+  bounds = Bounds.in_sight(screen, room_left([screen], panels))
   var lagoon = Lagoon.opening()
   lagoon.drop_lure(Vec2.zero())
   lure = Label { home: home_under(camera, vec2(0, 1.1), 850), shift: at_home }
@@ -143,7 +167,7 @@ test "on a small phone, a pinned label that circles a lure under the card doesn'
     remora = home_under(camera, lagoon.remoras[fig].at, 230)
     for id, host in lagoon.hosts {
       home = Area { ..home_under(camera, host.body.at, 1600), height: 375 }
-      shift = arrange([lure, Label { home, shift: shifts[id], rooms }], [remora], 10)[1]
+      shift = arrange([lure, Label { home, shift: shifts[id], bounds }], [remora], 10)[1]
       if shift.distance_to(shifts[id]) > 100 {
         if frame - last_hops[id] <= 10 { flits += 1 }
         last_hops[id] = frame

@@ -2,9 +2,9 @@
 import page
 import shading { Vec2, vec2 }
 import ../look/thread { halo_radius }
-import ./area { Area, Shift, tenths, to_pixels }
+import ./area { Area, tenths, to_pixels }
 import ./pointer
-import ./spacing { Label }
+import ./spacing { Bounds, Label, Placing }
 import ./state
 import ./wording
 
@@ -17,9 +17,6 @@ const slide_speed = tenths(400)
 type Subject = host(id: Size) | lure(id: Int) | remora(id: Size)
 
 data Tag { key subject: Subject, name: Text = "", words: Text = "", details: Text = "" }
-
-// `given` is where a tag belongs, and `drawn` is how far it has got. Both are shifts from `home`.
-data Placing { home: Area, given: Shift, drawn: Shift }
 
 live tags = list_tags()
 
@@ -85,11 +82,14 @@ fn label_of(subject: Subject) -> Label {
   // A new tag is measured before the browser shows it.
   ((x, y), (width, height)) = (anchor_of(subject), @sizes.get(subject) else (0, 0))
   home = Area { left: x - width / 2, top: y, width, height }
-  Label {
-    home,
-    shift: @last_placings.get(subject)?.given else spacing.at_home,
-    rooms: if has_to_be_seen(subject) { state.rooms } else { [] },
-  }
+  shift = @last_placings.get(subject)?.given else spacing.at_home
+  Label { home, shift, bounds: bounds_of(subject) }
+}
+
+// If the panels leave no room at all, no label can be seen, and they're all placed alike.
+fn bounds_of(subject: Subject) -> Bounds {
+  if state.rooms.is_empty() or not has_to_be_seen(subject) { return :anywhere }
+  :in_sight(Area.of_window(state.camera.window), state.rooms)
 }
 
 // That's the pinned host's tag, while the host's middle is in the window.
@@ -115,24 +115,6 @@ fn rank(subject: Subject) -> Int {
 
 fn distance_at(speed: Int) -> Size { (F64(speed) * @frame_seconds).to_int_clamped(0, speed) }
 
-fn slide_on(label: Label, last: Placing, given: Shift, keep_clear: [Area]) -> Shift {
-  (home, most) = (label.home, distance_at(slide_speed))
-  if label.rooms.is_empty() {
-    return spacing.slide(home, last.drawn, given, most, keep_clear)
-  }
-
-  // However fast its host goes under a panel, this tag can slide out again as fast.
-  carried = (home.left - last.home.left).abs() + (home.top - last.home.top).abs()
-  spacing.slide(
-    home,
-    last.drawn,
-    given,
-    most + carried,
-    keep_clear,
-    within: Area.of_window(state.camera.window),
-  )
-}
-
 fn place_tags() -> Map<Subject, Placing> {
   subjects = @tags.map(tag => tag.subject).sorted_by(subject => rank(subject))
   labels = subjects.map(subject => label_of(subject))
@@ -146,7 +128,7 @@ fn place_tags() -> Map<Subject, Placing> {
   for k, given in spacing.arrange(labels, keep_clear, distance_at(glide_speed)) {
     // A pause doesn't catch a tag on its way.
     drawn = if state.pace is not :paused and @last_placings.get(subjects[k]) is some(last) {
-      slide_on(labels[k], last, given, keep_clear)
+      spacing.slide(labels[k], last, given, distance_at(slide_speed), keep_clear)
     } else {
       given
     }
