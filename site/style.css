@@ -122,12 +122,12 @@ canvas { position: fixed; inset: 0; width: 100%; height: 100%; touch-action: non
 }
 
 /* Labels on the water */
-.tags { position: fixed; inset: 0; overflow: hidden; pointer-events: none; user-select: none; }
-.tags p { position: absolute; translate: -50%; margin: 0; padding: 0.15rem 0.55rem; border-radius: 0.7rem; font-size: 0.75rem; line-height: 1.3; text-align: center; white-space: nowrap; background: rgb(4 36 62 / 0.68); }
-.tags small { display: block; font-size: 0.68rem; color: var(--faint); }
-.tags .itchy { background: rgb(104 48 8 / 0.78); }
-.tags .itchy small { color: #ffdcae; }
-.tags .interchange { font-weight: 600; color: #04243e; background: #fff3d6; }
-.tags .remora { font-weight: 600; background: #c8155f; }
+.labels { position: fixed; inset: 0; overflow: hidden; pointer-events: none; user-select: none; }
+.labels p { position: absolute; translate: -50%; margin: 0; padding: 0.15rem 0.55rem; border-radius: 0.7rem; font-size: 0.75rem; line-height: 1.3; text-align: center; white-space: nowrap; background: rgb(4 36 62 / 0.68); }
+.labels small { display: block; font-size: 0.68rem; color: var(--faint); }
+.labels .itchy { background: rgb(104 48 8 / 0.78); }
+.labels .itchy small { color: #ffdcae; }
+.labels .interchange { font-weight: 600; color: #04243e; background: #fff3d6; }
+.labels .remora { font-weight: 600; background: #c8155f; }
 canvas { cursor: crosshair; }
 canvas.over-something { cursor: pointer; }

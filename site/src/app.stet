@@ -11,10 +11,11 @@ import ./look/scene
 import ./page/card { Card }
 import ./page/controls { Toolbar }
 import ./page/guide { Help, Masthead }
+import ./page/label_places
+import ./page/labels { Labels }
 import ./page/panels
 import ./page/pointer
 import ./page/state
-import ./page/tags { Tags }
 import ./page/touch
 import ./rules/manifest { Manifest }
 
@@ -66,7 +67,7 @@ task play {
   loop {
     now = await Window.next_frame()
     seconds = (now - last_frame) / 1000.0
-    tags.advance(seconds)
+    label_places.advance(seconds)
     state.advance(seconds)
     last_frame = now
 
@@ -95,7 +96,7 @@ view Page() {
       on.wheel={pointer.turn_wheel(event)}
     ></canvas>
     if @has_gpu == true {
-      <Tags/>
+      <Labels/>
       <Masthead/>
       if state.traced is some(id) { <Card id={id}/> }
       <Toolbar/>

@@ -131,10 +131,10 @@ pub fn traced_names(tab: BrowserTab) -> List<Text> { tab.texts(css(".passenger h
 pub fn trip_of(tab: BrowserTab) -> List<Text> { tab.texts(css(".trip :is(b, small, p)")) }
 
 // The names on the labels that give a host's details.
-pub fn detailed_hosts(tab: BrowserTab) -> List<Text> { tab.texts(css(".tags p:has(small) b")) }
+pub fn detailed_hosts(tab: BrowserTab) -> List<Text> { tab.texts(css(".labels p:has(small) b")) }
 
 // The pixel that the whale shark's label hangs from.
-pub fn landmark(tab: BrowserTab) -> Vec2 { top_of(tab, css(".tags p", showing: "Domino")) }
+pub fn landmark(tab: BrowserTab) -> Vec2 { top_of(tab, css(".labels p", showing: "Domino")) }
 
 pub fn top_of(tab: BrowserTab, label: Str) -> Vec2 {
   box = tab.bounding_box(label)
@@ -146,7 +146,7 @@ pub fn top_of(tab: BrowserTab, label: Str) -> Vec2 {
 pub fn camera_of(tab: BrowserTab, twin: Lagoon) -> Camera {
   canvas = tab.bounding_box(css("canvas"))
   unmoved = Camera { window: vec2(F32(canvas.width), F32(canvas.height)) }
-  tops = tab.bounding_boxes(css(".tags p:has(b)"))
+  tops = tab.bounding_boxes(css(".labels p:has(b)"))
     .map(box => vec2(F32(box.x + box.width / 2), F32(box.y)))
   anchors = twin.hosts.map(host => host.body.at + vec2(0, 0.6 + host.body.species.radius * 0.6))
   var best = unmoved, most = 0

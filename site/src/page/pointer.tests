@@ -127,7 +127,7 @@ test "on a phone, a finger held on a manta's rider pins the manta's label, until
 
   wait(1s)
   manta = phone.pixel_of(lagoon_after(1700ms).hosts[mantilla].body.at)
-  expect top_of(tab, css(".tags p", showing: "Mantilla")).x.is_near(manta.x, 0.2)
+  expect top_of(tab, css(".labels p", showing: "Mantilla")).x.is_near(manta.x, 0.2)
 
   hold_for(tab, phone.pixel_of(vec2(3, 11)), 100ms)
   expect has_dropped_a_lure(tab) and detailed_hosts(tab).is_empty()

@@ -136,8 +136,8 @@ test "riding along eases over to another remora, and outlasts the wheel and a tu
 
 // The pixels across the 64 meters that a drag can show, going by Mabel's label in a centered view.
 fn width_of_lagoon(tab: BrowserTab) -> F32 {
-  (top_of(tab, css(".tags p", showing: "Mabel")).x - 400) / lagoon_after(0s).hosts[mabel].body.at.x
-    * 64
+  (top_of(tab, css(".labels p", showing: "Mabel")).x - 400)
+    / lagoon_after(0s).hosts[mabel].body.at.x * 64
 }
 
 test "a phone that's zoomed out and then turned shows the lagoon as large as it can be zoomed out to" {

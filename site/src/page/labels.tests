@@ -1,4 +1,4 @@
-import shading { vec2 }
+import shading { Vec2, vec2 }
 import test_tabs { BoundingBox, BrowserTab, css, wait }
 import ../life/cast { barnaby, domino, fig, olive, sickle, zephyr }
 import ./camera { Camera }
@@ -8,6 +8,7 @@ import ./helpers {
   panels_of, pin_by_key, point_at, shows_float, tap, top_of, traced_names,
 }
 import ./picking
+import ./wording
 
 with test_tabs
 
@@ -16,22 +17,22 @@ test "a host is named under the mouse, on request, and when it needs a scratch" 
   tab = open_lagoon()
   wait(1s)
   twin = lagoon_after(1s)
-  expect tab.texts(css(".tags p"))
+  expect tab.texts(css(".labels p"))
     == twin.hosts.filter(host => host.is_fed_up()).map(host => "{host.name} needs a scratch")
-  expect tab.is_visible(css(".tags p", text: "Zephyr needs a scratch"))
+  expect tab.is_visible(css(".labels p", text: "Zephyr needs a scratch"))
 
   point_at(tab, dominos_back(time: 1s))
-  expect tab.texts(css(".tags small"))
+  expect tab.texts(css(".labels small"))
     == ["whale shark, {twin.remoras_on(domino).size} of 10 spots"]
-  box = tab.bounding_box(css(".tags p", showing: "Domino"))
+  box = tab.bounding_box(css(".labels p", showing: "Domino"))
   middle = opening_view.pixel_of(twin.hosts[domino].body.at)
   expect (box.x + box.width / 2).is_near(F64(middle.x), 1)
 
   point_at(tab, twin.remoras[fig].at)
-  expect tab.texts(css(".tags .remora")) == ["Trace Fig"]
+  expect tab.texts(css(".labels .remora")) == ["Trace Fig"]
 
   tab.click("Name the hosts")
-  expect tab.texts(css(".tags b")) == twin.hosts.map(host => host.name)
+  expect tab.texts(css(".labels b")) == twin.hosts.map(host => host.name)
 }
 
 test "a lure counts the changes that are made around it" {
@@ -60,7 +61,7 @@ test "H pins the details to each host in turn and then to none, and the lagoon r
 
     host = twin.hosts[id]
     details = "{host.body.species.label}, {twin.remoras_on(id).size} of {host.capacity()} spots"
-    label = css(".tags p:has(small)")
+    label = css(".labels p:has(small)")
     expect tab.texts(label) == ["{host.name} {wording.errand(host)} {details}"]
     box = tab.bounding_box(label)
     expect (box.x + box.width / 2).is_near(F64(opening_view.pixel_of(host.body.at).x), 0.2)
@@ -80,7 +81,7 @@ test "a pinned label keeps up with its host's errand and riders" {
   tab = open_lagoon()
   pin_by_key(tab, zephyr)
   wait(1s)
-  label = css(".tags p:has(small)")
+  label = css(".labels p:has(small)")
   expect tab.texts(label) == ["Zephyr needs a scratch manta ray, 6 of 6 spots"]
   wait(11s)
   expect lagoon_after(12s).remoras_on(zephyr).size == 1
@@ -133,7 +134,7 @@ test "pointing at Barnaby's rider shows both of their labels, and a click traces
   tab = open_on_a_laptop()
   tab.press("p")
   tab.point_at(css("canvas"), 745, 400)
-  (host, rider) = (css(".tags p:has(small)"), css(".tags .remora"))
+  (host, rider) = (css(".labels p:has(small)"), css(".labels .remora"))
   expect tab.texts(host) == ["Barnaby is after seagrass green turtle, 2 of 4 spots"]
   expect tab.texts(rider) == ["Trace Tag"]
   expect not tab.bounding_box(host).overlaps(tab.bounding_box(rider))
@@ -175,7 +176,7 @@ test "wherever the mouse points, it shows the host that a held finger would pin,
 fn expect_clear_labels(tab: BrowserTab, camera: Camera, remora: Vec2) {
   (corner, side) = (camera.pixel_of(remora - 0.55), F64(camera.pixels_per_meter() * 1.1))
   fish = BoundingBox { x: F64(corner.x), y: F64(corner.y), width: side, height: side }
-  boxes = tab.bounding_boxes(css(".tags p"))
+  boxes = tab.bounding_boxes(css(".labels p"))
   for k, box in boxes {
     expect not box.overlaps(fish) and not boxes[..k].any(other => other.overlaps(box))
   }
@@ -196,7 +197,7 @@ test "no label covers another or the traced remora, in a small window or while r
     wait(2s)
     twin.run(120)
     tab.press("p")
-    expect tab.count(css(".tags p")) >= 11
+    expect tab.count(css(".labels p")) >= 11
     expect_clear_labels(tab, camera_of(tab, twin), twin.remoras[fig].at)
     tab.press("p")
   }
@@ -210,14 +211,14 @@ test "no label covers another or the traced remora, in a small window or while r
   tab.press("h")
   expect_clear_labels(tab, camera_of(tab, twin), twin.remoras[fig].at)
   wait(4s)
-  at_rest = tab.bounding_boxes(css(".tags p"))
+  at_rest = tab.bounding_boxes(css(".labels p"))
   wait(100ms)
-  expect tab.bounding_boxes(css(".tags p")) == at_rest
+  expect tab.bounding_boxes(css(".labels p")) == at_rest
 }
 
 // ## The pinned label and the panels
 
-const pinned_label = css(".tags p:has(small)")
+const pinned_label = css(".labels p:has(small)")
 
 test "on a sideways phone, Olive's pinned label is clear of the panels, Fig and the lure's label" {
   set_time_limit(8m)
