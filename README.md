@@ -143,9 +143,11 @@ It's all in site/src, and app.stet is the page.
 | rules/ | The sprint forecast, and the `Manifest`, which keeps the spots and the energy |
 | life/ | The simulation. Start with lagoon.stet |
 | look/ | The shaders, which cut every shape out of a quad. Start with scene.stet |
-| page/ | The camera and how it rides along, the pointer, and the panels and labels over the water |
+| page/ | The camera and how it follows a remora, the pointer, and the panels and labels over the water |
 
-The claims in rules/ are about the manifest, and those in life/ are about how the lagoon uses it in each tick. Those in app.stet say that no other code starts a leap, lands a remora, shares a bite or scrapes off a rider.
+The claims in rules/ are about the manifest. Those in life/ are about how the lagoon uses it in each tick, and life/claims.stet spells out the longer ones. Those in app.stet say that no other code starts a leap, lands a remora, shares a bite or scrapes off a rider.
+
+A file's tests are beside it. They share three files of helpers: life/cast.fakes names the animals, life/lagoon.fakes stages a lagoon, and page/helpers.tests opens the page, works it and reads it back.
 
 The spec functions, life/watcher.tests, the plain models in life/lookout.tests and the tests' own figures repeat the code on purpose. Keep them separate from it, or one slip would change both.
 

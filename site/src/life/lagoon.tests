@@ -283,7 +283,7 @@ fn mabel_on_her_way(is_chased: Bool) -> Lagoon {
 }
 
 // Runs until Mabel is done with the ledge. No remora looks around meanwhile.
-fn finish_the_trip(edit lagoon: Lagoon) {
+fn finish_with_the_ledge(edit lagoon: Lagoon) {
   while lagoon.hosts[mabel].is_fed_up() {
     for edit remora in lagoon.remoras { remora.pause = 9 }
     _ = watch(edit lagoon, 1)
@@ -306,14 +306,14 @@ test "a host turns back in the tick after its last rider leaps, and can be board
 
 test "a host goes on to the ledge with just one rider, and scrapes it off" {
   var lagoon = mabel_on_her_way(false)
-  finish_the_trip(edit lagoon)
+  finish_with_the_ledge(edit lagoon)
   expect lagoon.journeys[1].legs.last()?.happening == :scraped_off(mabel)
 }
 
 test "a host with no rider goes on for a sprinter, and scrapes it off once it has landed" {
   var lagoon = mabel_on_her_way(true)
   expect choice_of(edit lagoon, 1)?.host == domino
-  finish_the_trip(edit lagoon)
+  finish_with_the_ledge(edit lagoon)
   expect lagoon.journeys[0].legs.map(leg => leg.happening) == [:boarded(mabel), :scraped_off(mabel)]
 }
 
@@ -321,7 +321,7 @@ test "a host with no rider turns back in the tick after its sprinter misses" {
   var lagoon = mabel_on_her_way(true)
   expect choice_of(edit lagoon, 1)?.host == domino
   lagoon.remoras[0].at = shading.vec2(-10, 8)  // That's further than its energy will take it.
-  finish_the_trip(edit lagoon)
+  finish_with_the_ledge(edit lagoon)
   expect lagoon.journeys[0].legs.map(leg => (leg.happening, leg.tick))
     == [(:missed(mabel), lagoon.tick - 1)]
   expect not lagoon.events.any(event => event.kind is :rub)
@@ -331,11 +331,11 @@ test "a host that has begun to scrape finishes, though its last rider leaps off"
   var lagoon = mabel_on_her_way(false)
   lagoon.hosts[mabel].errand = :scraping(places.ledges[1], 6)
   expect choice_of(edit lagoon, 1)?.host == domino
-  finish_the_trip(edit lagoon)
+  finish_with_the_ledge(edit lagoon)
   expect lagoon.events.count(event => event.kind is :rub) == 6
 }
 
-// ## Before anyone is sent
+// ## The same at each visit
 
 // The lagoon's whole past bears on these: changes, rides, energy, and millimeters from the middle.
 fn fingerprint(lagoon: Lagoon) -> [Int; 4] {
@@ -347,8 +347,8 @@ fn fingerprint(lagoon: Lagoon) -> [Int; 4] {
   ]
 }
 
-// These figures were taken from the program as it was before there were trips.
-test "until a remora is sent, the lagoon runs just as it always has" {
+// These figures were recorded from a run, so any change in how the animals behave shows here.
+test "with no remora sent, the lagoon follows its recorded course, alone and then with a lure" {
   var lagoon = Lagoon.opening()
   lagoon.run(minutes(2))
   expect fingerprint(lagoon) == [64, 150, 61_719, 272_288]

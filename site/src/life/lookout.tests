@@ -190,7 +190,7 @@ test "in a running lagoon, each remora takes the best ride that it can catch, or
   expect leaps > 50 and dilemmas > 5
 }
 
-// Tries every spot in the lagoon against the ticket's words.
+// Tries every spot in the lagoon against README.md's rule for a spot that glows.
 pub fn could_leap_for(lagoon: Lagoon, id: Size) -> List<Spot> {
   (seeker, Passenger { hold, energy }) = (lagoon.remoras[id], lagoon.manifest.passengers[id])
   var found = List<Spot>()

@@ -199,7 +199,7 @@ test "in fast forward, a remora gives up after twenty of the viewer's seconds" {
 
 // ## Eating first
 
-test "Meals reads eats first as soon as Fig is sent, with the same bar, and as before on Cancel" {
+test "Meals reads eats first as soon as Fig is sent, with the same bar, until Cancel" {
   set_time_limit(8m)
   tab = open_with_fig()
   (meals, bar) = (css(".gauges div:nth-child(2)"), css(".gauges div:nth-child(2) span"))

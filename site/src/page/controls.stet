@@ -23,11 +23,11 @@ table icon_of(control: Control) -> icons.Drawing {
   :help  => icons.circle_question_mark
 }
 
-// What a key can do. Those that aren't controls have no button, since a finger does them on the
-// water.
+// What a key can do. Only the controls are on the toolbar, since a finger does the rest on the
+// water or on the card.
 pub type Shortcut = control(Control) | tow(meters: Vec2) | lift | pin | send
 
-const keys_without_buttons: List<shortcuts.Command<Shortcut>> = [
+const keys_off_the_toolbar: List<shortcuts.Command<Shortcut>> = [
   shortcuts.Command {
     id: :tow(vec2(-1, 0)),
     label: "Tow the newest lure left",
@@ -45,7 +45,7 @@ pub live commands = Control.all.map(control => shortcuts.Command {
   id: Shortcut.control(control),
   label: control.label,
   keys: control.keys,
-}) + keys_without_buttons
+}) + keys_off_the_toolbar
 
 var listener = shortcuts.Listener()
 

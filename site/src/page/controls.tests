@@ -178,7 +178,7 @@ test "in any window, the panels fit, and keep clear of each other and of the mid
   expect_panels_to_fit(tab)
 }
 
-test "they still do with a button that sends the remora, and with a trip on the card" {
+test "the panels fit with a button that sends the remora, and with a trip on the card" {
   set_time_limit(32m)
   tab = open_lagoon()
 
@@ -219,7 +219,7 @@ fn expect_panels_to_fit(tab: BrowserTab) {
   }
 }
 
-test "the arrow keys still look around after a click on the toolbar" {
+test "the arrow keys look around after a click on the toolbar" {
   set_time_limit(8m)
   tab = open_still_lagoon()
   tab.press("+")

@@ -47,7 +47,7 @@ test "a lure counts the changes that are made around it" {
   expect tab.texts(css(".interchange")) == ["{twin.lures[0].changes} changes"]
 }
 
-test "H pins the details to each host in turn and then to none, and the lagoon runs as ever" {
+test "H pins the details to each host in turn and then to none, and changes nothing in the lagoon" {
   set_time_limit(8m)
   tab = open_lagoon()
   tab.focus("Fast forward")
@@ -88,7 +88,7 @@ test "a pinned label keeps up with its host's errand and riders" {
   expect tab.texts(label) == ["Zephyr is roaming manta ray, 1 of 6 spots"]
 }
 
-test "Escape and any tap unpin a label and do what they always did, and a drag leaves it" {
+test "Escape and any tap unpin a label as well as doing their own jobs, and a drag leaves it" {
   set_time_limit(8m)
   tab = open_lagoon()
   tab.press("p")
@@ -119,7 +119,7 @@ test "Escape and any tap unpin a label and do what they always did, and a drag l
   expect detailed_hosts(tab) == ["Domino"]
 }
 
-test "the mouse still shows a host's details while another's are pinned" {
+test "the mouse shows a host's details while another's are pinned" {
   set_time_limit(8m)
   tab = open_lagoon()
   pin_by_key(tab, sickle)

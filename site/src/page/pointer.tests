@@ -264,7 +264,7 @@ test "a finger sends it too, even after a pause, unless the drag is pinched, cut
   expect not has_dropped_a_lure(tab)
 }
 
-test "a drag from any other remora still pans, and one from a lure over the traced one tows it" {
+test "a drag from any other remora pans, and one from a lure over the traced one tows it" {
   set_time_limit(8m)
   tab = open_lagoon()
   tab.press("p")

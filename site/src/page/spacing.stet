@@ -60,8 +60,7 @@ pub fn arrange(labels: [Label], keep_clear: [Area], glide: Size) -> List<Shift> 
 }
 
 // A label is drawn sliding to its place, by `most` in a frame, so that a hop doesn't flicker. It
-// may cross another on the way, but it skips whatever has to be kept clear, or is out of its
-// bounds.
+// may cross another on the way, but it skips what has to be kept clear or is out of its bounds.
 pub fn slide(label: Label, last: Placing, to: Shift, most: Size, keep_clear: [Area]) -> Shift {
   claim result == to or every area in keep_clear { not overlap(label.home.shifted(result), area) }
   claim result == to
