@@ -16,11 +16,11 @@ To send your first remora:
 4. Press G. The card says "Bound for Sickle" and "60 s left".
 5. Press P again. In about a minute at most, the card says that the remora has reached Sickle, or has given up.
 
-The toolbar has buttons for most of this, and `?` lists the keys.
+The toolbar has buttons for P, L and T, and `?` lists the keys.
 
 ## What is proved and what is only tested
 
-**A rule below is proved only if it begins with "Proved".** Those cover the brief's three promises: a remora leaps only when it predicts a catch, each spot holds one passenger, and riders never get more scraps than their host dropped. Where a proof stops short of its rule, the next sentence says so.
+**A rule below is proved only if it begins with "Proved".** Among those are the brief's three promises: a remora leaps only when it predicts a catch, each spot holds one passenger, and riders never get more scraps than their host dropped. Where a proof stops short of its rule, the next sentence says so.
 
 The proofs are about records, such as who rides where and how much energy each remora has. They don't reach the screen. **What's drawn, what the card says, and what a tap or a key does are only tested,** for every rule. So is where each animal really is, which is worked out in floating point. That an animal's id or a spot's number is in range is checked at run time.
 
@@ -31,7 +31,7 @@ The tests stage meetings, check each tick of long runs against figures of their 
 ### The lagoon
 
 - The lagoon starts the same way at each visit, and only a lure or a trip changes its course.
-- It moves in ticks of a sixtieth of a second. You can pause it, or run it three times as fast. A slow frame counts for a tenth of a second at most.
+- It moves in ticks of a sixtieth of a second. You can pause it or run it three times as fast, and switching either off leaves it at its normal pace. A slow frame counts for a tenth of a second at most.
 - A day lasts five minutes, and at night the wakes and the corals glow.
 - Nobody dies, and food never runs out. The sardines, plankton and seagrass that are drawn only mark where hosts feed.
 
@@ -84,9 +84,10 @@ The tests stage meetings, check each tick of long runs against figures of their 
 
 - Drag from the traced remora to a host to send it on a trip. The drag draws a line and doesn't pan, and it rings the host that letting go would choose. It sends nobody if it's let go on water or becomes a pinch, or if another remora has been traced meanwhile.
 - G, or a button on the card, sends it to the host whose label is pinned. Either way works in a pause. Sending it to the host that it's riding does nothing, and the card has no button for that.
-- **Proved: only sending begins a trip, changes its destination or restarts its clock.** That each sending is to the chosen host, with a fresh minute of the lagoon's time, is only tested.
-- **Proved: a sent remora only leaps from its host for a spot that it can catch on its destination,** unless that host is off to a ledge. There, and in open water, it otherwise chooses as any remora does. The trip goes on through that, and through a miss or a scraping.
+- **Proved: only sending begins a trip, changes its destination or restarts its clock.** That each sending replaces any trip with one to the chosen host, with a fresh minute of the lagoon's time, is only tested.
+- **Proved: a sent remora only leaps from its host for a spot that it can catch on its destination,** unless that host is off to a ledge.
 - It leaps in the first tick in which it could leap for a spot on its destination, and takes the nearest. It ignores meals and crowding, and doesn't wait to settle in. One that lands on the way can leap again in the next tick.
+- In open water, or on a host that's off to a ledge, it otherwise chooses as any remora does. The trip goes on through that, and through a miss or a scraping.
 - **Proved: a trip is judged to be over just when the remora is aboard its destination, or has had 60 seconds and isn't sprinting.** That this is judged in every tick, and that only you can end a trip sooner, are only tested.
 - Landing on the destination counts as any landing does, even if the remora was already sprinting for it when it was sent. The journey then says "Reached Olive in 18 s", rounded down, in place of "Boarded". It also says when the remora gives up. A trip that's ended by Cancel or by tracing leaves no line. After any trip, the remora chooses for itself again.
 - A dashed line leads to a ring round the destination, which may be out of sight. The card says "Bound for Olive" and the seconds left, which are rounded up and stay at 0 during a last sprint.
@@ -102,7 +103,7 @@ The tests stage meetings, check each tick of long runs against figures of their 
 - The mouse shows the detailed label of the host that a finger held there would pin, even while another is pinned, and it pins nothing. On a rider it shows the rider's label too, and a click traces the rider.
 - **Proved: labels are given places that don't overlap each other, or a square that's kept clear.** That the square is round the traced remora, and that labels are measured rightly, keep near their hosts and don't shake, are only tested.
 - A lure's label has first choice, then the pinned one, then the other hosts', and last the one that offers to trace a remora. One that's stuck behind another slides past it once that gains 40 pixels. It may cross that label for a moment, but not in a pause, and it never crosses the traced remora.
-- While the pinned host's middle is in the window, even under a panel, its label has to be seen. It stays wholly in the window and clear of the panels, as near its host as it can be, give or take those 40 pixels. It may cross a panel for a moment as it slides. Once the host's middle has left the window, the label follows it out. Other labels may go under the panels.
+- While the pinned host's middle is in the window, even under a panel, its label has to be seen. It stays wholly in the window and clear of the panels, as near its host as it can be, give or take those 40 pixels. It may cross a panel for a moment as it slides. If there's no room for it, keeping clear of the traced remora and the lures' labels comes first. Once the host's middle has left the window, the label follows it out. Other labels may go under the panels.
 - **Proved: a label that has to be seen is given a place wholly in the room that the panels leave, unless every such place would cover the square or a label that comes before it.** The room that's worked out is just the space that they leave clear. That this label is the pinned one, that only the lures' come before it, that the panels are measured rightly and given a margin of two pixels, and that it gets to its place without leaving the window, are only tested.
 
 ### Pointing and touching
