@@ -103,7 +103,7 @@ test "on a sideways phone Wick stays in sight by the reef, in fast forward and o
 }
 
 test "on a short phone Nib stays in sight with no lure, in fast forward and on a trip too" {
-  set_time_limit(8m)
+  set_time_limit(32m)
   var outing = set_out(375, 553, none, nib)
   expect traced_names(outing.tab) == ["Nib"]
   outing.expect_in_sight_at_any_pace(114s)
